@@ -1,0 +1,70 @@
+import ./cities { City }
+import ./helpers { day, reading, utc }
+
+const los_angeles = City.los_angeles.clock()
+
+fn weekly(start: Str) -> Series {
+  Series { anchor: OfficeId(1), day: reading(start).day(), turns: [reading(start).minute()] }
+}
+
+test "a series runs through the whole year, before its date as well as after" {
+  fridays = weekly("2027-06-04 09:00")
+  days = fridays.days_in(2027)
+  expect (days.size, days[0], days[52]) == (53, day("2027-01-01"), day("2027-12-31"))
+  expect Series { ..fridays, repeat: :fortnightly }.days_in(2027)[..2]
+    == [day("2027-01-01"), day("2027-01-15")]
+  expect Series { ..fridays, repeat: :monthly(:last) }.days_in(2027)[..2]
+    == [day("2027-01-29"), day("2027-02-26")]
+}
+
+test "a series keeps its local time when the clocks change" {
+  series = weekly("2027-01-11 09:00")
+  expect series.timing_on(day("2027-03-08"), los_angeles) == :at(utc("2027-03-08 17:00"))
+  expect series.timing_on(day("2027-03-15"), los_angeles) == :at(utc("2027-03-15 16:00"))
+}
+
+test "a skipped time waits for a choice, which holds for that date alone" {
+  var series = weekly("2027-01-10 02:30")
+  spring = day("2027-03-14")
+  expect series.timing_on(spring, los_angeles) == :undecided
+  series.picks[spring] = :earlier
+  expect series.timing_on(spring, los_angeles) == :at(utc("2027-03-14 09:30"))
+  series.picks[spring] = :later
+  expect series.timing_on(spring, los_angeles) == :at(utc("2027-03-14 10:30"))
+  expect series.timing_on(day("2028-03-12"), los_angeles) == :undecided
+}
+
+test "moving a series forgets the choices that were made for its old time" {
+  var series = weekly("2027-01-10 02:30")
+  series.picks[day("2027-03-14")] = :later
+  series.move(series.day, reading("2027-01-10 02:15"), none)
+  expect series.timing_on(day("2027-03-14"), los_angeles) == :undecided
+}
+
+test "a move into a repeated hour keeps which of the two was meant" {
+  var series = weekly("2027-01-10 09:00")
+  series.move_to_instant(day("2027-11-07"), utc("2027-11-07 09:30"), los_angeles)
+  expect series.turns == [90] and series.picks.get(day("2027-11-07")) == Pick.later
+}
+
+test "moving one turn of a rotation leaves the others on their dates" {
+  var series = Series { ..weekly("2027-01-05 01:00"), turns: [60, 120, 180] }
+  series.move(day("2027-01-12"), reading("2027-01-12 02:30"), none)
+  expect series.days_in(2027)[..5].map(it => series.reading_on(it).minute())
+    == [60, 150, 180, 60, 150]
+}
+
+test "a rotation takes one turn at each meeting" (repeat: Repeat, start: SavedDay, turns: Turns) {
+  series = Series { anchor: OfficeId(1), day: start, turns, repeat }
+  days = series.days_in(2027) + series.days_in(2028)
+  for i in 1..days.size {
+    expect series.turn_on(days[i]) == (series.turn_on(days[i - 1]) + 1) % turns.size
+    expect series.next_day(days[i - 1] + 1) == days[i]
+  }
+}
+
+test "a monthly series follows its date into another week of the month" {
+  var series = Series { ..weekly("2027-03-01 09:00"), repeat: :monthly(:first) }
+  series.move(series.day, reading("2027-03-10 09:00"), none)
+  expect series.repeat == :monthly(:second) and series.weekday() == :wednesday
+}
