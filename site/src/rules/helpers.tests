@@ -1,6 +1,10 @@
 import time
 import ./calendar { Day }
 import ./clock { Instant, Reading }
+import ./board { Board }
+import ./cities { City }
+import ./office { OfficeId }
+import ./series { Series }
 
 // Reads a date such as "2027-03-14".
 pub fn day(text: Str) -> Day {
@@ -14,3 +18,15 @@ pub fn reading(text: Str) -> Reading {
 }
 
 pub fn utc(text: Str) -> Instant { Instant { minutes: reading(text).minutes } }
+
+pub fn weekly(anchor: OfficeId, start: Str) -> Series {
+  Series { anchor, day: reading(start).day(), turns: [reading(start).minute()] }
+}
+
+// A board with one weekly meeting, which is anchored in the first of the cities.
+pub fn board_with(cities: [City], start: Str) -> Board {
+  var board = Board()
+  for city in cities { board.add_office(city.office(OfficeId(0))) }
+  board.add_meeting("Call", weekly(OfficeId(1), start))
+  board
+}

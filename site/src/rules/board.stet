@@ -1,0 +1,98 @@
+// All that the administrator has entered: the offices and their meetings.
+import json { Json }
+import ./office { Length, Office, OfficeId }
+import ./series { Series }
+
+pub type MeetingId = distinct Int
+
+// Every office attends unless it's `absent`, including one that's added later.
+pub data Meeting {
+  key id: MeetingId,
+  name: Text,
+  series: Series,
+  length: Length = 60,
+  absent: List<OfficeId> = [],
+}
+
+// The offices are in the order that a new day reaches them.
+pub type Board {
+  pub readonly offices: List<Office> = [],
+  pub readonly meetings: List<Meeting> = [],
+  next_id: Int = 1,
+}
+  // A meeting never loses the office whose clock it keeps.
+  // allow(slow-guard): A board has as many offices and meetings as a person cares to enter.
+  claim every meeting in @meetings { @offices.any(it => it.id == meeting.series.anchor) }
+
+pub Meeting is Json
+pub Board is Json
+
+pub fn Meeting.includes(self, office: OfficeId) -> Bool { not @absent.has(office) }
+
+pub fn Board.new() -> Board { Board {} }
+
+pub fn Board.office(self, id: OfficeId) -> read Office? { @offices.first_where(it => it.id == id) }
+
+pub fn Board.meeting(self, id: MeetingId) -> read Meeting? {
+  @meetings.first_where(it => it.id == id)
+}
+
+pub fn Board.anchor_of(self, series: Series) -> read Office {
+  @office(series.anchor) else panic("the series has no anchor")
+}
+
+pub fn Board.anchored_in(self, id: OfficeId) -> List<Meeting> {
+  @meetings.filter(it => it.series.anchor == id)
+}
+
+fn Board.take_id(edit self) -> Int {
+  @next_id += 1
+  @next_id - 1
+}
+
+// The office gets a new id, whichever it came with.
+pub fn Board.add_office(edit self, office: Office) -> ignorable OfficeId {
+  id = OfficeId(@take_id())
+  @offices.push(Office { ..office, id })
+  @offices.sort_by(it => -it.clock.standard)
+  id
+}
+
+// The changes below do nothing if what they name has gone, as it may have in another tab.
+pub fn Board.update_office(edit self, office: Office) {
+  // Whatever is done to a clock, every series keeps its dates and its local times.
+  claim identical(@meetings, old @meetings)
+
+  position = @offices.find_where(it => it.id == office.id) else return
+  @offices[position] = office
+  @offices.sort_by(it => -it.clock.standard)
+}
+
+// An office stays for as long as a meeting is anchored there.
+pub fn Board.remove_office(edit self, id: OfficeId) {
+  claim identical(@meetings, old @meetings)
+
+  if @meetings.any(it => it.series.anchor == id) { return }
+  @offices.retain(it => it.id != id)
+}
+
+pub fn Board.add_meeting(edit self, name: Str, series: Series) -> ignorable MeetingId? {
+  if @office(series.anchor) is none { return none }
+  id = MeetingId(@take_id())
+  @meetings.push(Meeting { id, name, series })
+  id
+}
+
+pub fn Board.update_meeting(edit self, meeting: Meeting) {
+  if @office(meeting.series.anchor) is none { return }
+  position = @meetings.find_where(it => it.id == meeting.id) else return
+  @meetings[position] = meeting
+}
+
+pub fn Board.remove_meeting(edit self, id: MeetingId) { @meetings.retain(it => it.id != id) }
+
+// A board that comes from a file may have been written by hand.
+pub fn Board.has_sound_ids(self) -> Bool {
+  ids = @offices.map(it => Int(it.id)) + @meetings.map(it => Int(it.id))
+  Set.of(ids).size == ids.size and ids.all(id => 0 < id < @next_id) and 0 < @next_id < 1 << 40
+}

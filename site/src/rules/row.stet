@@ -1,0 +1,56 @@
+// A row of the table: one date of one meeting, as every office sees it.
+import ./board { Board, Meeting }
+import ./calendar { Day }
+import ./clock { Instant, Reading }
+import ./office { Office, OfficeId, Verdict }
+import ./series { Timing }
+
+// An office that doesn't attend has no verdict.
+pub data Cell { office: OfficeId, start: Reading, end: Reading, verdict: Verdict? }
+
+// `day` is the date in the anchor city. There's a cell for each office, in the board's order, but
+// none at all while the meeting is undecided or called off.
+pub data Row { key day: Day, timing: Timing, cells: List<Cell> }
+
+pub fn row_on(board: Board, meeting: Meeting, day: Day) -> Row {
+  claim result.day == day
+  claim result.timing == meeting.series.timing_on(day, board.anchor_of(meeting.series).clock)
+  claim if result.timing is not :at(_) { result.cells.is_empty() }
+
+  // Every cell is the same instant, read from its own office's clock and judged by that office.
+  claim if result.timing is :at(instant) {
+    result.cells.size == board.offices.size and every i, office in board.offices {
+      result.cells[i].office == office.id
+        and result.cells[i].start == office.clock.read(instant)
+        and result.cells[i].verdict
+          == if meeting.includes(office.id) {
+            some(office.judge(instant, meeting.length))
+          } else {
+            none
+          }
+    }
+  }
+
+  timing = meeting.series.timing_on(day, board.anchor_of(meeting.series).clock)
+  :at(instant) = timing else return Row { day, timing, cells: [] }
+  Row { day, timing, cells: board.offices.map(office => cell_at(instant, meeting, office)) }
+}
+
+fn cell_at(instant: Instant, meeting: Meeting, office: Office) -> Cell {
+  Cell {
+    office: office.id,
+    start: office.clock.read(instant),
+    end: office.clock.read(instant.plus(meeting.length)),
+    verdict: if meeting.includes(office.id) { office.judge(instant, meeting.length) } else { none },
+  }
+}
+
+pub fn rows_in(board: Board, meeting: Meeting, year: Int) -> List<Row> {
+  meeting.series.days_in(year).map(day => row_on(board, meeting, day))
+}
+
+pub fn Row.cell(self, office: OfficeId) -> read Cell? {
+  @cells.first_where(it => it.office == office)
+}
+
+pub fn Cell.is_awkward(self) -> Bool { @verdict is some(verdict) and verdict != :in_hours }
