@@ -1,0 +1,122 @@
+// Reads what someone types into a cell, such as "9:30", "Tue 4pm" or "Sun 14 Mar 02:30".
+import time
+import ./calendar { Day, Minute, Weekday }
+import ./clock { Reading }
+import ./words
+
+// What the cell showed, which supplies whatever isn't typed. A weekday is looked for in the seven
+// days from `week_start`.
+pub data Context { day: Day, minute: Minute?, week_start: Day, year: Int }
+
+pub type Mistake = unreadable | no_time | no_such_date | wrong_weekday(Day, Weekday)
+
+pub fn Mistake.explain(self) -> Text {
+  match self {
+    :unreadable => "Type a time such as 9:30, Tue 4pm or 14 Mar 02:30."
+    :no_time => "Add a time of day, such as 9:30."
+    :no_such_date => "There's no such date from {calendar.first_year} to {calendar.last_year}."
+    :wrong_weekday(day, typed) => "{words.date_text(day)} {calendar.year_of(day)} is a {calendar.weekday_of(day).label}, not a {typed.label}."
+  }
+}
+
+pub fn read_entry(text: Str, context: Context) -> Reading {
+  var parts = text.lower_ascii()
+    .replace(",", " ")
+    .split(' ')
+    .filter(it => not it.is_empty())
+    .map(it => Text(it))
+  if parts.is_empty() { fail Mistake.unreadable }
+
+  weekday = take_weekday(edit parts)
+  date = take_date(edit parts, context.year)
+  minute = if parts.is_empty() {
+    context.minute else fail Mistake.no_time
+  } else {
+    read_time(parts.join(" ")) else fail Mistake.unreadable
+  }
+
+  named = weekday else return Reading(date else context.day, minute)
+  day = date else calendar.on_or_after(context.week_start, named)
+  if calendar.weekday_of(day) != named { fail Mistake.wrong_weekday(day, named) }
+  Reading(day, minute)
+}
+
+// A name may be cut short, to three letters or more.
+fn is_short_for(part: Str, name: Str) -> Bool {
+  part.size >= 3 and name.lower_ascii().starts_with(part)
+}
+
+fn take_weekday(edit parts: List<Text>) -> Weekday? {
+  for weekday in Weekday.all {
+    position = parts.find_where(part => is_short_for(part, weekday.label)) else continue
+    _ = parts.remove(position)
+    return weekday
+  }
+
+  none
+}
+
+fn month_named(part: Str) -> Int? {
+  (try time.month_names.find_where(name => is_short_for(part, name))) + 1
+}
+
+fn number_at(parts: [Text], position: Int) -> Int? { (try parts.get(position)).parse_digits(10) }
+
+fn take_date(edit parts: List<Text>, usual_year: Int) -> Day? {
+  if parts.find_where(part => part.size == 10 and part[4] == '-') is some(position) {
+    date = time.Date.parse(parts.remove(position)) else fail Mistake.no_such_date
+    return checked_day(date.year, date.month, date.day)
+  }
+
+  position = parts.find_where(part => month_named(part) is not none) else return none
+  month = month_named(parts[position]) else never
+
+  // The day is just before the month, or else just after it. A year may follow them both.
+  is_day_first = position > 0 and number_at(parts, position - 1) is not none
+  start = if is_day_first { position - 1 } else { position }
+  day = number_at(parts, if is_day_first { start } else { start + 1 }) else fail Mistake.unreadable
+  parts.remove_range(start, start + 2)
+
+  year = number_at(parts, start) else 0
+  if year < calendar.first_year or year > calendar.last_year {
+    return checked_day(usual_year, month, day)
+  }
+
+  _ = parts.remove(start)
+  checked_day(year, month, day)
+}
+
+fn checked_day(year: Int, month: Int, day: Int) -> Day {
+  if year < calendar.first_year or year > calendar.last_year { fail Mistake.no_such_date }
+  calendar.day_of(year, month, day) else fail Mistake.no_such_date
+}
+
+// Reads "9", "930", "9:30", "9.30", "9:30 pm" or "noon", in lower case.
+pub fn read_time(text: Str) -> Minute? {
+  if text == "noon" { return 12 * 60 }
+  if text == "midnight" { return 0 }
+
+  for (suffix, added) in [("am", 0), ("pm", 12)] {
+    (hour, minute) = try read_digits((text.strip_suffix(suffix) else continue).trim())
+    return if 1 <= hour <= 12 { Minute.of((hour % 12 + added) * 60 + minute) } else { none }
+  }
+
+  (hour, minute) = try read_digits(text)
+  Minute.of(hour * 60 + minute)
+}
+
+fn read_digits(text: Str) -> (Int, Int)? {
+  if text.size > 5 { return none }
+  spelled = text.replace(".", ":")
+  (before, after) = spelled.cut(':')
+  number = try before.parse_digits(10)
+  if after is none and before.size <= 2 { return (number, 0) }
+
+  (hour, minute) = match after {
+    some(digits) if digits.size == 2 => (number, try digits.parse_digits(10))
+    none if before.size <= 4 => (number / 100, number % 100)
+    else => return none
+  }
+
+  if minute < 60 { (hour, minute) } else { none }
+}

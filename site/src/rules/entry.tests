@@ -1,0 +1,61 @@
+import ./helpers { day, reading }
+
+// The cell shows Wednesday 13 January, 10:15.
+const cell = Context {
+  day: day("2027-01-13"),
+  minute: 615,
+  week_start: day("2027-01-11"),
+  year: 2027,
+}
+
+test "a time can be written in the usual ways" {
+  for (typed, meant) in [
+    ("9", "09:00"), ("930", "09:30"), ("0930", "09:30"), (" 9.30 ", "09:30"), ("23:59", "23:59"),
+    ("4pm", "16:00"), ("4:05 PM", "16:05"), ("12am", "00:00"), ("12:30pm", "12:30"),
+    ("noon", "12:00"), ("midnight", "00:00"),
+  ] {
+    expect read_entry(typed, cell) == reading("2027-01-13 {meant}")
+  }
+}
+
+test "a day can come before or after the time, or by itself" {
+  for (typed, meant) in [
+    ("Mon 9", "2027-01-11 09:00"), ("9am sunday", "2027-01-17 09:00"),
+    ("Thurs", "2027-01-14 10:15"), ("14 Mar 2:30", "2027-03-14 02:30"),
+    ("March 14, 9", "2027-03-14 09:00"), ("9:00 Mar 14", "2027-03-14 09:00"),
+    ("Sun 14 Mar 2027", "2027-03-14 10:15"), ("29 feb 2028 8pm", "2028-02-29 20:00"),
+    ("2027-11-07 01:30", "2027-11-07 01:30"),
+  ] {
+    expect read_entry(typed, cell) == reading(meant)
+  }
+}
+
+test "what isn't a time is refused" {
+  for typed in [
+    "", "24:00", "9:60", "9:5", "13pm", "0am", "-1", "9 30", "soon", "mon tue 9", "Mar", "09300",
+  ] {
+    expect read_entry(typed, cell) fails Mistake.unreadable
+  }
+
+  for typed in ["29 Feb 9:00", "0 May 9:00", "2027-02-30 9:00", "1850-01-01 9:00"] {
+    expect read_entry(typed, cell) fails Mistake.no_such_date
+  }
+
+  expect read_entry("Tue", Context { ..cell, minute: none }) fails Mistake.no_time
+}
+
+test "a weekday that doesn't match its date is pointed out" {
+  mistake = Mistake.wrong_weekday(day("2027-03-14"), :monday)
+  expect read_entry("Mon 14 Mar 9:00", cell) fails Mistake.wrong_weekday(_, :monday)
+  expect mistake.explain() == "14 Mar 2027 is a Sunday, not a Monday."
+}
+
+test "what a cell shows reads back as the same time" (weekday: Weekday, minute: Minute) {
+  shown = Reading(cell.week_start + Int(weekday), minute)
+  expect read_entry(words.reading_text(shown), cell) == shown
+}
+
+test "no text makes the reader panic" (first: Text, second: Text) {
+  _ = read_entry("{first} mar {second}", cell) catch _ {}
+  _ = read_entry(first, cell) catch _ {}
+}
