@@ -1,0 +1,77 @@
+// What happens to a series when a time is typed under some office, or its anchor is changed.
+import ./calendar { Day }
+import ./clock { Clock, Reading }
+import ./entry { Context }
+import ./office { Office }
+import ./series { Pick, Series }
+
+// Moves the meeting that's on `day` so that the clock `typed_on` shows `typed`. The result's own
+// `day` is where that meeting went. It's none if the time needs a pick, and none is given.
+pub fn retime(
+  plan: Series,
+  day: Day,
+  anchor: Clock,
+  typed_on: Clock,
+  typed: Reading,
+  pick: Pick?,
+) -> Series? {
+  spec resolution = typed_on.resolve(typed)
+
+  claim (result is none) == (resolution is not :once(_) and pick is none)
+  claim if result is some(moved) { moved.anchor == plan.anchor and moved.meets_on(moved.day) }
+
+  // The column that was typed in shows what was typed, or else the time that was picked instead.
+  claim if result is some(moved) {
+    moved.timing_on(moved.day, anchor) is :at(instant) and match resolution {
+      :once(_) => typed_on.read(instant) == typed
+      :repeated(earlier, later) | :skipped(earlier, later) => instant
+        == if pick == Pick.earlier { earlier } else { later }
+    }
+  }
+
+  instant = try series.settle(typed_on.resolve(typed), pick)
+  var moved = plan
+  if typed_on == anchor {
+    // A time that's skipped on this one date is still the one to keep on all the others.
+    moved.move(day, typed, pick)
+  } else {
+    moved.move_to_instant(day, instant, anchor)
+  }
+
+  moved
+}
+
+// Has the series keep another office's time from now on. It's none for a date that has no instant,
+// and for a rotation, whose turns might not all fall on one weekday there.
+pub fn reanchor(plan: Series, day: Day, anchor: Clock, to: Office) -> Series? {
+  claim (result is none) == (plan.is_rotation() or plan.timing_on(day, anchor) is not :at(_))
+
+  // The meeting that's on that date doesn't move.
+  claim if result is some(moved) {
+    moved.anchor == to.id
+      and moved.meets_on(moved.day)
+      and moved.timing_on(moved.day, to.clock) == plan.timing_on(day, anchor)
+  }
+
+  if plan.is_rotation() { return none }
+  :at(instant) = plan.timing_on(day, anchor) else return none
+  days_ahead = to.clock.read(instant).day() - day
+  var moved = Series {
+    ..plan,
+    anchor: to.id,
+    called_off: plan.called_off.map(it => it + days_ahead),
+  }
+
+  moved.move_to_instant(day, instant, to.clock)
+  moved
+}
+
+// What a cell supplies for the parts that aren't typed. A typed weekday keeps the meeting in the
+// same week of its anchor city.
+pub fn context(plan: Series, day: Day, anchor: Clock, column: Clock, year: Int) -> Context {
+  planned = plan.reading_on(day)
+  instant = series.settle(anchor.resolve(planned), plan.picks.get(day) else :earlier) else never
+  shown = if column == anchor and not plan.picks.has(day) { planned } else { column.read(instant) }
+  week_start = calendar.monday_of(day) + shown.day() - day
+  Context { day: shown.day(), minute: shown.minute(), week_start, year }
+}
