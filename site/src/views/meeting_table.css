@@ -1,0 +1,8 @@
+.meetings { border: 0; border-top: 1px solid var(--border); border-radius: 0 }
+.meetings :global(table) { width: 100%; table-layout: auto }
+
+th { text-align: start }
+th strong { display: block; color: var(--foreground); font-size: 1rem; font-weight: 600 }
+th small { display: flex; gap: 4px; align-items: center; color: var(--muted-foreground); font-weight: 400 }
+.corner, .office, .meeting th { padding: 10px 16px }
+.corner { width: 220px }

@@ -1,0 +1,65 @@
+// The grid of meetings against offices, for the week that's showing.
+import fields
+import icons { Icon }
+import extra/data_table
+import ../rules/board { Meeting, MeetingId }
+import ../rules/clock { Reading }
+import ../rules/office { Office }
+import ../rules/row
+import ../rules/words
+import ../saved
+import ../shown
+import ./time_cell { TimeCell }
+
+data Line { id: Int, name: Text }
+Line is fields.Fields
+
+pub view MeetingTable() {
+  live lines = saved.board.meetings.map(it => Line { id: Int(it.id), name: it.name })
+  live columns = [data_table.column("name", "Meeting", sortable: false)] + saved.board.offices.map(
+    it => data_table.column("office-{Int(it.id)}", it.name, has_data: false)
+  )
+  live table = data_table.table(@lines, line => "{line.id}", @columns, is_paged: false)
+
+  <data_table.Table table={@table} label="Meetings" cards={false} class="meetings pin-first">
+    view header(index, column) {
+      if saved.board.offices.get(index - 1) is some(office) {
+        <OfficeHeader office={office}/>
+      } else {
+        <th scope="col" class="corner">{column.label}</th>
+      }
+    }
+    view body() {
+      for meeting in saved.board.meetings { <MeetingRow meeting={meeting}/> }
+    }
+  </data_table.Table>
+}
+
+view OfficeHeader(office: Office) {
+  // A clock that changes during the week is shown as it is in the middle.
+  live midweek = clock.Instant { minutes: Reading(shown.monday + 3, 0).minutes }
+
+  <th scope="col" class="office">
+    <strong>{office.name}</strong>
+    <small>
+      {words.offset_text(office.clock.offset_at(@midweek))}
+      if office.clock.is_summer(@midweek) {
+        <Icon name={icons.sun}/> <span class="sr-only">" summer time"</span>
+      }
+    </small>
+  </th>
+}
+
+view MeetingRow(meeting: Meeting) {
+  live current = row.row_on(saved.board, meeting, meeting.series.next_day(shown.monday))
+
+  <tr class="meeting">
+    <th scope="row">
+      <strong>{meeting.name}</strong>
+      <small>{words.repeat_text(meeting.series.repeat, meeting.series.weekday())}</small>
+    </th>
+    for i, office in saved.board.offices {
+      <TimeCell meeting={meeting} current={@current} office={office} column={i}/>
+    }
+  </tr>
+}
