@@ -1,5 +1,8 @@
 // A table of recurring meetings against offices on both sides of the date line.
+import widgets/toasts
 import widgets/tooltips
+import ./edits
+import ./views/choice_dialog { ChoiceDialog }
 import ./views/meeting_table { MeetingTable }
 import ./views/week_bar { WeekBar }
 
@@ -19,6 +22,8 @@ view Page() {
         <MeetingTable/>
       </div>
     </main>
+    if edits.question is some(request) { <ChoiceDialog request={request}/> }
+    <toasts.ToastList/>
     <tooltips.Tooltips/>
   </div>
 }

@@ -1,6 +1,7 @@
 // The page's clock starts on Monday 1 March 2027, and it opens on the sample board. Its columns are
 // Apia, Auckland, London, Los Angeles and Pago Pago.
 import test_tabs { css, open_tab }
+import ./steps { notes, times }
 
 with test_tabs
 
@@ -9,12 +10,14 @@ test "the first screen has this week's meetings in every office's own day and ti
   expect tab.is_visible("1 Mar – 7 Mar")
   expect tab.texts(css("th.office small"))
     == ["UTC+13", "UTC+13 summer time", "UTC", "UTC−8", "UTC−11"]
-  expect tab.texts(css(".meeting .time"))[..5] == [
-    "Mon 10:00 1 Mar In hours",
-    "Mon 10:00 1 Mar In hours",
-    "Sun 21:00 28 Feb Not attending",
-    "Sun 13:00 28 Feb Weekend",
-    "Sun 10:00 28 Feb Weekend",
+  expect times(tab, "Monday kickoff")
+    == ["Mon 10:00", "Mon 10:00", "Sun 21:00", "Sun 13:00", "Sun 10:00"]
+  expect notes(tab, 1) == [
+    "1 Mar In hours",
+    "1 Mar In hours",
+    "28 Feb Not attending",
+    "28 Feb Weekend",
+    "28 Feb Weekend",
   ]
 }
 

@@ -1,6 +1,7 @@
 // Which week and year the page is showing.
 import locale
 import ./rules/calendar { Day }
+import ./rules/series { Series }
 
 // Any day of the week that's showing. Its year is the one that's checked.
 pub var day: Day = today()
@@ -20,3 +21,8 @@ fn within_years(any_day: Day) -> Day {
 }
 
 pub fn go_to(target: Day) { @day = within_years(target) }
+
+// A row has its series' first date from the week's Monday on, so this may not need another week.
+pub fn reveal_day(series: Series, target: Day) {
+  if series.next_day(@monday) != target { go_to(target) }
+}

@@ -76,6 +76,18 @@ pub fn Board.remove_office(edit self, id: OfficeId) {
   @offices.retain(it => it.id != id)
 }
 
+// A name for a new meeting that tells it from the others.
+pub fn Board.free_name(self, wanted: Str) -> Text {
+  base = if wanted.is_blank() { "Meeting" } else { wanted.trim() }
+  var name = Text(base), number = 1
+  while @meetings.any(it => it.name == name) {
+    number += 1
+    name = "{base} {number}"
+  }
+
+  name
+}
+
 pub fn Board.add_meeting(edit self, name: Str, series: Series) -> ignorable MeetingId? {
   if @office(series.anchor) is none { return none }
   id = MeetingId(@take_id())

@@ -2,6 +2,7 @@
 import fields
 import icons { Icon }
 import extra/data_table
+import ../edits
 import ../rules/board { Meeting, MeetingId }
 import ../rules/clock { Reading }
 import ../rules/office { Office }
@@ -10,6 +11,7 @@ import ../rules/words
 import ../saved
 import ../shown
 import ./time_cell { TimeCell }
+import ./time_field { TimeField }
 
 data Line { id: Int, name: Text }
 Line is fields.Fields
@@ -31,6 +33,8 @@ pub view MeetingTable() {
     }
     view body() {
       for meeting in saved.board.meetings { <MeetingRow meeting={meeting}/> }
+      // The key empties the name once its meeting has been added.
+      <NewMeetingRow key={saved.board.meetings.size}/>
     }
   </data_table.Table>
 }
@@ -60,6 +64,31 @@ view MeetingRow(meeting: Meeting) {
     </th>
     for i, office in saved.board.offices {
       <TimeCell meeting={meeting} current={@current} office={office} column={i}/>
+    }
+  </tr>
+}
+
+view NewMeetingRow() {
+  var name = ""
+
+  <tr class="new-meeting">
+    <th scope="row">
+      <input
+        aria-label="Name of a new meeting"
+        placeholder="New meeting"
+        maxlength="60"
+        value={edit @name}
+      />
+    </th>
+    for office in saved.board.offices {
+      <td>
+        <TimeField
+          aria-label="New meeting in {office.name}"
+          text=""
+          placeholder="e.g. Tue 9:30"
+          on.enter={edits.type_new_meeting(@name, office, value)}
+        />
+      </td>
     }
   </tr>
 }

@@ -1,10 +1,18 @@
-.time { min-width: 156px; padding: 8px 10px; border-left: 2px solid var(--card); background: var(--fill, none) }
+.time { min-width: 156px; padding: 6px 10px 8px; border-left: 2px solid var(--card); background: var(--fill, none) }
 .time[data-verdict="in_hours"] { --fill: color-mix(in oklab, var(--mark) 7%, var(--card)) }
 .time.date-line { border-left: 2px dashed var(--date-line) }
 .time:not([data-verdict]) { color: var(--muted-foreground) }
 
-.entry { display: flex; gap: 2px; align-items: center; font-size: 1.15rem; font-variant-numeric: tabular-nums }
+.entry { display: flex; gap: 2px; align-items: center }
+
+.anchor { display: grid; flex: none; place-items: center; width: 26px; height: 26px; min-height: 0; padding: 0; border-radius: 50% }
+span.anchor { background: var(--primary); color: var(--primary-foreground) }
+button.anchor { color: var(--muted-foreground); opacity: 0 }
+button.anchor:hover { background: var(--card); color: var(--primary-text) }
+.time:hover button.anchor, .time:focus-within button.anchor { opacity: 1 }
 
 small { display: block; padding-left: 6px; color: var(--muted-foreground); white-space: nowrap }
-.verdict { margin-left: 4px; color: var(--ink); font-weight: 600 }
+small .link { font-size: inherit; font-weight: 600 }
+small > :nth-child(2) { margin-left: 4px }
+.verdict { color: var(--ink); font-weight: 600 }
 .time:not([data-verdict]) .verdict { font-weight: 400 }

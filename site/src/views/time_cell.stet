@@ -1,9 +1,11 @@
 // One office's day and time for one meeting.
 import icons { Icon }
+import ../edits
 import ../rules/board { Meeting }
 import ../rules/office { Office }
 import ../rules/row { Row }
 import ../rules/words
+import ./time_field { TimeField }
 
 pub view TimeCell(meeting: Meeting, current: Row, office: Office, column: Int) {
   live cell = current.cells.get(column)
@@ -21,21 +23,47 @@ pub view TimeCell(meeting: Meeting, current: Row, office: Office, column: Int) {
 
   <td class="time" class.date-line={@crosses_date_line} data-verdict={@cell?.verdict}>
     <div class="entry">
-      <span>
-        if @start is some(reading) { {words.reading_text(reading)} }
-      </span>
-      if @is_anchor { <Icon name={icons.anchor}/> }
+      <TimeField
+        aria-label="{meeting.name} in {office.name}"
+        text={@start.map(words.reading_text) else ""}
+        placeholder="–"
+        on.enter={edits.type_time(meeting, current.day, office, value)}
+      />
+      if @is_anchor {
+        <span
+          class="anchor"
+          role="img"
+          aria-label="Anchor"
+          data-tip="This series keeps {office.name} time"
+        >
+          <Icon name={icons.anchor}/>
+        </span>
+      } else if @cell is not none and not meeting.series.is_rotation() {
+        <button
+          class="plain anchor"
+          aria-label="Anchor {meeting.name} in {office.name}"
+          data-tip="Keep {office.name} time instead"
+          on.click={edits.anchor_in(meeting, current.day, office)}
+        >
+          <Icon name={icons.anchor}/>
+        </button>
+      }
     </div>
     <small>
-      if @start is some(reading) { <span>{words.date_text(reading.day())}</span> }
-      " "
-      <span class="verdict">{note(current, office)}</span>
+      if @start is some(reading) { <span>"{words.date_text(reading.day())} "</span> }
+      if @is_anchor and current.timing is :undecided {
+        <button class="link" on.click={edits.ask_about(meeting, current.day)}>
+          "Choose a time"
+        </button>
+      } else {
+        <span class="verdict">{note(current, office)}</span>
+      }
     </small>
   </td>
 }
 
 fn note(current: Row, office: Office) -> Text {
-  if current.timing is :undecided { return "Needs a choice" }
+  if current.timing is :undecided { return "Not decided" }
   cell = current.cell(office.id) else return "Called off"
   (cell.verdict else return "Not attending").label
 }

@@ -1,0 +1,104 @@
+// What a person can do to the meetings, and the question that the page asks along the way.
+import widgets/toasts
+import ./rules/board { Meeting, MeetingId }
+import ./rules/calendar { Day }
+import ./rules/clock { Reading }
+import ./rules/entry { Context }
+import ./rules/office { Office }
+import ./rules/retime
+import ./rules/series { Pick, Series }
+import ./rules/words
+import ./saved
+import ./shown
+
+// What to do with a time, once it's clear which instant is meant.
+pub type Purpose = move(MeetingId, from: Day) | add(name: Text) | settle(MeetingId)
+
+pub data Request { purpose: Purpose, office: Office, reading: Reading }
+
+// A request that's waiting for a choice, since its office's clock skips or repeats its time.
+pub var question: Request? = none
+
+pub fn type_time(meeting: Meeting, day: Day, office: Office, text: Str) {
+  anchor = saved.board.anchor_of(meeting.series).clock
+  context = retime.context(meeting.series, day, anchor, office.clock, shown.year)
+  reading = read_or_complain(text, context) else return
+  submit(Request { purpose: :move(meeting.id, day), office, reading })
+}
+
+// A new meeting is anchored where its time is typed. Without a day, it takes that office's first
+// working day of the week.
+pub fn type_new_meeting(name: Str, office: Office, text: Str) {
+  days = List.filled_by(7, offset => shown.monday + offset)
+  day = days.first_where(it => office.works_on(it)) else shown.monday
+  context = Context { day, minute: none, week_start: shown.monday, year: shown.year }
+  reading = read_or_complain(text, context) else return
+  submit(Request { purpose: :add(name), office, reading })
+}
+
+fn read_or_complain(text: Str, context: Context) -> Reading? {
+  if text.is_blank() { return none }
+  entry.read_entry(text, context) catch mistake {
+    toasts.show("“{text.trim()}” wasn't used. {mistake.explain()}", kind: :error, duration: 8s)
+    return none
+  }
+}
+
+pub fn ask_about(meeting: Meeting, day: Day) {
+  office = saved.board.anchor_of(meeting.series)
+  submit(Request { purpose: :settle(meeting.id), office, reading: meeting.series.reading_on(day) })
+}
+
+fn submit(request: Request) {
+  if request.office.clock.resolve(request.reading) is :once(_) {
+    carry_out(request, none)
+  } else {
+    @question = request
+  }
+}
+
+pub fn answer(pick: Pick) { carry_out(@question.take() else return, pick) }
+
+pub fn drop_question() { @question = none }
+
+fn carry_out(request: Request, pick: Pick?) {
+  (office, reading) = (request.office, request.reading)
+  match request.purpose {
+    :move(id, from) => {
+      plan = (saved.board.meeting(id) else return).series
+      anchor = saved.board.anchor_of(plan).clock
+      set_series(id, retime.retime(plan, from, anchor, office.clock, reading, pick) else return)
+    }
+    :add(name) => {
+      var plan = Series { anchor: office.id, day: reading.day(), turns: [reading.minute()] }
+      plan.move(plan.day, reading, pick)
+      saved.change(it => it.add_meeting(it.free_name(name), plan))
+      shown.reveal_day(plan, plan.day)
+    }
+    :settle(id) => {
+      made = pick else return
+      change_meeting(id, it => it.series.picks[reading.day()] = made)
+    }
+  }
+}
+
+pub fn anchor_in(meeting: Meeting, day: Day, office: Office) {
+  anchor = saved.board.anchor_of(meeting.series).clock
+  moved = retime.reanchor(meeting.series, day, anchor, office) else return
+  set_series(meeting.id, moved)
+  toasts.show("{meeting.name} now keeps {office.name} time: {words.series_text(moved)}.")
+}
+
+// The table goes on showing the date that was changed, even if that has moved to another week.
+fn set_series(id: MeetingId, plan: Series) {
+  change_meeting(id, it => it.series = plan)
+  shown.reveal_day(plan, plan.day)
+}
+
+pub fn change_meeting(id: MeetingId, make_change: pure fn(edit Meeting)) {
+  saved.change(it => {
+    var meeting: Meeting = copy (it.meeting(id) else return)
+    make_change(edit meeting)
+    it.update_meeting(meeting)
+  })
+}

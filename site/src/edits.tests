@@ -1,0 +1,94 @@
+import test_tabs { css, open_tab }
+import ./steps { enter, notes, times }
+
+with test_tabs
+
+const kickoff: List<Text> = ["Mon 10:00", "Mon 10:00", "Sun 21:00", "Sun 13:00", "Sun 10:00"]
+
+test "a time typed under any city fills in the row, and is saved" {
+  tab = open_tab("/")
+  enter(tab, "Monday kickoff in Los Angeles", "Mon 3pm")
+  tab.reload()
+  expect times(tab, "Monday kickoff")
+    == ["Tue 12:00", "Tue 12:00", "Mon 23:00", "Mon 15:00", "Mon 12:00"]
+  expect notes(tab, 1)[3..] == ["1 Mar In hours", "1 Mar In hours"]
+
+  // The series is still Apia's, so it's Los Angeles that shifts in the summer.
+  tab.type("Week of the year", "26")
+  expect times(tab, "Monday kickoff")
+    == ["Tue 12:00", "Tue 11:00", "Tue 00:00", "Mon 16:00", "Mon 12:00"]
+}
+
+test "the table follows a meeting that's moved into another week" {
+  tab = open_tab("/")
+  enter(tab, "Monday kickoff in London", "9:00")
+  expect tab.is_visible("22 Feb – 28 Feb")
+  expect times(tab, "Monday kickoff")[..3] == ["Sun 22:00", "Sun 22:00", "Sun 09:00"]
+}
+
+test "a mistake, a blank or Escape leaves the row as it was" {
+  tab = open_tab("/")
+  enter(tab, "Monday kickoff in Apia", "Mon 14 Mar 9:00")
+  expect tab.is_visible("“Mon 14 Mar 9:00” wasn't used. 14 Mar 2027 is a Sunday, not a Monday.")
+  enter(tab, "Monday kickoff in Auckland", "")
+  tab.type("Monday kickoff in London", "11")
+  tab.press("escape")
+  tab.click("Today")
+  expect times(tab, "Monday kickoff") == kickoff
+}
+
+test "a new anchor leaves this week alone, and keeps its own time from then on" {
+  tab = open_tab("/")
+  tab.click("Anchor Monday kickoff in Los Angeles")
+  expect times(tab, "Monday kickoff") == kickoff
+  tab.type("Week of the year", "26")
+  expect times(tab, "Monday kickoff")
+    == ["Mon 09:00", "Mon 08:00", "Sun 21:00", "Sun 13:00", "Sun 09:00"]
+}
+
+test "a skipped time prompts a choice, and nothing changes until it's made" {
+  tab = open_tab("/")
+  enter(tab, "Monday kickoff in Los Angeles", "14 Mar 2:30")
+  expect tab.is_visible("There is no 02:30 in Los Angeles on Sun 14 Mar 2027")
+  tab.press("enter")
+  expect times(tab, "Monday kickoff") == kickoff
+
+  enter(tab, "Monday kickoff in Los Angeles", "14 Mar 2:30")
+  expect tab.texts(css(".option li:nth-child(3)")) == ["London Sun 09:30", "London Sun 10:30"]
+  tab.click("03:30, after the change")
+  expect times(tab, "Monday kickoff")
+    == ["Sun 23:30", "Sun 23:30", "Sun 10:30", "Sun 03:30", "Sat 23:30"]
+}
+
+test "a repeated time prompts a choice between two instants" {
+  tab = open_tab("/")
+  for (option, in_apia) in [("The first 01:30", "Sun 13:30"), ("The second 01:30", "Sun 14:30")] {
+    enter(tab, "Monday kickoff in London", "31 Oct 1:30")
+    expect tab.is_visible("01:30 happens twice in London on Sun 31 Oct 2027")
+    tab.click(option)
+    expect times(tab, "Monday kickoff")[..3] == [in_apia, in_apia, "Sun 01:30"]
+  }
+}
+
+test "a recurrence that meets a repeated time shows nobody else a time until it's decided" {
+  tab = open_tab("/")
+  tab.type("Week of the year", "13")
+  expect times(tab, "Server upgrades") == ["", "Sun 02:30", "", "", ""]
+  tab.click("Choose a time")
+  tab.click("The second 02:30")
+  expect times(tab, "Server upgrades")[..3] == ["Sun 03:30", "Sun 02:30", "Sat 15:30"]
+}
+
+test "a time in the last row adds a meeting that's anchored there" {
+  tab = open_tab("/")
+  tab.type("Name of a new meeting", "Budget")
+  enter(tab, "New meeting in London", "Tue")
+  expect tab.count(css(".meeting")) == 5 and tab.value("Name of a new meeting") == "Budget"
+  enter(tab, "New meeting in London", "Tue 8pm")
+  expect times(tab, "Budget") == ["Wed 09:00", "Wed 09:00", "Tue 20:00", "Tue 12:00", "Tue 09:00"]
+  expect tab.is_visible("Anchor Budget in Apia") and not tab.is_visible("Anchor Budget in London")
+
+  enter(tab, "New meeting in Apia", "9")
+  enter(tab, "New meeting in Apia", "10")
+  expect times(tab, "Meeting")[0] == "Mon 09:00" and times(tab, "Meeting 2")[0] == "Mon 10:00"
+}
