@@ -116,3 +116,9 @@ pub fn Clock.jumps(self, year: Int) -> List<Jump> {
     to: @read(instant),
   })
 }
+
+pub fn Jump.day(self) -> Day { @from.day() }
+
+pub fn Jump.direction(self) -> Str {
+  if @to.minutes > @from.minutes { "forward" } else { "back" }
+}

@@ -73,10 +73,9 @@ fn jumps_by_day(offices: [Office], year: Int) -> Map<Day, Text> {
   var described = Map<Day, Text>()
   for office in offices {
     for jump in office.clock.jumps(year) {
-      day = jump.from.day()
-      direction = if jump.to.minutes > jump.from.minutes { "forward" } else { "back" }
+      day = jump.day()
       edit text = described.get_or_insert(day, "{words.day_text(day)}:")
-      text.add(" {office.name} goes {direction}.")
+      text.add(" {office.name} goes {jump.direction()}.")
     }
   }
 

@@ -1,0 +1,94 @@
+// Puts a year of one meeting into sentences.
+import ./board { Board, Meeting }
+import ./calendar { Day }
+import ./clock { Jump }
+import ./drift { Stretch, Trouble, Visit }
+import ./office { Office, Verdict }
+import ./row { Row }
+import ./words
+
+// `day` is the first date that it's about, in the anchor city.
+pub data Finding { verdict: Verdict, day: Day, title: Text, detail: Text }
+
+// Those about the whole series come first, and then the holidays in order of date.
+pub fn findings(board: Board, meeting: Meeting, rows: [Row]) -> List<Finding> {
+  anchor = board.anchor_of(meeting.series)
+  var found = List<Finding>(), holidays = List<Finding>()
+  for office in board.offices {
+    visits = drift.visits(rows, office)
+    for trouble in drift.troubles(visits, office, anchor) {
+      // A rotation leaves working hours by design, so there's no drift to explain.
+      plain = if meeting.series.is_rotation() {
+        Trouble { ..trouble, stretches: [], causes: [] }
+      } else {
+        trouble
+      }
+
+      found.push(describe(plain, visits.size, office, anchor))
+    }
+
+    for visit in visits {
+      holiday = office.holiday_in(office.span(visit.instant, meeting.length)) else continue
+      if visit.verdict != :holiday { continue }
+
+      title = "{holiday.name} in {office.name}"
+      detail = "The meeting on {words.day_text(visit.start.day())} there falls on the holiday."
+      holidays.push(Finding { verdict: :holiday, day: visit.day, title, detail })
+    }
+  }
+
+  found + holidays.sorted_by(it => it.day)
+}
+
+table phrase(verdict: Verdict) -> Str {
+  :weekend => "onto the weekend"
+  :night   => "into the night"
+  :early   => "early"
+  :late    => "late"
+  else     => ""
+}
+
+fn describe(trouble: Trouble, held: Int, office: Office, anchor: Office) -> Finding {
+  first = trouble.visits[0]
+  count = trouble.visits.size
+  how_many = if count == held { "Every meeting" } else { "{count} of {held} meetings" }
+  var detail = "{how_many}, at {times_text(trouble.visits)}"
+  if not trouble.stretches.is_empty() {
+    detail.add(", {words.and_list(trouble.stretches.map(stretch_text))}")
+  }
+
+  detail.add(".")
+  if trouble.verdict == :weekend and first.start.day() != first.day {
+    (planned, actual) = (calendar.weekday_of(first.day), calendar.weekday_of(first.start.day()))
+    detail.add(" {planned.label} in {anchor.name} is {actual.label} there.")
+  }
+
+  for cause in trouble.causes { detail.add(" {jump_text(cause.office, cause.jump)}.") }
+
+  title = if trouble.stretches.is_empty() {
+    "{trouble.verdict.label} in {office.name}"
+  } else {
+    "Drifts {phrase(trouble.verdict)} in {office.name}"
+  }
+
+  Finding { verdict: trouble.verdict, day: first.day, title, detail }
+}
+
+pub fn times_text(visits: [Visit]) -> Text {
+  var times = List<Text>()
+  for visit in visits {
+    text = words.reading_text(visit.start)
+    if not times.has(text) { times.push(text) }
+  }
+
+  times.join(" or ")
+}
+
+fn stretch_text(stretch: Stretch) -> Text {
+  if stretch.first == stretch.last { return "on {words.date_text(stretch.first)}" }
+  "from {words.date_text(stretch.first)} to {words.date_text(stretch.last)}"
+}
+
+fn jump_text(office: Str, jump: Jump) -> Text {
+  "Clocks in {office} go {jump.direction()} on {words.date_text(jump.day())}"
+}

@@ -1,0 +1,47 @@
+import ./helpers { board_with }
+
+fn sentences(board: Board) -> List<Text> {
+  meeting = board.meetings[0]
+  findings(board, meeting, row.rows_in(board, meeting, 2027)).map(it => "{it.title}: {it.detail}")
+}
+
+test "a series that always suits everyone has no findings" {
+  expect sentences(board_with([:tokyo, :singapore], "2027-01-12 11:00")) == []
+}
+
+test "a wrong weekday across the date line is spelled out, and hides that day's holidays" {
+  expect sentences(board_with([:apia, :los_angeles], "2027-01-11 10:00")) == [
+    "Weekend in Los Angeles: Every meeting, at Sun 13:00 or Sun 14:00. Monday in Apia is Sunday there.",
+  ]
+}
+
+test "the weeks between America's change and Europe's are found in spring and in autumn" {
+  expect sentences(board_with([:paris, :toronto], "2027-01-12 22:00"))
+      .filter(it => it.ends_with("Mar."))
+    == [
+      "Drifts late in Toronto: 3 of 52 meetings, at Tue 17:00, from 16 Mar to 23 Mar and on 2 Nov. Clocks in Toronto go forward on 14 Mar.",
+    ]
+}
+
+test "an office that never changes its clocks drifts when the anchor does" {
+  expect sentences(board_with([:los_angeles, :tokyo], "2027-01-12 16:00")) == [
+    "Drifts early in Tokyo: 34 of 52 meetings, at Wed 08:00, from 17 Mar to 3 Nov. Clocks in Los Angeles go forward on 14 Mar.",
+  ]
+}
+
+test "holidays are listed by each office's own date, and don't split a stretch" {
+  expect sentences(board_with([:apia, :los_angeles], "2027-01-12 13:00")) == [
+    "Drifts late in Los Angeles: 32 of 52 meetings, at Mon 17:00, from 15 Mar to 1 Nov. Clocks in Los Angeles go forward on 14 Mar.",
+    "Independence Day in Apia: The meeting on Tue 1 Jun there falls on the holiday.",
+    "Memorial Day in Los Angeles: The meeting on Mon 31 May there falls on the holiday.",
+    "Labor Day in Los Angeles: The meeting on Mon 6 Sep there falls on the holiday.",
+  ]
+}
+
+test "a band lasts for as long as the local time does" {
+  board = board_with([:apia, :los_angeles], "2027-01-11 10:00")
+  rows = row.rows_in(board, board.meetings[0], 2027)
+  expect drift.bands(rows, board.offices[0]).map(it => (it.from, it.until)) == [(0, 52)]
+  expect drift.bands(rows, board.offices[1]).map(it => (it.from, it.until))
+    == [(0, 10), (10, 44), (44, 52)]
+}
