@@ -1,13 +1,31 @@
 // A table of recurring meetings against offices on both sides of the date line.
+import widgets/shortcuts { Command }
 import widgets/toasts
 import widgets/tooltips
 import ./edits
+import ./saved
 import ./views/choice_dialog { ChoiceDialog }
 import ./views/meeting_table { MeetingTable }
+import ./views/toolbar { Toolbar }
 import ./views/week_bar { WeekBar }
 
+type Shortcut = undo | redo
+
 view Page() {
-  <div class="page">
+  var keys = shortcuts.Listener()
+  live commands = [
+    Command { id: Shortcut.undo, label: "Undo", keys: "mod+z" },
+    Command { id: Shortcut.redo, label: "Redo", keys: "mod+shift+z" },
+  ]
+
+  fn press(key: KeyEvent) {
+    match @keys.press(key, @commands) else return {
+      :undo => saved.undo()
+      :redo => saved.redo()
+    }
+  }
+
+  <div class="page" on.keydown={press(event)}>
     <header class="masthead">
       <hgroup>
         <h1>"Date Line " <span>"Meeting Table"</span></h1>
@@ -15,6 +33,7 @@ view Page() {
           "Monday morning in Apia is still Sunday next door. Type a time under any city, and the rest of the row follows."
         </p>
       </hgroup>
+      <Toolbar/>
     </header>
     <main>
       <div class="panel">

@@ -1,0 +1,30 @@
+import test_tabs { open_tab }
+import ./steps { enter, times }
+
+with test_tabs
+
+test "changes are undone and redone one at a time, and an entry that changes nothing isn't one" {
+  tab = open_tab("/")
+  expect tab.is_disabled("Undo")
+  for typed in ["11", "12", "noon"] { enter(tab, "Monday kickoff in Apia", typed) }
+  tab.click("Undo")
+  expect times(tab, "Monday kickoff")[0] == "Mon 11:00"
+  tab.press("ctrl+z")
+  expect times(tab, "Monday kickoff")[0] == "Mon 10:00" and tab.is_disabled("Undo")
+  tab.click("Redo")
+  tab.reload()
+  expect times(tab, "Monday kickoff")[0] == "Mon 11:00"
+}
+
+test "two tabs keep each other's changes, and Undo can't erase the other's" {
+  (first, second) = (open_tab("/"), open_tab("/"))
+  enter(first, "Monday kickoff in Apia", "11")
+  first.type("Shipping desk in Apia", "12")
+  enter(second, "All hands in London", "20")
+  expect first.is_disabled("Undo")
+  first.press("enter")
+  for tab in [first, second] {
+    expect ["Monday kickoff", "Shipping desk", "All hands"].map(name => times(tab, name)[0])
+      == ["Mon 11:00", "Wed 12:00", "Thu 09:00"]
+  }
+}
