@@ -4,7 +4,9 @@ import widgets/toasts
 import widgets/tooltips
 import ./edits
 import ./saved
+import ./shown
 import ./views/choice_dialog { ChoiceDialog }
+import ./views/details { Details }
 import ./views/meeting_table { MeetingTable }
 import ./views/toolbar { Toolbar }
 import ./views/week_bar { WeekBar }
@@ -40,6 +42,7 @@ view Page() {
         <WeekBar/>
         <MeetingTable/>
       </div>
+      if shown.meeting is some(meeting) { <Details meeting={meeting}/> }
     </main>
     if edits.question is some(request) { <ChoiceDialog request={request}/> }
     <toasts.ToastList/>

@@ -4,9 +4,9 @@ import ./rules/board { Meeting, MeetingId }
 import ./rules/calendar { Day }
 import ./rules/clock { Reading }
 import ./rules/entry { Context }
-import ./rules/office { Office }
+import ./rules/office { Office, OfficeId }
 import ./rules/retime
-import ./rules/series { Pick, Series }
+import ./rules/series { Pick, Repeat, Series }
 import ./rules/words
 import ./saved
 import ./shown
@@ -73,6 +73,7 @@ fn carry_out(request: Request, pick: Pick?) {
       var plan = Series { anchor: office.id, day: reading.day(), turns: [reading.minute()] }
       plan.move(plan.day, reading, pick)
       saved.change(it => it.add_meeting(it.free_name(name), plan))
+      if saved.board.meetings.last() is some(added) { shown.select(added.id) }
       shown.reveal_day(plan, plan.day)
     }
     :settle(id) => {
@@ -87,6 +88,28 @@ pub fn anchor_in(meeting: Meeting, day: Day, office: Office) {
   moved = retime.reanchor(meeting.series, day, anchor, office) else return
   set_series(meeting.id, moved)
   toasts.show("{meeting.name} now keeps {office.name} time: {words.series_text(moved)}.")
+}
+
+pub fn rename(id: MeetingId, name: Str) {
+  if not name.is_blank() { change_meeting(id, it => it.name = name.trim()) }
+}
+
+// Every other week is counted from the date that's showing.
+pub fn set_repeat(meeting: Meeting, repeat: Repeat) {
+  day = meeting.series.next_day(shown.monday)
+  change_meeting(meeting.id, it => it.series = Series { ..it.series, repeat, day })
+}
+
+pub fn set_attending(id: MeetingId, office: OfficeId, is_attending: Bool) {
+  change_meeting(id, it => {
+    it.absent.retain(other => other != office)
+    if not is_attending { it.absent.push(office) }
+  })
+}
+
+pub fn remove_meeting(meeting: Meeting) {
+  toasts.show("Deleted {meeting.name}. Undo brings it back.")
+  saved.change(it => it.remove_meeting(meeting.id))
 }
 
 // The table goes on showing the date that was changed, even if that has moved to another week.

@@ -92,3 +92,46 @@ test "a time in the last row adds a meeting that's anchored there" {
   enter(tab, "New meeting in Apia", "10")
   expect times(tab, "Meeting")[0] == "Mon 09:00" and times(tab, "Meeting 2")[0] == "Mon 10:00"
 }
+
+test "a meeting is selected by its name or by any of its cells" {
+  tab = open_tab("/")
+  tab.click("All hands")
+  expect tab.is_visible("Every Wednesday at 14:00, London time")
+  tab.focus("Shipping desk in Apia")
+  expect tab.is_visible("Every Tuesday at 13:00, Los Angeles time")
+    and tab.value("Name") == "Shipping desk"
+}
+
+test "a name that's half typed goes to its own meeting, and a blank one is turned down" {
+  tab = open_tab("/")
+  tab.type("Name", " Kickoff ")
+  tab.click("All hands")
+  enter(tab, "Name", " ")
+  expect tab.texts(css(".meeting .name"))[..3] == ["Kickoff", "Shipping desk", "All hands"]
+  expect tab.value("Name") == "All hands"
+}
+
+test "the length, the repeat and who attends all change the row" {
+  tab = open_tab("/")
+  tab.click("Shipping desk")
+  tab.type("Length", "4 h")
+  tab.click("London attends")
+  tab.click("Pago Pago attends")
+  expect notes(tab, 2)[2..] == ["2 Mar Night", "2 Mar In hours", "2 Mar Not attending"]
+
+  tab.click("Next week")
+  tab.type("Repeats", "Every other Tuesday")
+  expect notes(tab, 2)[3] == "9 Mar In hours"
+  tab.click("Next week")
+  expect notes(tab, 2)[3] == "23 Mar In hours"
+  tab.type("Repeats", "Last Tuesday of the month")
+  expect notes(tab, 2)[3] == "30 Mar In hours"
+}
+
+test "every meeting can be deleted, and brought back" {
+  tab = open_tab("/")
+  for _ in 0..5 { tab.click("Delete meeting") }
+  expect tab.count(css(".meeting")) == 0 and not tab.is_visible("Delete meeting")
+  tab.click("Undo")
+  expect tab.texts(css(".meeting .name")) == ["Server upgrades"]
+}

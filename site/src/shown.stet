@@ -1,10 +1,17 @@
-// Which week and year the page is showing.
+// Which week, year and meeting the page is showing.
 import locale
+import ./rules/board { MeetingId }
 import ./rules/calendar { Day }
 import ./rules/series { Series }
+import ./saved
 
 // Any day of the week that's showing. Its year is the one that's checked.
 pub var day: Day = today()
+
+var chosen: MeetingId? = none
+
+pub live meeting =
+  saved.board.meetings.first_where(it => it.id == @chosen) else saved.board.meetings.first()
 
 pub live monday = calendar.monday_of(@day)
 pub live year = calendar.year_of(@day)
@@ -26,3 +33,5 @@ pub fn go_to(target: Day) { @day = within_years(target) }
 pub fn reveal_day(series: Series, target: Day) {
   if series.next_day(@monday) != target { go_to(target) }
 }
+
+pub fn select(id: MeetingId) { @chosen = id }

@@ -3,7 +3,7 @@ import fields
 import icons { Icon }
 import extra/data_table
 import ../edits
-import ../rules/board { Meeting, MeetingId }
+import ../rules/board { Meeting }
 import ../rules/clock { Reading }
 import ../rules/office { Office }
 import ../rules/row
@@ -56,10 +56,16 @@ view OfficeHeader(office: Office) {
 
 view MeetingRow(meeting: Meeting) {
   live current = row.row_on(saved.board, meeting, meeting.series.next_day(shown.monday))
+  live is_selected = shown.meeting?.id == meeting.id
 
-  <tr class="meeting">
+  <tr
+    class="meeting"
+    class.selected={@is_selected}
+    on.click={shown.select(meeting.id)}
+    on.focusin={shown.select(meeting.id)}
+  >
     <th scope="row">
-      <strong>{meeting.name}</strong>
+      <button class="plain name" aria-pressed={@is_selected}>{meeting.name}</button>
       <small>{words.repeat_text(meeting.series.repeat, meeting.series.weekday())}</small>
     </th>
     for i, office in saved.board.offices {

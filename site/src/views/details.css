@@ -1,0 +1,8 @@
+.details { display: grid; grid-template-columns: minmax(0, 1fr) 270px }
+.report { display: grid; grid-template-columns: minmax(0, 1fr); gap: 14px; align-content: start; padding: 20px 24px 24px }
+h2 { font-size: 1.5rem; overflow-wrap: anywhere }
+
+@media (width < 900px) {
+  .details { grid-template-columns: minmax(0, 1fr) }
+  .report { padding: 16px }
+}
