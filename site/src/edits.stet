@@ -107,6 +107,13 @@ pub fn set_attending(id: MeetingId, office: OfficeId, is_attending: Bool) {
   })
 }
 
+pub fn set_called_off(id: MeetingId, day: Day, is_off: Bool) {
+  change_meeting(id, it => {
+    it.series.called_off.retain(other => other != day)
+    if is_off { it.series.called_off.push(day) }
+  })
+}
+
 pub fn remove_meeting(meeting: Meeting) {
   toasts.show("Deleted {meeting.name}. Undo brings it back.")
   saved.change(it => it.remove_meeting(meeting.id))

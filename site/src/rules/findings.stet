@@ -5,6 +5,7 @@ import ./clock { Jump }
 import ./drift { Stretch, Trouble, Visit }
 import ./office { Office, Verdict }
 import ./row { Row }
+import ./series { Series }
 import ./words
 
 // `day` is the first date that it's about, in the anchor city.
@@ -38,6 +39,24 @@ pub fn findings(board: Board, meeting: Meeting, rows: [Row]) -> List<Finding> {
   }
 
   found + holidays.sorted_by(it => it.day)
+}
+
+// A title and a sentence for a date whose time the anchor's clock skips or repeats.
+pub fn clock_choice(series: Series, anchor: Office, row: Row) -> (Text, Text)? {
+  planned = series.reading_on(row.day)
+  resolution = anchor.clock.resolve(planned)
+  if resolution is :once(_) or row.timing is :called_off { return none }
+
+  time = words.time_text(planned.minute())
+  happens = if resolution is :skipped(_, _) { "is skipped" } else { "happens twice" }
+  detail = match (row.timing, resolution) {
+    (:at(instant), :repeated(earlier, _)) =>
+      "You chose the {if instant == earlier { "first" } else { "second" }} one."
+    (:at(instant), _) => "You chose {words.time_text(anchor.clock.read(instant).minute())} instead."
+    else => "That meeting has no time anywhere else until you choose."
+  }
+
+  ("{time} {happens} in {anchor.name} on {words.day_text(row.day)}", detail)
 }
 
 table phrase(verdict: Verdict) -> Str {

@@ -54,3 +54,10 @@ pub fn Row.cell(self, office: OfficeId) -> read Cell? {
 }
 
 pub fn Cell.is_awkward(self) -> Bool { @verdict is some(verdict) and verdict != :in_hours }
+
+// A word or two on how the meeting stands for an office.
+pub fn Row.status(self, office: OfficeId) -> Text {
+  if @timing is :undecided { return "Not decided" }
+  cell = @cell(office) else return "Called off"
+  (cell.verdict else return "Not attending").label
+}

@@ -11,5 +11,5 @@ th small { display: flex; gap: 4px; align-items: center; color: var(--muted-fore
 .new-meeting th input { width: 100%; font-weight: 400 }
 
 .meeting th { max-width: 260px; cursor: pointer }
-.name { display: block; max-width: 100%; min-height: 0; padding: 0; overflow: hidden; background: none; font-size: 1rem; font-weight: 600; text-overflow: ellipsis; white-space: nowrap }
+.name { display: block; max-width: 100%; min-height: 0; padding: 0; overflow: hidden; background: none; color: var(--foreground); font-size: 1rem; font-weight: 600; text-overflow: ellipsis; white-space: nowrap }
 .selected th { background: var(--selected); box-shadow: inset 4px 0 var(--primary) }

@@ -59,6 +59,7 @@ view MeetingRow(meeting: Meeting) {
   live is_selected = shown.meeting?.id == meeting.id
 
   <tr
+    id="row-{Int(meeting.id)}"
     class="meeting"
     class.selected={@is_selected}
     on.click={shown.select(meeting.id)}

@@ -56,14 +56,8 @@ pub view TimeCell(meeting: Meeting, current: Row, office: Office, column: Int) {
           "Choose a time"
         </button>
       } else {
-        <span class="verdict">{note(current, office)}</span>
+        <span class="verdict">{current.status(office.id)}</span>
       }
     </small>
   </td>
-}
-
-fn note(current: Row, office: Office) -> Text {
-  if current.timing is :undecided { return "Not decided" }
-  cell = current.cell(office.id) else return "Called off"
-  (cell.verdict else return "Not attending").label
 }

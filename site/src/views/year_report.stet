@@ -1,0 +1,102 @@
+// What checking every recurrence of a meeting has found, and what can be done about each thing.
+import ../edits
+import ../rules/board { Meeting }
+import ../rules/findings { Finding }
+import ../rules/office { Verdict }
+import ../rules/row { Row }
+import ../rules/words
+import ../saved
+import ../shown
+import ./year_strip { YearStrip }
+
+pub view YearReport(meeting: Meeting, rows: List<Row>) {
+  live found = findings.findings(saved.board, meeting, rows)
+
+  <YearStrip meeting={meeting} rows={rows}/>
+  <ul class="findings" tabindex="-1">
+    for row in rows { <ClockChoice meeting={meeting} row={row}/> }
+    for i, finding in @found key i { <FindingItem meeting={meeting} finding={finding}/> }
+    for row in rows if row.timing is :called_off {
+      date = words.day_text(row.day)
+      <Item
+        verdict={none}
+        title="Called off"
+        detail="There's no meeting on {date} in {saved.board.anchor_of(meeting.series).name}."
+      >
+        <button
+          class="small"
+          aria-label="Hold it on {date}"
+          on.click={edits.set_called_off(meeting.id, row.day, false)}
+        >
+          "Hold it"
+        </button>
+      </Item>
+    }
+    if @found.is_empty() and rows.all(row => row.timing is not :undecided) {
+      <Item
+        verdict={:in_hours}
+        title="All clear"
+        detail="Every meeting in {shown.year} is within the working hours of all who attend."
+      />
+    }
+  </ul>
+}
+
+// Draws nothing unless the anchor's clock skips or repeats that date's time.
+view ClockChoice(meeting: Meeting, row: Row) {
+  live anchor = saved.board.anchor_of(meeting.series)
+
+  choice = findings.clock_choice(meeting.series, @anchor, row) else return
+  date = words.day_text(row.day)
+
+  <Item verdict={none} title={choice.0} detail={choice.1}>
+    if row.timing is :undecided {
+      <button
+        class="small primary"
+        aria-label="Choose for {date}"
+        on.click={edits.ask_about(meeting, row.day)}
+      >
+        "Choose"
+      </button>
+    } else {
+      <button
+        class="small"
+        aria-label="Change the choice for {date}"
+        on.click={edits.ask_about(meeting, row.day)}
+      >
+        "Change"
+      </button>
+    }
+  </Item>
+}
+
+view FindingItem(meeting: Meeting, finding: Finding) {
+  <Item verdict={finding.verdict} title={finding.title} detail={finding.detail}>
+    if finding.verdict == :holiday {
+      <button
+        class="small"
+        aria-label="Call it off for {finding.title}"
+        on.click={edits.set_called_off(meeting.id, finding.day, true)}
+      >
+        "Call it off"
+      </button>
+    }
+    <button
+      class="small ghost"
+      aria-label="Show the week: {finding.title}"
+      on.click={
+        shown.go_to(finding.day)
+        Window.scroll_into_view("row-{Int(meeting.id)}")
+      }
+    >
+      "Show the week"
+    </button>
+  </Item>
+}
+
+view Item(verdict: Verdict?, title: Text, detail: Text, children: view()) {
+  <li data-verdict={verdict}>
+    <p><strong>{title}</strong> " " <span>{detail}</span></p>
+    children()
+  </li>
+}

@@ -1,0 +1,32 @@
+.strip { display: grid; grid-template-columns: fit-content(8rem) minmax(520px, 1fr); gap: 6px 14px; align-items: end; padding: 0 3px 3px 0; overflow-x: auto }
+.strip > strong { padding-bottom: 1px; overflow: hidden; font-weight: 600; text-overflow: ellipsis; white-space: nowrap }
+
+.line { display: grid; grid-template-columns: repeat(var(--meetings), minmax(0, 1fr)); gap: 1px 2px }
+.months { color: var(--muted-foreground); font-size: 0.75rem; letter-spacing: 0.03em; text-transform: uppercase }
+
+/* A band that's too narrow drops its weekday, and then its time, rather than cut either short. */
+.band {
+  grid-row: 1;
+  container-type: inline-size;
+  height: 17px;
+  padding-left: 3px;
+  border-left: 1px solid var(--input);
+  color: var(--muted-foreground);
+  font-size: 0.75rem;
+  font-variant-numeric: tabular-nums;
+  line-height: 17px;
+  white-space: nowrap;
+}
+@container (width < 60px) { .weekday { display: none } }
+@container (width < 27px) { .band > span { display: none } }
+
+.square { grid-row: 2; min-width: 0; height: 22px; min-height: 0; padding: 0; border-radius: 3px; background: var(--mark, none) }
+.square[data-verdict="in_hours"], .legend [data-verdict="in_hours"]::before { background: color-mix(in oklab, var(--mark) 45%, var(--card)) }
+.square:not([data-verdict]) { border: 1px dashed var(--input) }
+.square.undecided::before { content: "?"; display: block; font-size: 0.8rem; font-weight: 700; text-align: center }
+.square:hover { filter: brightness(0.88) }
+.square.current { z-index: 1; outline: 2px solid var(--foreground); outline-offset: 0 }
+
+.legend { display: flex; flex-wrap: wrap; gap: 4px 16px; justify-content: end; margin: 0; padding: 0; list-style: none }
+.legend li { display: flex; gap: 6px; align-items: center; margin: 0; color: var(--muted-foreground); font-size: 0.8rem }
+.legend li::before { content: ""; width: 11px; height: 11px; border-radius: 3px; background: var(--mark) }

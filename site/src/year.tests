@@ -1,0 +1,84 @@
+import test_tabs { BrowserTab, css, open_tab }
+import ./steps { enter, notes, times }
+
+with test_tabs
+
+fn in_line(office: Str, selector: Str) -> Text {
+  css("[aria-label='The year in {office}'] {selector}")
+}
+
+fn findings(tab: BrowserTab) -> List<Text> { tab.texts(css(".findings p")) }
+
+test "the kickoff is on Sunday all year across the date line" {
+  tab = open_tab("/")
+  expect findings(tab) == [
+    "Weekend in Los Angeles Every meeting, at Sun 13:00 or Sun 14:00. Monday in Apia is Sunday there.",
+    "Weekend in Pago Pago Every meeting, at Sun 10:00. Monday in Apia is Sunday there.",
+    "King's Birthday in Auckland The meeting on Mon 7 Jun there falls on the holiday.",
+    "Labour Day in Auckland The meeting on Mon 25 Oct there falls on the holiday.",
+  ]
+
+  expect tab.count(in_line("Pago Pago", "[data-verdict=weekend]")) == 52
+  expect tab.count(in_line("London", ".square")) == 0
+}
+
+test "the picture and the findings agree on when the shipping desk drifts" {
+  tab = open_tab("/")
+  tab.click("Shipping desk")
+  expect findings(tab) == [
+    "Drifts early in Auckland 25 of 52 meetings, at Wed 08:00, from 7 Apr to 22 Sep. Clocks in Auckland go back on 4 Apr.",
+  ]
+
+  // The second band is three weeks wide, which leaves no room for its weekday.
+  expect tab.texts(in_line("Auckland", ".band"))
+    == ["Wed 10:00", "09:00", "Wed 08:00", "Wed 09:00", "Wed 10:00"]
+  expect tab.attribute(in_line("Auckland", ".band:nth-child(3)"), "style")?.contains("14 / 39")
+    == true
+  expect tab.count(in_line("Auckland", "[data-verdict=early]")) == 25
+
+  tab.click("Show the week: Drifts early in Auckland")
+  expect notes(tab, 2)[1] == "7 Apr Early"
+  tab.click("Auckland, Wed 29 Sep 09:00: In hours")
+  expect notes(tab, 2)[1] == "29 Sep In hours"
+  expect tab.name_of(in_line("Apia", ".current")) == "Apia, Wed 29 Sep 09:00: In hours"
+
+  enter(tab, "Shipping desk in Los Angeles", "14")
+  expect tab.texts(css(".findings strong")) == ["All clear"]
+}
+
+test "a meeting on a holiday can be called off, and held after all" {
+  tab = open_tab("/")
+  tab.click("Show the week: King's Birthday in Auckland")
+  expect notes(tab, 1)[1] == "7 Jun Holiday"
+  tab.click("Call it off for King's Birthday in Auckland")
+  expect times(tab, "Monday kickoff") == ["Mon 10:00", "", "", "", ""]
+  expect findings(tab)[3] == "Called off There's no meeting on Mon 7 Jun in Apia."
+  tab.click("Hold it on Mon 7 Jun")
+  expect notes(tab, 1)[1] == "7 Jun Holiday"
+}
+
+test "the year lists a repeated time to choose, and the choice can be changed" {
+  tab = open_tab("/")
+  tab.click("Server upgrades")
+  title = "02:30 happens twice in Auckland on Sun 4 Apr"
+  expect findings(tab)[0] == "{title} That meeting has no time anywhere else until you choose."
+  tab.click("Choose for Sun 4 Apr")
+  tab.click("The first 02:30")
+  expect findings(tab)[0] == "{title} You chose the first one."
+  tab.click("Change the choice for Sun 4 Apr")
+  tab.click("The second 02:30")
+  expect tab.is_visible("London, Sat 3 Apr 15:30: Weekend")
+
+  tab.type("Repeats", "Last Sunday of the month")
+  tab.click("Choose for Sun 26 Sep")
+  tab.click("01:30, before the change")
+  expect findings(tab)[0] == "02:30 is skipped in Auckland on Sun 26 Sep You chose 01:30 instead."
+}
+
+test "another year is checked afresh" {
+  tab = open_tab("/")
+  tab.type("Year", "2029")
+  expect tab.count(in_line("Apia", ".square")) == 53
+  expect findings(tab)
+    .has("New Year's Day in Apia The meeting on Mon 1 Jan there falls on the holiday.")
+}
