@@ -32,6 +32,7 @@ pub fn visits(rows: [Row], office: Office) -> List<Visit> {
 // Holidays aren't troubles, since each is a matter of one date. Nor does one interrupt a stretch.
 pub fn troubles(all_visits: [Visit], office: Office, anchor: Office) -> List<Trouble> {
   usual = all_visits.filter(it => it.verdict != :holiday)
+  clocks: List<Office> = if office.id == anchor.id { [office] } else { [anchor, office] }
   var found = List<Trouble>()
   for verdict in [Verdict.weekend, :night, :early, :late] {
     matching = usual.filter(it => it.verdict == verdict)
@@ -40,11 +41,7 @@ pub fn troubles(all_visits: [Visit], office: Office, anchor: Office) -> List<Tro
     found.push(Trouble {
       verdict,
       stretches: if matching.size < usual.size { stretches(usual, verdict) } else { [] },
-      causes: causes(
-        usual,
-        verdict,
-        if office.id == anchor.id { [office] } else { [anchor, office] },
-      ),
+      causes: causes(usual, verdict, clocks),
       visits: matching,
     })
   }
@@ -68,7 +65,7 @@ fn stretches(usual: [Visit], verdict: Verdict) -> List<Stretch> {
   found
 }
 
-fn causes(usual: [Visit], verdict: Verdict, offices: List<Office>) -> List<Cause> {
+fn causes(usual: [Visit], verdict: Verdict, offices: [Office]) -> List<Cause> {
   for i in 1..usual.size {
     (before, after) = (usual[i - 1], usual[i])
     if before.verdict == verdict or after.verdict != verdict { continue }

@@ -1,0 +1,33 @@
+// Proposes fairer times for a meeting. The search only suggests, and the ledger decides.
+import ./board { Board, Meeting }
+import ./fairness { Ledger }
+import ./search
+import ./series { Series }
+
+pub data Proposal { series: Series, ledger: Ledger }
+
+// The best plan that's found for each number of turns, leaving out any that's no fairer than now.
+pub fn proposals(board: Board, meeting: Meeting, year: Int) -> List<Proposal> {
+  // The figures that come with a proposal are what accepting it would give, and they're fairer.
+  claim every proposal in result {
+    proposal.ledger == fairness.ledger(board, meeting, proposal.series, year)
+      and proposal.ledger.is_fairer_than(fairness.ledger(board, meeting, meeting.series, year))
+  }
+
+  now = fairness.ledger(board, meeting, meeting.series, year)
+  search.suggestions(board, meeting, year)
+    .map(series => Proposal { series, ledger: fairness.ledger(board, meeting, series, year) })
+    .filter(proposal => proposal.ledger.is_fairer_than(now))
+}
+
+// The position of the rotation that's easiest on its worst-off office, or else of the single time.
+pub fn recommended(choices: [Proposal]) -> Int {
+  var best = 0
+  for i, choice in choices {
+    leader = choices[best].ledger
+    is_easier = choice.ledger.worst() * leader.held < leader.worst() * choice.ledger.held
+    if is_easier or not choices[best].series.is_rotation() { best = i }
+  }
+
+  best
+}

@@ -1,0 +1,90 @@
+import ./calendar { Minute }
+import ./cities { City }
+import ./clock { Clock }
+import ./helpers { board_with }
+import ./office { Office }
+import ./words
+
+fn texts(board: Board) -> List<Text> {
+  proposals(board, board.meetings[0], 2027).map(it => words.series_text(it.series))
+}
+
+test "a ledger adds up each attending office's strain, and leaves out dates that are called off" {
+  board = board_with([:tokyo, :dubai, :honolulu], "2027-01-11 10:00")
+  meeting = board.meetings[0]
+  series = Series { ..meeting.series, called_off: [meeting.series.day] }
+
+  // It's 05:00 in Dubai, which is two hours of night and two more before work, and Sunday in
+  // Honolulu.
+  ledger = fairness.ledger(board, meeting, series, 2027)
+  expect ledger.held == 51
+  expect ledger.shares.map(it => (it.strain, it.weekends))
+    == [(0, 0), (51 * 8 * 60, 0), (51 * 24 * 60, 51)]
+  expect fairness.ledger(
+    board,
+    Meeting { ..meeting, absent: [ledger.shares[2].office] },
+    series,
+    2027,
+  ).worst() == 51 * 8 * 60
+}
+
+test "nothing is proposed for a meeting that suits everyone, or that nobody attends" {
+  board = board_with([:tokyo, :singapore], "2027-01-12 11:00")
+  expect texts(board) == []
+  expect proposals(
+    board,
+    Meeting { ..board.meetings[0], absent: board.offices.map(it => it.id) },
+    2027,
+  ) == []
+}
+
+test "a wrong weekday is mended by the nearest day and time that suit everyone" {
+  expect texts(board_with([:apia, :pago_pago], "2027-01-11 10:00")) == ["Every Tuesday at 10:00"]
+  expect texts(board_with([:pago_pago, :apia], "2027-01-15 18:00")) == ["Every Thursday at 16:00"]
+}
+
+test "three offices a third of a day apart end up with the same strain" {
+  var board = board_with([:lagos, :tokyo, :los_angeles], "2027-01-13 12:00")
+  board.update_office(Office { ..board.offices[2], clock: Clock { standard: -7 * 60 } })
+  choices = proposals(board, board.meetings[0], 2027)
+  chosen = choices[recommended(choices)]
+  strains = chosen.ledger.shares.map(it => it.strain)
+  expect chosen.series.turns.size == 3
+
+  // 52 meetings don't divide by three, so one turn comes round once more than the others.
+  expect (strains.max() else 0) - (strains.min() else 0) <= 6 * 60
+}
+
+test "no pair of times is easier on the worst-off office than the pair that's proposed" {
+  board = board_with([:tokyo, :lagos, :sao_paulo], "2027-01-13 12:00")
+  meeting = board.meetings[0]
+  proposed = proposals(board, meeting, 2027).first_where(it => it.series.turns.size == 2)
+    else panic("no pair")
+  for first in 0..48 {
+    for second in first + 6..min(48, first + 43) {
+      series = Series { ..meeting.series, turns: [first * 30, second * 30] }
+      expect fairness.ledger(board, meeting, series, 2027).worst() >= proposed.ledger.worst()
+    }
+  }
+}
+
+test "a proposal keeps the anchor and the repeat, and never needs a choice" (
+  a: City,
+  b: City,
+  c: City,
+  minute: Minute,
+  weekday: calendar.Weekday,
+  week: calendar.Week,
+) {
+  board = board_with([a, b, c], "2027-01-{11 + Int(weekday)} {words.time_text(minute)}")
+  meeting = Meeting {
+    ..board.meetings[0],
+    series: Series { ..board.meetings[0].series, repeat: :monthly(week) },
+  }
+
+  for proposal in proposals(board, meeting, 2027) {
+    expect proposal.series.anchor == meeting.series.anchor
+      and proposal.series.repeat == :monthly(week)
+    expect proposal.ledger.held == 12
+  }
+}

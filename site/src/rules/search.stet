@@ -1,0 +1,109 @@
+// Looks for the times, on the anchor's half hours, that leave the worst-off office the least
+// strain.
+import ./board { Board, Meeting }
+import ./calendar { Minute, minutes_per_day }
+import ./fairness
+import ./series { Series, max_turns }
+import ./clock
+
+const step = 30
+
+// Turns that are closer than this would hurt the same offices, and be a rotation only in name.
+const least_gap = 3 * 60
+
+// A time, and each attending office's strain if it were used for the whole year.
+data Slot { minute: Minute, strains: List<Int> }
+
+// `score` is the worst-off office's strain and then everyone's together, so less is better.
+data Mix { minutes: List<Minute>, score: (Int, Int) }
+
+// One series for each number of turns. If one time suits everyone, then it's the only suggestion.
+pub fn suggestions(board: Board, meeting: Meeting, year: Int) -> List<Series> {
+  plans =
+    weekdays_to_try(board, meeting, year).map(plan => (plan, slots(board, meeting, plan, year)))
+  var found = List<Series>()
+  for count in 1..=max_turns {
+    mixes = plans.filter_map(((plan, choices)) => (plan, try best_mix(choices, count)))
+    (plan, mix) = mixes.first() else break
+
+    // Changing the weekday has to be worth more than a few odd dates.
+    (chosen, best) =
+      mixes.first_where(((_, other)) => other.score.0 * 10 < mix.score.0 * 9) else (plan, mix)
+    found.push(Series { ..chosen, turns: best.minutes.sorted() })
+    if best.score.0 == 0 { break }
+  }
+
+  found
+}
+
+// The series on its own weekday, and also on the nearest that's clearer of everyone's weekends.
+fn weekdays_to_try(board: Board, meeting: Meeting, year: Int) -> List<Series> {
+  first = meeting.series.next_day(calendar.year_start(year))
+  plans = [0, 1, -1, 2, -2, 3, -3].map(shift => Series {
+    ..meeting.series,
+    day: first + shift,
+    picks: Map(),
+  })
+
+  clearest = plans.min_by(plan => weekend_clashes(board, meeting, plan.day)) else never
+  if clearest.day == first { [clearest] } else { [plans[0], clearest] }
+}
+
+fn weekend_clashes(board: Board, meeting: Meeting, day: Int) -> Int {
+  offset = board.anchor_of(meeting.series).clock.standard
+  midnight = clock.Instant { minutes: day * minutes_per_day - offset }
+  starts = List.filled_by(24, hour => midnight.plus(hour * 60))
+  fairness.attendees(board, meeting)
+    .sum(office => starts.count(start => office.is_weekend(office.span(start, meeting.length))))
+}
+
+// The times nearest to the present one come first, so that they win any tie. A time that would
+// ever be skipped or repeated is left out.
+fn slots(board: Board, meeting: Meeting, plan: Series, year: Int) -> List<Slot> {
+  var found = List<Slot>(), series = copy plan
+  for minute in 0..minutes_per_day by step {
+    series.turns = [minute]
+    ledger = fairness.ledger(board, meeting, series, year)
+    if ledger.undecided == 0 {
+      found.push(Slot { minute, strains: ledger.shares.map(it => it.strain) })
+    }
+  }
+
+  found.sorted_by(slot => distance(slot.minute, meeting.series.turns[0]))
+}
+
+// How far apart two times are, the short way round the clock.
+fn distance(a: Minute, b: Minute) -> Int { min((a - b).abs(), minutes_per_day - (a - b).abs()) }
+
+fn best_mix(choices: [Slot], count: Int) -> Mix? {
+  var best: Mix? = none, minutes = List<Minute>()
+  nothing = List.filled((try choices.first()).strains.size, 0)
+  extend(choices, count, edit minutes, nothing, edit best)
+  best
+}
+
+// Tries every way to bring `minutes` up to `count` turns. Strain only grows, so it gives up on a
+// mix as soon as that's no better than the best.
+fn extend(
+  choices: [Slot],
+  count: Int,
+  edit minutes: List<Minute>,
+  strains: [Int],
+  edit best: Mix?,
+) {
+  score = (strains.max() else 0, strains.sum())
+  if best is some(leader) and leader.score <= score { return }
+  if minutes.size == count {
+    best = Mix { minutes, score }
+    return
+  }
+
+  for i, slot in choices {
+    if minutes.any(taken => distance(taken, slot.minute) < least_gap) { continue }
+
+    added = List.filled_by(strains.size, office => strains[office] + slot.strains[office])
+    minutes.push(slot.minute)
+    extend(choices[i + 1..], count, edit minutes, added, edit best)
+    _ = minutes.pop()
+  }
+}
