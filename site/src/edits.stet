@@ -1,7 +1,7 @@
 // What a person can do to the meetings, and the question that the page asks along the way.
 import widgets/toasts
 import ./rules/board { Meeting, MeetingId }
-import ./rules/calendar { Day }
+import ./rules/calendar { Day, Minute }
 import ./rules/clock { Reading }
 import ./rules/entry { Context }
 import ./rules/office { Office, OfficeId }
@@ -67,7 +67,12 @@ fn carry_out(request: Request, pick: Pick?) {
     :move(id, from) => {
       plan = (saved.board.meeting(id) else return).series
       anchor = saved.board.anchor_of(plan).clock
-      set_series(id, retime.retime(plan, from, anchor, office.clock, reading, pick) else return)
+      moved = retime.retime(plan, from, anchor, office.clock, reading, pick) else return
+      if plan.is_rotation() and moved.weekday() != plan.weekday() {
+        toasts.show("A rotation keeps to one weekday, so every turn is now on {moved.weekday().label} in the anchor city.")
+      }
+
+      set_series(id, moved)
     }
     :add(name) => {
       var plan = Series { anchor: office.id, day: reading.day(), turns: [reading.minute()] }
@@ -105,6 +110,15 @@ pub fn set_attending(id: MeetingId, office: OfficeId, is_attending: Bool) {
     it.absent.retain(other => other != office)
     if not is_attending { it.absent.push(office) }
   })
+}
+
+pub fn accept(id: MeetingId, plan: Series) {
+  change_meeting(id, it => it.series = plan)
+  toasts.show("It now meets at the proposed times. Undo takes that back.", kind: :success)
+}
+
+pub fn end_rotation(id: MeetingId, kept: Minute) {
+  change_meeting(id, it => it.series = Series { ..it.series, turns: [kept], picks: Map() })
 }
 
 pub fn set_called_off(id: MeetingId, day: Day, is_off: Bool) {

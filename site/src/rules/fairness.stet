@@ -44,6 +44,11 @@ pub fn Ledger.worst(self) -> Int {
   @shares.map(share => share.strain).max() else 0
 }
 
+// An average that's rounded up, so that no strain is shown as none.
+pub fn Ledger.per_meeting(self, strain: Int) -> Int {
+  if @held == 0 { 0 } else { strain.ceil_div(@held) }
+}
+
 // Plans are compared by the meeting and not by the year, so that one can't win by having 52
 // meetings where the other has 53.
 pub fn Ledger.is_fairer_than(self, other: Ledger) -> Bool {

@@ -103,6 +103,16 @@ pub fn times_text(visits: [Visit]) -> Text {
   times.join(" or ")
 }
 
+// Counts an office's awkward calls, as in "17 early, 18 late".
+pub fn tally_text(visits: [Visit]) -> Text {
+  [Verdict.early, :late, :night, :weekend]
+    .filter_map(verdict => {
+      count = visits.count(it => it.verdict == verdict)
+      if count == 0 { none } else { "{count} {verdict.name}" }
+    })
+    .join(", ")
+}
+
 fn stretch_text(stretch: Stretch) -> Text {
   if stretch.first == stretch.last { return "on {words.date_text(stretch.first)}" }
   "from {words.date_text(stretch.first)} to {words.date_text(stretch.last)}"

@@ -73,6 +73,15 @@ pub fn Series.next_day(self, from: Day) -> Day {
   day
 }
 
+pub fn Series.next_days(self, from: Day, count: Int) -> List<Day> {
+  var days = List<Day>()
+  for _ in 0..count {
+    days.push(@next_day(days.last().map(day => day + 1) else from))
+  }
+
+  days
+}
+
 pub fn Series.turn_on(self, day: Day) -> Int {
   meetings_since = match @repeat {
     :weekly => (day - @day).floor_div(7)

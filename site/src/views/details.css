@@ -1,5 +1,6 @@
-.details { display: grid; grid-template-columns: minmax(0, 1fr) 270px }
+.details { display: grid; grid-template-columns: minmax(0, 1fr) 270px; outline: none }
 .report { display: grid; grid-template-columns: minmax(0, 1fr); gap: 14px; align-content: start; padding: 20px 24px 24px }
+.contents { display: grid; grid-template-columns: minmax(0, 1fr); gap: 14px; padding: 0 }
 h2 { font-size: 1.5rem; overflow-wrap: anywhere }
 
 @media (width < 900px) {

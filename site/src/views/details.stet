@@ -1,23 +1,55 @@
 // All about the meeting that's selected in the table.
+import widgets/tabs
+import ../edits
 import ../rules/board { Meeting }
+import ../rules/series { Series }
 import ../rules/words
 import ../saved
 import ../shown
 import ./meeting_settings { MeetingSettings }
+import ./rotation_report { RotationReport }
 import ./year_report { YearReport }
 import ../rules/row
 
+table Report | title: Str {
+  year       | "Through the year"
+  rotation   | "Fair rotation"
+}
+
 pub view Details(meeting: Meeting) {
+  var report = Report.year
+
   live anchor = saved.board.anchor_of(meeting.series).name
   live rows = row.rows_in(saved.board, meeting, shown.year)
 
-  <section class="panel details" id="details" aria-label="Selected meeting">
+  // The year's picture shows what the new times do.
+  fn accept(plan: Series) {
+    edits.accept(meeting.id, plan)
+    @report = :year
+    Window.focus("details")
+  }
+
+  <section tabindex="-1" class="panel details" id="details" aria-label="Selected meeting">
     <div class="report">
       <hgroup>
         <h2>{meeting.name}</h2>
         <p>"{words.series_text(meeting.series)}, {@anchor} time"</p>
       </hgroup>
-      <YearReport meeting={meeting} rows={@rows}/>
+      <tabs.Tabs
+        id="reports"
+        aria-label="Reports"
+        items={Report.all}
+        selected={@report}
+        on.select={@report = value}
+      >
+        view label(tab) { {tab.title} }
+      </tabs.Tabs>
+      <tabs.Panel id="reports" class="contents">
+        match @report {
+          :year => <YearReport meeting={meeting} rows={@rows}/>
+          :rotation => <RotationReport meeting={meeting} key={meeting.id} on.accept={accept(value)}/>
+        }
+      </tabs.Panel>
     </div>
     <MeetingSettings meeting={meeting} key={meeting.id}/>
   </section>

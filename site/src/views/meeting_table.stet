@@ -67,7 +67,12 @@ view MeetingRow(meeting: Meeting) {
   >
     <th scope="row">
       <button class="plain name" aria-pressed={@is_selected}>{meeting.name}</button>
-      <small>{words.repeat_text(meeting.series.repeat, meeting.series.weekday())}</small>
+      <small>
+        {words.repeat_text(
+          meeting.series.repeat,
+          meeting.series.weekday(),
+        )} if meeting.series.is_rotation() { ", in {meeting.series.turns.size} turns" }
+      </small>
     </th>
     for i, office in saved.board.offices {
       <TimeCell meeting={meeting} current={@current} office={office} column={i}/>

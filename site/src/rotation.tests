@@ -1,0 +1,87 @@
+import test_tabs { BrowserTab, css, open_tab }
+import ./steps { enter, times }
+
+with test_tabs
+
+fn open_rotation(meeting: Str) -> BrowserTab {
+  tab = open_tab("/")
+  tab.click(meeting)
+  tab.click("Fair rotation")
+  tab
+}
+
+// Returns All hands' time in London for this week and the next three.
+fn next_four(tab: BrowserTab) -> List<Text> {
+  tab.click("Today")
+  List.filled_by(4, _ => {
+    time = times(tab, "All hands")[2]
+    tab.click("Next week")
+    time
+  })
+}
+
+test "the chart has each office's strain, now and as proposed" {
+  tab = open_rotation("All hands")
+
+  // Apia has 21 calls at 03:00, which are 14 hours each, and 31 at 02:00, which are 17.
+  expect tab.texts(css("dd .now"))[0] == "Now: 15 h 48 min 52 night"
+  expect tab.texts(css("dd .now"))[2] == "Now: None"
+
+  // London would have 18 calls at 07:00, 17 at 18:00 and 17 at 21:00, of 2, 2 and 5 hours.
+  expect tab.is_visible("Every Wednesday at 07:00, 18:00 and 21:00 in turn, London time")
+  expect tab.texts(css("dd .proposed"))[2] == "Proposed: 2 h 59 min 18 early, 34 late"
+  expect tab.texts(css(".turn:nth-child(2) div")) == [
+    "Apia Wed 20:00",
+    "Auckland Wed 20:00",
+    "London Wed 07:00",
+    "Los Angeles Tue 23:00",
+    "Pago Pago Tue 20:00",
+  ]
+
+  tab.click("One time")
+  expect tab.texts(css("dd .proposed"))[2] == "Proposed: 3 h 52 late"
+  bar = tab.bounding_box(css("dd:nth-of-type(3) .proposed i")).width - 2.0
+  longest = tab.bounding_box(css("dd:nth-of-type(1) .now i")).width - 2.0
+  expect (bar / longest - 180.0 / 948.0).abs() < 0.01
+}
+
+test "a rotation that's accepted takes its turns week by week, until it's ended" {
+  tab = open_rotation("All hands")
+  tab.click("Use this rotation")
+  expect tab.is_visible("Every Wednesday, in 3 turns") and tab.is_visible(css(".strip"))
+  expect next_four(tab) == ["Wed 21:00", "Wed 07:00", "Wed 18:00", "Wed 21:00"]
+
+  enter(tab, "All hands in London", "7:30")
+  expect next_four(tab) == ["Wed 21:00", "Wed 07:30", "Wed 18:00", "Wed 21:00"]
+
+  tab.click("Fair rotation")
+  tab.click("End the rotation, and keep 07:30")
+  expect next_four(tab).all(time => time == "Wed 07:30")
+}
+
+test "the page says so when one turn takes the others to another weekday" {
+  tab = open_rotation("All hands")
+  tab.click("Use this rotation")
+  enter(tab, "All hands in Apia", "14:00")
+  expect tab.has_text(css(".toasts"), "every turn is now on Thursday")
+  expect next_four(tab)[..2] == ["Thu 01:00", "Thu 07:00"]
+}
+
+test "a wrong weekday needs only a new day, after which there's nothing to share" {
+  tab = open_rotation("Monday kickoff")
+  expect tab.texts(css(".plan")) == ["One time Suits everyone"]
+  tab.click("Use this time")
+  expect times(tab, "Monday kickoff")
+    == ["Tue 10:00", "Tue 10:00", "Mon 21:00", "Mon 13:00", "Mon 10:00"]
+  tab.click("Fair rotation")
+  expect tab.has_text(css(".contents"), "There's nothing to share out.")
+}
+
+test "the proposal follows who attends, down to nobody" {
+  tab = open_rotation("Server upgrades")
+  expect tab.texts(css("dt")) == ["Auckland", "London"]
+  tab.click("London attends")
+  expect tab.is_visible("First Monday of the month at 09:00, Auckland time")
+  tab.click("Auckland attends")
+  expect tab.texts(css("dt")) == [] and not tab.is_visible("Use this time")
+}
