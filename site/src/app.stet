@@ -1,13 +1,16 @@
 // A table of recurring meetings against offices on both sides of the date line.
+import widgets/dialog
 import widgets/shortcuts { Command }
 import widgets/toasts
 import widgets/tooltips
 import ./edits
+import ./offices
 import ./saved
 import ./shown
 import ./views/choice_dialog { ChoiceDialog }
 import ./views/details { Details }
 import ./views/meeting_table { MeetingTable }
+import ./views/office_sheet { OfficeSheet }
 import ./views/toolbar { Toolbar }
 import ./views/week_bar { WeekBar }
 
@@ -45,6 +48,8 @@ view Page() {
       if shown.meeting is some(meeting) { <Details meeting={meeting}/> }
     </main>
     if edits.question is some(request) { <ChoiceDialog request={request}/> }
+    if offices.editing is some(office) { <OfficeSheet office={office} key={office.id}/> }
+    <dialog.ConfirmDialog/>
     <toasts.ToastList/>
     <tooltips.Tooltips/>
   </div>

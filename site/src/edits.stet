@@ -69,7 +69,9 @@ fn carry_out(request: Request, pick: Pick?) {
       anchor = saved.board.anchor_of(plan).clock
       moved = retime.retime(plan, from, anchor, office.clock, reading, pick) else return
       if plan.is_rotation() and moved.weekday() != plan.weekday() {
-        toasts.show("A rotation keeps to one weekday, so every turn is now on {moved.weekday().label} in the anchor city.")
+        toasts.show(
+          "A rotation keeps to one weekday, so every turn is now on {moved.weekday().label} in the anchor city."
+        )
       }
 
       set_series(id, moved)

@@ -34,7 +34,7 @@ pub fn length_text(minutes: Int) -> Text {
   if minutes % 60 == 0 { "{minutes / 60} h" } else { "{minutes / 60} h {minutes % 60} min" }
 }
 
-table ordinal(week: Week) -> Str {
+pub table ordinal(week: Week) -> Str {
   :first  => "First"
   :second => "Second"
   :third  => "Third"

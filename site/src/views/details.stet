@@ -47,7 +47,11 @@ pub view Details(meeting: Meeting) {
       <tabs.Panel id="reports" class="contents">
         match @report {
           :year => <YearReport meeting={meeting} rows={@rows}/>
-          :rotation => <RotationReport meeting={meeting} key={meeting.id} on.accept={accept(value)}/>
+          :rotation => <RotationReport
+            meeting={meeting}
+            key={meeting.id}
+            on.accept={accept(value)}
+          />
         }
       </tabs.Panel>
     </div>

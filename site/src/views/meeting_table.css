@@ -13,3 +13,8 @@ th small { display: flex; gap: 4px; align-items: center; color: var(--muted-fore
 .meeting th { max-width: 260px; cursor: pointer }
 .name { display: block; max-width: 100%; min-height: 0; padding: 0; overflow: hidden; background: none; color: var(--foreground); font-size: 1rem; font-weight: 600; text-overflow: ellipsis; white-space: nowrap }
 .selected th { background: var(--selected); box-shadow: inset 4px 0 var(--primary) }
+
+.office .name { display: flex; gap: 6px; align-items: center; max-width: 14rem }
+.office .name strong { overflow: hidden; text-overflow: ellipsis }
+.office .name :global(svg) { flex: none; width: 13px; color: var(--muted-foreground) }
+.office .name:hover strong { text-decoration: underline }

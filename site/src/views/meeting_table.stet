@@ -3,6 +3,7 @@ import fields
 import icons { Icon }
 import extra/data_table
 import ../edits
+import ../offices
 import ../rules/board { Meeting }
 import ../rules/clock { Reading }
 import ../rules/office { Office }
@@ -44,7 +45,10 @@ view OfficeHeader(office: Office) {
   live midweek = clock.Instant { minutes: Reading(shown.monday + 3, 0).minutes }
 
   <th scope="col" class="office">
-    <strong>{office.name}</strong>
+    <button class="plain name" aria-label="Edit {office.name}" on.click={offices.open_form(office)}>
+      <strong>{office.name}</strong>
+      <Icon name={icons.pencil}/>
+    </button>
     <small>
       {words.offset_text(office.clock.offset_at(@midweek))}
       if office.clock.is_summer(@midweek) {

@@ -32,9 +32,7 @@ pub view RotationReport(meeting: Meeting, on.accept: Series) {
         >
           <strong>{name}</strong>
           " "
-          <small>
-            {summary(choice.ledger)}
-          </small>
+          <small>{summary(choice.ledger)}</small>
         </button>
       }
     </div>

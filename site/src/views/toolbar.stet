@@ -1,9 +1,13 @@
 // The buttons that act on the whole board.
 import icons { Icon }
+import ../offices
 import ../saved
 
 pub view Toolbar() {
   <div class="toolbar">
+    <button on.click={offices.open_form(offices.blank)}>
+      <Icon name={icons.plus}/>"Add office"
+    </button>
     <button
       class="icon"
       aria-label="Undo"

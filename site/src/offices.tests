@@ -1,0 +1,110 @@
+import test_tabs { BrowserTab, css, open_tab, role }
+import ./steps { enter, notes, times }
+
+with test_tabs
+
+fn columns(tab: BrowserTab) -> List<Text> { tab.texts(css("th.office strong")) }
+
+test "a listed city fills in the form, and takes its place among the columns" {
+  tab = open_tab("/")
+  tab.click("Add office")
+  enter(tab, "Office name", "riy")
+  expect tab.is_checked("Sunday") and not tab.is_checked("Friday")
+  tab.click("Save office")
+  expect columns(tab) == ["Apia", "Auckland", "Riyadh", "London", "Los Angeles", "Pago Pago"]
+  enter(tab, "All hands in Riyadh", "Sun 10")
+  expect notes(tab, 3)[2..4] == ["7 Mar In hours", "7 Mar Weekend"]
+}
+
+test "a listed city that's typed out, and never picked, still gets its clock" {
+  tab = open_tab("/")
+  tab.click("Add office")
+  tab.type("Office name", "sao paulo")
+  tab.click("Save office")
+  expect tab.value("All hands in São Paulo") == "Wed 11:00"
+}
+
+test "an office can be entered by hand, with a half-hour change of its clocks" {
+  tab = open_tab("/")
+  tab.click("Add office")
+  tab.type("Office name", "Lord Howe")
+  tab.type("Standard offset", "UTC+10:30")
+  tab.click("The clocks change in summer")
+  for (label, month) in [("Forward", "Oct"), ("Back", "Apr")] {
+    tab.type("{label}: week", "First")
+    tab.type("{label}: month", month)
+    tab.type("{label}: time", "02:00")
+  }
+
+  tab.type("Size of the change", "30 min")
+  tab.click("Save office")
+  expect times(tab, "Monday kickoff")[2] == "Mon 08:00"
+  enter(tab, "Monday kickoff in Lord Howe", "3 Oct 2:15")
+  expect tab.texts(css(".option button")) == ["01:45, before the change", "02:45, after the change"]
+}
+
+test "changing the anchor's clock keeps the series' time there, and moves everyone else" {
+  tab = open_tab("/")
+  tab.click("Edit Apia")
+  tab.type("Standard offset", "UTC+14")
+  tab.click("Save office")
+  expect times(tab, "Monday kickoff")[..2] == ["Mon 10:00", "Mon 09:00"]
+}
+
+test "working days, hours and holidays all count on the office's own date" {
+  tab = open_tab("/")
+  tab.click("Edit Pago Pago")
+  tab.click("Sunday")
+  tab.type("Work starts", "10:30")
+  tab.click("Add a holiday")
+  tab.type("Holiday 7: name", "Regatta")
+  tab.type("Holiday 7: month", "Mar")
+  tab.type("Holiday 7: day", "2")
+  tab.click("Add a holiday")
+  tab.type("Holiday 8: name", "Moving day")
+  tab.click("Holiday 8: every year")
+  tab.type("Holiday 8: date", "2027-03-03")
+  tab.click("Remove holiday 1")
+  tab.click("Save office")
+  expect [1, 2, 4].map(row => notes(tab, row)[4])
+    == ["28 Feb Early", "2 Mar Holiday", "3 Mar Holiday"]
+}
+
+test "a mistake keeps the form open until it's mended" {
+  tab = open_tab("/")
+  tab.click("Edit London")
+  tab.type("Work ends", "08:00")
+  tab.click("Save office")
+  expect tab.is_visible("The working day has to end after it starts.")
+  tab.type("Work ends", "14:30")
+  expect not tab.is_visible("The working day has to end after it starts.")
+  tab.click("Save office")
+  expect notes(tab, 3)[2] == "3 Mar Late"
+}
+
+test "Escape asks before it drops a half-filled form, and the next form starts afresh" {
+  tab = open_tab("/")
+  tab.click("Edit London")
+  tab.type("Office name", "Leeds")
+  tab.press("escape")
+  tab.click("Keep editing")
+  expect tab.value("Office name") == "Leeds"
+  tab.press("escape")
+  tab.click("Discard")
+  tab.click("Edit London")
+  expect tab.value("Office name") == "London"
+  tab.press("escape")
+  expect not tab.is_visible(role(:dialog))
+}
+
+test "an office can be removed once it anchors nothing" {
+  tab = open_tab("/")
+  tab.click("Edit London")
+  expect tab.is_disabled("Remove this office")
+    and tab.has_text(role(:dialog), "anchor of All hands")
+  tab.click("Cancel")
+  tab.click("Anchor All hands in Apia")
+  tab.click("Edit London")
+  tab.click("Remove this office")
+  expect times(tab, "All hands") == ["Thu 03:00", "Thu 03:00", "Wed 06:00", "Wed 03:00"]
+}
