@@ -82,3 +82,22 @@ test "another year is checked afresh" {
   expect findings(tab)
     .has("New Year's Day in Apia The meeting on Mon 1 Jan there falls on the holiday.")
 }
+
+test "each row sums up its year" {
+  tab = open_tab("/")
+
+  // Finance meets on the Thursday that is a Wednesday in America, and so misses Thanksgiving.
+  expect tab.texts(css(".outlook")) == [
+    "0 of 52 suit everyone",
+    "27 of 52 suit everyone",
+    "0 of 52 suit everyone",
+    "All 26 suit everyone",
+    "1 date needs a choice",
+  ]
+
+  expect tab.count(css(".meeting:nth-of-type(2) .slivers [data-verdict=early]")) == 25
+  expect tab.count(css(".meeting:nth-of-type(1) .slivers [data-verdict=holiday]")) == 2
+  tab.click("Finance check-in")
+  for office in ["Apia", "Auckland", "Los Angeles", "Pago Pago"] { tab.click("{office} attends") }
+  expect tab.texts(css(".outlook"))[3] == "Nobody meets" and findings(tab) == []
+}

@@ -41,6 +41,23 @@ pub fn findings(board: Board, meeting: Meeting, rows: [Row]) -> List<Finding> {
   found + holidays.sorted_by(it => it.day)
 }
 
+// Sums up the year in a few words.
+pub fn outlook(rows: [Row]) -> Text {
+  undecided = rows.count(it => it.timing is :undecided)
+  if undecided > 0 {
+    return "{undecided.with_noun("date needs", "dates need")} a choice"
+  }
+
+  held = rows.filter_map(it => it.worst())
+  if held.is_empty() { return "Nobody meets" }
+  suiting = held.count(it => it == :in_hours)
+  if suiting == held.size {
+    "All {held.size} suit everyone"
+  } else {
+    "{suiting} of {held.size} suit everyone"
+  }
+}
+
 // A title and a sentence for a date whose time the anchor's clock skips or repeats.
 pub fn clock_choice(series: Series, anchor: Office, row: Row) -> (Text, Text)? {
   planned = series.reading_on(row.day)

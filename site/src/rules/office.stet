@@ -37,6 +37,7 @@ pub HolidayDate is Json
 pub Holiday is Json
 pub Office is Json
 
+// Of two verdicts, the later is the one to point out.
 pub table Verdict | label: Str {
   in_hours        | "In hours"
   early           | "Early"

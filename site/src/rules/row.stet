@@ -55,6 +55,9 @@ pub fn Row.cell(self, office: OfficeId) -> read Cell? {
 
 pub fn Cell.is_awkward(self) -> Bool { @verdict is some(verdict) and verdict != :in_hours }
 
+// This is none if nobody meets that day.
+pub fn Row.worst(self) -> Verdict? { @cells.filter_map(it => it.verdict).max_by(it => Int(it)) }
+
 // A word or two on how the meeting stands for an office.
 pub fn Row.status(self, office: OfficeId) -> Text {
   if @timing is :undecided { return "Not decided" }

@@ -5,7 +5,7 @@ th { text-align: start }
 th strong { display: block; color: var(--foreground); font-size: 1rem; font-weight: 600 }
 th small { display: flex; gap: 4px; align-items: center; color: var(--muted-foreground); font-weight: 400 }
 .corner, .office, .meeting th { padding: 10px 16px }
-.corner { width: 220px }
+.corner:first-child { width: 190px }
 
 .new-meeting th, .new-meeting td { padding: 8px 10px; background: var(--muted) }
 .new-meeting th input { width: 100%; font-weight: 400 }

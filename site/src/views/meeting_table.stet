@@ -1,7 +1,7 @@
 // The grid of meetings against offices, for the week that's showing.
 import fields
 import icons { Icon }
-import extra/data_table
+import extra/data_table { Column }
 import ../edits
 import ../offices
 import ../rules/board { Meeting }
@@ -11,6 +11,7 @@ import ../rules/row
 import ../rules/words
 import ../saved
 import ../shown
+import ./outlook_cell { OutlookCell }
 import ./time_cell { TimeCell }
 import ./time_field { TimeField }
 
@@ -19,9 +20,7 @@ Line is fields.Fields
 
 pub view MeetingTable() {
   live lines = saved.board.meetings.map(it => Line { id: Int(it.id), name: it.name })
-  live columns = [data_table.column("name", "Meeting", sortable: false)] + saved.board.offices.map(
-    it => data_table.column("office-{Int(it.id)}", it.name, has_data: false)
-  )
+  live columns = columns_for(saved.board.offices, shown.year)
   live table = data_table.table(@lines, line => "{line.id}", @columns, is_paged: false)
 
   <data_table.Table table={@table} label="Meetings" cards={false} class="meetings pin-first">
@@ -38,6 +37,15 @@ pub view MeetingTable() {
       <NewMeetingRow key={saved.board.meetings.size}/>
     }
   </data_table.Table>
+}
+
+fn columns_for(all: [Office], year: Int) -> List<Column> {
+  var columns: List<Column> = [data_table.column("name", "Meeting", sortable: false)]
+  for office in all {
+    columns.push(data_table.column("office-{Int(office.id)}", office.name, has_data: false))
+  }
+
+  columns + [data_table.column("year", "All of {year}", has_data: false)]
 }
 
 view OfficeHeader(office: Office) {
@@ -81,6 +89,7 @@ view MeetingRow(meeting: Meeting) {
     for i, office in saved.board.offices {
       <TimeCell meeting={meeting} current={@current} office={office} column={i}/>
     }
+    <OutlookCell meeting={meeting}/>
   </tr>
 }
 
@@ -106,5 +115,6 @@ view NewMeetingRow() {
         />
       </td>
     }
+    <td></td>
   </tr>
 }

@@ -119,6 +119,7 @@ pub view HolidayFields(edit holidays: List<HolidayDraft>) {
         </button>
         <div class="line">
           if holiday.is_yearly {
+            // allow(old-index): The loop's key draws every row afresh when one is added or removed.
             <YearlyDayFields label={label} day={edit @holidays[i].yearly}/>
           } else {
             <input type="date" aria-label="{label}: date" value={edit @holidays[i].date}/>

@@ -32,7 +32,9 @@ pub view YearReport(meeting: Meeting, rows: List<Row>) {
         </button>
       </Item>
     }
-    if @found.is_empty() and rows.all(row => row.timing is not :undecided) {
+    if @found.is_empty()
+        and rows.all(row => row.timing is not :undecided)
+        and rows.any(row => row.worst() is not none) {
       <Item
         verdict={:in_hours}
         title="All clear"
