@@ -2,7 +2,7 @@
 import widgets/toasts
 import ./rules/board { Meeting, MeetingId }
 import ./rules/calendar { Day, Minute }
-import ./rules/clock { Reading }
+import ./rules/clock { Instant, Reading }
 import ./rules/entry { Context }
 import ./rules/office { Office, OfficeId }
 import ./rules/retime
@@ -88,6 +88,15 @@ fn carry_out(request: Request, pick: Pick?) {
       change_meeting(id, it => it.series.picks[reading.day()] = made)
     }
   }
+}
+
+pub fn move_to_instant(meeting: Meeting, day: Day, instant: Instant) {
+  anchor = saved.board.anchor_of(meeting.series).clock
+  if meeting.series.timing_on(day, anchor) == :at(instant) { return }
+
+  var moved = meeting.series
+  moved.move_to_instant(day, instant, anchor)
+  set_series(meeting.id, moved)
 }
 
 pub fn anchor_in(meeting: Meeting, day: Day, office: Office) {

@@ -105,6 +105,13 @@ pub fn Clock.resolve(self, reading: Reading) -> Resolution {
   }
 }
 
+// The instants on the same date as this one that are a whole number of hours from it. There are 23
+// or 25 on a day when the clock changes by an hour.
+pub fn Clock.hours_round(self, instant: Instant) -> List<Instant> {
+  day = @read(instant).day()
+  List.filled_by(53, hour => instant.plus((hour - 26) * 60)).filter(it => @read(it).day() == day)
+}
+
 // The year's changes, in order.
 pub fn Clock.jumps(self, year: Int) -> List<Jump> {
   summer = @summer else return []

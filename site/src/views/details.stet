@@ -6,6 +6,7 @@ import ../rules/series { Series }
 import ../rules/words
 import ../saved
 import ../shown
+import ./day_report { DayReport }
 import ./meeting_settings { MeetingSettings }
 import ./rotation_report { RotationReport }
 import ./year_report { YearReport }
@@ -13,6 +14,7 @@ import ../rules/row
 
 table Report | title: Str {
   year       | "Through the year"
+  day        | "Around the clock"
   rotation   | "Fair rotation"
 }
 
@@ -47,6 +49,7 @@ pub view Details(meeting: Meeting) {
       <tabs.Panel id="reports" class="contents">
         match @report {
           :year => <YearReport meeting={meeting} rows={@rows}/>
+          :day => <DayReport meeting={meeting}/>
           :rotation => <RotationReport
             meeting={meeting}
             key={meeting.id}

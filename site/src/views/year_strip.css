@@ -21,12 +21,8 @@
 @container (width < 27px) { .band > span { display: none } }
 
 .square { grid-row: 2; min-width: 0; height: 22px; min-height: 0; padding: 0; border-radius: 3px; background: var(--mark, none) }
-.square[data-verdict="in_hours"], .legend [data-verdict="in_hours"]::before { background: color-mix(in oklab, var(--mark) 45%, var(--card)) }
+.square[data-verdict="in_hours"] { background: color-mix(in oklab, var(--mark) 45%, var(--card)) }
 .square:not([data-verdict]) { border: 1px dashed var(--input) }
 .square.undecided::before { content: "?"; display: block; font-size: 0.8rem; font-weight: 700; text-align: center }
 .square:hover { filter: brightness(0.88) }
 .square.current { z-index: 1; outline: 2px solid var(--foreground); outline-offset: 0 }
-
-.legend { display: flex; flex-wrap: wrap; gap: 4px 16px; justify-content: end; margin: 0; padding: 0; list-style: none }
-.legend li { display: flex; gap: 6px; align-items: center; margin: 0; color: var(--muted-foreground); font-size: 0.8rem }
-.legend li::before { content: ""; width: 11px; height: 11px; border-radius: 3px; background: var(--mark) }

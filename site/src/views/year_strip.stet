@@ -2,11 +2,12 @@
 import ../rules/board { Meeting }
 import ../rules/drift
 import ../rules/findings
-import ../rules/office { Office, Verdict }
+import ../rules/office { Office }
 import ../rules/row { Row }
 import ../rules/words
 import ../saved
 import ../shown
+import ./legend { Legend }
 import ../rules/calendar
 
 pub view YearStrip(meeting: Meeting, rows: List<Row>) {
@@ -25,9 +26,7 @@ pub view YearStrip(meeting: Meeting, rows: List<Row>) {
       <OfficeLine meeting={meeting} rows={rows} office={office}/>
     }
   </div>
-  <ul class="legend">
-    for verdict in Verdict.all { <li data-verdict={verdict}>{verdict.label}</li> }
-  </ul>
+  <Legend/>
 }
 
 // The squares are left out of the tab order, since the week's slider does the same for the keys.

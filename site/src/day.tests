@@ -1,0 +1,35 @@
+import test_tabs { css, open_tab }
+import ./steps { enter, times }
+
+with test_tabs
+
+test "each hour of the anchor's day shows everyone's time, and a click moves the meeting there" {
+  tab = open_tab("/")
+  tab.click("Shipping desk")
+  tab.click("Around the clock")
+  expect tab.texts(css(".hour[aria-pressed=true] span")) == ["10", "10", "13", "10"]
+  expect tab.texts(css(".hour .midnight")) == ["Tue", "Wed", "Wed", "Tue"]
+
+  // Los Angeles works from 9 to 17, and the three others from its 12 to its 20.
+  expect tab.texts(css(".hour small")).join("") == "000000000111444443330000"
+  tab.double_click("Move to Tue 16:00 in Los Angeles, which suits 4")
+  expect times(tab, "Shipping desk")
+    == ["Wed 13:00", "Wed 13:00", "Wed 00:00", "Tue 16:00", "Tue 13:00"]
+  tab.click("Undo")
+  expect tab.is_disabled("Undo")
+}
+
+test "a day on which the clocks go back has 25 hours, once its meeting is decided" {
+  tab = open_tab("/")
+  tab.click("Server upgrades")
+  tab.click("Around the clock")
+  tab.type("Week of the year", "13")
+  expect tab.count(css(".hour")) == 0 and tab.has_text(css(".contents"), "waiting for a choice")
+  enter(tab, "Server upgrades in Auckland", "12:30")
+  expect tab.texts(css(".hour span:first-child"))[..5]
+    == ["Sun :30", "1 :30", "2 :30", "2 :30", "3 :30"]
+  expect tab.count(css(".hour")) == 25
+
+  tab.click(css(".hour:nth-of-type(4)"))
+  expect times(tab, "Server upgrades")[1..3] == ["Sun 02:30", "Sat 15:30"]
+}

@@ -1,0 +1,64 @@
+// Every hour of the day that a meeting is on, and how each would suit each office.
+import ../edits
+import ../rules/board { Meeting }
+import ../rules/clock { Instant }
+import ../rules/fairness
+import ../rules/office { Office }
+import ../rules/words
+import ../saved
+import ../shown
+import ./legend { Legend }
+import ../rules/calendar
+
+pub view DayReport(meeting: Meeting) {
+  live anchor = saved.board.anchor_of(meeting.series)
+  live day = meeting.series.next_day(shown.monday)
+  live attendees = fairness.attendees(saved.board, meeting)
+
+  if meeting.series.timing_on(@day, @anchor.clock) is :at(current) {
+    <p>
+      "Each column is one instant of {words.day_text(@day)} in {@anchor.name}. Click one to move the meeting there."
+    </p>
+    <div class="hours">
+      <div class="names">
+        for office in @attendees { <strong>{office.name}</strong> }
+        <small>"In hours"</small>
+      </div>
+      for start in @anchor.clock.hours_round(current) key start.minutes {
+        suited = @attendees.count(office => office.judge(start, meeting.length) == :in_hours)
+        <button
+          class="plain hour"
+          aria-label="Move to {words.reading_text(@anchor.clock.read(start))} in {@anchor.name}, which suits {suited}"
+          aria-pressed={start == current}
+          on.click={edits.move_to_instant(meeting, @day, start)}
+        >
+          for office in @attendees {
+            <Hour meeting={meeting} office={office} start={start}/>
+          }
+          <small class.best={suited == @attendees.size}>"{suited}"</small>
+        </button>
+      }
+    </div>
+    <Legend/>
+  } else {
+    <p>
+      "The meeting on {words.day_text(@day)} is called off, or is waiting for a choice. Go to another week to see its day."
+    </p>
+  }
+}
+
+// The first hour of an office's day has the weekday in place of the time.
+view Hour(meeting: Meeting, office: Office, start: Instant) {
+  live reading = office.clock.read(start)
+  live verdict = office.judge(start, meeting.length)
+  live minute = @reading.minute()
+
+  <span
+    class.midnight={@minute < 60}
+    data-verdict={@verdict}
+    data-tip="{office.name}, {words.reading_text(@reading)}: {@verdict.label}"
+  >
+    if @minute < 60 { {calendar.weekday_of(@reading.day()).short} } else { "{@minute / 60}" }
+    if @minute % 60 > 0 { <sub>":{(@minute % 60).zero_pad(2)}"</sub> }
+  </span>
+}
