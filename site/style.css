@@ -53,3 +53,6 @@ body { background: var(--paper) }
   box-shadow: 0 8px 28px -14px rgb(7 54 66 / 0.35);
   overflow: clip;
 }
+
+.blank { display: grid; gap: 12px; justify-items: center; padding: 56px 24px; text-align: center }
+.blank p { color: var(--muted-foreground) }

@@ -41,16 +41,42 @@ view Page() {
       <Toolbar/>
     </header>
     <main>
-      <div class="panel">
-        <WeekBar/>
-        <MeetingTable/>
-      </div>
-      if shown.meeting is some(meeting) { <Details meeting={meeting}/> }
+      if saved.is_unreadable {
+        <p class="alert warning" role="alert">
+          "The table that this browser saved couldn't be read, so here is the example."
+        </p>
+      }
+      if saved.board.offices.is_empty() { <Welcome/> } else { <Workspace/> }
     </main>
     if edits.question is some(request) { <ChoiceDialog request={request}/> }
     if offices.editing is some(office) { <OfficeSheet office={office} key={office.id}/> }
     <dialog.ConfirmDialog/>
     <toasts.ToastList/>
     <tooltips.Tooltips/>
+  </div>
+}
+
+view Workspace() {
+  <div class="panel">
+    <WeekBar/>
+    <MeetingTable/>
+  </div>
+  if shown.meeting is some(meeting) {
+    <Details meeting={meeting}/>
+  } else {
+    <div class="panel blank">
+      <h2>"No meetings yet"</h2>
+      <p>"Type a day and a time under the city whose clock the meeting should keep."</p>
+    </div>
+  }
+}
+
+view Welcome() {
+  <div class="panel blank">
+    <h2>"Where are your offices?"</h2>
+    <p>"Each one gets a column, with its own clock, working week and holidays."</p>
+    <button class="primary" on.click={offices.open_form(offices.blank)}>
+      "Add the first office"
+    </button>
   </div>
 }

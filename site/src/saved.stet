@@ -12,6 +12,7 @@ live slot =
   storage.slot("board", sample.board(), from_text: read_board, on.outside_change: @history.clear())
 
 pub live board = @slot.value
+pub live is_unreadable = @slot.is_unreadable
 pub live can_undo = @history.can_undo()
 pub live can_redo = @history.can_redo()
 

@@ -2,3 +2,4 @@
 .settings > label > * { width: 100%; min-width: 0 }
 fieldset { display: grid; gap: 6px; margin: 0; padding: 0; border: 0 }
 button { justify-self: start; margin-left: -10px }
+button + button { margin-top: -12px }

@@ -1,11 +1,13 @@
 // A meeting's name, how often and how long it meets, and who comes.
 import icons { Icon }
 import ../edits
+import ../files
 import ../rules/board { Meeting }
 import ../rules/office { Length }
 import ../rules/series { Repeat }
 import ../rules/words
 import ../saved
+import ../shown
 
 const repeats: List<Repeat> = [
   :weekly, :fortnightly, :monthly(:first), :monthly(:second), :monthly(:third), :monthly(:fourth),
@@ -56,6 +58,9 @@ pub view MeetingSettings(meeting: Meeting) {
         </label>
       }
     </fieldset>
+    <button class="ghost" on.click={files.save_calendar(meeting)}>
+      <Icon name={icons.calendar_arrow_down}/>"Download {shown.year} as a calendar"
+    </button>
     <button class="ghost danger" on.click={edits.remove_meeting(meeting)}>
       <Icon name={icons.trash_2}/>"Delete meeting"
     </button>

@@ -1,6 +1,11 @@
 // The buttons that act on the whole board.
 import icons { Icon }
+import uploads
+import widgets/menus
+import ../files
 import ../offices
+import ../rules/board { Board }
+import ../rules/sample
 import ../saved
 
 pub view Toolbar() {
@@ -26,5 +31,32 @@ pub view Toolbar() {
     >
       <Icon name={icons.redo_2}/>
     </button>
+    <button
+      class="icon"
+      aria-label="Save to a file"
+      data-tip="Save to a file"
+      on.click={files.save_board()}
+    >
+      <Icon name={icons.download}/>
+    </button>
+    <uploads.FileButton
+      class="icon"
+      aria-label="Open a file"
+      data-tip="Open a file"
+      accept=".json"
+      multiple={false}
+      on.files={for file in value { files.open_board(file) }}
+    >
+      <Icon name={icons.folder_open}/>
+    </uploads.FileButton>
+    <menus.Menu class="icon" aria-label="More">
+      view label() { <Icon name={icons.ellipsis}/> }
+      <menus.MenuItem on.click={files.replace_board(Board(), "The table is empty.")}>
+        "Start an empty table"
+      </menus.MenuItem>
+      <menus.MenuItem on.click={files.replace_board(sample.board(), "This is the example.")}>
+        "Show the example"
+      </menus.MenuItem>
+    </menus.Menu>
   </div>
 }

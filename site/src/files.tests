@@ -1,0 +1,65 @@
+import test_tabs { BrowserTab, css, open_tab }
+import ./steps { enter, times }
+
+with test_tabs
+
+fn open_file(tab: BrowserTab, contents: [u8]) {
+  tab.add_file("table.json", "application/json", contents)
+  tab.type(css("input[type=file]"), "table.json")
+}
+
+test "a saved file opens in another browser, and a wrong one changes nothing" {
+  tab = open_tab("/")
+  enter(tab, "Monday kickoff in Apia", "Tue 11")
+  tab.click("Save to a file")
+
+  other = open_tab("/", browser: "other")
+  open_file(other, "[1, 2]".bytes)
+  expect other.is_visible("table.json isn't a table that this page saved.")
+    and other.is_disabled("Undo")
+  open_file(other, tab.downloads()[0].body)
+  expect times(other, "Monday kickoff")[0] == "Tue 11:00"
+  other.click("Undo")
+  expect times(other, "Monday kickoff")[0] == "Mon 10:00"
+}
+
+test "a calendar has each date in UTC, once every choice is made" {
+  tab = open_tab("/")
+  tab.click("Server upgrades")
+  tab.click("Download 2027 as a calendar")
+  expect tab.downloads().is_empty()
+  tab.click("The first 02:30")
+  tab.click("Download 2027 as a calendar")
+
+  file = tab.downloads()[0]
+  lines = file.body.utf8_lossy().lines()
+  starts = lines.filter_map(line => line.strip_prefix("DTSTART:"))
+  expect file.name == "Server upgrades 2027.ics" and starts.size == 12
+  expect starts[2..5] == ["20270306T133000Z", "20270403T133000Z", "20270501T143000Z"]
+  expect lines.has("DTEND:20270403T143000Z") and lines.has("SUMMARY:Server upgrades")
+}
+
+test "an empty table leads through a first office to a first meeting" {
+  tab = open_tab("/")
+  tab.click("More")
+  tab.click("Start an empty table")
+  tab.reload()
+  tab.click("Add the first office")
+  tab.type("Office name", "Suva")
+  tab.click("Save office")
+  expect tab.has_text(css("main"), "No meetings yet")
+  enter(tab, "New meeting in Suva", "Fri 9")
+  expect times(tab, "Meeting") == ["Fri 09:00"] and not tab.has_text(css("main"), "No meetings yet")
+
+  tab.click("More")
+  tab.click("Show the example")
+  expect tab.count(css(".meeting")) == 5
+}
+
+test "saved text that can't be read gives the example, and says so" {
+  tab = open_tab("/")
+  expect not tab.is_visible(css(".alert"))
+  tab.store(:local, "board", "nonsense")
+  tab.reload()
+  expect tab.count(css(".meeting")) == 5 and tab.has_text(css(".alert"), "couldn't be read")
+}
