@@ -42,3 +42,14 @@ test "the slider reaches both ends of the year without leaving it" {
   tab.click("Today")
   expect tab.is_visible("1 Mar – 7 Mar")
 }
+
+test "on a phone every office's time is in view, and nothing runs off the side" {
+  tab = open_tab("/")
+  tab.resize(360, 740)
+  for report in ["Through the year", "Around the clock", "Fair rotation"] {
+    tab.click(report)
+    expect not tab.overflows_horizontally(css("html"))
+  }
+
+  expect tab.bounding_boxes(css(".time")).all(box => box.x + box.width <= 360.0)
+}

@@ -117,7 +117,7 @@ pub fn times_text(visits: [Visit]) -> Text {
     if not times.has(text) { times.push(text) }
   }
 
-  times.join(" or ")
+  words.listed(times, "or")
 }
 
 // Counts an office's awkward calls, as in "17 early, 18 late".

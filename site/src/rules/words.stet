@@ -56,9 +56,11 @@ pub fn series_text(series: Series) -> Text {
     + if series.is_rotation() { " in turn" } else { "" }
 }
 
-pub fn and_list(items: [Text]) -> Text {
+pub fn and_list(items: [Text]) -> Text { listed(items, "and") }
+
+pub fn listed(items: [Text], conjunction: Str) -> Text {
   if items.size < 2 { return items.join("") }
-  "{items[..items.size - 1].join(", ")} and {items[items.size - 1]}"
+  "{items[..items.size - 1].join(", ")} {conjunction} {items[items.size - 1]}"
 }
 
 expect [0, 345, -210, 840].map(offset_text) == ["UTC", "UTC+5:45", "UTC−3:30", "UTC+14"]

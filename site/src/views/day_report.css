@@ -2,7 +2,7 @@ p { margin: 0; color: var(--muted-foreground) }
 
 .hours { display: flex; padding: 3px 3px 3px 0; overflow-x: auto }
 .names, .hour { display: grid; grid-auto-rows: 36px; gap: 4px; align-items: stretch; justify-content: stretch }
-.names { flex: none; align-items: center; max-width: 9rem; padding-right: 12px }
+.names { position: sticky; left: 0; z-index: 3; flex: none; background: var(--card); align-items: center; max-width: 9rem; padding-right: 12px }
 .names strong { overflow: hidden; font-weight: 600; text-overflow: ellipsis; white-space: nowrap }
 small { align-self: center; color: var(--muted-foreground); text-align: start }
 

@@ -6,4 +6,5 @@ h2 { font-size: 1.5rem; overflow-wrap: anywhere }
 @media (width < 900px) {
   .details { grid-template-columns: minmax(0, 1fr) }
   .report { padding: 16px }
+  .report :global([role="tablist"]) { gap: 12px; font-size: 0.93em }
 }

@@ -9,6 +9,7 @@ th small { display: flex; gap: 4px; align-items: center; color: var(--muted-fore
 
 .new-meeting th, .new-meeting td { padding: 8px 10px; background: var(--muted) }
 .new-meeting th input { width: 100%; font-weight: 400 }
+.city { display: none }
 
 .meeting th { max-width: 260px; cursor: pointer }
 .name { display: block; max-width: 100%; min-height: 0; padding: 0; overflow: hidden; background: none; color: var(--foreground); font-size: 1rem; font-weight: 600; text-overflow: ellipsis; white-space: nowrap }
@@ -18,3 +19,24 @@ th small { display: flex; gap: 4px; align-items: center; color: var(--muted-fore
 .office .name strong { overflow: hidden; text-overflow: ellipsis }
 .office .name :global(svg) { flex: none; width: 13px; color: var(--muted-foreground) }
 .office .name:hover strong { text-decoration: underline }
+
+.key { display: flex; flex-wrap: wrap; gap: 4px 24px; margin: 0; padding: 8px 16px; color: var(--muted-foreground); font-size: 0.8rem; list-style: none }
+.key li { display: flex; gap: 7px; align-items: center; margin: 0 }
+.key :global(svg) { width: 13px; color: var(--primary-text) }
+.key .dashes { height: 16px; border-left: 2px dashed var(--date-line) }
+.key .diamond { width: 7px; height: 7px; rotate: 45deg; background: var(--primary-text) }
+
+/* On a phone each row is a card, so that all of its offices can be seen at once. */
+@media (width < 640px) {
+  .meetings :global(:is(table, thead, tbody)) { display: block; min-width: 0 }
+  .meetings :global(thead tr) { display: flex; flex-wrap: wrap; padding: 4px 0 }
+  .meeting, .new-meeting { display: grid; grid-template-columns: 1fr 1fr; gap: 2px; height: auto; border-top: 1px solid var(--border) }
+  .corner, .key .wide-only { display: none }
+  .office { position: static; height: auto; padding: 6px 0 6px 16px; border: 0; background: none; box-shadow: none }
+  .meeting th, .new-meeting th { position: static; grid-column: 1 / -1; max-width: none; height: auto; border: 0 }
+  .meeting:not(.selected) th, .new-meeting th { box-shadow: none }
+  .new-meeting { background: var(--muted) }
+  .new-meeting td { display: block; min-width: 0; height: auto; padding-block: 2px; border: 0 }
+  .new-meeting td:last-child { display: none }
+  .city { display: block; padding-left: 6px; font-size: 0.8rem; font-weight: 600 }
+}

@@ -37,6 +37,12 @@ pub view MeetingTable() {
       <NewMeetingRow key={saved.board.meetings.size}/>
     }
   </data_table.Table>
+  <ul class="key">
+    <li><Icon name={icons.anchor}/>"The city whose clock a series keeps"</li>
+    <li class="wide-only"><i class="dashes"></i>"The date changes between these columns"</li>
+    <li><i class="diamond"></i>"Some office changes its clocks"</li>
+    <li><Icon name={icons.sun}/>"Summer time"</li>
+  </ul>
 }
 
 fn columns_for(all: [Office], year: Int) -> List<Column> {
@@ -107,6 +113,7 @@ view NewMeetingRow() {
     </th>
     for office in saved.board.offices {
       <td>
+        <span class="city">{office.name}</span>
         <TimeField
           aria-label="New meeting in {office.name}"
           text=""

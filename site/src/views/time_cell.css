@@ -16,3 +16,14 @@ small .link { font-size: inherit; font-weight: 600 }
 small > :nth-child(2) { margin-left: 4px }
 .verdict { color: var(--ink); font-weight: 600 }
 .time:not([data-verdict]) .verdict { font-weight: 400 }
+
+.city { display: none }
+
+@media (hover: none) {
+  button.anchor { opacity: 0.55 }
+}
+
+@media (width < 640px) {
+  .time, .time.date-line { display: block; min-width: 0; height: auto; padding-inline: 10px 6px; border: 0 }
+  .city { display: block; padding-left: 6px; overflow: hidden; font-size: 0.8rem; font-weight: 600; text-overflow: ellipsis }
+}

@@ -22,6 +22,7 @@ pub view TimeCell(meeting: Meeting, current: Row, office: Office, column: Int) {
     and before.start.day() != here.start.day()
 
   <td class="time" class.date-line={@crosses_date_line} data-verdict={@cell?.verdict}>
+    <span class="city">{office.name}</span>
     <div class="entry">
       <TimeField
         aria-label="{meeting.name} in {office.name}"

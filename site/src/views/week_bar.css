@@ -43,3 +43,10 @@ input::-moz-range-thumb {
   color: var(--muted-foreground);
   font-size: min(0.75rem, 3.2cqw);
 }
+
+@media (width < 640px) {
+  .week-bar { padding: 12px }
+  .stepper { flex: 1; flex-wrap: nowrap; gap: 4px }
+  .stepper .ghost { padding-inline: 6px }
+  h2 { flex: 1; min-width: 0; margin-left: 4px; font-size: 0.95rem; white-space: normal }
+}

@@ -1,5 +1,5 @@
-.strip { display: grid; grid-template-columns: fit-content(8rem) minmax(520px, 1fr); gap: 6px 14px; align-items: end; padding: 0 3px 3px 0; overflow-x: auto }
-.strip > strong { padding-bottom: 1px; overflow: hidden; font-weight: 600; text-overflow: ellipsis; white-space: nowrap }
+.strip { display: grid; grid-template-columns: max-content minmax(0, 1fr); gap: 6px 14px; align-items: end; padding: 0 3px 3px 0 }
+.strip > strong { max-width: 8rem; padding-bottom: 1px; overflow: hidden; font-weight: 600; text-overflow: ellipsis; white-space: nowrap }
 
 .line { display: grid; grid-template-columns: repeat(var(--meetings), minmax(0, 1fr)); gap: 1px 2px }
 .months { color: var(--muted-foreground); font-size: 0.75rem; letter-spacing: 0.03em; text-transform: uppercase }
@@ -26,3 +26,11 @@
 .square.undecided::before { content: "?"; display: block; font-size: 0.8rem; font-weight: 700; text-align: center }
 .square:hover { filter: brightness(0.88) }
 .square.current { z-index: 1; outline: 2px solid var(--foreground); outline-offset: 0 }
+
+@media (width < 640px) {
+  .strip { grid-template-columns: minmax(0, 1fr); gap: 0 }
+  .strip > strong { margin-top: 8px }
+  .line { column-gap: 0 }
+  .months { font-size: 0.6rem; letter-spacing: 0 }
+  .square { border-radius: 0 }
+}
