@@ -1,7 +1,7 @@
 // The page's clock starts on Monday 1 March 2027, and it opens on the sample board. Its columns are
 // Apia, Auckland, London, Los Angeles and Pago Pago.
 import test_tabs { css, open_tab }
-import ./steps { notes, times }
+import ./steps { enter, notes, times }
 
 with test_tabs
 
@@ -52,4 +52,24 @@ test "on a phone every office's time is in view, and nothing runs off the side" 
   }
 
   expect tab.bounding_boxes(css(".time")).all(box => box.x + box.width <= 360.0)
+}
+
+test "the first and last weeks that can be shown take an entry, and go no further" {
+  tab = open_tab("/")
+  tab.click("Fair rotation")
+  for (year, week, step, title) in [
+    ("2000", "0", "Previous week", "27 Dec – 2 Jan"),
+    ("2099", "52", "Next week", "28 Dec – 3 Jan"),
+  ] {
+    tab.type("Year", year)
+    tab.type("Week of the year", week)
+    tab.click(step)
+    enter(tab, "Monday kickoff in Pago Pago", "11")
+    expect tab.is_visible(title) and times(tab, "Monday kickoff")[0] == "Mon 11:00"
+  }
+}
+
+test "clicking and typing at random never breaks the page" {
+  set_time_limit(120s)
+  open_tab("/").run_random_steps(80)
 }

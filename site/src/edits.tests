@@ -135,3 +135,11 @@ test "every meeting can be deleted, and brought back" {
   tab.click("Undo")
   expect tab.texts(css(".meeting .name")) == ["Server upgrades"]
 }
+
+test "a long name moves nothing, so the click that ends it lands where it was aimed" {
+  tab = open_tab("/")
+  targets = [css(".time"), css(".square")]
+  before = targets.map(target => tab.bounding_boxes(target).map(box => box.x))
+  enter(tab, "Name", "A very long name for a meeting that goes on and on and on")
+  expect targets.map(target => tab.bounding_boxes(target).map(box => box.x)) == before
+}

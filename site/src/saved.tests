@@ -28,3 +28,13 @@ test "two tabs keep each other's changes, and Undo can't erase the other's" {
       == ["Mon 11:00", "Wed 12:00", "Thu 09:00"]
   }
 }
+
+test "a question is withdrawn if another tab changes what it was about" {
+  (first, second) = (open_tab("/"), open_tab("/"))
+  first.click("Server upgrades")
+  first.click("Choose for Sun 4 Apr")
+  expect first.is_visible("The first 02:30")
+  enter(second, "Server upgrades in Auckland", "2:45")
+  expect not first.is_visible("The first 02:30") and not first.is_visible("The first 02:45")
+  expect first.is_visible("1 date needs a choice")
+}

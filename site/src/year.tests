@@ -101,3 +101,11 @@ test "each row sums up its year" {
   for office in ["Apia", "Auckland", "Los Angeles", "Pago Pago"] { tab.click("{office} attends") }
   expect tab.texts(css(".outlook"))[3] == "Nobody meets" and findings(tab) == []
 }
+
+test "a double click calls off one date, and deletes one meeting" {
+  tab = open_tab("/")
+  tab.double_click("Call it off for King's Birthday in Auckland")
+  expect tab.is_visible("Call it off for Labour Day in Auckland")
+  tab.double_click("Delete meeting")
+  expect tab.count(css(".meeting")) == 4
+}

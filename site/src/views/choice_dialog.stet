@@ -12,6 +12,13 @@ pub view ChoiceDialog(request: Request) {
   live place = "in {request.office.name} on {words.full_day_text(request.reading.day())}"
   live shift = words.length_text(request.office.clock.shift())
 
+  // Only another tab can change the board while this is open, and the question may no longer apply.
+  task withdraw {
+    asked_of = copy saved.board
+    await until saved.board != asked_of
+    edits.drop_question()
+  }
+
   fn time_at(instant: Instant) -> Text {
     words.time_text(request.office.clock.read(instant).minute())
   }

@@ -61,7 +61,11 @@ pub view MeetingSettings(meeting: Meeting) {
     <button class="ghost" on.click={files.save_calendar(meeting)}>
       <Icon name={icons.calendar_arrow_down}/>"Download {shown.year} as a calendar"
     </button>
-    <button class="ghost danger" on.click={edits.remove_meeting(meeting)}>
+    // Another meeting takes this one's place at once, and a double click mustn't delete that too.
+    <button
+      class="ghost danger"
+      on.click={if event.click_count < 2 { edits.remove_meeting(meeting) }}
+    >
       <Icon name={icons.trash_2}/>"Delete meeting"
     </button>
   </div>

@@ -1,21 +1,26 @@
 .meetings { border: 0; border-top: 1px solid var(--border); border-radius: 0 }
-.meetings :global(table) { width: 100%; table-layout: auto }
+
+/* The columns don't follow their text, or a click that ends an entry could miss what it aimed at. */
+.meetings :global(table) { width: 100%; table-layout: fixed }
 
 th { text-align: start }
 th strong { display: block; color: var(--foreground); font-size: 1rem; font-weight: 600 }
 th small { display: flex; gap: 4px; align-items: center; color: var(--muted-foreground); font-weight: 400 }
 .corner, .office, .meeting th { padding: 10px 16px }
-.corner:first-child { width: 190px }
+.corner:first-child { width: 216px }
+.corner:last-child { width: 164px }
+.office { width: 170px }
 
 .new-meeting th, .new-meeting td { padding: 8px 10px; background: var(--muted) }
 .new-meeting th input { width: 100%; font-weight: 400 }
 .city { display: none }
 
-.meeting th { max-width: 260px; cursor: pointer }
-.name { display: block; max-width: 100%; min-height: 0; padding: 0; overflow: hidden; background: none; color: var(--foreground); font-size: 1rem; font-weight: 600; text-overflow: ellipsis; white-space: nowrap }
+.meeting th { cursor: pointer }
+.meeting th small { display: block; overflow: hidden; text-overflow: ellipsis; white-space: nowrap }
+.name { display: block; width: 100%; text-align: start; min-height: 0; padding: 0; overflow: hidden; background: none; color: var(--foreground); font-size: 1rem; font-weight: 600; text-overflow: ellipsis; white-space: nowrap }
 .selected th { background: var(--selected); box-shadow: inset 4px 0 var(--primary) }
 
-.office .name { display: flex; gap: 6px; align-items: center; max-width: 14rem }
+.office .name { display: flex; gap: 6px; justify-content: start; align-items: center }
 .office .name strong { overflow: hidden; text-overflow: ellipsis }
 .office .name :global(svg) { flex: none; width: 13px; color: var(--muted-foreground) }
 .office .name:hover strong { text-decoration: underline }
@@ -32,8 +37,8 @@ th small { display: flex; gap: 4px; align-items: center; color: var(--muted-fore
   .meetings :global(thead tr) { display: flex; flex-wrap: wrap; padding: 4px 0 }
   .meeting, .new-meeting { display: grid; grid-template-columns: 1fr 1fr; gap: 2px; height: auto; border-top: 1px solid var(--border) }
   .corner, .key .wide-only { display: none }
-  .office { position: static; height: auto; padding: 6px 0 6px 16px; border: 0; background: none; box-shadow: none }
-  .meeting th, .new-meeting th { position: static; grid-column: 1 / -1; max-width: none; height: auto; border: 0 }
+  .office { position: static; width: auto; max-width: 100%; height: auto; padding: 6px 0 6px 16px; border: 0; background: none; box-shadow: none }
+  .meeting th, .new-meeting th { position: static; grid-column: 1 / -1; min-width: 0; height: auto; border: 0 }
   .meeting:not(.selected) th, .new-meeting th { box-shadow: none }
   .new-meeting { background: var(--muted) }
   .new-meeting td { display: block; min-width: 0; height: auto; padding-block: 2px; border: 0 }

@@ -1,4 +1,4 @@
-.outlook { width: 160px; padding: 8px 16px 6px 12px; cursor: pointer }
+.outlook { padding: 8px 16px 6px 12px; cursor: pointer }
 .slivers { display: flex; height: 16px; min-width: 124px; margin-bottom: 6px; overflow: hidden; border-radius: 4px }
 i { flex: 1; background: var(--mark, var(--accent)) }
 i[data-verdict="in_hours"] { background: color-mix(in oklab, var(--mark) 45%, var(--card)) }

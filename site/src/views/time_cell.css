@@ -1,4 +1,4 @@
-.time { min-width: 164px; padding: 6px 10px 8px; border-left: 2px solid var(--card); background: var(--fill, none) }
+.time { padding: 6px 10px 8px; border-left: 2px solid var(--card); background: var(--fill, none) }
 .time[data-verdict="in_hours"] { --fill: color-mix(in oklab, var(--mark) 7%, var(--card)) }
 .time.date-line { border-left: 2px dashed var(--date-line) }
 .time:not([data-verdict]) { color: var(--muted-foreground) }

@@ -1,6 +1,7 @@
 // What checking every recurrence of a meeting has found, and what can be done about each thing.
 import ../edits
 import ../rules/board { Meeting }
+import ../rules/calendar { Day }
 import ../rules/findings { Finding }
 import ../rules/office { Verdict }
 import ../rules/row { Row }
@@ -26,7 +27,7 @@ pub view YearReport(meeting: Meeting, rows: List<Row>) {
         <button
           class="small"
           aria-label="Hold it on {date}"
-          on.click={edits.set_called_off(meeting.id, row.day, false)}
+          on.click={set_called_off(event, meeting, row.day, false)}
         >
           "Hold it"
         </button>
@@ -42,6 +43,11 @@ pub view YearReport(meeting: Meeting, rows: List<Row>) {
       />
     }
   </ul>
+}
+
+// The list closes up after a click, so the second half of a double click would be on another date.
+fn set_called_off(click: PointerEvent, meeting: Meeting, day: Day, is_off: Bool) {
+  if click.click_count < 2 { edits.set_called_off(meeting.id, day, is_off) }
 }
 
 // Draws nothing unless the anchor's clock skips or repeats that date's time.
@@ -78,7 +84,7 @@ view FindingItem(meeting: Meeting, finding: Finding) {
       <button
         class="small"
         aria-label="Call it off for {finding.title}"
-        on.click={edits.set_called_off(meeting.id, finding.day, true)}
+        on.click={set_called_off(event, meeting, finding.day, true)}
       >
         "Call it off"
       </button>

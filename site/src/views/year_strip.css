@@ -9,12 +9,14 @@
   grid-row: 1;
   container-type: inline-size;
   height: 17px;
+  overflow: hidden;
   padding-left: 3px;
   border-left: 1px solid var(--input);
   color: var(--muted-foreground);
   font-size: 0.75rem;
   font-variant-numeric: tabular-nums;
   line-height: 17px;
+  text-overflow: ellipsis;
   white-space: nowrap;
 }
 @container (width < 60px) { .weekday { display: none } }
