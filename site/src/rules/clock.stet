@@ -42,7 +42,11 @@ pub fn Reading.new(day: Day, minute: Int) -> Reading {
   Reading { minutes: day * minutes_per_day + minute }
 }
 
-pub fn Reading.day(self) -> Day { @minutes.floor_div(minutes_per_day) }
+pub fn Reading.day(self) -> Day {
+  claim @minutes == result * minutes_per_day + @minute()
+
+  @minutes.floor_div(minutes_per_day)
+}
 
 pub fn Reading.minute(self) -> Minute { @minutes.floor_mod(minutes_per_day) }
 
@@ -72,6 +76,10 @@ pub fn Clock.offset_at(self, instant: Instant) -> Int {
 }
 
 pub fn Clock.read(self, instant: Instant) -> Reading {
+  // A clock is only ever at its standard offset, or its summer's shift ahead of that.
+  claim result.minutes - instant.minutes == @standard
+    or (@summer is some(summer) and result.minutes - instant.minutes == @standard + summer.shift)
+
   Reading { minutes: instant.minutes + @offset_at(instant) }
 }
 

@@ -6,7 +6,7 @@ import ./office { Office, OfficeId, Verdict }
 import ./series { Timing }
 
 // An office that doesn't attend has no verdict.
-pub data Cell { office: OfficeId, start: Reading, end: Reading, verdict: Verdict? }
+pub data Cell { office: OfficeId, start: Reading, verdict: Verdict? }
 
 // `day` is the date in the anchor city. There's a cell for each office, in the board's order, but
 // none at all while the meeting is undecided or called off.
@@ -40,20 +40,23 @@ fn cell_at(instant: Instant, meeting: Meeting, office: Office) -> Cell {
   Cell {
     office: office.id,
     start: office.clock.read(instant),
-    end: office.clock.read(instant.plus(meeting.length)),
     verdict: if meeting.includes(office.id) { office.judge(instant, meeting.length) } else { none },
   }
 }
 
 pub fn rows_in(board: Board, meeting: Meeting, year: Int) -> List<Row> {
+  spec days = meeting.series.days_in(year)
+
+  // Each recurrence of the year gets its row.
+  claim result.size == days.size
+    and every i, day in days { result[i] == row_on(board, meeting, day) }
+
   meeting.series.days_in(year).map(day => row_on(board, meeting, day))
 }
 
 pub fn Row.cell(self, office: OfficeId) -> read Cell? {
   @cells.first_where(it => it.office == office)
 }
-
-pub fn Cell.is_awkward(self) -> Bool { @verdict is some(verdict) and verdict != :in_hours }
 
 // This is none if nobody meets that day.
 pub fn Row.worst(self) -> Verdict? { @cells.filter_map(it => it.verdict).max_by(it => Int(it)) }

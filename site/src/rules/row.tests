@@ -6,13 +6,12 @@ test "a row gives each office its own day, time and verdict" {
   expect row.cells.map(it => it.start)
     == ["2027-01-11 09:00", "2027-01-11 01:45", "2027-01-10 12:00"].map(reading)
   expect row.cells.filter_map(it => it.verdict) == [:in_hours, :night, :weekend]
-  expect row.cells[2].end == reading("2027-01-10 13:00")
 }
 
 test "an office that doesn't attend has a time, but no verdict" {
   board = board_with([:apia, :los_angeles], "2027-01-11 09:00")
   row = row_on(board, Meeting { ..board.meetings[0], absent: [OfficeId(2)] }, day("2027-01-11"))
-  expect row.cells[1].start == reading("2027-01-10 12:00") and not row.cells[1].is_awkward()
+  expect row.cells[1].start == reading("2027-01-10 12:00") and row.cells[1].verdict is none
 }
 
 test "through the year the anchor's time stays, and the others drift" {

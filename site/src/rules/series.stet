@@ -113,6 +113,12 @@ pub fn Series.timing_on(self, day: Day, clock: Clock) -> Timing {
     clock.read(instant) == @reading_on(day) or (resolution is :skipped(_, _) and @picks.has(day))
   }
 
+  // A choice that has been made is the one that's followed.
+  claim if result is :at(instant)
+      and resolution is (:repeated(earlier, later) | :skipped(earlier, later)) {
+    instant == if @picks.get(day) == Pick.earlier { earlier } else { later }
+  }
+
   // A skipped or repeated time is never guessed at, and nothing else is asked about.
   claim (result is :undecided)
     == (not @called_off.has(day) and resolution is not :once(_) and not @picks.has(day))
