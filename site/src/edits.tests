@@ -143,3 +143,10 @@ test "a long name moves nothing, so the click that ends it lands where it was ai
   enter(tab, "Name", "A very long name for a meeting that goes on and on and on")
   expect targets.map(target => tab.bounding_boxes(target).map(box => box.x)) == before
 }
+
+test "a name that gets shorter can still be clicked as its entry ends" {
+  tab = open_tab("/")
+  before = tab.bounding_box("Monday kickoff")
+  enter(tab, "Name", "-1")
+  expect tab.bounding_box(css(".selected .name")) == before
+}
