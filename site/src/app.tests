@@ -31,6 +31,22 @@ test "each change of the clocks is marked, and leads to the week after it" {
   expect tab.texts(css("th.office small"))[3] == "UTC−8"
 }
 
+test "the dashed line is where the date changes along a row" {
+  tab = open_tab("/")
+  expect tab.texts(css(".meeting:nth-of-type(1) .date-line small")) == ["28 Feb Not attending"]
+  enter(tab, "Monday kickoff in Apia", "22:00")
+  expect tab.texts(css(".meeting:nth-of-type(1) .date-line small")) == ["28 Feb Weekend"]
+}
+
+test "a change of the clocks is marked at its own place in the year" {
+  tab = open_tab("/")
+  track = tab.bounding_box("Week of the year")
+  mark = tab.bounding_box("Sun 7 Nov: Los Angeles goes back.")
+
+  // The track has 53 weeks from 28 December, and 7 November is 314 days into them.
+  expect (mark.x + mark.width / 2.0 - track.x - track.width * 314.0 / 371.0).abs() < 1.0
+}
+
 test "the slider reaches both ends of the year without leaving it" {
   tab = open_tab("/")
   tab.type("Week of the year", "0")

@@ -12,6 +12,7 @@ test "each hour of the anchor's day shows everyone's time, and a click moves the
 
   // Los Angeles works from 9 to 17, and the three others from its 12 to its 20.
   expect tab.texts(css(".hour small")).join("") == "000000000111444443330000"
+  expect tab.texts(css(".hour span:nth-child(3)[data-verdict=early]")) == ["7", "8"]
   tab.double_click("Move to Tue 16:00 in Los Angeles, which suits 4")
   expect times(tab, "Shipping desk")
     == ["Wed 13:00", "Wed 13:00", "Wed 00:00", "Tue 16:00", "Tue 13:00"]

@@ -38,6 +38,8 @@ test "the chart has each office's strain, now and as proposed" {
     "Pago Pago Tue 20:00",
   ]
 
+  // At 19:00 in London, Auckland has 21 calls of 1 hour's strain, 6 of 2 hours and 25 of 5.
+  expect tab.texts(css(".plan"))[0] == "One time Worst strain 3 h 3 min"
   tab.click("One time")
   expect tab.texts(css("dd .proposed"))[2] == "Proposed: 3 h 52 late"
   bar = tab.bounding_box(css("dd:nth-of-type(3) .proposed i")).width - 2.0

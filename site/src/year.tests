@@ -36,6 +36,11 @@ test "the picture and the findings agree on when the shipping desk drifts" {
     == true
   expect tab.count(in_line("Auckland", "[data-verdict=early]")) == 25
 
+  // The first early square is the first of April's.
+  april = tab.bounding_box(css(".strip .months span:nth-child(4)"))
+  expect (april.x - tab.bounding_boxes(in_line("Auckland", "[data-verdict=early]"))[0].x).abs()
+    < 1.0
+
   tab.click("Show the week: Drifts early in Auckland")
   expect notes(tab, 2)[1] == "7 Apr Early"
   tab.click("Auckland, Wed 29 Sep 09:00: In hours")
