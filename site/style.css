@@ -56,3 +56,6 @@ body { background: var(--paper) }
 
 .blank { display: grid; gap: 12px; justify-items: center; padding: 56px 24px; text-align: center }
 .blank p { color: var(--muted-foreground) }
+
+/* On the right, they would cover the buttons that cause most of them. */
+.toasts { --toasts-inset: auto auto 1rem 1rem }

@@ -150,3 +150,10 @@ test "a name that gets shorter can still be clicked as its entry ends" {
   enter(tab, "Name", "-1")
   expect tab.bounding_box(css(".selected .name")) == before
 }
+
+test "a click selects all of a cell's text, so that typing replaces it" {
+  tab = open_tab("/")
+  tab.click("Monday kickoff in Auckland")
+  for key in ["1", "4", "tab"] { tab.press(key) }
+  expect times(tab, "Monday kickoff")[..2] == ["Mon 14:00", "Mon 14:00"]
+}
