@@ -61,14 +61,7 @@ view Workspace() {
     <WeekBar/>
     <MeetingTable/>
   </div>
-  if shown.meeting is some(meeting) {
-    <Details meeting={meeting}/>
-  } else {
-    <div class="panel blank">
-      <h2>"No meetings yet"</h2>
-      <p>"Type a day and a time under the city whose clock the meeting should keep."</p>
-    </div>
-  }
+  if shown.meeting is some(meeting) { <Details meeting={meeting}/> }
 }
 
 view Welcome() {

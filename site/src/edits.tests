@@ -151,9 +151,9 @@ test "a name that gets shorter can still be clicked as its entry ends" {
   expect tab.bounding_box(css(".selected .name")) == before
 }
 
-test "a click selects all of a cell's text, so that typing replaces it" {
+test "a click or Enter selects all of a cell's text, so that typing replaces it" {
   tab = open_tab("/")
   tab.click("Monday kickoff in Auckland")
-  for key in ["1", "4", "tab"] { tab.press(key) }
+  for key in ["9", "enter", "1", "4", "tab"] { tab.press(key) }
   expect times(tab, "Monday kickoff")[..2] == ["Mon 14:00", "Mon 14:00"]
 }

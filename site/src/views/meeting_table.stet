@@ -23,7 +23,13 @@ pub view MeetingTable() {
   live columns = columns_for(saved.board.offices, shown.year)
   live table = data_table.table(@lines, line => "{line.id}", @columns, is_paged: false)
 
-  <data_table.Table table={@table} label="Meetings" cards={false} class="meetings pin-first">
+  <data_table.Table
+    table={@table}
+    label="Meetings"
+    empty="No meetings yet. Type a day and a time under the city whose clock the meeting should keep."
+    cards={false}
+    class="meetings pin-first"
+  >
     view header(index, column) {
       if saved.board.offices.get(index - 1) is some(office) {
         <OfficeHeader office={office}/>

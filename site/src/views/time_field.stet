@@ -9,6 +9,7 @@ pub view TimeField(text: Text, on.enter: Text, ...input) {
     value={text}
     on.change={on.enter(value)}
     on.focus={field_of(event.handle)?.select()}
+    on.keyup.enter={field_of(event.handle)?.select()}
     on.keydown.escape={if field_of(event.handle) is some(field) { field.value = text }}
     ...
   />
