@@ -78,14 +78,14 @@ fn carry_out(request: Request, pick: Pick?) {
     }
     :add(name) => {
       var plan = Series { anchor: office.id, day: reading.day(), turns: [reading.minute()] }
-      plan.move(plan.day, reading, pick)
+      if pick is some(made) { plan.choose(reading, office.clock, made) }
       saved.change(it => it.add_meeting(it.free_name(name), plan))
       if saved.board.meetings.last() is some(added) { shown.select(added.id) }
       shown.reveal_day(plan, plan.day)
     }
     :settle(id) => {
       made = pick else return
-      change_meeting(id, it => it.series.picks[reading.day()] = made)
+      change_meeting(id, it => it.series.choose(reading, office.clock, made))
     }
   }
 }
@@ -129,7 +129,7 @@ pub fn accept(id: MeetingId, plan: Series) {
 }
 
 pub fn end_rotation(id: MeetingId, kept: Minute) {
-  change_meeting(id, it => it.series = Series { ..it.series, turns: [kept], picks: Map() })
+  change_meeting(id, it => it.series = Series { ..it.series, turns: [kept], choices: Map() })
 }
 
 pub fn set_called_off(id: MeetingId, day: Day, is_off: Bool) {

@@ -2,6 +2,7 @@
 import json
 import widgets/toasts
 import ./rules/board { Board, Meeting }
+import ./rules/board_file
 import ./rules/invitation
 import ./rules/row
 import ./saved
@@ -18,7 +19,7 @@ pub action open_board(file: File) {
   queue if running
 
   text = await Files.read_text(file) else ""
-  if saved.read_board(text) is some(opened) {
+  if board_file.read_board(text) is some(opened) {
     replace_board(opened, "Opened {Files.name(file)}.")
   } else {
     toasts.show("{Files.name(file)} isn't a table that this page saved.", kind: :error)

@@ -1,8 +1,8 @@
 // The board, which is saved in the browser. Other files change it only through `change`.
-import json
 import storage
 import extra/undo { History }
 import ./rules/board { Board }
+import ./rules/board_file { read_board }
 import ./rules/sample
 
 var history = History<Board>.new(100)
@@ -15,11 +15,6 @@ pub live board = @slot.value
 pub live is_unreadable = @slot.is_unreadable
 pub live can_undo = @history.can_undo()
 pub live can_redo = @history.can_redo()
-
-pub fn read_board(text: Str) -> Board? {
-  found = try json.try_decode<Board>(text)
-  if found.has_sound_ids() { found } else { none }
-}
 
 pub fn change(make_change: pure fn(edit Board)) {
   before = @slot.change(it => {

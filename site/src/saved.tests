@@ -3,6 +3,9 @@ import ./steps { enter, times }
 
 with test_tabs
 
+// As the first version of the page saved it, with the second 02:30 picked for 4 April 2027.
+const old_board: [u8] = embed "first_version.json"
+
 test "changes are undone and redone one at a time, and an entry that changes nothing isn't one" {
   tab = open_tab("/")
   expect tab.is_disabled("Undo")
@@ -37,4 +40,14 @@ test "a question is withdrawn if another tab changes what it was about" {
   enter(second, "Server upgrades in Auckland", "2:45")
   expect not first.is_visible("The first 02:30") and not first.is_visible("The first 02:45")
   expect first.is_visible("1 date needs a choice")
+}
+
+test "a pick that the first version saved is still followed, and outlasts the next save" {
+  tab = open_tab("/")
+  tab.store(:local, "board", old_board.utf8_lossy())
+  tab.reload()
+  enter(tab, "Name", "Patching")
+  tab.reload()
+  tab.type("Week of the year", "13")
+  expect times(tab, "Patching") == ["Sun 02:30", "Sat 14:30"]
 }

@@ -114,3 +114,30 @@ test "a double click calls off one date, and deletes one meeting" {
   tab.double_click("Delete meeting")
   expect tab.count(css(".meeting")) == 4
 }
+
+test "a choice is asked for again once an edited clock makes it another question" {
+  tab = open_tab("/")
+  tab.click("Server upgrades")
+  tab.click("Choose for Sun 4 Apr")
+  tab.click("The first 02:30")
+
+  tab.click("Edit Auckland")
+  tab.type("Work starts", "08:00")
+  tab.click("Save office")
+  expect findings(tab)[0] == "02:30 happens twice in Auckland on Sun 4 Apr You chose the first one."
+
+  tab.click("Edit Auckland")
+  for (label, week, month) in [("Forward", "First", "Apr"), ("Back", "Last", "Sep")] {
+    tab.type("{label}: week", week)
+    tab.type("{label}: month", month)
+  }
+
+  tab.click("Save office")
+  title = "02:30 is skipped in Auckland on Sun 4 Apr"
+  expect findings(tab)[0] == "{title} That meeting has no time anywhere else until you choose."
+  tab.click("Choose for Sun 4 Apr")
+  tab.click("03:30, after the change")
+  tab.reload()
+  tab.click("Server upgrades")
+  expect findings(tab)[0] == "{title} You chose 03:30 instead."
+}

@@ -33,6 +33,10 @@ pub type Resolution =
   | repeated(earlier: Instant, later: Instant)
   | skipped(earlier: Instant, later: Instant)
 
+pub Instant is Json
+pub Reading is Json
+pub Resolution is Json
+
 // A change of the clock, with what it was about to read and what it read instead.
 pub data Jump { instant: Instant, from: Reading, to: Reading }
 

@@ -33,7 +33,8 @@ pub fn retime(
   var moved = plan
   if typed_on == anchor {
     // A time that's skipped on this one date is still the one to keep on all the others.
-    moved.move(day, typed, pick)
+    moved.move(day, typed)
+    if pick is some(made) { moved.choose(typed, anchor, made) }
   } else {
     moved.move_to_instant(day, instant, anchor)
   }
@@ -70,8 +71,9 @@ pub fn reanchor(plan: Series, day: Day, anchor: Clock, to: Office) -> Series? {
 // same week of its anchor city.
 pub fn context(plan: Series, day: Day, anchor: Clock, column: Clock, year: Int) -> Context {
   planned = plan.reading_on(day)
-  instant = series.settle(anchor.resolve(planned), plan.picks.get(day) else :earlier) else never
-  shown = if column == anchor and not plan.picks.has(day) { planned } else { column.read(instant) }
+  pick = plan.pick_on(day, anchor)
+  instant = series.settle(anchor.resolve(planned), pick else :earlier) else never
+  shown = if column == anchor and pick is none { planned } else { column.read(instant) }
   week_start = calendar.monday_of(day) + shown.day() - day
   Context { day: shown.day(), minute: shown.minute(), week_start, year }
 }

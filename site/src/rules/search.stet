@@ -42,7 +42,7 @@ fn weekdays_to_try(board: Board, meeting: Meeting, year: Int) -> List<Series> {
   plans = [0, 1, -1, 2, -2, 3, -3].map(shift => Series {
     ..meeting.series,
     day: first + shift,
-    picks: Map(),
+    choices: Map(),
   })
 
   clearest = plans.min_by(plan => weekend_clashes(board, meeting, plan.day)) else never

@@ -15,20 +15,25 @@ pub type Turns = List<Minute> where 1 <= it.size <= max_turns
 // Which of two instants stands for a time that the clock skips or repeats.
 pub type Pick = earlier | later
 
+// A pick, with the question that it answered: the time that was planned, and what the anchor's
+// clock made of that time.
+pub data Choice { planned: Reading, offered: Resolution, pick: Pick }
+
 // `day` is any one date of the series, on which it takes the first of its turns. It runs through
-// every year, before that date as well as after. `picks` has the choices made so far, by date.
+// every year, before that date as well as after. `choices` has those made so far, by date.
 pub data Series {
   anchor: OfficeId,
   day: SavedDay,
   turns: Turns,
   repeat: Repeat = :weekly,
-  picks: Map<Day, Pick> = Map(),
+  choices: Map<Day, Choice> = Map(),
   called_off: List<Day> = [],
 }
 
 pub Repeat is Json
 pub Pick is Json
-pub Series is Json
+pub Choice is Json
+pub Series is Json { removed = ["picks"] }
 
 // What becomes of one date of a series.
 pub type Timing = at(Instant) | undecided | called_off
@@ -104,29 +109,61 @@ pub fn Series.reading_on(self, day: Day) -> Reading {
   Reading(day, @turns[@turn_on(day)])
 }
 
+// A choice only counts for the question that it answered, and an edited clock may ask another.
+pub fn Series.pick_on(self, day: Day, clock: Clock) -> Pick? {
+  choice = try @choices.get(day)
+  planned = @reading_on(day)
+  if choice.planned != planned or choice.offered != clock.resolve(planned) { return none }
+  choice.pick
+}
+
 // `clock` is the anchor's.
 pub fn Series.timing_on(self, day: Day, clock: Clock) -> Timing {
-  spec resolution = clock.resolve(@reading_on(day))
+  spec planned = @reading_on(day)
+  spec offered = clock.resolve(planned)
+  spec is_earlier = @choices.get(day) == Choice { planned, offered, pick: :earlier }
+  spec is_later = @choices.get(day) == Choice { planned, offered, pick: :later }
 
   // The series keeps its local time, unless that doesn't exist and someone has chosen another.
   claim if result is :at(instant) {
-    clock.read(instant) == @reading_on(day) or (resolution is :skipped(_, _) and @picks.has(day))
+    clock.read(instant) == planned or (offered is :skipped(_, _) and (is_earlier or is_later))
   }
 
-  // A choice that has been made is the one that's followed.
+  // A choice that has been made between these very instants is the one that's followed.
   claim if result is :at(instant)
-      and resolution is (:repeated(earlier, later) | :skipped(earlier, later)) {
-    instant == if @picks.get(day) == Pick.earlier { earlier } else { later }
+      and offered is (:repeated(earlier, later) | :skipped(earlier, later)) {
+    (is_earlier and instant == earlier) or (is_later and instant == later)
   }
 
   // A skipped or repeated time is never guessed at, and nothing else is asked about.
   claim (result is :undecided)
-    == (not @called_off.has(day) and resolution is not :once(_) and not @picks.has(day))
+    == (not @called_off.has(day) and offered is not :once(_) and not is_earlier and not is_later)
   claim (result is :called_off) == @called_off.has(day)
 
   if @called_off.has(day) { return :called_off }
-  instant = settle(clock.resolve(@reading_on(day)), @picks.get(day)) else return :undecided
+  instant = settle(clock.resolve(@reading_on(day)), @pick_on(day, clock)) else return :undecided
   :at(instant)
+}
+
+// Answers the question that `clock` asks about a planned time. It does nothing if there's no such
+// question, as when another tab has retimed the series meanwhile.
+pub fn Series.choose(edit self, planned: Reading, clock: Clock, pick: Pick) {
+  spec day = planned.day()
+  spec offered = clock.resolve(planned)
+
+  claim if (old self).reading_on(day) == planned and offered is not :once(_) {
+    @choices.get(day) == Choice { planned, offered, pick }
+  } else {
+    identical(self, old self)
+  }
+
+  claim identical(self, Series { ..old self, choices: @choices })
+  claim every other: Day {
+    other == day or @choices.get(other) == (old @choices).get(other)
+  }
+
+  if @reading_on(planned.day()) != planned or clock.resolve(planned) is :once(_) { return }
+  @choices[planned.day()] = Choice { planned, offered: clock.resolve(planned), pick }
 }
 
 // This is none if there's a choice to make, and it hasn't been made.
@@ -143,9 +180,9 @@ pub fn settle(resolution: Resolution, pick: Pick?) -> Instant? {
 
 // Moves the meeting that's on `from` to a new date and time in the anchor city. The series follows
 // it to that weekday, and any other turns keep their times and their order.
-pub fn Series.move(edit self, from: Day, to: Reading, pick: Pick?) {
+pub fn Series.move(edit self, from: Day, to: Reading) {
   claim @meets_on(to.day()) and @reading_on(to.day()) == to
-  claim @picks.get(to.day()) == pick and not @called_off.has(to.day())
+  claim @choices.is_empty() and not @called_off.has(to.day())
   claim @anchor == old @anchor and @turns.size == old @turns.size
 
   turn = @turn_on(from)
@@ -155,8 +192,7 @@ pub fn Series.move(edit self, from: Day, to: Reading, pick: Pick?) {
   if @repeat is :monthly(week) and not week.holds(day) { @repeat = :monthly(calendar.week_of(day)) }
 
   @called_off.retain(other => other != day)
-  @picks = Map()
-  if pick is some(made) { @picks[day] = made }
+  @choices = Map()
 }
 
 // Moves the meeting that's on `from` to exactly this instant, even if the anchor's clock shows
@@ -166,10 +202,8 @@ pub fn Series.move_to_instant(edit self, from: Day, to: Instant, clock: Clock) {
   claim @anchor == old @anchor
 
   reading = clock.read(to)
-  pick: Pick? = match clock.resolve(reading) {
-    :repeated(earlier, _) => if to == earlier { Pick.earlier } else { Pick.later }
-    else => none
+  @move(from, reading)
+  if clock.resolve(reading) is :repeated(earlier, _) {
+    @choose(reading, clock, if to == earlier { :earlier } else { :later })
   }
-
-  @move(from, reading, pick)
 }

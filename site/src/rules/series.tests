@@ -1,4 +1,5 @@
 import ./cities { City }
+import ./clock { Change, Summer }
 import ./helpers { day, reading, utc }
 
 const los_angeles = City.los_angeles.clock()
@@ -27,29 +28,53 @@ test "a skipped time waits for a choice, which holds for that date alone" {
   var series = weekly("2027-01-10 02:30")
   spring = day("2027-03-14")
   expect series.timing_on(spring, los_angeles) == :undecided
-  series.picks[spring] = :earlier
+  series.choose(reading("2027-03-14 02:30"), los_angeles, :earlier)
   expect series.timing_on(spring, los_angeles) == :at(utc("2027-03-14 09:30"))
-  series.picks[spring] = :later
+  series.choose(reading("2027-03-14 02:30"), los_angeles, :later)
   expect series.timing_on(spring, los_angeles) == :at(utc("2027-03-14 10:30"))
   expect series.timing_on(day("2028-03-12"), los_angeles) == :undecided
 }
 
+test "a choice doesn't settle the question that another clock asks" {
+  var series = weekly("2027-01-10 02:30")
+  series.choose(reading("2027-03-14 02:30"), los_angeles, :later)
+  summer = los_angeles.summer else never
+  for edited in [
+    Clock { ..los_angeles, standard: -7 * 60 },
+    Clock { ..los_angeles, summer: Summer { ..summer, shift: 120 } },
+    Clock {
+      ..los_angeles,
+      summer: Summer { begins: summer.ends, ends: Change { ..summer.begins, at: 180 } },
+    },
+  ] {
+    expect series.timing_on(day("2027-03-14"), edited) == :undecided
+  }
+
+  // A new end to the summer leaves the spring's question as it was.
+  shorter = Clock {
+    ..los_angeles,
+    summer: Summer { ..summer, ends: Change { ..summer.ends, at: 0 } },
+  }
+
+  expect series.timing_on(day("2027-03-14"), shorter) == :at(utc("2027-03-14 10:30"))
+}
+
 test "moving a series forgets the choices that were made for its old time" {
   var series = weekly("2027-01-10 02:30")
-  series.picks[day("2027-03-14")] = :later
-  series.move(series.day, reading("2027-01-10 02:15"), none)
+  series.choose(reading("2027-03-14 02:30"), los_angeles, :later)
+  series.move(series.day, reading("2027-01-10 02:15"))
   expect series.timing_on(day("2027-03-14"), los_angeles) == :undecided
 }
 
 test "a move into a repeated hour keeps which of the two was meant" {
   var series = weekly("2027-01-10 09:00")
   series.move_to_instant(day("2027-11-07"), utc("2027-11-07 09:30"), los_angeles)
-  expect series.turns == [90] and series.picks.get(day("2027-11-07")) == Pick.later
+  expect series.turns == [90] and series.pick_on(day("2027-11-07"), los_angeles) == Pick.later
 }
 
 test "moving one turn of a rotation leaves the others on their dates" {
   var series = Series { ..weekly("2027-01-05 01:00"), turns: [60, 120, 180] }
-  series.move(day("2027-01-12"), reading("2027-01-12 02:30"), none)
+  series.move(day("2027-01-12"), reading("2027-01-12 02:30"))
   expect series.days_in(2027)[..5].map(it => series.reading_on(it).minute())
     == [60, 150, 180, 60, 150]
 }
@@ -65,6 +90,6 @@ test "a rotation takes one turn at each meeting" (repeat: Repeat, start: SavedDa
 
 test "a monthly series follows its date into another week of the month" {
   var series = Series { ..weekly("2027-03-01 09:00"), repeat: :monthly(:first) }
-  series.move(series.day, reading("2027-03-10 09:00"), none)
+  series.move(series.day, reading("2027-03-10 09:00"))
   expect series.repeat == :monthly(:second) and series.weekday() == :wednesday
 }

@@ -1,0 +1,32 @@
+// Reads a board that this page saved, in the browser or in a file.
+import json { Json }
+import ./board { Board, Meeting }
+import ./calendar { SavedDay }
+import ./series { Pick }
+
+// The first version of the page kept each pick by its date alone, without its question.
+data OldBoard { meetings: List<OldMeeting> = [] }
+data OldMeeting { series: OldSeries }
+data OldSeries { picks: Map<SavedDay, Pick> = Map() }
+
+OldBoard is Json
+OldMeeting is Json
+OldSeries is Json
+
+// An old pick is taken to answer what the saved clock asks, so the table opens as it was left.
+pub fn read_board(text: Str) -> Board? {
+  var found = try json.try_decode<Board>(text)
+  if not found.has_sound_ids() { return none }
+
+  for i, earlier in (try json.try_decode<OldBoard>(text)).meetings {
+    var meeting: Meeting = copy found.meetings[i]
+    clock = copy found.anchor_of(meeting.series).clock
+    for day, pick in earlier.series.picks {
+      meeting.series.choose(meeting.series.reading_on(day), clock, pick)
+    }
+
+    found.update_meeting(meeting)
+  }
+
+  found
+}
