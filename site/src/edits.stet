@@ -1,7 +1,7 @@
 // What a person can do to the meetings, and the question that the page asks along the way.
 import widgets/toasts
 import ./rules/board { Meeting, MeetingId }
-import ./rules/calendar { Day, Minute }
+import ./rules/calendar { Day }
 import ./rules/clock { Instant, Reading }
 import ./rules/entry { Context }
 import ./rules/office { Office, OfficeId }
@@ -77,8 +77,7 @@ fn carry_out(request: Request, pick: Pick?) {
       set_series(id, moved)
     }
     :add(name) => {
-      var plan = Series { anchor: office.id, day: reading.day(), turns: [reading.minute()] }
-      if pick is some(made) { plan.choose(reading, office.clock, made) }
+      plan = retime.start(office, reading, pick) else return
       saved.change(it => it.add_meeting(it.free_name(name), plan))
       if saved.board.meetings.last() is some(added) { shown.select(added.id) }
       shown.reveal_day(plan, plan.day)
@@ -113,7 +112,7 @@ pub fn rename(id: MeetingId, name: Str) {
 // Every other week is counted from the date that's showing.
 pub fn set_repeat(meeting: Meeting, repeat: Repeat) {
   day = meeting.series.next_day(shown.monday)
-  change_meeting(meeting.id, it => it.series = Series { ..it.series, repeat, day })
+  change_meeting(meeting.id, it => it.series.set_repeat(day, repeat))
 }
 
 pub fn set_attending(id: MeetingId, office: OfficeId, is_attending: Bool) {
@@ -128,15 +127,12 @@ pub fn accept(id: MeetingId, plan: Series) {
   toasts.show("It now meets at the proposed times. Undo takes that back.", kind: :success)
 }
 
-pub fn end_rotation(id: MeetingId, kept: Minute) {
-  change_meeting(id, it => it.series = Series { ..it.series, turns: [kept], choices: Map() })
+pub fn end_rotation(id: MeetingId, kept: Day) {
+  change_meeting(id, it => it.series.end_rotation(kept))
 }
 
 pub fn set_called_off(id: MeetingId, day: Day, is_off: Bool) {
-  change_meeting(id, it => {
-    it.series.called_off.retain(other => other != day)
-    if is_off { it.series.called_off.push(day) }
-  })
+  change_meeting(id, it => it.series.set_called_off(day, is_off))
 }
 
 pub fn remove_meeting(meeting: Meeting) {

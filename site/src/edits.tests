@@ -93,6 +93,16 @@ test "a time in the last row adds a meeting that's anchored there" {
   expect times(tab, "Meeting")[0] == "Mon 09:00" and times(tab, "Meeting 2")[0] == "Mon 10:00"
 }
 
+test "a new meeting at a skipped time is added once it's chosen, and keeps the time as typed" {
+  tab = open_tab("/")
+  enter(tab, "New meeting in Los Angeles", "14 Mar 2:30")
+  expect tab.count(css(".meeting")) == 5
+  tab.click("01:30, before the change")
+  expect times(tab, "Meeting")[2..4] == ["Sun 09:30", "Sun 01:30"]
+  tab.click("Next week")
+  expect times(tab, "Meeting")[2..4] == ["Sun 09:30", "Sun 02:30"]
+}
+
 test "a meeting is selected by its name or by any of its cells" {
   tab = open_tab("/")
   tab.click("All hands")

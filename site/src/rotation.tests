@@ -87,3 +87,10 @@ test "the proposal follows who attends, down to nobody" {
   tab.click("Auckland attends")
   expect tab.texts(css("dt")) == [] and not tab.is_visible("Use this time")
 }
+
+test "a rotation that's made fortnightly keeps the time that's showing, and its turns' order" {
+  tab = open_rotation("All hands")
+  tab.click("Use this rotation")
+  tab.type("Repeats", "Every other Wednesday")
+  expect next_four(tab) == ["Wed 21:00", "Wed 07:00", "Wed 07:00", "Wed 18:00"]
+}

@@ -4,7 +4,7 @@ import ./clock { Instant, Reading }
 import ./board { Board }
 import ./cities { City }
 import ./office { OfficeId }
-import ./series { Series }
+import ./series { Repeat, Series }
 
 // Reads a date such as "2027-03-14".
 pub fn day(text: Str) -> Day {
@@ -19,8 +19,18 @@ pub fn reading(text: Str) -> Reading {
 
 pub fn utc(text: Str) -> Instant { Instant { minutes: reading(text).minutes } }
 
-pub fn weekly(anchor: OfficeId, start: Str) -> Series {
-  Series { anchor, day: reading(start).day(), turns: [reading(start).minute()] }
+pub fn weekly(anchor: OfficeId, start: Str) -> Series { Series(anchor, reading(start)) }
+
+pub fn repeating(series: Series, repeat: Repeat) -> Series {
+  var changed = series
+  changed.set_repeat(series.day, repeat)
+  changed
+}
+
+pub fn calling_off(series: Series, date: Str) -> Series {
+  var changed = series
+  changed.set_called_off(day(date), true)
+  changed
 }
 
 // A board with one weekly meeting, which is anchored in the first of the cities.

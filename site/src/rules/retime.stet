@@ -5,6 +5,34 @@ import ./entry { Context }
 import ./office { Office }
 import ./series { Pick, Series }
 
+// A new series, anchored where its time is typed. It's none if the time needs a pick, and none is
+// given.
+pub fn start(office: Office, typed: Reading, pick: Pick?) -> Series? {
+  spec resolution = office.clock.resolve(typed)
+
+  claim (result is none) == (resolution is not :once(_) and pick is none)
+  claim if result is some(plan) {
+    plan.anchor == office.id
+      and plan.repeat == :weekly
+      and plan.day == typed.day()
+      and plan.turns == [typed.minute()]
+      and plan.called_off.is_empty()
+  }
+
+  // Its first date is at what was typed, or else at the time that was picked instead.
+  claim if result is some(plan) {
+    plan.timing_on(plan.day, office.clock) is :at(instant) and match resolution {
+      :once(_) => office.clock.read(instant) == typed
+      :repeated(earlier, later) | :skipped(earlier, later) => instant
+        == if pick == Pick.earlier { earlier } else { later }
+    }
+  }
+
+  var plan = Series(office.id, typed)
+  if office.clock.resolve(typed) is not :once(_) { plan.choose(typed, office.clock, try pick) }
+  plan
+}
+
 // Moves the meeting that's on `day` so that the clock `typed_on` shows `typed`. The result's own
 // `day` is where that meeting went. It's none if the time needs a pick, and none is given.
 pub fn retime(
@@ -56,14 +84,8 @@ pub fn reanchor(plan: Series, day: Day, anchor: Clock, to: Office) -> Series? {
 
   if plan.is_rotation() { return none }
   :at(instant) = plan.timing_on(day, anchor) else return none
-  days_ahead = to.clock.read(instant).day() - day
-  var moved = Series {
-    ..plan,
-    anchor: to.id,
-    called_off: plan.called_off.map(it => it + days_ahead),
-  }
-
-  moved.move_to_instant(day, instant, to.clock)
+  var moved = plan
+  moved.move_anchor(day, instant, to)
   moved
 }
 

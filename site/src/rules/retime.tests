@@ -1,5 +1,5 @@
 import ./cities { City }
-import ./helpers { day, reading, utc, weekly }
+import ./helpers { calling_off, day, reading, utc, weekly }
 import ./office { OfficeId }
 
 const apia = City.apia.clock()
@@ -27,9 +27,9 @@ test "a skipped time under the anchor is kept for the other dates" {
 }
 
 test "a new anchor takes the series over at its own day and time, with the dates called off" {
-  plan = Series { ..mondays, called_off: [day("2027-02-01")] }
+  plan = calling_off(mondays, "2027-02-01")
   expect reanchor(plan, plan.day, apia, City.los_angeles.office(OfficeId(2)))
-    == Series { ..weekly(OfficeId(2), "2027-01-10 12:00"), called_off: [day("2027-01-31")] }
+    == calling_off(weekly(OfficeId(2), "2027-01-10 12:00"), "2027-01-31")
 }
 
 test "a weekday typed across the date line stays in the anchor's week" {

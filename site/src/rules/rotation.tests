@@ -1,7 +1,7 @@
 import ./calendar { Minute }
 import ./cities { City }
 import ./clock { Clock }
-import ./helpers { board_with }
+import ./helpers { board_with, calling_off, repeating }
 import ./office { Office }
 import ./words
 
@@ -12,7 +12,7 @@ fn texts(board: Board) -> List<Text> {
 test "a ledger adds up each attending office's strain, and leaves out dates that are called off" {
   board = board_with([:tokyo, :dubai, :honolulu], "2027-01-11 10:00")
   meeting = board.meetings[0]
-  series = Series { ..meeting.series, called_off: [meeting.series.day] }
+  series = calling_off(meeting.series, "2027-01-11")
 
   // It's 05:00 in Dubai, which is two hours of night and two more before work, and Sunday in
   // Honolulu.
@@ -62,7 +62,7 @@ test "no pair of times is easier on the worst-off office than the pair that's pr
     else panic("no pair")
   for first in 0..48 {
     for second in first + 6..min(48, first + 43) {
-      series = Series { ..meeting.series, turns: [first * 30, second * 30] }
+      series = meeting.series.rescheduled(meeting.series.day, [first * 30, second * 30])
       expect fairness.ledger(board, meeting, series, 2027).worst() >= proposed.ledger.worst()
     }
   }
@@ -79,7 +79,7 @@ test "a proposal keeps the anchor and the repeat, and never needs a choice" (
   board = board_with([a, b, c], "2027-01-{11 + Int(weekday)} {words.time_text(minute)}")
   meeting = Meeting {
     ..board.meetings[0],
-    series: Series { ..board.meetings[0].series, repeat: :monthly(week) },
+    series: repeating(board.meetings[0].series, :monthly(week)),
   }
 
   for proposal in proposals(board, meeting, 2027) {

@@ -2,6 +2,7 @@
 import ./board { Board, Meeting }
 import ./calendar { Minute, Weekday }
 import ./cities { City }
+import ./clock { Reading }
 import ./office { OfficeId }
 import ./series { Repeat, Series }
 
@@ -25,7 +26,9 @@ pub fn board() -> Board {
 
 fn at(anchor: OfficeId, weekday: Weekday, minute: Minute, repeat: Repeat = :weekly) -> Series {
   day = calendar.on_or_after(calendar.year_start(2027), weekday)
-  Series { anchor, day, turns: [minute], repeat }
+  var series = Series(anchor, Reading(day, minute))
+  series.set_repeat(day, repeat)
+  series
 }
 
 fn add(edit sample: Board, name: Str, series: Series, absent: List<OfficeId>) {

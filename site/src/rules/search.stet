@@ -29,7 +29,7 @@ pub fn suggestions(board: Board, meeting: Meeting, year: Int) -> List<Series> {
     // Changing the weekday has to be worth more than a few odd dates.
     (chosen, best) =
       mixes.first_where(((_, other)) => other.score.0 * 10 < mix.score.0 * 9) else (plan, mix)
-    found.push(Series { ..chosen, turns: best.minutes.sorted() })
+    found.push(chosen.rescheduled(chosen.day, best.minutes.sorted()))
     if best.score.0 == 0 { break }
   }
 
@@ -39,12 +39,9 @@ pub fn suggestions(board: Board, meeting: Meeting, year: Int) -> List<Series> {
 // The series on its own weekday, and also on the nearest that's clearer of everyone's weekends.
 fn weekdays_to_try(board: Board, meeting: Meeting, year: Int) -> List<Series> {
   first = meeting.series.next_day(calendar.year_start(year))
-  plans = [0, 1, -1, 2, -2, 3, -3].map(shift => Series {
-    ..meeting.series,
-    day: first + shift,
-    choices: Map(),
-  })
-
+  plans = [0, 1, -1, 2, -2, 3, -3].map(
+    shift => meeting.series.rescheduled(first + shift, meeting.series.turns)
+  )
   clearest = plans.min_by(plan => weekend_clashes(board, meeting, plan.day)) else never
   if clearest.day == first { [clearest] } else { [plans[0], clearest] }
 }
@@ -60,10 +57,9 @@ fn weekend_clashes(board: Board, meeting: Meeting, day: Int) -> Int {
 // The times nearest to the present one come first, so that they win any tie. A time that would
 // ever be skipped or repeated is left out.
 fn slots(board: Board, meeting: Meeting, plan: Series, year: Int) -> List<Slot> {
-  var found = List<Slot>(), series = copy plan
+  var found = List<Slot>()
   for minute in 0..minutes_per_day by step {
-    series.turns = [minute]
-    ledger = fairness.ledger(board, meeting, series, year)
+    ledger = fairness.ledger(board, meeting, plan.rescheduled(plan.day, [minute]), year)
     if ledger.undecided == 0 {
       found.push(Slot { minute, strains: ledger.shares.map(it => it.strain) })
     }

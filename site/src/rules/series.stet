@@ -3,7 +3,7 @@
 import json { Json }
 import ./calendar { Day, Minute, SavedDay, Week, Weekday }
 import ./clock { Clock, Instant, Reading, Resolution }
-import ./office { OfficeId }
+import ./office { Office, OfficeId }
 
 pub const max_turns = 4
 
@@ -21,13 +21,15 @@ pub data Choice { planned: Reading, offered: Resolution, pick: Pick }
 
 // `day` is any one date of the series, on which it takes the first of its turns. It runs through
 // every year, before that date as well as after. `choices` has those made so far, by date.
-pub data Series {
-  anchor: OfficeId,
-  day: SavedDay,
-  turns: Turns,
-  repeat: Repeat = :weekly,
-  choices: Map<Day, Choice> = Map(),
-  called_off: List<Day> = [],
+//
+// Only this file can change a series, so no handler can get round the claims that are here.
+pub type Series {
+  pub readonly anchor: OfficeId,
+  pub readonly day: SavedDay,
+  pub readonly turns: Turns,
+  pub readonly repeat: Repeat = :weekly,
+  pub readonly choices: Map<Day, Choice> = Map(),
+  pub readonly called_off: List<Day> = [],
 }
 
 pub Repeat is Json
@@ -37,6 +39,11 @@ pub Series is Json { removed = ["picks"] }
 
 // What becomes of one date of a series.
 pub type Timing = at(Instant) | undecided | called_off
+
+// A new series meets every week.
+pub fn Series.new(anchor: OfficeId, first: Reading) -> Series {
+  Series { anchor, day: first.day(), turns: [first.minute()] }
+}
 
 pub fn Series.weekday(self) -> Weekday { calendar.weekday_of(@day) }
 
@@ -95,6 +102,12 @@ pub fn Series.turn_on(self, day: Day) -> Int {
   }
 
   meetings_since.floor_mod(@turns.size)
+}
+
+// The turns in the order that they're taken, beginning with that date's.
+fn Series.turns_from(self, day: Day) -> Turns {
+  turn = @turn_on(day)
+  @turns[turn..] + @turns[..turn]
 }
 
 fn month_number(day: Day) -> Int {
@@ -185,9 +198,8 @@ pub fn Series.move(edit self, from: Day, to: Reading) {
   claim @choices.is_empty() and not @called_off.has(to.day())
   claim @anchor == old @anchor and @turns.size == old @turns.size
 
-  turn = @turn_on(from)
   day = to.day()
-  @turns = [to.minute()] + @turns[turn + 1..] + @turns[..turn]
+  @turns = [to.minute()] + @turns_from(from)[1..]
   @day = day
   if @repeat is :monthly(week) and not week.holds(day) { @repeat = :monthly(calendar.week_of(day)) }
 
@@ -206,4 +218,52 @@ pub fn Series.move_to_instant(edit self, from: Day, to: Instant, clock: Clock) {
   if clock.resolve(reading) is :repeated(earlier, _) {
     @choose(reading, clock, if to == earlier { :earlier } else { :later })
   }
+}
+
+// Has the series keep another office's time, given that the meeting on `from` is at `instant`.
+pub fn Series.move_anchor(edit self, from: Day, instant: Instant, to: Office) {
+  claim @anchor == to.id and @meets_on(@day) and @timing_on(@day, to.clock) == :at(instant)
+
+  days_ahead = to.clock.read(instant).day() - from
+  @anchor = to.id
+  @called_off = @called_off.map(it => it + days_ahead)
+  @move_to_instant(from, instant, to.clock)
+}
+
+// Every other week is counted from the meeting that's on `from`, and so are a rotation's turns.
+pub fn Series.set_repeat(edit self, from: Day, repeat: Repeat) {
+  // That meeting keeps its time, even if it isn't a rotation's first turn.
+  claim @reading_on(from) == (old self).reading_on(from)
+  claim if repeat is not :monthly(_) { @meets_on(from) }
+  claim identical(self, Series { ..old self, repeat, day: @day, turns: @turns }) and @day == from
+
+  @turns = @turns_from(from)
+  @day = from
+  @repeat = repeat
+}
+
+// Every date takes the time of the meeting that's on `kept`.
+pub fn Series.end_rotation(edit self, kept: Day) {
+  claim @turns == [(old self).reading_on(kept).minute()] and @choices.is_empty()
+  claim identical(self, Series { ..old self, turns: @turns, choices: @choices })
+
+  @turns = [@reading_on(kept).minute()]
+  @choices = Map()
+}
+
+pub fn Series.set_called_off(edit self, day: Day, is_off: Bool) {
+  claim @called_off.has(day) == is_off
+  claim every other: Day {
+    other == day or @called_off.has(other) == (old @called_off).has(other)
+  }
+
+  claim identical(self, Series { ..old self, called_off: @called_off })
+
+  @called_off.retain(other => other != day)
+  if is_off { @called_off.push(day) }
+}
+
+// The same series at other times, the first of which it takes on `day`.
+pub fn Series.rescheduled(self, day: SavedDay, turns: Turns) -> Series {
+  Series { ..self, day, turns, choices: Map() }
 }

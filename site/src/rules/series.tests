@@ -93,3 +93,21 @@ test "a monthly series follows its date into another week of the month" {
   series.move(series.day, reading("2027-03-10 09:00"))
   expect series.repeat == :monthly(:second) and series.weekday() == :wednesday
 }
+
+test "ending a rotation forgets its choices, and keeps the dates that are called off" {
+  var series = Series { ..weekly("2027-03-14 02:30"), turns: [150, 135] }
+  series.choose(reading("2027-03-14 02:30"), los_angeles, :later)
+  series.set_called_off(day("2027-03-28"), true)
+  series.end_rotation(day("2027-03-21"))
+  expect series.turns == [135] and series.choices.is_empty()
+  expect ["2027-03-14", "2027-03-28"].map(date => series.timing_on(day(date), los_angeles))
+    == [:undecided, :called_off]
+}
+
+test "a choice doesn't pass to another turn that a new repeat puts on its date" {
+  var series = Series { ..weekly("2027-02-28 02:30"), turns: [150, 135] }
+  series.choose(reading("2027-03-14 02:30"), los_angeles, :later)
+  series.set_repeat(series.day, :fortnightly)
+  expect series.reading_on(day("2027-03-14")) == reading("2027-03-14 02:15")
+  expect series.timing_on(day("2027-03-14"), los_angeles) == :undecided
+}

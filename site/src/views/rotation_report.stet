@@ -47,10 +47,10 @@ pub view RotationReport(meeting: Meeting, on.accept: Series) {
 
   <StrainChart meeting={meeting} now={@now} proposal={@proposal}/>
   if meeting.series.is_rotation() {
-    kept = meeting.series.reading_on(meeting.series.next_day(shown.monday)).minute()
+    kept = meeting.series.next_day(shown.monday)
     <div>
       <button on.click={edits.end_rotation(meeting.id, kept)}>
-        "End the rotation, and keep {words.time_text(kept)}"
+        "End the rotation, and keep {words.time_text(meeting.series.reading_on(kept).minute())}"
       </button>
     </div>
   }
