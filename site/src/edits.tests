@@ -19,6 +19,14 @@ test "a time typed under any city fills in the row, and is saved" {
     == ["Tue 12:00", "Tue 11:00", "Tue 00:00", "Mon 16:00", "Mon 12:00"]
 }
 
+test "a retimed series meets as often as it did" {
+  tab = open_tab("/")
+  enter(tab, "Finance check-in in Los Angeles", "Thu 15:00")
+  expect tab.is_visible("Every other Friday at 12:00, Apia time")
+  enter(tab, "Server upgrades in Auckland", "Sat 22:00")
+  expect tab.is_visible("First Saturday of the month at 22:00, Auckland time")
+}
+
 test "the table follows a meeting that's moved into another week" {
   tab = open_tab("/")
   enter(tab, "Monday kickoff in London", "9:00")

@@ -48,6 +48,12 @@ pub fn retime(
   claim (result is none) == (resolution is not :once(_) and pick is none)
   claim if result is some(moved) { moved.anchor == plan.anchor and moved.meets_on(moved.day) }
 
+  // Retiming changes when a series meets, and never how often or which other dates are off.
+  claim if result is some(moved) { series.keeps_its_pattern(plan, moved, moved.day) }
+
+  // On the anchor's clock it's the typed time that the series keeps, and not one picked instead.
+  claim if result is some(moved) and typed_on == anchor { moved.reading_on(moved.day) == typed }
+
   // The column that was typed in shows what was typed, or else the time that was picked instead.
   claim if result is some(moved) {
     moved.timing_on(moved.day, anchor) is :at(instant) and match resolution {
@@ -80,6 +86,13 @@ pub fn reanchor(plan: Series, day: Day, anchor: Clock, to: Office) -> Series? {
     moved.anchor == to.id
       and moved.meets_on(moved.day)
       and moved.timing_on(moved.day, to.clock) == plan.timing_on(day, anchor)
+  }
+
+  // It meets as often, and the same meetings are called off, by their dates in the new anchor city.
+  claim if result is some(moved) {
+    series.meets_as_often(plan, moved, moved.day)
+      and (every off in plan.called_off { moved.called_off.has(off + (moved.day - day)) })
+      and (every off in moved.called_off { plan.called_off.has(off - (moved.day - day)) })
   }
 
   if plan.is_rotation() { return none }

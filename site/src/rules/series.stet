@@ -191,12 +191,31 @@ pub fn settle(resolution: Resolution, pick: Pick?) -> Instant? {
   }
 }
 
+// Whether `after` is what a move of one meeting to `day` may make of `before`: it meets as often
+// and in as many turns, and every other date that was called off still is.
+pub spec fn keeps_its_pattern(before: Series, after: Series, day: Day) -> Bool {
+  meets_as_often(before, after, day) and every other: Day {
+    after.called_off.has(other) == (other != day and before.called_off.has(other))
+  }
+}
+
+// A monthly series only takes another week of the month if `day` isn't in its own.
+pub spec fn meets_as_often(before: Series, after: Series, day: Day) -> Bool {
+  after.turns.size == before.turns.size and match before.repeat {
+    :monthly(week) if not week.holds(day) => after.repeat is :monthly(_)
+    else => after.repeat == before.repeat
+  }
+}
+
 // Moves the meeting that's on `from` to a new date and time in the anchor city. The series follows
 // it to that weekday, and any other turns keep their times and their order.
 pub fn Series.move(edit self, from: Day, to: Reading) {
   claim @meets_on(to.day()) and @reading_on(to.day()) == to
   claim @choices.is_empty() and not @called_off.has(to.day())
-  claim @anchor == old @anchor and @turns.size == old @turns.size
+  claim @anchor == old @anchor and keeps_its_pattern(old self, self, to.day())
+  claim every i in 1..@turns.size {
+    @turns[i] == (old @turns)[((old self).turn_on(from) + i) % @turns.size]
+  }
 
   day = to.day()
   @turns = [to.minute()] + @turns_from(from)[1..]
@@ -211,7 +230,7 @@ pub fn Series.move(edit self, from: Day, to: Reading) {
 // that time twice.
 pub fn Series.move_to_instant(edit self, from: Day, to: Instant, clock: Clock) {
   claim @meets_on(clock.read(to).day()) and @timing_on(clock.read(to).day(), clock) == :at(to)
-  claim @anchor == old @anchor
+  claim @anchor == old @anchor and keeps_its_pattern(old self, self, clock.read(to).day())
 
   reading = clock.read(to)
   @move(from, reading)
@@ -223,6 +242,11 @@ pub fn Series.move_to_instant(edit self, from: Day, to: Instant, clock: Clock) {
 // Has the series keep another office's time, given that the meeting on `from` is at `instant`.
 pub fn Series.move_anchor(edit self, from: Day, instant: Instant, to: Office) {
   claim @anchor == to.id and @meets_on(@day) and @timing_on(@day, to.clock) == :at(instant)
+  claim meets_as_often(old self, self, @day)
+
+  // A date that was called off is still off, under the name that the new anchor has for it.
+  claim every off in old @called_off { off == from or @called_off.has(off + (@day - from)) }
+  claim every off in @called_off { (old @called_off).has(off - (@day - from)) }
 
   days_ahead = to.clock.read(instant).day() - from
   @anchor = to.id
@@ -236,6 +260,9 @@ pub fn Series.set_repeat(edit self, from: Day, repeat: Repeat) {
   claim @reading_on(from) == (old self).reading_on(from)
   claim if repeat is not :monthly(_) { @meets_on(from) }
   claim identical(self, Series { ..old self, repeat, day: @day, turns: @turns }) and @day == from
+  claim @turns.size == old @turns.size and every i in 0..@turns.size {
+    @turns[i] == (old @turns)[((old self).turn_on(from) + i) % @turns.size]
+  }
 
   @turns = @turns_from(from)
   @day = from
