@@ -47,6 +47,16 @@ test "the chart has each office's strain, now and as proposed" {
   expect (bar / longest - 180.0 / 948.0).abs() < 0.01
 }
 
+test "the chart follows the meeting's length" {
+  tab = open_rotation("Shipping desk")
+  expect tab.texts(css("dd .now"))[2] == "Now: None"
+
+  // Four hours from 14:00 end an hour after work in Los Angeles.
+  enter(tab, "Shipping desk in Los Angeles", "14")
+  tab.type("Length", "4 h")
+  expect tab.texts(css("dd .now"))[2] == "Now: 1 h 52 late"
+}
+
 test "a rotation that's accepted takes its turns week by week, until it's ended" {
   tab = open_rotation("All hands")
   tab.click("Use this rotation")

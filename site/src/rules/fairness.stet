@@ -1,9 +1,8 @@
 // Adds up what a year of a meeting costs each office, and says when one plan is fairer than
 // another.
 import ./board { Board, Meeting }
-import ./clock { Instant }
 import ./office { Length, Office, OfficeId }
-import ./series { Series }
+import ./series { Series, Timing }
 
 // `strain` is the year's total, in minutes.
 pub data Share { key office: OfficeId, strain: Int, weekends: Size }
@@ -12,28 +11,56 @@ pub data Share { key office: OfficeId, strain: Int, weekends: Size }
 pub data Ledger { held: Size, undecided: Size, shares: List<Share> }
 
 pub fn attendees(board: Board, meeting: Meeting) -> List<Office> {
+  claim result == board.offices.filter(it => not meeting.absent.has(it.id))
+
   board.offices.filter(it => meeting.includes(it.id))
 }
 
 // What the year would cost if the meeting followed `series`, which needn't be its own.
 pub fn ledger(board: Board, meeting: Meeting, series: Series, year: Int) -> Ledger {
-  clock = board.anchor_of(series).clock
-  timings = series.days_in(year).map(day => series.timing_on(day, clock))
-  starts = timings.filter_map(timing => if timing is :at(instant) { some(instant) } else { none })
+  spec dates = series.timings_in(year, board.anchor_of(series).clock)
+  spec offices = attendees(board, meeting)
+
+  claim result.held == dates.count(date => date is :at(_))
+  claim result.undecided == dates.count(date => date is :undecided)
+
+  // Each office that attends is charged for every meeting that's held, at its full length.
+  claim result.shares.size == offices.size and every i, office in offices {
+    result.shares[i].office == office.id
+      and result.shares[i].strain == dates.sum(date => strain_of(date, office, meeting.length))
+      and result.shares[i].weekends == dates.count(date => is_weekend(date, office, meeting.length))
+  }
+
+  timings = series.timings_in(year, board.anchor_of(series).clock)
   Ledger {
-    held: starts.size,
+    held: timings.count(timing => timing is :at(_)),
     undecided: timings.count(timing => timing is :undecided),
-    shares: attendees(board, meeting).map(office => share_of(office, starts, meeting.length)),
+    shares: attendees(board, meeting).map(office => share_of(office, timings, meeting.length)),
   }
 }
 
-fn share_of(office: Office, starts: [Instant], length: Length) -> Share {
-  spans = starts.map(start => office.span(start, length))
-  Share {
-    office: office.id,
-    strain: spans.sum(span => office.strain(span)),
-    weekends: spans.count(span => office.is_weekend(span)),
+spec fn strain_of(date: Timing, office: Office, length: Length) -> Int {
+  if date is :at(start) { office.strain(office.span(start, length)) } else { 0 }
+}
+
+spec fn is_weekend(date: Timing, office: Office, length: Length) -> Bool {
+  date is :at(start) and office.is_weekend(office.span(start, length))
+}
+
+fn share_of(office: Office, timings: [Timing], length: Length) -> Share {
+  claim result.office == office.id
+  claim result.strain == timings.sum(date => strain_of(date, office, length))
+  claim result.weekends == timings.count(date => is_weekend(date, office, length))
+
+  var share = Share { office: office.id, strain: 0, weekends: 0 }
+  for timing in timings {
+    :at(start) = timing else continue
+    span = office.span(start, length)
+    share.strain += office.strain(span)
+    if office.is_weekend(span) { share.weekends += 1 }
   }
+
+  share
 }
 
 // The strain on the office that has the most.

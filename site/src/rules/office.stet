@@ -66,10 +66,14 @@ pub fn Office.holiday_in(self, span: Span) -> Holiday? {
 }
 
 pub fn Office.span(self, start: Instant, length: Length) -> Span {
+  claim result.first == @clock.read(start) and result.last == @clock.read(start.plus(length - 1))
+
   Span { first: @clock.read(start), last: @clock.read(start.plus(length - 1)) }
 }
 
 pub fn Office.is_weekend(self, span: Span) -> Bool {
+  claim result == not (@works_on(span.first.day()) and @works_on(span.last.day()))
+
   not @works_on(span.first.day()) or not @works_on(span.last.day())
 }
 
@@ -105,10 +109,30 @@ pub fn Office.judge(self, start: Instant, length: Length) -> Verdict {
 // What a call costs an office, in minutes: how far it stretches the nearest working day, with the
 // night counting for more. Holidays are left out, since moving a whole series is no cure for one.
 pub fn Office.strain(self, span: Span) -> Int {
+  claim result
+    == min(@stretch(span, 0), min(@stretch(span, -1), @stretch(span, 1)))
+      + if @is_weekend(span) { 24 * 60 } else { 0 }
+
+  // A call is free exactly when it's within the hours of one working day.
+  claim (result == 0)
+    == (not @is_weekend(span)
+      and span.first.day() == span.last.day()
+      and @hours.opens <= span.first.minute() < @hours.closes
+      and @hours.opens <= span.last.minute() < @hours.closes)
+
   (from, to) = span.minutes()
   (opens, closes) = @hours.nearest(from, to)
   stretch = weigh(from, opens) + weigh(closes, to)
   if @is_weekend(span) { stretch + weekend_strain } else { stretch }
+}
+
+// How far a call stretches the working day that's so many days after its own date.
+spec fn Office.stretch(self, span: Span, days: Int) -> Int {
+  (from, to) =
+    (min(span.first.minutes, span.last.minutes), max(span.first.minutes, span.last.minutes) + 1)
+  midnight = from.floor_div(24 * 60) * 24 * 60
+  weighed(from - midnight, days * 24 * 60 + @hours.opens)
+    + weighed(days * 24 * 60 + @hours.closes, to - midnight)
 }
 
 // The minutes that a call covers, counted from the midnight before it. If the clocks go back
@@ -126,7 +150,31 @@ fn Hours.nearest(self, from: Int, to: Int) -> (Int, Int) {
 }
 
 fn weigh(from: Int, to: Int) -> Int {
+  claim result == weighed(from, to) by { weighs_by_nights(from, to) }
+
   if from >= to { 0 } else { to - from + (night_weight - 1) * night_between(from, to) }
+}
+
+// A stretch of time, taken a minute at a time.
+spec fn weighed(from: Int, to: Int) -> Int {
+  decreases max(to - from, 0)
+
+  if from >= to { return 0 }
+  weighed(from, to - 1) + if 7 * 60 <= (to - 1).floor_mod(24 * 60) < 23 * 60 { 1 } else { 3 }
+}
+
+proof fn weighs_by_nights(from: Int, to: Int) {
+  decreases max(to - from, 0)
+  claim if from <= to {
+    weighed(from, to) == to - from + 2 * (nights(to) - nights(from))
+  }
+
+  if from < to { weighs_by_nights(from, to - 1) }
+}
+
+spec fn nights(minutes: Int) -> Int {
+  minute = minutes.floor_mod(24 * 60)
+  minutes.floor_div(24 * 60) * 8 * 60 + min(minute, 7 * 60) + max(minute - 23 * 60, 0)
 }
 
 fn night_between(from: Int, to: Int) -> Int { night_until(to) - night_until(from) }

@@ -28,6 +28,23 @@ test "a ledger adds up each attending office's strain, and leaves out dates that
   ).worst() == 51 * 8 * 60
 }
 
+test "a longer meeting is more strain, and can run into a weekend" {
+  board = board_with([:tokyo, :dubai], "2027-01-15 16:00")
+  shares = [30, 180, 8 * 60].map(length => {
+    meeting = Meeting { ..board.meetings[0], length }
+    fairness.ledger(board, meeting, meeting.series, 2027).shares.map(it => it.strain / 53)
+  })
+
+  // It's 11:00 in Dubai. Eight hours end at midnight in Tokyo, and the last of them is night.
+  expect shares == [[0, 0], [2 * 60, 0], [9 * 60, 2 * 60]]
+
+  late = board_with([:tokyo], "2027-01-15 23:00")
+  expect [60, 61].map(length => {
+    meeting = Meeting { ..late.meetings[0], length }
+    fairness.ledger(late, meeting, meeting.series, 2027).shares[0].weekends
+  }) == [0, 53]
+}
+
 test "nothing is proposed for a meeting that suits everyone, or that nobody attends" {
   board = board_with([:tokyo, :singapore], "2027-01-12 11:00")
   expect texts(board) == []

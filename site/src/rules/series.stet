@@ -158,6 +158,14 @@ pub fn Series.timing_on(self, day: Day, clock: Clock) -> Timing {
   :at(instant)
 }
 
+pub fn Series.timings_in(self, year: Int, clock: Clock) -> List<Timing> {
+  spec days = @days_in(year)
+
+  claim result.size == days.size and every i, day in days { result[i] == @timing_on(day, clock) }
+
+  @days_in(year).map(day => @timing_on(day, clock))
+}
+
 // Answers the question that `clock` asks about a planned time. It does nothing if there's no such
 // question, as when another tab has retimed the series meanwhile.
 pub fn Series.choose(edit self, planned: Reading, clock: Clock, pick: Pick) {
