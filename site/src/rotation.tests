@@ -71,6 +71,16 @@ test "a rotation that's accepted takes its turns week by week, until it's ended"
   expect next_four(tab).all(time => time == "Wed 07:30")
 }
 
+test "a date that was called off stays off when a rotation is accepted" {
+  tab = open_tab("/")
+  tab.click("All hands")
+  tab.type("Year", "2030")
+  tab.click("Call it off for Christmas Day in London")
+  tab.click("Fair rotation")
+  tab.click("Use this rotation")
+  expect tab.is_visible("There's no meeting on Wed 25 Dec in London.")
+}
+
 test "the page says so when one turn takes the others to another weekday" {
   tab = open_rotation("All hands")
   tab.click("Use this rotation")

@@ -90,6 +90,18 @@ pub fn Ledger.is_fairer_than(self, other: Ledger) -> Bool {
       and every i, share in other.shares { share.weekends > 0 or @shares[i].weekends == 0 }
   }
 
+  // Nor can a plan win by leaving dates undecided.
+  claim if result { @undecided == 0 }
+
+  // A plan that's easier on the worst-off office, and on nobody's weekend, isn't turned down.
+  claim if @undecided == 0
+      and other.held > 0
+      and @shares.size == other.shares.size
+      and @worst() * other.held < other.worst() * @held
+      and @shares.all(share => share.weekends == 0) {
+    result
+  }
+
   if @undecided > 0 or other.held == 0 or @shares.size != other.shares.size { return false }
   @worst() * other.held < other.worst() * @held and every i, share in @shares {
     share.weekends * other.held <= other.shares[i].weekends * @held

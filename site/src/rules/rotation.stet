@@ -14,6 +14,18 @@ pub fn proposals(board: Board, meeting: Meeting, year: Int) -> List<Proposal> {
       and proposal.ledger.is_fairer_than(fairness.ledger(board, meeting, meeting.series, year))
   }
 
+  // Accepting one changes only when the series meets, and leaves nothing to choose that year.
+  claim every proposal in result {
+    search.only_retimes(meeting.series, proposal.series) and proposal.ledger.undecided == 0
+  }
+
+  // In particular, it never brings back a date that was called off.
+  claim every proposal in result {
+    every day in meeting.series.called_off {
+      proposal.series.timing_on(day, board.anchor_of(meeting.series).clock) is :called_off
+    }
+  }
+
   now = fairness.ledger(board, meeting, meeting.series, year)
   search.suggestions(board, meeting, year)
     .map(series => Proposal { series, ledger: fairness.ledger(board, meeting, series, year) })

@@ -105,3 +105,35 @@ test "a proposal keeps the anchor and the repeat, and never needs a choice" (
     expect proposal.ledger.held == 12
   }
 }
+
+test "a proposal keeps a fortnightly series' weeks, and its dates that are called off" {
+  board = board_with([:london, :apia, :los_angeles], "2027-01-13 14:00")
+  series = calling_off(repeating(board.meetings[0].series, :fortnightly), "2027-01-27")
+  choices = proposals(board, Meeting { ..board.meetings[0], series }, 2027)
+  expect choices.size == 4
+  for choice in choices {
+    expect choice.series.days_in(2027) == series.days_in(2027) and choice.ledger.held == 25
+  }
+}
+
+test "proposed turns are on the half hour, and at least three hours apart" (
+  a: City,
+  b: City,
+  c: City,
+) {
+  board = board_with([a, b, c], "2027-01-13 03:10")
+  meeting = Meeting {
+    ..board.meetings[0],
+    series: repeating(board.meetings[0].series, :monthly(:second)),
+  }
+
+  choices = proposals(board, meeting, 2027)
+  expect not choices.is_empty()
+  for choice in choices {
+    turns = choice.series.turns
+    expect turns.all(minute => minute % 30 == 0)
+    for i in 1..turns.size {
+      expect turns[i] - turns[i - 1] >= 3 * 60 and turns[i] - turns[0] <= 21 * 60
+    }
+  }
+}

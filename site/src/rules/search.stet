@@ -17,18 +17,35 @@ data Slot { minute: Minute, strains: List<Int> }
 // `score` is the worst-off office's strain and then everyone's together, so less is better.
 data Mix { minutes: List<Minute>, score: (Int, Int) }
 
+// Whether `plan` is `series` at other times. On its own weekday it keeps its very dates, so a
+// fortnightly series can't slip into the other weeks.
+pub spec fn only_retimes(series: Series, plan: Series) -> Bool {
+  plan.anchor == series.anchor
+    and plan.repeat == series.repeat
+    and plan.called_off == series.called_off
+    and plan.choices.is_empty()
+    and if plan.weekday() == series.weekday() { series.meets_on(plan.day) }
+}
+
 // One series for each number of turns. If one time suits everyone, then it's the only suggestion.
 pub fn suggestions(board: Board, meeting: Meeting, year: Int) -> List<Series> {
+  claim every plan in result { only_retimes(meeting.series, plan) }
+
   plans =
     weekdays_to_try(board, meeting, year).map(plan => (plan, slots(board, meeting, plan, year)))
   var found = List<Series>()
   for count in 1..=max_turns {
+    invariant every plan in found { only_retimes(meeting.series, plan) }
+
     mixes = plans.filter_map(((plan, choices)) => (plan, try best_mix(choices, count)))
     (plan, mix) = mixes.first() else break
 
     // Changing the weekday has to be worth more than a few odd dates.
     (chosen, best) =
       mixes.first_where(((_, other)) => other.score.0 * 10 < mix.score.0 * 9) else (plan, mix)
+    prove every pair in plans { only_retimes(meeting.series, pair.0) }
+    prove every pair in mixes { only_retimes(meeting.series, pair.0) }
+    prove only_retimes(meeting.series, chosen)
     found.push(chosen.rescheduled(chosen.day, best.minutes.sorted()))
     if best.score.0 == 0 { break }
   }
@@ -38,6 +55,8 @@ pub fn suggestions(board: Board, meeting: Meeting, year: Int) -> List<Series> {
 
 // The series on its own weekday, and also on the nearest that's clearer of everyone's weekends.
 fn weekdays_to_try(board: Board, meeting: Meeting, year: Int) -> List<Series> {
+  claim every plan in result { only_retimes(meeting.series, plan) }
+
   first = meeting.series.next_day(calendar.year_start(year))
   plans = [0, 1, -1, 2, -2, 3, -3].map(
     shift => meeting.series.rescheduled(first + shift, meeting.series.turns)

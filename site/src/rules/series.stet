@@ -80,6 +80,8 @@ pub fn Series.days_in(self, year: Int) -> List<Day> {
 }
 
 pub fn Series.next_day(self, from: Day) -> Day {
+  claim from <= result and @meets_on(result) and every day in from..result { not @meets_on(day) }
+
   var day = from
   while not @meets_on(day) { day += 1 }
   day
