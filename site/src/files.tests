@@ -39,6 +39,19 @@ test "a calendar has each date in UTC, once every choice is made" {
   expect lines.has("DTEND:20270403T143000Z") and lines.has("SUMMARY:Server upgrades")
 }
 
+test "a calendar is for the year that's showing, with the meeting's length and no date that's off" {
+  tab = open_tab("/")
+  tab.type("Year", "2029")
+  tab.type("Length", "1 h 30 min")
+  tab.click("Call it off for New Year's Day in Apia")
+  tab.click("Download 2029 as a calendar")
+
+  // The first Monday that's left is 8 January, and Apia is 13 hours ahead.
+  lines = tab.downloads()[0].body.utf8_lossy().lines()
+  expect lines.count(line => line == "BEGIN:VEVENT") == 52
+  expect lines[6..8] == ["DTSTART:20290107T210000Z", "DTEND:20290107T223000Z"]
+}
+
 test "an empty table leads through a first office to a first meeting" {
   tab = open_tab("/")
   tab.click("More")

@@ -4,12 +4,30 @@ import codec
 import ./board { Meeting }
 import ./clock { Instant, Reading }
 import ./row { Row }
-import ./calendar
+import ./calendar { Day }
 import ./words
 
 const longest_line = 75
 
+data Event { day: Day, start: Instant, end: Instant }
+
 // Dates that are called off or undecided are left out.
+fn events(meeting: Meeting, rows: [Row]) -> List<Event> {
+  spec held = rows.filter(row => row.timing is :at(_))
+
+  // Each date that's held has one event, which starts at its instant and lasts as long as it does.
+  claim result.size == held.size and every i, row in held {
+    result[i].day == row.day
+      and row.timing == :at(result[i].start)
+      and result[i].end.minutes - result[i].start.minutes == meeting.length
+  }
+
+  rows.filter(row => row.timing is :at(_)).map(row => {
+    :at(start) = row.timing else never
+    Event { day: row.day, start, end: start.plus(meeting.length) }
+  })
+}
+
 pub fn calendar_file(meeting: Meeting, rows: [Row], now: Moment) -> Text {
   written = Instant { minutes: now.ms() / 60_000 }
   var lines: List<Text> = [
@@ -17,14 +35,13 @@ pub fn calendar_file(meeting: Meeting, rows: [Row], now: Moment) -> Text {
     "VERSION:2.0",
     "PRODID:-//Date Line Meeting Table//EN",
   ]
-  for row in rows {
-    :at(start) = row.timing else continue
+  for event in events(meeting, rows) {
     lines.extend([
       "BEGIN:VEVENT",
-      "UID:{row.day}-{Int(meeting.id)}-{codec.hex(meeting.name)}",
+      "UID:{event.day}-{Int(meeting.id)}-{codec.hex(meeting.name)}",
       "DTSTAMP:{stamp(written)}",
-      "DTSTART:{stamp(start)}",
-      "DTEND:{stamp(start.plus(meeting.length))}",
+      "DTSTART:{stamp(event.start)}",
+      "DTEND:{stamp(event.end)}",
       "SUMMARY:{escaped(meeting.name)}",
       "END:VEVENT",
     ])
