@@ -56,9 +56,18 @@ pub fn month_start(year: Int, month: Int) -> Day {
 pub fn year_start(year: Int) -> Day { month_start(year, 1) }
 
 // 1 January 1970 was a Thursday.
-pub fn weekday_of(day: Day) -> Weekday { Weekday.all[(day.floor_mod(7) + 3) % 7] }
+pub fn weekday_of(day: Day) -> Weekday {
+  // Day 4 was a Monday, and the weekdays follow in turn.
+  claim (day - 4 - Int(result)) % 7 == 0
 
-pub fn monday_of(day: Day) -> Day { day - Int(weekday_of(day)) }
+  Weekday.all[(day.floor_mod(7) + 3) % 7]
+}
+
+pub fn monday_of(day: Day) -> Day {
+  claim weekday_of(result) == :monday and day - 7 < result <= day
+
+  day - Int(weekday_of(day))
+}
 
 pub fn on_or_after(day: Day, weekday: Weekday) -> Day {
   claim weekday_of(result) == weekday and day <= result < day + 7
@@ -74,6 +83,16 @@ pub fn week_of(day: Day) -> Week {
 }
 
 pub fn Week.holds(self, day: Day) -> Bool {
+  spec of_month = date_of(day).day
+
+  claim result == match self {
+    :first => of_month <= 7
+    :second => 8 <= of_month <= 14
+    :third => 15 <= of_month <= 21
+    :fourth => 22 <= of_month <= 28
+    :last => time.days_in_month(date_of(day).year, date_of(day).month) - of_month < 7
+  }
+
   date = date_of(day)
   if self == :last {
     return date.day + 7 > time.days_in_month(date.year, date.month)
@@ -84,6 +103,15 @@ pub fn Week.holds(self, day: Day) -> Bool {
 
 // A date that the month doesn't have that year, such as 29 February, is taken as its last day.
 pub fn YearlyDay.in_year(self, year: Int) -> Day {
+  spec of_month = result - month_start(year, @month) + 1
+  spec last = time.days_in_month(year, @month)
+
+  claim 1 <= of_month <= last and match @day {
+    :date(date) => of_month == date or (date > last and of_month == last)
+    :weekday(:last, weekday) => weekday_of(result) == weekday and of_month + 7 > last
+    :weekday(week, weekday) => weekday_of(result) == weekday and (of_month - 1) / 7 == Int(week)
+  }
+
   start = month_start(year, @month)
   length = time.days_in_month(year, @month)
   match @day {

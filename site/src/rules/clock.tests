@@ -56,6 +56,30 @@ test "a change at the very end of the year repeats that year's last hour" {
     == :repeated(utc("2027-12-31 22:30"), utc("2027-12-31 23:30"))
 }
 
+test "any clock is in summer from each change forward until the next change back" (
+  standard: Offset,
+  summer: Summer,
+  near: SavedDay,
+) {
+  // The office's form refuses two changes in one month.
+  if summer.begins.day.month == summer.ends.day.month { return }
+
+  year = calendar.year_of(near)
+  changes = List
+    .filled_by(5, i => year - 2 + i)
+    .flat_map(each_year => [
+      (summer.begins.day.in_year(each_year) * 1440 + summer.begins.at - standard, true),
+      (summer.ends.day.in_year(each_year) * 1440 + summer.ends.at - standard - summer.shift, false),
+    ])
+    .sorted_by(((at, is_forward)) => (at, not is_forward))
+
+  for minutes in changes[2..8].flat_map(((at, _)) => [at - 1, at]) + [near * 1440] {
+    (_, is_summer) = changes.last_where(((at, _)) => at <= minutes) else panic("too early")
+    expect Clock { standard, summer }.offset_at(Instant { minutes })
+      == standard + if is_summer { summer.shift } else { 0 }
+  }
+}
+
 test "what any clock reads resolves to that instant again" (
   clock: Clock,
   day: SavedDay,

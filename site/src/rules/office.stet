@@ -95,6 +95,14 @@ pub fn Office.judge(self, start: Instant, length: Length) -> Verdict {
       and @hours.opens <= first.minute() < @hours.closes
       and @hours.opens <= last.minute() < @hours.closes)
 
+  // Any other call is at night exactly when some of it is between 23:00 and 07:00.
+  claim if result is (:early | :late | :night) {
+    (result == :night)
+      == not (first.day() == last.day()
+        and 7 * 60 <= first.minute() < 23 * 60
+        and 7 * 60 <= last.minute() < 23 * 60)
+  }
+
   span = @span(start, length)
   if @is_weekend(span) { return :weekend }
   if @has_holiday(span.first.day()) or @has_holiday(span.last.day()) { return :holiday }

@@ -1,6 +1,7 @@
 // When a meeting recurs. A series is kept as dates and times in its anchor city, and never as
 // instants, so nothing that another city's clock does can move it there.
 import json { Json }
+import time
 import ./calendar { Day, Minute, SavedDay, Week, Weekday }
 import ./clock { Clock, Instant, Reading, Resolution }
 import ./office { Office, OfficeId }
@@ -50,6 +51,12 @@ pub fn Series.weekday(self) -> Weekday { calendar.weekday_of(@day) }
 pub fn Series.is_rotation(self) -> Bool { @turns.size > 1 }
 
 pub fn Series.meets_on(self, day: Day) -> Bool {
+  claim result == match @repeat {
+    :weekly => (day - @day).floor_mod(7) == 0
+    :fortnightly => (day - @day).floor_mod(14) == 0
+    :monthly(week) => (day - @day).floor_mod(7) == 0 and week.holds(day)
+  }
+
   if calendar.weekday_of(day) != @weekday() { return false }
   match @repeat {
     :weekly => true
@@ -106,6 +113,28 @@ pub fn Series.turn_on(self, day: Day) -> Int {
   meetings_since.floor_mod(@turns.size)
 }
 
+// A rotation takes each of its turns in order, one at each meeting.
+pub proof fn takes_turns(series: Series, day: Day, next: Day) {
+  require match series.repeat {
+    :weekly => next == day + 7
+    :fortnightly => next == day + 14
+    :monthly(_) => is_month_after(calendar.date_of(next), calendar.date_of(day))
+  }
+
+  claim series.turn_on(series.day) == 0
+  claim if series.turn_on(day) returns turn and series.turn_on(next) returns following {
+    following == (turn + 1) % series.turns.size
+  }
+}
+
+spec fn is_month_after(later: time.Date, earlier: time.Date) -> Bool {
+  if earlier.month == 12 {
+    later.month == 1 and later.year == earlier.year + 1
+  } else {
+    later.month == earlier.month + 1 and later.year == earlier.year
+  }
+}
+
 // The turns in the order that they're taken, beginning with that date's.
 fn Series.turns_from(self, day: Day) -> Turns {
   turn = @turn_on(day)
@@ -120,6 +149,7 @@ fn month_number(day: Day) -> Int {
 // What the anchor's clock should read when that date's meeting begins.
 pub fn Series.reading_on(self, day: Day) -> Reading {
   claim result.day() == day and @turns.has(result.minute())
+  claim result.minute() == @turns[@turn_on(day)]
 
   Reading(day, @turns[@turn_on(day)])
 }
