@@ -116,10 +116,7 @@ pub fn set_repeat(meeting: Meeting, repeat: Repeat) {
 }
 
 pub fn set_attending(id: MeetingId, office: OfficeId, is_attending: Bool) {
-  change_meeting(id, it => {
-    it.absent.retain(other => other != office)
-    if not is_attending { it.absent.push(office) }
-  })
+  change_meeting(id, it => it.set_attending(office, is_attending))
 }
 
 pub fn accept(id: MeetingId, plan: Series) {

@@ -29,6 +29,17 @@ pub Board is Json
 
 pub fn Meeting.includes(self, office: OfficeId) -> Bool { not @absent.has(office) }
 
+pub fn Meeting.set_attending(edit self, office: OfficeId, is_attending: Bool) {
+  claim every other: OfficeId {
+    @includes(other) == if other == office { is_attending } else { (old self).includes(other) }
+  }
+
+  claim identical(self, Meeting { ..old self, absent: @absent })
+
+  @absent.retain(other => other != office)
+  if not is_attending { @absent.push(office) }
+}
+
 pub fn Board.new() -> Board { Board {} }
 
 pub fn Board.office(self, id: OfficeId) -> read Office? { @offices.first_where(it => it.id == id) }
@@ -38,6 +49,8 @@ pub fn Board.meeting(self, id: MeetingId) -> read Meeting? {
 }
 
 pub fn Board.anchor_of(self, series: Series) -> read Office {
+  claim result.id == series.anchor and @offices.has(result)
+
   @office(series.anchor) else panic("the series has no anchor")
 }
 
@@ -52,6 +65,9 @@ fn Board.take_id(edit self) -> Int {
 
 // The office gets a new id, whichever it came with.
 pub fn Board.add_office(edit self, office: Office) -> ignorable OfficeId {
+  claim is_permutation(@offices, old @offices + [Office { ..office, id: result }])
+  claim identical(@meetings, old @meetings)
+
   id = OfficeId(@take_id())
   @offices.push(Office { ..office, id })
   @offices.sort_by(it => -it.clock.standard)
@@ -62,6 +78,10 @@ pub fn Board.add_office(edit self, office: Office) -> ignorable OfficeId {
 pub fn Board.update_office(edit self, office: Office) {
   // Whatever is done to a clock, every series keeps its dates and its local times.
   claim identical(@meetings, old @meetings)
+  claim @offices.size == old @offices.size
+  claim every other in old @offices {
+    @offices.has(if other.id == office.id { office } else { other })
+  }
 
   position = @offices.find_where(it => it.id == office.id) else return
   @offices[position] = office
@@ -71,6 +91,9 @@ pub fn Board.update_office(edit self, office: Office) {
 // An office stays for as long as a meeting is anchored there.
 pub fn Board.remove_office(edit self, id: OfficeId) {
   claim identical(@meetings, old @meetings)
+  claim @offices == (old @offices).filter(
+    it => it.id != id or @meetings.any(meeting => meeting.series.anchor == id)
+  )
 
   if @meetings.any(it => it.series.anchor == id) { return }
   @offices.retain(it => it.id != id)
@@ -89,6 +112,14 @@ pub fn Board.free_name(self, wanted: Str) -> Text {
 }
 
 pub fn Board.add_meeting(edit self, name: Str, series: Series) -> ignorable MeetingId? {
+  claim (result is none) == not @offices.any(it => it.id == series.anchor)
+  claim @meetings == match result {
+    some(id) => old @meetings + [Meeting { id, name, series }]
+    none => old @meetings
+  }
+
+  claim identical(@offices, old @offices)
+
   if @office(series.anchor) is none { return none }
   id = MeetingId(@take_id())
   @meetings.push(Meeting { id, name, series })
@@ -96,12 +127,27 @@ pub fn Board.add_meeting(edit self, name: Str, series: Series) -> ignorable Meet
 }
 
 pub fn Board.update_meeting(edit self, meeting: Meeting) {
+  // The change is stored as it's given, and no other meeting is touched.
+  claim if (old self).meeting(meeting.id) is not none
+      and @offices.any(it => it.id == meeting.series.anchor) {
+    @meeting(meeting.id) == meeting
+  }
+
+  claim @meetings.size == old @meetings.size
+    and every i, other in old @meetings { other.id == meeting.id or @meetings[i] == other }
+
+  claim identical(@offices, old @offices)
+
   if @office(meeting.series.anchor) is none { return }
   position = @meetings.find_where(it => it.id == meeting.id) else return
   @meetings[position] = meeting
 }
 
-pub fn Board.remove_meeting(edit self, id: MeetingId) { @meetings.retain(it => it.id != id) }
+pub fn Board.remove_meeting(edit self, id: MeetingId) {
+  claim @meetings == (old @meetings).filter(it => it.id != id) and identical(@offices, old @offices)
+
+  @meetings.retain(it => it.id != id)
+}
 
 // A board that comes from a file may have been written by hand.
 pub fn Board.has_sound_ids(self) -> Bool {
