@@ -31,11 +31,23 @@ pub fn visits(rows: [Row], office: Office) -> List<Visit> {
 
 // Holidays aren't troubles, since each is a matter of one date. Nor does one interrupt a stretch.
 pub fn troubles(all_visits: [Visit], office: Office, anchor: Office) -> List<Trouble> {
+  // No awkward meeting goes unreported.
+  claim every visit in all_visits {
+    visit.verdict is (:in_hours | :holiday) or result.any(it => it.verdict == visit.verdict)
+  }
+
+  // A trouble has just the meetings with its verdict, and isn't made up.
+  claim every trouble in result {
+    trouble.verdict is not (:in_hours | :holiday)
+      and not trouble.visits.is_empty()
+      and trouble.visits == all_visits.filter(it => it.verdict == trouble.verdict)
+  }
+
   usual = all_visits.filter(it => it.verdict != :holiday)
   clocks: List<Office> = if office.id == anchor.id { [office] } else { [anchor, office] }
   var found = List<Trouble>()
   for verdict in [Verdict.weekend, :night, :early, :late] {
-    matching = usual.filter(it => it.verdict == verdict)
+    matching = all_visits.filter(it => it.verdict == verdict)
     if matching.is_empty() { continue }
 
     found.push(Trouble {

@@ -41,6 +41,19 @@ pub fn findings(board: Board, meeting: Meeting, rows: [Row]) -> List<Finding> {
   found + holidays.sorted_by(it => it.day)
 }
 
+pub fn is_all_clear(rows: [Row]) -> Bool {
+  // Nobody is told that all is well while a date is undecided, or doesn't suit someone who attends.
+  claim if result {
+    every row in rows {
+      row.timing is not :undecided
+        and every cell in row.cells { cell.verdict is (none | some(:in_hours)) }
+    }
+  }
+
+  rows.all(row => row.timing is not :undecided and (row.worst() else :in_hours) == :in_hours)
+    and rows.any(row => row.worst() is not none)
+}
+
 // Sums up the year in a few words.
 pub fn outlook(rows: [Row]) -> Text {
   undecided = rows.count(it => it.timing is :undecided)

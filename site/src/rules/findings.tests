@@ -1,4 +1,7 @@
+import ./calendar { Minute, Weekday }
+import ./cities { City }
 import ./helpers { board_with }
+import ./office { Length, OfficeId }
 
 fn sentences(board: Board) -> List<Text> {
   meeting = board.meetings[0]
@@ -44,4 +47,41 @@ test "a band lasts for as long as the local time does" {
   expect drift.bands(rows, board.offices[0]).map(it => (it.from, it.until)) == [(0, 52)]
   expect drift.bands(rows, board.offices[1]).map(it => (it.from, it.until))
     == [(0, 10), (10, 44), (44, 52)]
+}
+
+test "the findings have every awkward cell of the year, and nothing else" (
+  anchor: City,
+  other: City,
+  weekday: Weekday,
+  minute: Minute,
+  length: Length,
+) {
+  var board = board_with([anchor], "2027-01-{11 + Int(weekday)} {words.time_text(minute)}")
+  board.add_office(Office { ..other.office(OfficeId(0)), name: "Elsewhere" })
+  meeting = Meeting { ..board.meetings[0], length }
+  rows = row.rows_in(board, meeting, 2027)
+  found = findings(board, meeting, rows)
+  expect is_all_clear(rows) == (found.is_empty() and rows.all(it => it.timing is :at(_)))
+
+  for office in board.offices {
+    for verdict in Verdict.all {
+      days = rows.filter(it => it.cell(office.id)?.verdict == verdict).map(it => it.day)
+      listed = found.filter(it => it.verdict == verdict and it.title.ends_with(" in {office.name}"))
+      expect listed.map(it => it.day) == match verdict {
+        :in_hours => []
+        :holiday => days
+        else => days[..min(days.size, 1)]
+      }
+    }
+
+    // A date is within one of a drift's stretches exactly when it has drifted.
+    visits = drift.visits(rows, office)
+    for trouble in drift.troubles(visits, office, board.anchor_of(meeting.series)) {
+      for visit in visits.filter(it => it.verdict != :holiday) {
+        is_named = trouble.stretches.is_empty()
+          or trouble.stretches.any(it => it.first <= visit.start.day() <= it.last)
+        expect is_named == (visit.verdict == trouble.verdict)
+      }
+    }
+  }
 }

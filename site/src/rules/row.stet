@@ -59,7 +59,14 @@ pub fn Row.cell(self, office: OfficeId) -> read Cell? {
 }
 
 // This is none if nobody meets that day.
-pub fn Row.worst(self) -> Verdict? { @cells.filter_map(it => it.verdict).max_by(it => Int(it)) }
+pub fn Row.worst(self) -> Verdict? {
+  claim if result is some(worst) { @cells.any(it => it.verdict == worst) }
+  claim every cell in @cells {
+    if cell.verdict is some(verdict) { result is some(worst) and Int(verdict) <= Int(worst) }
+  }
+
+  @cells.filter_map(it => it.verdict).max_by(it => Int(it))
+}
 
 // A word or two on how the meeting stands for an office.
 pub fn Row.status(self, office: OfficeId) -> Text {

@@ -33,9 +33,7 @@ pub view YearReport(meeting: Meeting, rows: List<Row>) {
         </button>
       </Item>
     }
-    if @found.is_empty()
-        and rows.all(row => row.timing is not :undecided)
-        and rows.any(row => row.worst() is not none) {
+    if findings.is_all_clear(rows) {
       <Item
         verdict={:in_hours}
         title="All clear"
