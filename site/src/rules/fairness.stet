@@ -90,6 +90,11 @@ pub fn Ledger.is_fairer_than(self, other: Ledger) -> Bool {
       and every i, share in other.shares { share.weekends > 0 or @shares[i].weekends == 0 }
   }
 
+  // And nobody has a greater part of their meetings on a weekend.
+  claim if result {
+    every i, share in other.shares { @shares[i].weekends * other.held <= share.weekends * @held }
+  }
+
   // Nor can a plan win by leaving dates undecided.
   claim if result { @undecided == 0 }
 

@@ -40,11 +40,17 @@ test "a holiday is judged by the office's own date" {
 test "a holiday that's given one date doesn't come round again" {
   move = Holiday { name: "Moving day", date: :once(day("2027-02-02")) }
   expect move.falls_on(day("2027-02-02")) and not move.falls_on(day("2028-02-02"))
+  expect not move.falls_on(day("2027-02-01")) and not move.falls_on(day("2027-02-03"))
 }
 
 test "a call that runs past midnight into Saturday is on the weekend" {
   expect greenwich.judge(utc("2027-01-15 23:00"), 60) == :night
   expect greenwich.judge(utc("2027-01-15 23:30"), 60) == :weekend
+}
+
+test "a call is early or late by the nearest working day, which may be tomorrow's" {
+  dawn = Office { ..greenwich, hours: Hours { opens: 0, closes: 4 * 60 } }
+  expect ["08:00", "22:00"].map(time => dawn.judge(utc("2027-01-13 {time}"), 60)) == [:late, :early]
 }
 
 test "a call that's longer than the working day strains both of its ends" {

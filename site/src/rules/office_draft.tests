@@ -13,6 +13,15 @@ test "an office whose form isn't touched stays as it was" (city: City, closed_on
   expect Draft(office).finish([office]) == office
 }
 
+test "any clock and hours pass through the form unchanged" (clock: Clock, hours: Hours) {
+  office = Office { ..apia, clock, hours }
+  if clock.summer is some(summer) and summer.begins.day.month == summer.ends.day.month {
+    expect Draft(office).finish([office]) fails Problem { .. }
+  } else {
+    expect Draft(office).finish([office]) == office
+  }
+}
+
 test "each mistake is explained" {
   draft = Draft(apia)
   one_month = Summer { ..draft.summer, ends: draft.summer.begins }

@@ -105,6 +105,17 @@ pub fn reanchor(plan: Series, day: Day, anchor: Clock, to: Office) -> Series? {
 // What a cell supplies for the parts that aren't typed. A typed weekday keeps the meeting in the
 // same week of its anchor city.
 pub fn context(plan: Series, day: Day, anchor: Clock, column: Clock, year: Int) -> Context {
+  spec timing = plan.timing_on(day, anchor)
+
+  // It's the day and time that the cell shows. While a choice is open, only the anchor shows one.
+  claim if timing is :at(start) {
+    result.day == column.read(start).day() and result.minute == column.read(start).minute()
+  }
+
+  claim if timing is :undecided and column == anchor {
+    result.day == day and result.minute == plan.reading_on(day).minute()
+  }
+
   planned = plan.reading_on(day)
   pick = plan.pick_on(day, anchor)
   instant = series.settle(anchor.resolve(planned), pick else :earlier) else never

@@ -1,8 +1,8 @@
-import ./calendar { Minute }
+import ./calendar { Minute, Weekday }
 import ./cities { City }
 import ./clock { Clock }
 import ./helpers { board_with, calling_off, repeating }
-import ./office { Office }
+import ./office { Hours, Office }
 import ./words
 
 fn texts(board: Board) -> List<Text> {
@@ -58,6 +58,18 @@ test "nothing is proposed for a meeting that suits everyone, or that nobody atte
 test "a wrong weekday is mended by the nearest day and time that suit everyone" {
   expect texts(board_with([:apia, :pago_pago], "2027-01-11 10:00")) == ["Every Tuesday at 10:00"]
   expect texts(board_with([:pago_pago, :apia], "2027-01-15 18:00")) == ["Every Thursday at 16:00"]
+}
+
+test "the next best time is proposed if the best would one day be skipped" {
+  var board = board_with([:london], "2027-01-10 12:00")
+  board.update_office(Office {
+    ..board.offices[0],
+    workdays: Weekday.all,
+    hours: Hours { opens: 60, closes: 150 },
+  })
+
+  // 01:00 and 01:30 are in hours, but each needs a choice on two Sundays.
+  expect texts(board)[0] == "Every Sunday at 02:00"
 }
 
 test "three offices a third of a day apart end up with the same strain" {
