@@ -20,6 +20,18 @@ test "each hour of the anchor's day shows everyone's time, and a click moves the
   expect tab.is_disabled("Undo")
 }
 
+test "each hour is judged at the meeting's length" {
+  tab = open_tab("/")
+  tab.click("Shipping desk")
+  tab.type("Length", "3 h")
+  tab.click("Around the clock")
+
+  // It can now start from 9 to 14 in Los Angeles, and for the three others from its 12 to its 17.
+  expect tab.texts(css(".hour small")).join("") == "000000000111444333000000"
+  expect tab.texts(css(".hour span:nth-child(3)[data-verdict=in_hours]"))
+    == ["9", "10", "11", "12", "13", "14"]
+}
+
 test "a day on which the clocks go back has 25 hours, once its meeting is decided" {
   tab = open_tab("/")
   tab.click("Server upgrades")

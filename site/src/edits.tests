@@ -54,6 +54,21 @@ test "a new anchor leaves this week alone, and keeps its own time from then on" 
     == ["Mon 09:00", "Mon 08:00", "Sun 21:00", "Sun 13:00", "Sun 09:00"]
 }
 
+test "a new anchor in the summer takes the time that's showing then" {
+  tab = open_tab("/")
+  tab.type("Week of the year", "26")
+  tab.click("Anchor Monday kickoff in Los Angeles")
+  expect tab.is_visible("Every Sunday at 14:00, Los Angeles time")
+}
+
+test "a date that's typed without its year is in the year that's showing" {
+  tab = open_tab("/")
+  tab.type("Year", "2028")
+  enter(tab, "Monday kickoff in Apia", "1 Mar 9:00")
+  enter(tab, "New meeting in Apia", "2 Mar 9:00")
+  expect times(tab, "Monday kickoff")[0] == "Wed 09:00" and times(tab, "Meeting")[0] == "Thu 09:00"
+}
+
 test "a skipped time prompts a choice, and nothing changes until it's made" {
   tab = open_tab("/")
   enter(tab, "Monday kickoff in Los Angeles", "14 Mar 2:30")
@@ -73,6 +88,7 @@ test "a repeated time prompts a choice between two instants" {
   for (option, in_apia) in [("The first 01:30", "Sun 13:30"), ("The second 01:30", "Sun 14:30")] {
     enter(tab, "Monday kickoff in London", "31 Oct 1:30")
     expect tab.is_visible("01:30 happens twice in London on Sun 31 Oct 2027")
+    expect tab.texts(css(".option li:nth-child(1)")) == ["Apia Sun 13:30", "Apia Sun 14:30"]
     tab.click(option)
     expect times(tab, "Monday kickoff")[..3] == [in_apia, in_apia, "Sun 01:30"]
   }

@@ -70,6 +70,25 @@ test "working days, hours and holidays all count on the office's own date" {
     == ["28 Feb Early", "2 Mar Holiday", "3 Mar Holiday"]
 }
 
+test "a new meeting without a day is on its office's first working day" {
+  tab = open_tab("/")
+  tab.click("Edit London")
+  tab.click("Monday")
+  tab.click("Save office")
+  enter(tab, "New meeting in London", "9")
+  expect times(tab, "Meeting")[2] == "Tue 09:00"
+}
+
+test "an office that another tab removes comes back when its open form is saved" {
+  (first, second) = (open_tab("/"), open_tab("/"))
+  first.click("Edit Pago Pago")
+  first.type("Office name", "Tutuila")
+  second.click("Edit Pago Pago")
+  second.click("Remove this office")
+  first.click("Save office")
+  expect columns(second) == ["Apia", "Auckland", "London", "Los Angeles", "Tutuila"]
+}
+
 test "a mistake keeps the form open until it's mended" {
   tab = open_tab("/")
   tab.click("Edit London")

@@ -71,6 +71,38 @@ test "a rotation that's accepted takes its turns week by week, until it's ended"
   expect next_four(tab).all(time => time == "Wed 07:30")
 }
 
+test "the plan that's accepted is the one that was chosen" {
+  tab = open_rotation("All hands")
+  tab.click("One time")
+  tab.click("Use this time")
+  expect next_four(tab).all(time => time == "Wed 19:00")
+}
+
+test "a click on an hour moves the turn that's showing, and ending a rotation keeps that turn" {
+  tab = open_rotation("All hands")
+  tab.click("Use this rotation")
+  tab.click("Around the clock")
+  tab.click(css(".hour:nth-of-type(23)"))
+  expect next_four(tab) == ["Wed 22:00", "Wed 07:00", "Wed 18:00", "Wed 22:00"]
+
+  tab.click("Fair rotation")
+  tab.click("End the rotation, and keep 07:00")
+  expect next_four(tab).all(time => time == "Wed 07:00")
+}
+
+test "strain and proposals are for the year that's showing" {
+  tab = open_rotation("All hands")
+  tab.type("Year", "2031")
+
+  // Of 53 Wednesdays, 23 are at 03:00 in Apia, which is 14 hours, and 30 at 02:00, which is 17.
+  // Two of them are holidays there, and so aren't tallied as night.
+  expect tab.texts(css("dd .now"))[0] == "Now: 15 h 42 min 51 night"
+
+  // London would have 18 calls at 07:00, 18 at 18:00 and 17 at 21:00, of 2, 2 and 5 hours. The
+  // first is on New Year's Day.
+  expect tab.texts(css("dd .proposed"))[2] == "Proposed: 2 h 58 min 17 early, 35 late"
+}
+
 test "a date that was called off stays off when a rotation is accepted" {
   tab = open_tab("/")
   tab.click("All hands")

@@ -84,6 +84,7 @@ test "another year is checked afresh" {
   tab = open_tab("/")
   tab.type("Year", "2029")
   expect tab.count(in_line("Apia", ".square")) == 53
+  expect tab.texts(css(".outlook"))[0] == "0 of 53 suit everyone"
   expect findings(tab)
     .has("New Year's Day in Apia The meeting on Mon 1 Jan there falls on the holiday.")
 }
