@@ -50,10 +50,16 @@ pub fn day_of(year: Int, month: Int, day: Int) -> Day? {
 }
 
 pub fn month_start(year: Int, month: Int) -> Day {
+  claim date_of(result) == time.Date.of(year, month, 1)
+
   day_of(year, month, 1) else panic("there is no such month")
 }
 
-pub fn year_start(year: Int) -> Day { month_start(year, 1) }
+pub fn year_start(year: Int) -> Day {
+  claim date_of(result) == time.Date.of(year, 1, 1)
+
+  month_start(year, 1)
+}
 
 // 1 January 1970 was a Thursday.
 pub fn weekday_of(day: Day) -> Weekday {
