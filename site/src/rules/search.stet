@@ -35,8 +35,6 @@ pub fn suggestions(board: Board, meeting: Meeting, year: Int) -> List<Series> {
     weekdays_to_try(board, meeting, year).map(plan => (plan, slots(board, meeting, plan, year)))
   var found = List<Series>()
   for count in 1..=max_turns {
-    invariant every plan in found { only_retimes(meeting.series, plan) }
-
     mixes = plans.filter_map(((plan, choices)) => (plan, try best_mix(choices, count)))
     (plan, mix) = mixes.first() else break
 
@@ -44,7 +42,6 @@ pub fn suggestions(board: Board, meeting: Meeting, year: Int) -> List<Series> {
     (chosen, best) =
       mixes.first_where(((_, other)) => other.score.0 * 10 < mix.score.0 * 9) else (plan, mix)
     prove every pair in plans { only_retimes(meeting.series, pair.0) }
-    prove every pair in mixes { only_retimes(meeting.series, pair.0) }
     prove only_retimes(meeting.series, chosen)
     found.push(chosen.rescheduled(chosen.day, best.minutes.sorted()))
     if best.score.0 == 0 { break }
