@@ -48,8 +48,8 @@ pub fn retime(
   claim (result is none) == (resolution is not :once(_) and pick is none)
   claim if result is some(moved) { moved.anchor == plan.anchor and moved.meets_on(moved.day) }
 
-  // Retiming changes when a series meets, and never how often or which other dates are off.
-  claim if result is some(moved) { series.keeps_its_pattern(plan, moved, moved.day) }
+  // Retiming changes when a series meets, and not how often, its other turns or its dates off.
+  claim if result is some(moved) { series.keeps_its_pattern(plan, moved, day, moved.day) }
 
   // On the anchor's clock it's the typed time that the series keeps, and not one picked instead.
   claim if result is some(moved) and typed_on == anchor { moved.reading_on(moved.day) == typed }

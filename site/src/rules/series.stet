@@ -231,12 +231,17 @@ pub fn settle(resolution: Resolution, pick: Pick?) -> Instant? {
   }
 }
 
-// Whether `after` is what a move of one meeting to `day` may make of `before`: it meets as often
-// and in as many turns, and every other date that was called off still is.
-pub spec fn keeps_its_pattern(before: Series, after: Series, day: Day) -> Bool {
-  meets_as_often(before, after, day) and every other: Day {
-    after.called_off.has(other) == (other != day and before.called_off.has(other))
-  }
+// What moving the meeting on `from` to `day` has to leave alone. No other date keeps a choice,
+// since any was made for the old time.
+pub spec fn keeps_its_pattern(before: Series, after: Series, from: Day, day: Day) -> Bool {
+  meets_as_often(before, after, day)
+    and (every i in 1..after.turns.size {
+      after.turns[i] == before.turns[(before.turn_on(from) + i) % before.turns.size]
+    })
+    and every other: Day {
+      after.called_off.has(other) == (other != day and before.called_off.has(other))
+        and (other == day or not after.choices.has(other))
+    }
 }
 
 // A monthly series only takes another week of the month if `day` isn't in its own.
@@ -252,10 +257,7 @@ pub spec fn meets_as_often(before: Series, after: Series, day: Day) -> Bool {
 pub fn Series.move(edit self, from: Day, to: Reading) {
   claim @meets_on(to.day()) and @reading_on(to.day()) == to
   claim @choices.is_empty() and not @called_off.has(to.day())
-  claim @anchor == old @anchor and keeps_its_pattern(old self, self, to.day())
-  claim every i in 1..@turns.size {
-    @turns[i] == (old @turns)[((old self).turn_on(from) + i) % @turns.size]
-  }
+  claim @anchor == old @anchor and keeps_its_pattern(old self, self, from, to.day())
 
   day = to.day()
   @turns = [to.minute()] + @turns_from(from)[1..]
@@ -270,7 +272,7 @@ pub fn Series.move(edit self, from: Day, to: Reading) {
 // that time twice.
 pub fn Series.move_to_instant(edit self, from: Day, to: Instant, clock: Clock) {
   claim @meets_on(clock.read(to).day()) and @timing_on(clock.read(to).day(), clock) == :at(to)
-  claim @anchor == old @anchor and keeps_its_pattern(old self, self, clock.read(to).day())
+  claim @anchor == old @anchor and keeps_its_pattern(old self, self, from, clock.read(to).day())
 
   reading = clock.read(to)
   @move(from, reading)
