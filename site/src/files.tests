@@ -23,6 +23,13 @@ test "a saved file opens in another browser, and a wrong one changes nothing" {
   expect times(other, "Monday kickoff")[0] == "Mon 10:00"
 }
 
+test "another program's JSON isn't opened as an empty table" {
+  tab = open_tab("/")
+  open_file(tab, `{"name": "budget", "version": "1.0"}`.bytes)
+  expect tab.is_visible("table.json isn't a table that this page saved.")
+  expect tab.count(css(".meeting")) == 5
+}
+
 test "a calendar has each date in UTC, once every choice is made" {
   tab = open_tab("/")
   tab.click("Server upgrades")
