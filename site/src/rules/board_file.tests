@@ -9,3 +9,20 @@ test "a board reads back with its choices, unless two things have one id" {
   expect read_board(text) == board and not board.meetings[0].series.choices.is_empty()
   expect read_board(text.replace(`"id":2`, `"id":1`)) is none
 }
+
+test "a file is a table exactly when it has all that the page saves, whatever else it has" (
+  has_offices: Bool,
+  has_meetings: Bool,
+  has_next_id: Bool,
+  other: Text,
+) {
+  members: List<Text> = [
+    if has_offices { `"offices":[],` } else { "" },
+    if has_meetings { `"meetings":[],` } else { "" },
+    if has_next_id { `"next_id":1,` } else { "" },
+  ]
+
+  text = "\{{members.join("")}\"other\":{json.quote(other)}}"
+  expect read_board(json.encode(Board())) == Board()
+  expect (read_board(text) is not none) == (has_offices and has_meetings and has_next_id)
+}
