@@ -4,6 +4,11 @@ import ./board { Board, Meeting }
 import ./calendar { SavedDay }
 import ./series { Pick }
 
+// What every version has saved. A Board's own fields have defaults, so any object would pass for
+// one.
+data Outline { offices: json.RawJson, meetings: json.RawJson, next_id: Int }
+Outline is Json
+
 // The first version of the page kept each pick by its date alone, without its question.
 data OldBoard { meetings: List<OldMeeting> = [] }
 data OldMeeting { series: OldSeries }
@@ -15,6 +20,7 @@ OldSeries is Json
 
 // An old pick is taken to answer what the saved clock asks, so the table opens as it was left.
 pub fn read_board(text: Str) -> Board? {
+  if json.try_decode<Outline>(text) is none { return none }
   var found = try json.try_decode<Board>(text)
   if not found.has_sound_ids() { return none }
 
