@@ -30,6 +30,16 @@ test "another program's JSON isn't opened as an empty table" {
   expect tab.count(css(".meeting")) == 5
 }
 
+test "a file with an impossible date called off can still be given a new anchor" {
+  tab = open_tab("/")
+  tab.click("Save to a file")
+  text = tab.downloads()[0].body.utf8_lossy()
+  open_file(tab, text.replace(`"called_off":[]`, "\"called_off\":[{Int.max_value()}]").bytes)
+  expect tab.has_text(css(".toasts"), "Opened table.json.")
+  tab.click("Anchor Shipping desk in Apia")
+  expect tab.is_visible("Every Wednesday at 10:00, Apia time")
+}
+
 test "a calendar has each date in UTC, once every choice is made" {
   tab = open_tab("/")
   tab.click("Server upgrades")
