@@ -26,3 +26,14 @@ test "a file is a table exactly when it has all that the page saves, whatever el
   expect read_board(json.encode(Board())) == Board()
   expect (read_board(text) is not none) == (has_offices and has_meetings and has_next_id)
 }
+
+test "a table opens with just those of its called-off dates that the calendar has" (
+  days: List<Int>,
+) {
+  listed = days + [10_591, 10_592, day("2027-01-18"), 47_846, 47_847]
+  text = json.encode(board_with([:apia], "2027-01-11 09:00"))
+    .replace(`"called_off":[]`, "\"called_off\":{json.encode(listed)}")
+  board = read_board(text) else panic("refused")
+  expect board.meetings[0].series.called_off
+    == listed.filter(it => day("1999-01-01") <= it <= day("2100-12-31"))
+}
