@@ -31,6 +31,11 @@ pub fn read_board(text: Str) -> Board? {
       meeting.series.choose(meeting.series.reading_on(day), clock, pick)
     }
 
+    // No week can show these, and reckoning with them could overflow.
+    for day in found.meetings[i].series.called_off {
+      if SavedDay.of(day) is none { meeting.series.set_called_off(day, false) }
+    }
+
     found.update_meeting(meeting)
   }
 
