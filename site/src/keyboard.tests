@@ -1,0 +1,21 @@
+import test_tabs { BrowserTab, css, open_tab }
+
+with test_tabs
+
+fn tab_to(tab: BrowserTab, target: Str) {
+  for _ in 0..100 {
+    if tab.is_focused(target) { return }
+    tab.press("tab")
+  }
+
+  panic("Tab never got there")
+}
+
+test "a meeting stays selected while Tab goes through the rows below it" {
+  tab = open_tab("/")
+  tab.press_in("Finance check-in", "enter")
+  tab_to(tab, "Delete meeting")
+  tab.press("enter")
+  expect tab.texts(css(".meeting .name"))
+    == ["Monday kickoff", "Shipping desk", "All hands", "Server upgrades"]
+}
