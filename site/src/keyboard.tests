@@ -19,3 +19,13 @@ test "a meeting stays selected while Tab goes through the rows below it" {
   expect tab.texts(css(".meeting .name"))
     == ["Monday kickoff", "Shipping desk", "All hands", "Server upgrades"]
 }
+
+test "Tab reaches the details of whichever meeting was last pressed or typed in" {
+  name = each("Monday kickoff", "Shipping desk", "All hands", "Finance check-in", "Server upgrades")
+  is_typed_in = each(false, true)
+  tab = open_tab("/")
+  tab.click(if name == "All hands" { "Shipping desk" } else { "All hands" })
+  if is_typed_in { tab.type("{name} in Pago Pago", "11") } else { tab.press_in(name, "enter") }
+  tab_to(tab, "Name of a new meeting")
+  expect tab.value("Name") == name
+}
