@@ -131,7 +131,7 @@ test "a meeting is selected by its name or by any of its cells" {
   tab = open_tab("/")
   tab.click("All hands")
   expect tab.is_visible("Every Wednesday at 14:00, London time")
-  tab.focus("Shipping desk in Apia")
+  tab.click("Shipping desk in Apia")
   expect tab.is_visible("Every Tuesday at 13:00, Los Angeles time")
     and tab.value("Name") == "Shipping desk"
 }

@@ -82,12 +82,13 @@ view MeetingRow(meeting: Meeting) {
   live current = row.row_on(saved.board, meeting, meeting.series.next_day(shown.monday))
   live is_selected = shown.meeting?.id == meeting.id
 
+  // The focus alone selects nothing, since Tab passes the rows below on its way to the details.
   <tr
     id="row-{Int(meeting.id)}"
     class="meeting"
     class.selected={@is_selected}
     on.click={shown.select(meeting.id)}
-    on.focusin={shown.select(meeting.id)}
+    on.input={shown.select(meeting.id)}
   >
     <th scope="row">
       <button class="plain name" aria-pressed={@is_selected}>{meeting.name}</button>
