@@ -1,4 +1,6 @@
+import json
 import test_tabs { BrowserTab, css, open_tab }
+import ./rules/helpers { board_with, weekly }
 
 with test_tabs
 
@@ -21,10 +23,17 @@ test "a meeting stays selected while Tab goes through the rows below it" {
 }
 
 test "Tab reaches the details of whichever meeting was last pressed or typed in" {
-  name = each("Monday kickoff", "Shipping desk", "All hands", "Finance check-in", "Server upgrades")
+  name = each("Call", "Budget", "Hiring", "Sales")
   is_typed_in = each(false, true)
+
+  var board = board_with([:apia, :pago_pago], "2027-01-12 10:00")
+  for other in ["Budget", "Hiring", "Sales"] {
+    board.add_meeting(other, weekly(board.offices[0].id, "2027-01-13 10:00"))
+  }
+
   tab = open_tab("/")
-  tab.click(if name == "All hands" { "Shipping desk" } else { "All hands" })
+  tab.store(:local, "board", json.encode(board))
+  tab.click(if name == "Budget" { "Hiring" } else { "Budget" })
   if is_typed_in { tab.type("{name} in Pago Pago", "11") } else { tab.press_in(name, "enter") }
   tab_to(tab, "Name of a new meeting")
   expect tab.value("Name") == name
