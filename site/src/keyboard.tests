@@ -38,3 +38,11 @@ test "Tab reaches the details of whichever meeting was last pressed or typed in"
   tab_to(tab, "Name of a new meeting")
   expect tab.value("Name") == name
 }
+
+test "a proposed turn's color is explained without the pointer" {
+  tab = open_tab("/")
+  tab.click("All hands")
+  tab.click("Fair rotation")
+  expect tab.count(css(".turn [data-verdict=night]")) == 1
+  expect tab.texts(css(".legend [data-verdict=night]")) == ["Night"]
+}
