@@ -46,3 +46,12 @@ test "a proposed turn's color is explained without the pointer" {
   expect tab.count(css(".turn [data-verdict=night]")) == 1
   expect tab.texts(css(".legend [data-verdict=night]")) == ["Night"]
 }
+
+test "every report has a legend for the verdicts that it shows as colors" {
+  tab = open_tab("/")
+  tab.click("All hands")
+  tab.click(each("Through the year", "Around the clock", "Fair rotation"))
+  expect tab.count(css(".contents [data-verdict][data-tip]")) > 0
+  expect tab.texts(css(".contents .legend li"))
+    == ["In hours", "Early", "Late", "Night", "Weekend", "Holiday"]
+}
