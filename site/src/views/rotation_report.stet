@@ -9,6 +9,7 @@ import ../rules/series { Series }
 import ../rules/words
 import ../saved
 import ../shown
+import ./legend { Legend }
 import ./strain_chart { StrainChart }
 
 pub view RotationReport(meeting: Meeting, on.accept: Series) {
@@ -37,6 +38,7 @@ pub view RotationReport(meeting: Meeting, on.accept: Series) {
       }
     </div>
     <Offer meeting={meeting} proposal={chosen} on.accept={on.accept(chosen.series)}/>
+    <Legend/>
   } else if @now.worst() == 0 {
     <p class="verdict">
       "There's nothing to share out. Nobody who attends is outside their working hours."
