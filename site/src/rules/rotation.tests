@@ -84,6 +84,14 @@ test "three offices a third of a day apart end up with the same strain" {
   expect (strains.max() else 0) - (strains.min() else 0) <= 6 * 60
 }
 
+test "a rotation isn't recommended over a single time that's easier on everyone" {
+  board = board_with([:paris, :denver], "2027-01-13 19:00")
+  choices = proposals(board, board.meetings[0], 2027)
+
+  // That costs each about half an hour, and 15:00 and 18:00 in turn cost each an hour.
+  expect words.series_text(choices[recommended(choices)].series) == "Every Wednesday at 16:30"
+}
+
 test "no pair of times is easier on the worst-off office than the pair that's proposed" {
   board = board_with([:tokyo, :lagos, :sao_paulo], "2027-01-13 12:00")
   meeting = board.meetings[0]
