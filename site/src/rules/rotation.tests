@@ -92,6 +92,23 @@ test "a rotation isn't recommended over a single time that's easier on everyone"
   expect words.series_text(choices[recommended(choices)].series) == "Every Wednesday at 16:30"
 }
 
+test "no plan on offer would spare one office more than the recommended one, at no cost to another" (
+  a: City,
+  b: City,
+  c: City,
+  minute: Minute,
+) {
+  board = board_with([a, b, c], "2027-01-13 {words.time_text(minute)}")
+  series = repeating(board.meetings[0].series, :monthly(:second))
+  choices = proposals(board, Meeting { ..board.meetings[0], series }, 2027)
+  for other in choices {
+    // Every plan has twelve meetings, so the totals can be compared.
+    shares = choices[recommended(choices)].ledger.shares
+    savings = List.filled_by(3, i => shares[i].strain - other.ledger.shares[i].strain)
+    expect savings.any(it => it < 0) or savings.all(it => it == 0)
+  }
+}
+
 test "no pair of times is easier on the worst-off office than the pair that's proposed" {
   board = board_with([:tokyo, :lagos, :sao_paulo], "2027-01-13 12:00")
   meeting = board.meetings[0]
