@@ -112,3 +112,13 @@ pub fn Ledger.is_fairer_than(self, other: Ledger) -> Bool {
     share.weekends * other.held <= other.shares[i].weekends * @held
   }
 }
+
+// Whether this plan is easier on some office, and harder on none. Both are for the same offices.
+pub fn Ledger.beats(self, other: Ledger) -> Bool {
+  savings = List.filled_by(
+    @shares.size,
+    i => other.shares[i].strain * @held - @shares[i].strain * other.held,
+  )
+
+  savings.any(it => it > 0) and savings.all(it => it >= 0)
+}

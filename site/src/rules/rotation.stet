@@ -33,12 +33,17 @@ pub fn proposals(board: Board, meeting: Meeting, year: Int) -> List<Proposal> {
 }
 
 // The position of the rotation that's easiest on its worst-off office, or else of the single time.
+// But a plan that does better than that for some office, and worse for none, takes its place.
 pub fn recommended(choices: [Proposal]) -> Int {
   var best = 0
   for i, choice in choices {
     leader = choices[best].ledger
     is_easier = choice.ledger.worst() * leader.held < leader.worst() * choice.ledger.held
     if is_easier or not choices[best].series.is_rotation() { best = i }
+  }
+
+  for i, choice in choices {
+    if choice.ledger.beats(choices[best].ledger) { best = i }
   }
 
   best
