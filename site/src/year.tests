@@ -80,6 +80,16 @@ test "the year lists a repeated time to choose, and the choice can be changed" {
   expect findings(tab)[0] == "02:30 is skipped in Auckland on Sun 26 Sep You chose 01:30 instead."
 }
 
+test "a choice outlasts an entry that leaves its date's time as it was" {
+  tab = open_tab("/")
+  tab.click("Server upgrades")
+  tab.click("Choose for Sun 4 Apr")
+  tab.click("The second 02:30")
+  enter(tab, "Server upgrades in London", "1:30pm")
+  expect findings(tab)[0]
+    == "02:30 happens twice in Auckland on Sun 4 Apr You chose the second one."
+}
+
 test "another year is checked afresh" {
   tab = open_tab("/")
   tab.type("Year", "2029")
