@@ -23,7 +23,7 @@ pub spec fn only_retimes(series: Series, plan: Series) -> Bool {
   plan.anchor == series.anchor
     and plan.repeat == series.repeat
     and plan.called_off == series.called_off
-    and plan.choices.is_empty()
+    and plan.choices == series.choices
     and if plan.weekday() == series.weekday() { series.meets_on(plan.day) }
 }
 

@@ -231,8 +231,8 @@ pub fn settle(resolution: Resolution, pick: Pick?) -> Instant? {
   }
 }
 
-// What moving the meeting on `from` to `day` has to leave alone. No other date keeps a choice,
-// since any was made for the old time.
+// What moving the meeting on `from` to `day` has to leave alone. That includes the other dates'
+// choices, each of which counts for as long as its question is still asked.
 pub spec fn keeps_its_pattern(before: Series, after: Series, from: Day, day: Day) -> Bool {
   meets_as_often(before, after, day)
     and (every i in 1..after.turns.size {
@@ -240,7 +240,7 @@ pub spec fn keeps_its_pattern(before: Series, after: Series, from: Day, day: Day
     })
     and every other: Day {
       after.called_off.has(other) == (other != day and before.called_off.has(other))
-        and (other == day or not after.choices.has(other))
+        and (other == day or after.choices.get(other) == before.choices.get(other))
     }
 }
 
@@ -256,7 +256,7 @@ pub spec fn meets_as_often(before: Series, after: Series, day: Day) -> Bool {
 // it to that weekday, and any other turns keep their times and their order.
 pub fn Series.move(edit self, from: Day, to: Reading) {
   claim @meets_on(to.day()) and @reading_on(to.day()) == to
-  claim @choices.is_empty() and not @called_off.has(to.day())
+  claim identical(@choices, old @choices) and not @called_off.has(to.day())
   claim @anchor == old @anchor and keeps_its_pattern(old self, self, from, to.day())
 
   day = to.day()
@@ -313,8 +313,8 @@ pub fn Series.set_repeat(edit self, from: Day, repeat: Repeat) {
 
 // Every date takes the time of the meeting that's on `kept`.
 pub fn Series.end_rotation(edit self, kept: Day) {
-  claim @turns == [(old self).reading_on(kept).minute()] and @choices.is_empty()
-  claim identical(self, Series { ..old self, turns: @turns, choices: @choices })
+  claim @turns == [(old self).reading_on(kept).minute()]
+  claim identical(self, Series { ..old self, turns: @turns })
 
   @turns = [@reading_on(kept).minute()]
   @choices = Map()
