@@ -71,7 +71,7 @@ fn weekend_clashes(board: Board, meeting: Meeting, day: Int) -> Int {
 }
 
 // The times nearest to the present one come first, so that they win any tie. A time that would
-// ever be skipped or repeated is left out.
+// need a choice that year is left out.
 fn slots(board: Board, meeting: Meeting, plan: Series, year: Int) -> List<Slot> {
   var found = List<Slot>()
   for minute in 0..minutes_per_day by step {

@@ -265,7 +265,6 @@ pub fn Series.move(edit self, from: Day, to: Reading) {
   if @repeat is :monthly(week) and not week.holds(day) { @repeat = :monthly(calendar.week_of(day)) }
 
   @called_off.retain(other => other != day)
-  @choices = Map()
 }
 
 // Moves the meeting that's on `from` to exactly this instant, even if the anchor's clock shows
@@ -317,7 +316,6 @@ pub fn Series.end_rotation(edit self, kept: Day) {
   claim identical(self, Series { ..old self, turns: @turns })
 
   @turns = [@reading_on(kept).minute()]
-  @choices = Map()
 }
 
 pub fn Series.set_called_off(edit self, day: Day, is_off: Bool) {
@@ -334,5 +332,5 @@ pub fn Series.set_called_off(edit self, day: Day, is_off: Bool) {
 
 // The same series at other times, the first of which it takes on `day`.
 pub fn Series.rescheduled(self, day: SavedDay, turns: Turns) -> Series {
-  Series { ..self, day, turns, choices: Map() }
+  Series { ..self, day, turns }
 }

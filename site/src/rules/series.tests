@@ -59,7 +59,7 @@ test "a choice doesn't settle the question that another clock asks" {
   expect series.timing_on(day("2027-03-14"), shorter) == :at(utc("2027-03-14 10:30"))
 }
 
-test "moving a series forgets the choices that were made for its old time" {
+test "a choice that was made for a series' old time doesn't settle its new one" {
   var series = weekly("2027-01-10 02:30")
   series.choose(reading("2027-03-14 02:30"), los_angeles, :later)
   series.move(series.day, reading("2027-01-10 02:15"))
@@ -94,12 +94,12 @@ test "a monthly series follows its date into another week of the month" {
   expect series.repeat == :monthly(:second) and series.weekday() == :wednesday
 }
 
-test "ending a rotation forgets its choices, and keeps the dates that are called off" {
+test "ending a rotation asks again where a time changes, and keeps the dates that are called off" {
   var series = Series { ..weekly("2027-03-14 02:30"), turns: [150, 135] }
   series.choose(reading("2027-03-14 02:30"), los_angeles, :later)
   series.set_called_off(day("2027-03-28"), true)
   series.end_rotation(day("2027-03-21"))
-  expect series.turns == [135] and series.choices.is_empty()
+  expect series.turns == [135]
   expect ["2027-03-14", "2027-03-28"].map(date => series.timing_on(day(date), los_angeles))
     == [:undecided, :called_off]
 }
