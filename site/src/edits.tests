@@ -69,6 +69,14 @@ test "a date that's typed without its year is in the year that's showing" {
   expect times(tab, "Monday kickoff")[0] == "Wed 09:00" and times(tab, "Meeting")[0] == "Thu 09:00"
 }
 
+test "the date that a cell shows can be typed back in the week of the new year" {
+  tab = open_tab("/")
+  tab.type("Week of the year", "0")
+  expect notes(tab, 1)[0] == "28 Dec In hours"
+  enter(tab, "Monday kickoff in Apia", "28 Dec 11:00")
+  expect tab.is_visible("Every Monday at 11:00, Apia time") and tab.is_visible("28 Dec – 3 Jan")
+}
+
 test "a skipped time prompts a choice, and nothing changes until it's made" {
   tab = open_tab("/")
   enter(tab, "Monday kickoff in Los Angeles", "14 Mar 2:30")
