@@ -55,6 +55,17 @@ test "what a cell shows reads back as the same time" (weekday: Weekday, minute: 
   expect read_entry(words.reading_text(shown), cell) == shown
 }
 
+test "a date within a week of the cell's means that date, and any other is in the year that's showing" {
+  own = day("2027-12-25") + each(0..14)
+  year = each(2027, 2028)
+  context = Context { day: own, minute: 615, week_start: calendar.monday_of(own), year }
+  for meant in own - 20..=own + 20 {
+    date = calendar.date_of(meant)
+    expected = if (meant - own).abs() < 7 { meant } else { day("{year}{"{date}"[4..]}") }
+    expect read_entry(words.date_text(meant), context) == Reading(expected, 615)
+  }
+}
+
 test "no text makes the reader panic" (first: Text, second: Text) {
   _ = read_entry("{first} mar {second}", cell) catch _ {}
   _ = read_entry(first, cell) catch _ {}
