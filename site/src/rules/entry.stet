@@ -28,7 +28,7 @@ pub fn read_entry(text: Str, context: Context) -> Reading {
   if parts.is_empty() { fail Mistake.unreadable }
 
   weekday = take_weekday(edit parts)
-  date = take_date(edit parts, context.year)
+  date = take_date(edit parts, context)
   minute = if parts.is_empty() {
     context.minute else fail Mistake.no_time
   } else {
@@ -62,7 +62,7 @@ fn month_named(part: Str) -> Int? {
 
 fn number_at(parts: [Text], position: Int) -> Int? { (try parts.get(position)).parse_digits(10) }
 
-fn take_date(edit parts: List<Text>, usual_year: Int) -> Day? {
+fn take_date(edit parts: List<Text>, context: Context) -> Day? {
   if parts.find_where(part => part.size == 10 and part[4] == '-') is some(position) {
     date = time.Date.parse(parts.remove(position)) else fail Mistake.no_such_date
     return checked_day(date.year, date.month, date.day)
@@ -79,11 +79,21 @@ fn take_date(edit parts: List<Text>, usual_year: Int) -> Day? {
 
   year = number_at(parts, start) else 0
   if year < calendar.first_year or year > calendar.last_year {
-    return checked_day(usual_year, month, day)
+    return day_without_year(month, day, context)
   }
 
   _ = parts.remove(start)
   checked_day(year, month, day)
+}
+
+// Round the new year, the cell's own week has dates that aren't in the year that's showing.
+fn day_without_year(month: Int, day: Int, context: Context) -> Day {
+  for near in context.day - 6..=context.day + 6 {
+    date = calendar.date_of(near)
+    if date.month == month and date.day == day { return near }
+  }
+
+  checked_day(context.year, month, day)
 }
 
 fn checked_day(year: Int, month: Int, day: Int) -> Day {
