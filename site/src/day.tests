@@ -1,4 +1,4 @@
-import test_tabs { css, open_tab }
+import test_tabs { BrowserTab, css, open_tab }
 import ./steps { enter, times }
 
 with test_tabs
@@ -45,4 +45,20 @@ test "a day on which the clocks go back has 25 hours, once its meeting is decide
 
   tab.click(css(".hour:nth-of-type(4)"))
   expect times(tab, "Server upgrades")[1..3] == ["Sun 02:30", "Sat 15:30"]
+}
+
+fn open_with(city: Str, start: Str) -> BrowserTab {
+  tab = open_tab("/")
+  tab.click("Add office")
+  enter(tab, "Office name", city)
+  tab.click("Save office")
+  enter(tab, "New meeting in {city}", start)
+  tab
+}
+
+test "the hours are headed by their own date, when a choice has put the meeting before midnight" {
+  tab = open_with("Santiago", "Sun 5 Sep 0:30")
+  tab.click("23:30, before the change")
+  tab.click("Around the clock")
+  expect tab.has_text(css(".contents p"), "one instant of Sat 4 Sep in Santiago")
 }
