@@ -62,3 +62,17 @@ test "the hours are headed by their own date, when a choice has put the meeting 
   tab.click("Around the clock")
   expect tab.has_text(css(".contents p"), "one instant of Sat 4 Sep in Santiago")
 }
+
+test "the heading has the weekday of every hour under it, whatever was chosen" {
+  (city, start) = each(
+    ("Santiago", "Sun 5 Sep 0:30"),
+    ("Santiago", "Sat 3 Apr 23:30"),
+    ("Cairo", "Fri 30 Apr 0:30"),
+  )
+
+  tab = open_with(city, start)
+  tab.click(css(".option:nth-child({each(1, 2)}) button"))
+  tab.click("Around the clock")
+  weekday = tab.texts(css(".contents p"))[0].split(' ').list()[6]
+  expect tab.count(css(".hour[aria-label^='Move to {weekday} ']")) == tab.count(css(".hour")) > 22
+}
