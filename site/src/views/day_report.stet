@@ -16,8 +16,10 @@ pub view DayReport(meeting: Meeting) {
   live attendees = fairness.attendees(saved.board, meeting)
 
   if meeting.series.timing_on(@day, @anchor.clock) is :at(current) {
+    // A choice for a skipped time can put the meeting on the other side of midnight.
+    date = words.day_text(@anchor.clock.read(current).day())
     <p>
-      "Each column is one instant of {words.day_text(@day)} in {@anchor.name}. Click one to move the meeting there."
+      "Each column is one instant of {date} in {@anchor.name}. Click one to move the meeting there."
     </p>
     <div class="hours">
       <div class="names">
