@@ -125,6 +125,13 @@ test "a time in the last row adds a meeting that's anchored there" {
   expect times(tab, "Meeting")[0] == "Mon 09:00" and times(tab, "Meeting 2")[0] == "Mon 10:00"
 }
 
+test "a new meeting's name stays while another meeting is deleted" {
+  tab = open_tab("/")
+  tab.type("Name of a new meeting", "Budget")
+  tab.click("Delete meeting")
+  expect tab.value("Name of a new meeting") == "Budget"
+}
+
 test "a new meeting at a skipped time is added once it's chosen, and keeps the time as typed" {
   tab = open_tab("/")
   enter(tab, "New meeting in Los Angeles", "14 Mar 2:30")
