@@ -132,6 +132,26 @@ test "a new meeting's name stays while another meeting is deleted" {
   expect tab.value("Name of a new meeting") == "Budget"
 }
 
+test "a new meeting's name is emptied by adding that meeting, and by nothing else" {
+  (tab, other) = (open_tab("/"), open_tab("/"))
+  enter(tab, "New meeting in Apia", "9")
+  tab.type("Name of a new meeting", "Budget")
+  match each("undo", "show the example", "add elsewhere", "delete elsewhere", "cancel a choice") {
+    "undo" => tab.click("Undo")
+    "show the example" => for step in ["More", "Show the example"] { tab.click(step) }
+    "add elsewhere" => enter(other, "New meeting in Apia", "10")
+    "delete elsewhere" => other.click("Delete meeting")
+    else => {
+      enter(tab, "New meeting in Los Angeles", "14 Mar 2:30")
+      tab.click("Cancel")
+    }
+  }
+
+  enter(tab, "New meeting in Apia", "Tue 11")
+  expect tab.texts(css(".meeting .name")).last() == "Budget"
+  expect tab.value("Name of a new meeting") == ""
+}
+
 test "a new meeting at a skipped time is added once it's chosen, and keeps the time as typed" {
   tab = open_tab("/")
   enter(tab, "New meeting in Los Angeles", "14 Mar 2:30")
