@@ -19,6 +19,9 @@ pub data Request { purpose: Purpose, office: Office, reading: Reading }
 // A request that's waiting for a choice, since its office's clock skips or repeats its time.
 pub var question: Request? = none
 
+// How many meetings this tab has added.
+pub var added_count = 0
+
 pub fn type_time(meeting: Meeting, day: Day, office: Office, text: Str) {
   anchor = saved.board.anchor_of(meeting.series).clock
   context = retime.context(meeting.series, day, anchor, office.clock, shown.year)
@@ -79,6 +82,7 @@ fn carry_out(request: Request, pick: Pick?) {
     :add(name) => {
       plan = retime.start(office, reading, pick) else return
       saved.change(it => it.add_meeting(it.free_name(name), plan))
+      @added_count += 1
       if saved.board.meetings.last() is some(added) { shown.select(added.id) }
       shown.reveal_day(plan, plan.day)
     }

@@ -40,7 +40,7 @@ pub view MeetingTable() {
     view body() {
       for meeting in saved.board.meetings { <MeetingRow meeting={meeting}/> }
       // The key empties the name once its meeting has been added.
-      <NewMeetingRow key={saved.board.meetings.size}/>
+      <NewMeetingRow key={edits.added_count}/>
     }
   </data_table.Table>
   <ul class="key">
