@@ -89,6 +89,19 @@ test "an office that another tab removes comes back when its open form is saved"
   expect columns(second) == ["Apia", "Auckland", "London", "Los Angeles", "Tutuila"]
 }
 
+test "saving a form doesn't erase a holiday that another tab has added meanwhile" {
+  (first, second) = (open_tab("/"), open_tab("/"))
+  first.click("Edit London")
+  first.type("Work starts", "08:00")
+  second.click("Edit London")
+  second.click("Add a holiday")
+  second.type("Holiday 7: name", "Regatta")
+  second.click("Save office")
+  first.click("Save office")
+  second.click("Edit London")
+  expect second.is_visible("Holiday 7: name") and second.value("Holiday 7: name") == "Regatta"
+}
+
 test "a mistake keeps the form open until it's mended" {
   tab = open_tab("/")
   tab.click("Edit London")
