@@ -102,6 +102,31 @@ test "saving a form doesn't erase a holiday that another tab has added meanwhile
   expect second.is_visible("Holiday 7: name") and second.value("Holiday 7: name") == "Regatta"
 }
 
+test "a form asks before it replaces any change that another tab has made to its office" {
+  (first, second) = (open_tab("/"), open_tab("/"))
+  first.click("Edit London")
+  first.type("Office name", "Leeds")
+
+  office = each("London", "Apia")
+  second.click("Edit {office}")
+  (field, text) = each(("Office name", "York"), ("Back: month", "Nov"), ("Work ends", "18:00"))
+  if office == "Apia" { second.click("The clocks change in summer") }
+  second.type(field, text)
+  second.click("Save office")
+  theirs = second.stored(:local, "board")
+
+  first.click("Save office")
+  expect first.is_visible("London has been changed in another tab") == (office == "London")
+  if office == "London" {
+    first.click("Keep editing")
+    expect second.stored(:local, "board") == theirs and first.value("Office name") == "Leeds"
+    first.click("Save office")
+    first.click("Save anyway")
+  }
+
+  expect columns(second)[2] == "Leeds" and not first.is_visible(role(:dialog))
+}
+
 test "a mistake keeps the form open until it's mended" {
   tab = open_tab("/")
   tab.click("Edit London")
