@@ -12,6 +12,10 @@ pub const blank = Office { id: unsaved, name: "", clock: Clock { standard: 0 } }
 // The office whose form is open, as it was when the form opened.
 pub var editing: Office? = none
 
+// Only another tab can change the board while a form is open.
+pub live is_form_stale =
+  @editing is some(opened) and saved.board.office(opened.id) is some(current) and current != opened
+
 pub fn open_form(office: Office) { @editing = office }
 
 pub fn close_form() { @editing = none }

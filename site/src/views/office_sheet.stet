@@ -18,9 +18,21 @@ pub view OfficeSheet(office: Office) {
   live title = if @is_new { "Add an office" } else { "Edit {office.name}" }
   live problem = problem_with(@draft)
 
-  fn submit() {
+  action submit() {
+    skip if running
+
     @has_tried = true
-    offices.save(@draft.finish(saved.board.offices) catch _ { return })
+    finished = @draft.finish(saved.board.offices) catch _ { return }
+    if not offices.is_form_stale
+        or await dialog.confirm(
+          "{office.name} has been changed in another tab",
+          detail: "Saving this form will replace those changes.",
+          accept: "Save anyway",
+          decline: "Keep editing",
+          is_destructive: true,
+        ) {
+      offices.save(finished)
+    }
   }
 
   action dismiss() {
