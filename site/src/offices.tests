@@ -24,6 +24,23 @@ test "a listed city that's typed out, and never picked, still gets its clock" {
   expect tab.value("All hands in São Paulo") == "Wed 11:00"
 }
 
+test "a listed city that's typed over another gets its own clock" {
+  tab = open_tab("/")
+  tab.click("Add office")
+  for city in ["Tokyo", "Berlin"] { tab.type("Office name", city) }
+  tab.click("Save office")
+  expect tab.value("All hands in Berlin") == "Wed 15:00"
+}
+
+test "picking a listed city keeps a holiday that was already entered" {
+  tab = open_tab("/")
+  tab.click("Add office")
+  tab.click("Add a holiday")
+  tab.type("Holiday 1: name", "Regatta")
+  enter(tab, "Office name", "Berlin")
+  expect tab.is_visible("Holiday 1: name") and tab.value("Holiday 1: name") == "Regatta"
+}
+
 test "an office can be entered by hand, with a half-hour change of its clocks" {
   tab = open_tab("/")
   tab.click("Add office")
