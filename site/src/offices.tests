@@ -41,6 +41,34 @@ test "picking a listed city keeps a holiday that was already entered" {
   expect tab.is_visible("Holiday 1: name") and tab.value("Holiday 1: name") == "Regatta"
 }
 
+test "the city that's named last fills in all of the form that wasn't entered by hand" {
+  tab = open_tab("/")
+  tab.click("Add office")
+  tab.type("Office name", each("", "Riyadh", "Sydney"))
+
+  is_edited = each(false, true)
+  if is_edited {
+    tab.click("Saturday")
+    tab.type("Work starts", "08:00")
+    tab.click("Add a holiday")
+    tab.type("Holiday {tab.count(css(".holiday"))}: name", "Regatta")
+  }
+
+  had_sunday = tab.is_checked("Sunday")
+  is_picked = each(false, true)
+  if is_picked { enter(tab, "Office name", "chic") } else { tab.type("Office name", "chicago") }
+
+  expect tab.value("Office name") == "Chicago"
+  expect ["Standard offset", "Back: month", "Work starts"].map(field => tab.value(field))
+    == ["-360", "11", if is_edited { "480" } else { "540" }]
+  expect tab.is_checked("Saturday") == is_edited
+    and tab.is_checked("Sunday") == (is_edited and had_sunday)
+
+  holidays = List.filled_by(tab.count(css(".holiday")), i => tab.value("Holiday {i + 1}: name"))
+  expect holidays.size == if is_edited { 7 } else { 6 }
+  expect holidays.has("Thanksgiving") and holidays.has("Regatta") == is_edited
+}
+
 test "an office can be entered by hand, with a half-hour change of its clocks" {
   tab = open_tab("/")
   tab.click("Add office")
