@@ -1,4 +1,5 @@
 // An office while its form is being filled in, when it may not make sense yet.
+import text_search
 import time
 import unicode
 import ./calendar { Minute, SavedDay, Weekday, YearlyDay }
@@ -14,7 +15,9 @@ pub data HolidayDraft {
   date: time.Date? = none,
 }
 
+// `filled` is what the form was last filled in from, so whatever differs was entered by hand.
 pub data Draft {
+  filled: Office,
   id: OfficeId,
   name: Text,
   standard: Offset,
@@ -30,6 +33,7 @@ pub data Problem { text: Text }
 
 pub fn Draft.new(office: Office) -> Draft {
   Draft {
+    filled: office,
     id: office.id,
     name: office.name,
     standard: office.clock.standard,
@@ -48,6 +52,38 @@ pub fn Draft.new(office: Office) -> Draft {
     }),
   }
 }
+
+// Takes a listed city's name and clock, and the rest of it wherever nothing was entered by hand.
+pub fn Draft.fill_from(edit self, city: City) {
+  claim @clock() == city.clock() and @opens == old @opens and @closes == old @closes
+  claim every holiday in old @holidays {
+    @holidays.has(holiday) or Draft(old @filled).holidays.has(holiday)
+  }
+
+  (before, listed) = (Draft(@filled), Draft(city.office(@id)))
+  self = Draft {
+    ..listed,
+    workdays: if @week() == before.week() { listed.workdays } else { @workdays },
+    opens: @opens,
+    closes: @closes,
+    holidays: listed.holidays + @holidays.filter(it => not before.holidays.has(it)),
+  }
+}
+
+// A listed city that's typed out in full counts as picked, or Tokyo could be saved on UTC. But a
+// clock that was set by hand may be for another place of that name.
+pub fn Draft.type_name(edit self, name: Str) {
+  @name = name
+  typed = text_search.fold(name.trim())
+  city = City.all.first_where(it => text_search.fold(it.label) == typed) else return
+  if @filled.name != city.label and @clock() == @filled.clock { @fill_from(city) }
+}
+
+fn Draft.clock(self) -> Clock {
+  Clock { standard: @standard, summer: if @has_summer { @summer } else { none } }
+}
+
+fn Draft.week(self) -> List<Weekday> { Weekday.all.filter(day => @workdays.has(day)) }
 
 // Fails with the first thing that's wrong, in the form's order.
 pub fn Draft.finish(self, offices: [Office]) -> Office {
@@ -70,8 +106,8 @@ pub fn Draft.finish(self, offices: [Office]) -> Office {
   Office {
     id: @id,
     name,
-    clock: Clock { standard: @standard, summer: if @has_summer { @summer } else { none } },
-    workdays: Weekday.all.filter(day => @workdays.has(day)),
+    clock: @clock(),
+    workdays: @week(),
     hours: Hours { opens: @opens, closes: @closes },
     holidays: @holidays.map(holiday => holiday.finish()),
   }

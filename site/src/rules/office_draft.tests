@@ -53,3 +53,19 @@ test "each mistake is explained" {
       "Give Fair a date from 2000 to 2099.",
     ]
 }
+
+test "typing on past a city's name, or naming one after setting a clock, changes only the name" {
+  var draft = Draft(apia)
+  draft.type_name("Apia ")
+  expect draft == Draft { ..Draft(apia), name: "Apia " }
+
+  draft.standard = -5 * 60
+  draft.type_name("London")
+  expect draft == Draft { ..Draft(apia), name: "London", standard: -5 * 60 }
+}
+
+test "a city's name that's pasted with a space is still that city" {
+  var draft = Draft(apia)
+  draft.type_name("london ")
+  expect draft.finish([]) == City.london.office(apia.id)
+}

@@ -79,17 +79,6 @@ fn problem_with(draft: Draft) -> Text? {
 view CityField(edit draft: Draft) {
   live matches = City.all.filter(city => text_search.contains(city.label, @draft.name.trim()))
 
-  // A listed city that's typed out in full counts as picked, or Tokyo could be saved on UTC.
-  fn set_name(name: Text) {
-    is_blank = Draft { ..@draft, name: "" } == Draft(offices.blank)
-    city = City.all.first_where(it => text_search.fold(it.label) == text_search.fold(name))
-    if is_blank and city is some(named) {
-      @draft = Draft(named.office(offices.unsaved))
-    } else {
-      @draft.name = name
-    }
-  }
-
   <label>
     "Office name"
     <combobox.Combobox
@@ -98,8 +87,8 @@ view CityField(edit draft: Draft) {
       mode={:auto_highlight}
       text={@draft.name}
       options={@matches}
-      on.input={set_name(value)}
-      on.pick={@draft = Draft(value.office(offices.unsaved))}
+      on.input={@draft.type_name(value)}
+      on.pick={@draft.fill_from(value)}
     >
       view row(city) {
         <span>{city.label}</span> " "
