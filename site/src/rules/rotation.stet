@@ -19,7 +19,7 @@ pub fn proposals(board: Board, meeting: Meeting, year: Int) -> List<Proposal> {
     search.only_retimes(meeting.series, proposal.series) and proposal.ledger.undecided == 0
   }
 
-  // In particular, it never brings back a date that was called off.
+  // A date that was called off stays off. On another weekday, though, that stops no meeting.
   claim every proposal in result {
     every day in meeting.series.called_off {
       proposal.series.timing_on(day, board.anchor_of(meeting.series).clock) is :called_off

@@ -330,6 +330,12 @@ pub fn Series.set_called_off(edit self, day: Day, is_off: Bool) {
   if is_off { @called_off.push(day) }
 }
 
+// The called-off meetings whose dates `changed` doesn't meet on, so that nothing keeps them off. A
+// new anchor's dates are `days_ahead` of the old one's.
+pub fn Series.lapsed_in(self, changed: Series, days_ahead: Int) -> List<Day> {
+  @called_off.filter(day => @meets_on(day) and not changed.meets_on(day + days_ahead)).sorted()
+}
+
 // The same series at other times, the first of which it takes on `day`.
 pub fn Series.rescheduled(self, day: SavedDay, turns: Turns) -> Series {
   Series { ..self, day, turns }
