@@ -292,7 +292,9 @@ pub fn Series.move_anchor(edit self, from: Day, instant: Instant, to: Office) {
   days_ahead = to.clock.read(instant).day() - from
   @anchor = to.id
   @called_off = @called_off.map(it => it + days_ahead)
+  prove every off in old @called_off { @called_off.has(off + days_ahead) }
   @move_to_instant(from, instant, to.clock)
+  prove @day == from + days_ahead
 }
 
 // Every other week is counted from the meeting that's on `from`, and so are a rotation's turns.
