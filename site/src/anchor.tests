@@ -1,0 +1,41 @@
+import test_tabs { css, open_tab }
+import ./steps { notes, times }
+
+with test_tabs
+
+test "a monthly series is refused an anchor where it has another date, and takes one with the same" {
+  tab = open_tab("/")
+  tab.type("Repeats", "First Monday of the month")
+  tab.reload()
+  tab.click("Anchor Monday kickoff in Los Angeles")
+  expect tab.is_visible("First Monday of the month at 10:00, Apia time") and tab.is_disabled("Undo")
+  expect tab.is_visible(
+    "Monday kickoff still keeps Apia time. It's on Monday there but Sunday in Los Angeles, so the other months' dates would move. To change its anchor, make the series weekly first."
+  )
+
+  for (week, note) in [("22", "7 Jun In hours"), ("35", "6 Sep In hours")] {
+    tab.type("Week of the year", week)
+    expect notes(tab, 1)[0] == note
+  }
+
+  tab.click("Today")
+  tab.click("Anchor Monday kickoff in Auckland")
+  expect tab.is_visible("First Monday of the month at 10:00, Auckland time")
+}
+
+test "only a monthly series is refused an anchor across the date line" {
+  tab = open_tab("/")
+  expect times(tab, "Server upgrades")[1..3] == ["Sun 02:30", "Sat 13:30"]
+  tab.click("Anchor Server upgrades in London")
+  expect tab.is_visible("First Sunday of the month at 02:30, Auckland time")
+  expect tab.has_text(css(".toasts"), "Sunday there but Saturday in London")
+    and tab.is_disabled("Undo")
+
+  tab.type("Repeats", "Every Sunday")
+  tab.click("Anchor Server upgrades in London")
+  expect tab.is_visible("Every Saturday at 13:30, London time")
+  tab.click("Anchor Monday kickoff in Los Angeles")
+  expect tab.is_visible("Every Sunday at 13:00, Los Angeles time")
+  tab.click("Anchor Finance check-in in Los Angeles")
+  expect tab.is_visible("Every other Wednesday at 14:00, Los Angeles time")
+}
