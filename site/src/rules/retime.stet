@@ -1,5 +1,5 @@
 // What happens to a series when a time is typed under some office, or its anchor is changed.
-import ./calendar { Day }
+import ./calendar { Day, SavedDay }
 import ./clock { Clock, Reading }
 import ./entry { Context }
 import ./office { Office }
@@ -86,6 +86,13 @@ pub fn reanchor(plan: Series, day: Day, anchor: Clock, to: Office) -> Series? {
     moved.anchor == to.id
       and moved.meets_on(moved.day)
       and moved.timing_on(moved.day, to.clock) == plan.timing_on(day, anchor)
+  }
+
+  // Nor does any other go to another week. Each only gets the new anchor's name for its date.
+  claim if result is some(moved) and plan.meets_on(day) {
+    every other: SavedDay {
+      moved.meets_on(other + (moved.day - day)) == plan.meets_on(other)
+    }
   }
 
   // It meets as often, and the same meetings are called off, by their dates in the new anchor city.

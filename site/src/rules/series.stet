@@ -285,6 +285,11 @@ pub fn Series.move_anchor(edit self, from: Day, instant: Instant, to: Office) {
   claim @anchor == to.id and @meets_on(@day) and @timing_on(@day, to.clock) == :at(instant)
   claim meets_as_often(old self, self, @day)
 
+  // A monthly series keeps its weekday and its week of the month.
+  claim if old @repeat is :monthly(_) and (old self).meets_on(from) {
+    @weekday() == (old self).weekday() and @repeat == old @repeat
+  }
+
   // A date that was called off is still off, under the name that the new anchor has for it.
   claim every off in old @called_off { off == from or @called_off.has(off + (@day - from)) }
   claim every off in @called_off { (old @called_off).has(off - (@day - from)) }
