@@ -103,9 +103,18 @@ pub fn move_to_instant(meeting: Meeting, day: Day, instant: Instant) {
 }
 
 pub fn anchor_in(meeting: Meeting, day: Day, office: Office) {
-  anchor = saved.board.anchor_of(meeting.series).clock
-  moved = retime.reanchor(meeting.series, day, anchor, office) else return
-  set_series(meeting.id, moved, days_ahead: moved.day - day)
+  anchor = saved.board.anchor_of(meeting.series)
+  found = retime.reanchor(meeting.series, day, anchor.clock, office) catch other {
+    (here, there) = (calendar.weekday_of(day), calendar.weekday_of(other.day))
+    return toasts.show(
+      "{meeting.name} still keeps {anchor.name} time. It's on {here.label} there but {there.label} in {office.name}, so the other months' dates would move. To change its anchor, make the series weekly first.",
+      kind: :error,
+      duration: 15s,
+    )
+  }
+
+  moved = found else return
+  set_series(meeting.id, moved)
   toasts.show("{meeting.name} now keeps {office.name} time: {words.series_text(moved)}.")
 }
 
@@ -142,13 +151,12 @@ pub fn remove_meeting(meeting: Meeting) {
 }
 
 // The table goes on showing the date that was changed, even if that has moved to another week.
-fn set_series(id: MeetingId, plan: Series, days_ahead: Int = 0) {
-  change_meeting(id, it => it.series = plan, days_ahead: days_ahead)
+fn set_series(id: MeetingId, plan: Series) {
+  change_meeting(id, it => it.series = plan)
   shown.reveal_day(plan, plan.day)
 }
 
-// `days_ahead` is for a change of anchor, and is how far its dates are ahead of the old one's.
-pub fn change_meeting(id: MeetingId, make_change: pure fn(edit Meeting), days_ahead: Int = 0) {
+pub fn change_meeting(id: MeetingId, make_change: pure fn(edit Meeting)) {
   before = copy (saved.board.meeting(id) else return).series
   saved.change(it => {
     var meeting: Meeting = copy (it.meeting(id) else return)
@@ -156,7 +164,7 @@ pub fn change_meeting(id: MeetingId, make_change: pure fn(edit Meeting), days_ah
     it.update_meeting(meeting)
   })
 
-  lapsed = before.lapsed_in((saved.board.meeting(id) else return).series, days_ahead)
+  lapsed = before.lapsed_in((saved.board.meeting(id) else return).series)
   if lapsed.is_empty() { return }
   toasts.show(
     "You called off {words.and_list(lapsed.map(words.full_day_text))}, but the series now has other dates, which are held. Check its holidays again.",

@@ -77,26 +77,34 @@ pub fn retime(
 }
 
 // Has the series keep another office's time from now on. It's none for a date that has no instant,
-// and for a rotation, whose turns might not all fall on one weekday there.
+// and for a rotation, whose turns might not all fall on one weekday there. It fails for a
+// monthly series whose meeting has another date there.
 pub fn reanchor(plan: Series, day: Day, anchor: Clock, to: Office) -> Series? {
-  claim (result is none) == (plan.is_rotation() or plan.timing_on(day, anchor) is not :at(_))
+  claim fails
+    == (plan.repeat is :monthly(_)
+      and not plan.is_rotation()
+      and plan.timing_on(day, anchor) is :at(start)
+      and to.clock.read(start).day() != day)
+  claim if succeeds {
+    (result is none) == (plan.is_rotation() or plan.timing_on(day, anchor) is not :at(_))
+  }
 
   // The meeting that's on that date doesn't move.
-  claim if result is some(moved) {
+  claim if succeeds and result is some(moved) {
     moved.anchor == to.id
       and moved.meets_on(moved.day)
       and moved.timing_on(moved.day, to.clock) == plan.timing_on(day, anchor)
   }
 
   // Nor does any other go to another week. Each only gets the new anchor's name for its date.
-  claim if result is some(moved) and plan.meets_on(day) {
+  claim if succeeds and result is some(moved) and plan.meets_on(day) {
     every other: SavedDay {
       moved.meets_on(other + (moved.day - day)) == plan.meets_on(other)
     }
   }
 
   // It meets as often, and the same meetings are called off, by their dates in the new anchor city.
-  claim if result is some(moved) {
+  claim if succeeds and result is some(moved) {
     series.meets_as_often(plan, moved, moved.day)
       and (every off in plan.called_off { moved.called_off.has(off + (moved.day - day)) })
       and (every off in moved.called_off { plan.called_off.has(off - (moved.day - day)) })
@@ -106,6 +114,11 @@ pub fn reanchor(plan: Series, day: Day, anchor: Clock, to: Office) -> Series? {
   :at(instant) = plan.timing_on(day, anchor) else return none
   var moved = plan
   moved.move_anchor(day, instant, to)
+  prove moved.day == to.clock.read(instant).day()
+  prove if plan.meets_on(day) {
+    moved.repeat == plan.repeat and (plan.repeat is not :monthly(_) or moved.day == day)
+  }
+
   moved
 }
 

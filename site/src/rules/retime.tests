@@ -1,5 +1,5 @@
 import ./cities { City }
-import ./helpers { calling_off, day, reading, utc, weekly }
+import ./helpers { calling_off, day, reading, repeating, utc, weekly }
 import ./office { OfficeId }
 
 const apia = City.apia.clock()
@@ -36,4 +36,20 @@ test "a weekday typed across the date line stays in the anchor's week" {
   cell = context(mondays, mondays.day, apia, los_angeles, 2027)
   expect entry.read_entry("Sun", cell) == reading("2027-01-10 12:00")
   expect entry.read_entry("Thu 15:00", cell) == reading("2027-01-14 15:00")
+}
+
+test "a monthly series goes by its planned date, when a choice has put the meeting before midnight" {
+  santiago = City.santiago.clock()
+  var plan = repeating(weekly(OfficeId(1), "2027-09-05 00:30"), :monthly(:first))
+  plan.choose(reading("2027-09-05 00:30"), santiago, :earlier)
+
+  // It's Saturday 23:30 in both Santiago and New York, and Sunday 04:30 in London.
+  expect reanchor(
+    plan,
+    plan.day,
+    santiago,
+    City.new_york.office(OfficeId(2)),
+  ) fails series.OtherDate { .. }
+  moved = reanchor(plan, plan.day, santiago, City.london.office(OfficeId(2))) else panic("refused")
+  expect moved.days_in(2027) == plan.days_in(2027)
 }

@@ -41,6 +41,9 @@ pub Series is Json { removed = ["picks"] }
 // What becomes of one date of a series.
 pub type Timing = at(Instant) | undecided | called_off
 
+// Why a monthly series is refused an anchor: the meeting is on this other date there.
+pub data OtherDate { day: Day }
+
 // A new series meets every week.
 pub fn Series.new(anchor: OfficeId, first: Reading) -> Series {
   Series { anchor, day: first.day(), turns: [first.minute()] }
@@ -282,8 +285,15 @@ pub fn Series.move_to_instant(edit self, from: Day, to: Instant, clock: Clock) {
 
 // Has the series keep another office's time, given that the meeting on `from` is at `instant`.
 pub fn Series.move_anchor(edit self, from: Day, instant: Instant, to: Office) {
-  claim @anchor == to.id and @meets_on(@day) and @timing_on(@day, to.clock) == :at(instant)
-  claim meets_as_often(old self, self, @day)
+  // No monthly repeat has a date such as the day before the first Monday.
+  claim fails == (old @repeat is :monthly(_) and to.clock.read(instant).day() != from)
+  claim if fails { identical(self, old self) }
+
+  claim if succeeds {
+    @anchor == to.id and @meets_on(@day) and @timing_on(@day, to.clock) == :at(instant)
+  }
+
+  claim if succeeds { meets_as_often(old self, self, @day) }
 
   // A monthly series keeps its weekday and its week of the month.
   claim if old @repeat is :monthly(_) and (old self).meets_on(from) {
@@ -291,10 +301,17 @@ pub fn Series.move_anchor(edit self, from: Day, instant: Instant, to: Office) {
   }
 
   // A date that was called off is still off, under the name that the new anchor has for it.
-  claim every off in old @called_off { off == from or @called_off.has(off + (@day - from)) }
-  claim every off in @called_off { (old @called_off).has(off - (@day - from)) }
+  claim if succeeds {
+    every off in old @called_off { off == from or @called_off.has(off + (@day - from)) }
+  }
+
+  claim if succeeds {
+    every off in @called_off { (old @called_off).has(off - (@day - from)) }
+  }
 
   days_ahead = to.clock.read(instant).day() - from
+  if @repeat is :monthly(_) and days_ahead != 0 { fail OtherDate { day: from + days_ahead } }
+
   @anchor = to.id
   @called_off = @called_off.map(it => it + days_ahead)
   prove every off in old @called_off { @called_off.has(off + days_ahead) }
@@ -338,9 +355,10 @@ pub fn Series.set_called_off(edit self, day: Day, is_off: Bool) {
 }
 
 // The called-off meetings whose dates `changed` doesn't meet on, so that nothing keeps them off. A
-// new anchor's dates are `days_ahead` of the old one's.
-pub fn Series.lapsed_in(self, changed: Series, days_ahead: Int) -> List<Day> {
-  @called_off.filter(day => @meets_on(day) and not changed.meets_on(day + days_ahead)).sorted()
+// new anchor leaves none, since it keeps every meeting and only renames their dates.
+pub fn Series.lapsed_in(self, changed: Series) -> List<Day> {
+  if changed.anchor != @anchor { return [] }
+  @called_off.filter(day => @meets_on(day) and not changed.meets_on(day)).sorted()
 }
 
 // The same series at other times, the first of which it takes on `day`.
