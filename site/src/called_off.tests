@@ -1,4 +1,11 @@
+import json
 import test_tabs { BrowserTab, css, open_tab }
+import ./rules/board { Board, Meeting }
+import ./rules/calendar { Day }
+import ./rules/office { Verdict }
+import ./rules/row
+import ./rules/sample
+import ./rules/series { Repeat, Series }
 import ./steps { enter }
 
 with test_tabs
@@ -108,4 +115,81 @@ test "whatever changes a series, its call-off still stands or the page says that
   stands = tab.texts(css(".findings strong")).has("Called off")
   expect warnings(tab).size == if stands { 0 } else { 1 }
   expect warnings(tab).all(it => it.contains("Mon 7 Jun 2027"))
+}
+
+fn stored_board(tab: BrowserTab) -> Board {
+  json.decode<Board>(tab.stored(:local, "board") else panic("nothing is saved"))
+}
+
+fn is_marked_holiday(board: Board, meeting: Meeting, day: Day) -> Bool {
+  var held = meeting
+  held.series.set_called_off(day, false)
+  row.row_on(board, held, day).cells.any(it => it.verdict == Verdict.holiday)
+}
+
+// The dates that should be off after a change, worked out from the rows that the page would show.
+fn should_be_off(board: Board, before: Series, after: Meeting, typed: Day?) -> List<Day> {
+  var dates = Set<Day>()
+  for off in before.called_off {
+    var date = off
+    for near in off - 3..=off + 3 {
+      if before.meets_on(off)
+          and after.series.meets_on(near)
+          and near != typed
+          and is_marked_holiday(board, after, near) {
+        date = near
+      }
+    }
+
+    if date != typed { dates.add(date) }
+  }
+
+  dates.keys().sorted()
+}
+
+test "after any change, each call-off of any year is where the holidays put it" {
+  set_time_limit(120s)
+  (name, repeat) = each(
+    ("Monday kickoff", Repeat.weekly),
+    ("Monday kickoff", Repeat.monthly(:first)),
+    ("All hands", Repeat.weekly),
+    ("Finance check-in", Repeat.fortnightly),
+  )
+
+  var board = sample.board()
+  position = board.meetings.find_where(it => it.name == name) else never
+  var meeting: Meeting = copy board.meetings[position]
+  meeting.series.set_repeat(meeting.series.day, repeat)
+  for year in 2026..=2033 {
+    for day in meeting.series.days_in(year) {
+      meeting.series.set_called_off(day, is_marked_holiday(board, meeting, day))
+    }
+  }
+
+  board.update_meeting(meeting)
+  tab = open_tab("/")
+  tab.store(:local, "board", json.encode(board))
+  tab.click(name)
+
+  // Each change starts from the last, so the later ones also meet call-offs that have lapsed.
+  for change in each(
+    ["Mon 9", "proposal", "Mon 14", "Fri 23:30", "hour", "proposal"],
+    ["Thu 14", "Wed 9", "Sun 22", "repeat", "25 Dec 2031 14:00", "Mon 7 Jun 2027 10:00"],
+  ) {
+    before = stored_board(tab).meetings[position].series
+    match change {
+      "proposal" => for step in ["Fair rotation", "One time", "Use this time"] { tab.click(step) }
+      "hour" => {
+        tab.click("Around the clock")
+        tab.click(css(".hour:nth-of-type(2)"))
+      }
+      "repeat" => tab.type("Repeats", "Last {before.weekday().label} of the month")
+      else => enter(tab, "{name} in Apia", change)
+    }
+
+    after = stored_board(tab).meetings[position]
+    typed = if change is ("proposal" | "repeat") { none } else { some(Day(after.series.day)) }
+    expect after.series != before
+    expect after.series.called_off.sorted() == should_be_off(board, before, after, typed)
+  }
 }
