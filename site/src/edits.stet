@@ -2,6 +2,7 @@
 import widgets/toasts
 import ./rules/board { Meeting, MeetingId }
 import ./rules/calendar { Day }
+import ./rules/call_offs
 import ./rules/clock { Instant, Reading }
 import ./rules/entry { Context }
 import ./rules/office { Office, OfficeId }
@@ -152,23 +153,43 @@ pub fn remove_meeting(meeting: Meeting) {
 
 // The table goes on showing the date that was changed, even if that has moved to another week.
 fn set_series(id: MeetingId, plan: Series) {
-  change_meeting(id, it => it.series = plan)
+  change_meeting(id, it => it.series = plan, typed: plan.day)
   shown.reveal_day(plan, plan.day)
 }
 
-pub fn change_meeting(id: MeetingId, make_change: pure fn(edit Meeting)) {
+// `typed` is the date of a meeting that has just been given its time, which no call-off moves to.
+pub fn change_meeting(id: MeetingId, make_change: pure fn(edit Meeting), typed: Day? = none) {
   before = copy (saved.board.meeting(id) else return).series
   saved.change(it => {
-    var meeting: Meeting = copy (it.meeting(id) else return)
+    current = it.meeting(id) else return
+    var meeting: Meeting = copy current
     make_change(edit meeting)
+    meeting.series = call_offs.follow(it, current, meeting.series, typed)
     it.update_meeting(meeting)
   })
 
-  lapsed = before.lapsed_in((saved.board.meeting(id) else return).series)
-  if lapsed.is_empty() { return }
-  toasts.show(
-    "You called off {words.and_list(lapsed.map(words.full_day_text))}, but the series now has other dates, which are held. Check its holidays again.",
-    kind: :warning,
-    duration: 15s,
-  )
+  report_call_offs(before, (saved.board.meeting(id) else return).series)
 }
+
+// A call-off that has lost its meeting has moved to another, unless it's still on its old date.
+fn report_call_offs(before: Series, after: Series) {
+  lapsed = before.called_off.filter(day => before.lapses_in(after, day)).sorted()
+  moved = lapsed.filter(day => not after.called_off.has(day)).map(day => after.nearest_weekday(day))
+  if not moved.is_empty() {
+    toasts.show(
+      "The series is now called off on {dates_text(moved)}, where it still falls on a holiday.",
+      duration: 15s,
+    )
+  }
+
+  left = lapsed.filter(day => after.called_off.has(day))
+  if not left.is_empty() {
+    toasts.show(
+      "You called off {dates_text(left)}, but the series now has other dates, which are held. Check its holidays again.",
+      kind: :warning,
+      duration: 15s,
+    )
+  }
+}
+
+fn dates_text(days: [Day]) -> Text { words.and_list(days.map(words.full_day_text)) }

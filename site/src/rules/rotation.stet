@@ -1,5 +1,6 @@
 // Proposes fairer times for a meeting. The search only suggests, and the ledger decides.
 import ./board { Board, Meeting }
+import ./call_offs
 import ./fairness { Ledger }
 import ./search
 import ./series { Series }
@@ -16,18 +17,19 @@ pub fn proposals(board: Board, meeting: Meeting, year: Int) -> List<Proposal> {
 
   // Accepting one changes only when the series meets, and leaves nothing to choose that year.
   claim every proposal in result {
-    search.only_retimes(meeting.series, proposal.series) and proposal.ledger.undecided == 0
+    search.only_retimes(meeting.series, proposal.series.with_call_offs(meeting.series.called_off))
+      and proposal.ledger.undecided == 0
   }
 
-  // A date that was called off stays off. On another weekday, though, that stops no meeting.
+  // A date that was called off stays off, unless its call-off follows the meeting to a holiday.
   claim every proposal in result {
-    every day in meeting.series.called_off {
-      proposal.series.timing_on(day, board.anchor_of(meeting.series).clock) is :called_off
-    }
+    retimed = proposal.series.with_call_offs(meeting.series.called_off)
+    proposal.series == call_offs.follow(board, meeting, retimed, none)
   }
 
   now = fairness.ledger(board, meeting, meeting.series, year)
   search.suggestions(board, meeting, year)
+    .map(series => call_offs.follow(board, meeting, series, none))
     .map(series => Proposal { series, ledger: fairness.ledger(board, meeting, series, year) })
     .filter(proposal => proposal.ledger.is_fairer_than(now))
 }

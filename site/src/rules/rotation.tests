@@ -1,7 +1,7 @@
 import ./calendar { Minute, Weekday }
 import ./cities { City }
 import ./clock { Clock }
-import ./helpers { board_with, calling_off, repeating }
+import ./helpers { board_with, calling_off, day, repeating }
 import ./office { Hours, Office }
 import ./words
 
@@ -173,4 +173,18 @@ test "proposed turns are on the half hour, and at least three hours apart" (
       expect turns[i] - turns[i - 1] >= 3 * 60 and turns[i] - turns[0] <= 21 * 60
     }
   }
+}
+
+test "a proposal's figures leave out a meeting that a call-off will follow it to" {
+  board = board_with([:apia, :pago_pago], "2028-01-03 10:00")
+  meeting = Meeting {
+    ..board.meetings[0],
+    series: calling_off(board.meetings[0].series, "2028-12-25"),
+  }
+
+  proposal = proposals(board, meeting, 2028)[0]
+  expect proposal.series.called_off == [day("2028-12-26")] and proposal.ledger.held == 51
+
+  // Accepting it passes it through the same rule, which has nothing left to move.
+  expect call_offs.follow(board, meeting, proposal.series, none) == proposal.series
 }

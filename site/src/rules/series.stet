@@ -51,6 +51,9 @@ pub fn Series.new(anchor: OfficeId, first: Reading) -> Series {
 
 pub fn Series.weekday(self) -> Weekday { calendar.weekday_of(@day) }
 
+// The only date within three days of this one that the series could meet on.
+pub fn Series.nearest_weekday(self, day: Day) -> Day { calendar.on_or_after(day - 3, @weekday()) }
+
 pub fn Series.is_rotation(self) -> Bool { @turns.size > 1 }
 
 pub fn Series.meets_on(self, day: Day) -> Bool {
@@ -354,11 +357,17 @@ pub fn Series.set_called_off(edit self, day: Day, is_off: Bool) {
   if is_off { @called_off.push(day) }
 }
 
-// The called-off meetings whose dates `changed` doesn't meet on, so that nothing keeps them off. A
-// new anchor leaves none, since it keeps every meeting and only renames their dates.
-pub fn Series.lapsed_in(self, changed: Series) -> List<Day> {
-  if changed.anchor != @anchor { return [] }
-  @called_off.filter(day => @meets_on(day) and not changed.meets_on(day)).sorted()
+// Whether a call-off on `day` stops a meeting now, but would have none to stop in `changed`. A new
+// anchor does that to none, since it keeps every meeting and only renames their dates.
+pub fn Series.lapses_in(self, changed: Series, day: Day) -> Bool {
+  @called_off.has(day)
+    and @meets_on(day)
+    and changed.anchor == @anchor
+    and not changed.meets_on(day)
+}
+
+pub fn Series.with_call_offs(take self, days: List<Day>) -> Series {
+  Series { ..self, called_off: days }
 }
 
 // The same series at other times, the first of which it takes on `day`.
