@@ -1,12 +1,7 @@
-import test_tabs { BrowserTab, css, open_tab }
-import ./steps { enter, times }
+import test_tabs { css, open_tab }
+import ./steps { enter, open_file, times }
 
 with test_tabs
-
-fn open_file(tab: BrowserTab, contents: [u8]) {
-  tab.add_file("table.json", "application/json", contents)
-  tab.type(css("input[type=file]"), "table.json")
-}
 
 test "a saved file opens in another browser, and a wrong one changes nothing" {
   tab = open_tab("/")

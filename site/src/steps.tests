@@ -6,6 +6,11 @@ pub fn enter(tab: BrowserTab, field: Str, text: Str) {
   tab.press("enter")
 }
 
+pub fn open_file(tab: BrowserTab, contents: [u8]) {
+  tab.add_file("table.json", "application/json", contents)
+  tab.type(css("input[type=file]"), "table.json")
+}
+
 // What a meeting's row has in each office's column.
 pub fn times(tab: BrowserTab, meeting: Str) -> List<Text> {
   tab.texts(css("th.office strong")).map(office => tab.value("{meeting} in {office}"))

@@ -1,0 +1,58 @@
+import json
+import test_tabs { BrowserTab, css, open_tab }
+import ./rules/board { Board }
+import ./steps { open_file }
+
+with test_tabs
+
+fn choose(tab: BrowserTab, item: Str) {
+  tab.click("More")
+  tab.click(item)
+}
+
+fn is_asking(tab: BrowserTab) -> Bool { tab.is_visible("Replace the table") }
+
+fn meetings(tab: BrowserTab) -> Int { tab.count(css(".meeting")) }
+
+fn delete_all_hands(tab: BrowserTab) {
+  tab.click("All hands")
+  tab.click("Delete meeting")
+}
+
+test "an empty table asks before it replaces one that was changed, and offers to save it" {
+  tab = open_tab("/")
+  delete_all_hands(tab)
+  choose(tab, "Start an empty table")
+  expect tab.has_text(css("dialog"), "your 5 offices and 4 meetings") and tab.is_focused("Cancel")
+  tab.press("escape")
+  expect not is_asking(tab)
+  tab.reload()
+  expect tab.count(css("th.office")) == 5 and meetings(tab) == 4
+
+  choose(tab, "Start an empty table")
+  tab.click("Save it to a file")
+  expect json.decode<Board>(tab.downloads()[0].body.utf8_lossy()).meetings.map(it => it.name)
+    == ["Monday kickoff", "Shipping desk", "Finance check-in", "Server upgrades"]
+  expect is_asking(tab)
+  tab.click("Replace the table")
+  expect tab.is_visible("Add the first office") and not is_asking(tab)
+  tab.click("Undo")
+  expect meetings(tab) == 4
+}
+
+test "nothing is asked about the example, an empty table or a file that isn't a table" {
+  tab = open_tab("/")
+  tab.click("Save to a file")
+  choose(tab, "Start an empty table")
+  expect tab.is_visible("Add the first office") and not is_asking(tab)
+  choose(tab, "Show the example")
+  expect meetings(tab) == 5 and not is_asking(tab)
+
+  delete_all_hands(tab)
+  open_file(tab, "\{}".bytes)
+  expect tab.is_visible("table.json isn't a table that this page saved.") and not is_asking(tab)
+  open_file(tab, tab.downloads()[0].body)
+  expect is_asking(tab) and meetings(tab) == 4
+  tab.click("Replace the table")
+  expect meetings(tab) == 5
+}
