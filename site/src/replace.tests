@@ -1,7 +1,7 @@
 import json
 import test_tabs { BrowserTab, css, open_tab }
 import ./rules/board { Board }
-import ./steps { open_file }
+import ./steps { enter, open_file }
 
 with test_tabs
 
@@ -55,4 +55,43 @@ test "nothing is asked about the example, an empty table or a file that isn't a 
   expect is_asking(tab) and meetings(tab) == 4
   tab.click("Replace the table")
   expect meetings(tab) == 5
+}
+
+test "whatever was entered, and whatever would replace it, it stays saved until a yes" {
+  set_time_limit(120s)
+  tab = open_tab("/")
+  tab.click("Save to a file")
+  match each("time", "call-off", "office", "only an office", "other tab") {
+    "time" => enter(tab, "Monday kickoff in Apia", "11")
+    "call-off" => tab.click("Call it off for King's Birthday in Auckland")
+    "office" => {
+      tab.click("Edit London")
+      tab.type("Office name", "Leeds")
+      tab.click("Save office")
+    }
+    "only an office" => {
+      choose(tab, "Start an empty table")
+      tab.click("Add the first office")
+      tab.type("Office name", "Suva")
+      tab.click("Save office")
+    }
+    else => enter(open_tab("/"), "Name", "Kickoff")
+  }
+
+  entered = tab.stored(:local, "board")
+  way = each("Start an empty table", "Show the example", "file")
+  for answer in ["escape", "enter", "Cancel", "reload", "Replace the table"] {
+    if way == "file" { open_file(tab, tab.downloads()[0].body) } else { choose(tab, way) }
+    expect tab.stored(:local, "board") == entered and is_asking(tab)
+    match answer {
+      "escape" | "enter" => tab.press(answer)
+      "reload" => tab.reload()
+      else => tab.click(answer)
+    }
+
+    expect (tab.stored(:local, "board") == entered) == (answer != "Replace the table")
+    expect not is_asking(tab)
+  }
+
+  expect meetings(tab) == if way == "Start an empty table" { 0 } else { 5 }
 }
