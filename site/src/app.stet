@@ -4,15 +4,23 @@ import widgets/shortcuts { Command }
 import widgets/toasts
 import widgets/tooltips
 import ./edits
+import ./files
 import ./offices
+import ./rules/sample
 import ./saved
 import ./shown
 import ./views/choice_dialog { ChoiceDialog }
 import ./views/details { Details }
 import ./views/meeting_table { MeetingTable }
 import ./views/office_sheet { OfficeSheet }
+import ./views/replace_dialog { ReplaceDialog }
 import ./views/toolbar { Toolbar }
 import ./views/week_bar { WeekBar }
+
+// What someone has entered is never replaced without their yes.
+claim before files.replace_board(_, _) {
+  sample.is_empty_or_example returned true or files.ask returned true
+}
 
 type Shortcut = undo | redo
 
@@ -49,6 +57,7 @@ view Page() {
       if saved.board.offices.is_empty() { <Welcome/> } else { <Workspace/> }
     </main>
     if edits.question is some(request) { <ChoiceDialog request={request}/> }
+    if files.question is some(title) { <ReplaceDialog title={title} key={title}/> }
     if offices.editing is some(office) { <OfficeSheet office={office} key={office.id}/> }
     <dialog.ConfirmDialog/>
     <toasts.ToastList/>

@@ -138,7 +138,9 @@ test "a new meeting's name is emptied by adding that meeting, and by nothing els
   tab.type("Name of a new meeting", "Budget")
   match each("undo", "show the example", "add elsewhere", "delete elsewhere", "cancel a choice") {
     "undo" => tab.click("Undo")
-    "show the example" => for step in ["More", "Show the example"] { tab.click(step) }
+    "show the example" => for step in ["More", "Show the example", "Replace the table"] {
+      tab.click(step)
+    }
     "add elsewhere" => enter(other, "New meeting in Apia", "10")
     "delete elsewhere" => other.click("Delete meeting")
     else => {

@@ -5,9 +5,15 @@ import ./rules/board { Board, Meeting }
 import ./rules/board_file
 import ./rules/invitation
 import ./rules/row
+import ./rules/sample
 import ./saved
 import ./shown
 import ./edits
+
+// The title of the question that's open, while another table waits to take this one's place.
+pub var question: Text? = none
+
+var reply: Bool? = none
 
 pub fn save_board() {
   Files.download(
@@ -20,13 +26,30 @@ pub action open_board(file: File) {
 
   text = await Files.read_text(file) else ""
   if board_file.read_board(text) is some(opened) {
-    replace_board(opened, "Opened {Files.name(file)}.")
+    offer_board(opened, "Open {Files.name(file)}?", "Opened {Files.name(file)}.")
   } else {
     toasts.show("{Files.name(file)} isn't a table that this page saved.", kind: :error)
   }
 }
 
-pub fn replace_board(other: Board, news: Str) {
+pub action offer_board(other: Board, title: Str, news: Str) {
+  queue if running
+
+  if sample.is_empty_or_example(saved.board) or await ask(title) { replace_board(other, news) }
+}
+
+fn ask(title: Str) -> Bool {
+  @question = title
+  await until @reply is not none
+  @question = none
+  @reply.take() == true
+}
+
+pub fn answer(is_yes: Bool) {
+  if @question is not none { @reply = is_yes }
+}
+
+fn replace_board(other: Board, news: Str) {
   saved.change(it => it = other)
   toasts.show("{news} Undo brings back the table that you had.")
 }

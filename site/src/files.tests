@@ -78,6 +78,7 @@ test "an empty table leads through a first office to a first meeting" {
 
   tab.click("More")
   tab.click("Show the example")
+  tab.click("Replace the table")
   expect tab.count(css(".meeting")) == 5
 }
 

@@ -30,7 +30,7 @@ test "an empty table asks before it replaces one that was changed, and offers to
   expect tab.count(css("th.office")) == 5 and meetings(tab) == 4
 
   choose(tab, "Start an empty table")
-  tab.click("Save it to a file")
+  tab.click("Save them to a file")
   expect json.decode<Board>(tab.downloads()[0].body.utf8_lossy()).meetings.map(it => it.name)
     == ["Monday kickoff", "Shipping desk", "Finance check-in", "Server upgrades"]
   expect is_asking(tab)
@@ -94,4 +94,30 @@ test "whatever was entered, and whatever would replace it, it stays saved until 
   }
 
   expect meetings(tab) == if way == "Start an empty table" { 0 } else { 5 }
+}
+
+test "a table that has been put back as the example, or emptied by hand, isn't asked about" {
+  tab = open_tab("/")
+  enter(tab, "New meeting in Apia", "9")
+  tab.click("Delete meeting")
+  choose(tab, "Start an empty table")
+  tab.click("Add the first office")
+  tab.type("Office name", "Suva")
+  for step in ["Save office", "Edit Suva", "Remove this office"] { tab.click(step) }
+  choose(tab, "Show the example")
+  expect meetings(tab) == 5 and not is_asking(tab)
+}
+
+test "the question follows what another tab does meanwhile, and says that it has" {
+  (tab, other) = (open_tab("/"), open_tab("/"))
+  delete_all_hands(tab)
+  choose(tab, "Show the example")
+  tab.press("ctrl+z")
+  expect meetings(tab) == 4 and not tab.has_text(css("dialog"), "changed in another tab")
+  enter(other, "New meeting in Apia", "9")
+  expect tab.has_text(css("dialog"), "your 5 offices and 5 meetings")
+  expect tab.has_text(css("dialog"), "changed in another tab")
+  tab.click("Replace the table")
+  tab.click("Undo")
+  expect other.texts(css(".meeting .name")).last() == "Meeting"
 }

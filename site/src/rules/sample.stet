@@ -6,6 +6,8 @@ import ./clock { Reading }
 import ./office { OfficeId }
 import ./series { Repeat, Series }
 
+const example = board()
+
 pub fn board() -> Board {
   var sample = Board()
   apia = sample.add_office(City.apia.office(OfficeId(0)))
@@ -22,6 +24,17 @@ pub fn board() -> Board {
   servers = at(auckland, :sunday, 2 * 60 + 30, repeat: :monthly(:first))
   add(edit sample, "Server upgrades", servers, [apia, los_angeles, pago_pago])
   sample
+}
+
+// Whether there's nothing in it that someone has entered, so that replacing it would lose nothing.
+pub fn is_empty_or_example(other: Board) -> Bool {
+  claim if result { other.offices.is_empty() or other.offices == example.offices }
+  claim if result {
+    other.meetings.is_empty() or other.meetings == example.meetings
+  }
+
+  other.offices.is_empty()
+    or (other.offices == example.offices and other.meetings == example.meetings)
 }
 
 fn at(anchor: OfficeId, weekday: Weekday, minute: Minute, repeat: Repeat = :weekly) -> Series {

@@ -51,10 +51,14 @@ pub view Toolbar() {
     </uploads.FileButton>
     <menus.Menu class="icon" aria-label="More">
       view label() { <Icon name={icons.ellipsis}/> }
-      <menus.MenuItem on.click={files.replace_board(Board(), "The table is empty.")}>
+      <menus.MenuItem
+        on.click={files.offer_board(Board(), "Start an empty table?", "The table is empty.")}
+      >
         "Start an empty table"
       </menus.MenuItem>
-      <menus.MenuItem on.click={files.replace_board(sample.board(), "This is the example.")}>
+      <menus.MenuItem
+        on.click={files.offer_board(sample.board(), "Show the example?", "This is the example.")}
+      >
         "Show the example"
       </menus.MenuItem>
     </menus.Menu>

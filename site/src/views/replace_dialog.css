@@ -1,0 +1,2 @@
+.replace { width: min(32rem, 100vw - 32px) }
+footer { flex-wrap: wrap }
