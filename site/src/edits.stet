@@ -177,7 +177,7 @@ fn report_call_offs(before: Series, after: Series) {
   moved = lapsed.filter(day => not after.called_off.has(day)).map(day => after.nearest_weekday(day))
   if not moved.is_empty() {
     toasts.show(
-      "The series is now called off on {dates_text(moved)}, where it still falls on a holiday.",
+      "The meeting still falls on a holiday, so it's now called off on {dates_text(moved)}.",
       duration: 15s,
     )
   }
