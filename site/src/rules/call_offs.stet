@@ -36,6 +36,12 @@ pub fn follow(board: Board, meeting: Meeting, take changed: Series, typed: Day?)
   }
 
   days = changed.called_off.map(off => destination(board, meeting, changed, typed, off))
+
+  // So a call-off that moves is never put back by another.
+  prove every day in days {
+    changed.meets_on(day) or destination(board, meeting, changed, typed, day) == day
+  }
+
   changed.with_call_offs(Set.of(days).keys())
 }
 
@@ -47,7 +53,10 @@ spec fn should_move(
   off: Day,
   day: Day,
 ) -> Bool {
-  meeting.series.lapses_in(changed, off)
+  meeting.series.called_off.has(off)
+    and meeting.series.meets_on(off)
+    and changed.anchor == meeting.series.anchor
+    and not changed.meets_on(off)
     and -3 <= day - off <= 3
     and changed.meets_on(day)
     and day != typed
