@@ -1,8 +1,8 @@
 // Reads a board that this page saved, in the browser or in a file.
 import json { Json }
 import ./board { Board, Meeting }
-import ./calendar { SavedDay }
-import ./series { Pick }
+import ./calendar { Day, SavedDay }
+import ./series { Pick, Series }
 
 // What every version has saved. A Board's own fields have defaults, so any object would pass for
 // one.
@@ -36,8 +36,20 @@ pub fn read_board(text: Str) -> Board? {
       if SavedDay.of(day) is none { meeting.series.set_called_off(day, false) }
     }
 
+    meeting.series.put_back(stray_moves(meeting.series))
     found.update_meeting(meeting)
   }
 
   found
+}
+
+// Only a file that was edited by hand has a move that's off the calendar, or replaces no meeting.
+fn stray_moves(series: Series) -> List<Day> {
+  series.moves
+    .filter(
+      (day, move) => SavedDay.of(day) is none
+        or SavedDay.of(move.to.reading.day()) is none
+        or not series.meets_on(day)
+    )
+    .keys()
 }

@@ -1,4 +1,4 @@
-import ./helpers { board_with, day, reading, utc }
+import ./helpers { board_with, day, moving, reading, utc }
 
 test "a board reads back with its choices, unless two things have one id" {
   var board = board_with([:auckland, :london], "2027-01-03 02:30")
@@ -36,4 +36,27 @@ test "a table opens with just those of its called-off dates that the calendar ha
   board = read_board(text) else panic("refused")
   expect board.meetings[0].series.called_off
     == listed.filter(it => day("1999-01-01") <= it <= day("2100-12-31"))
+}
+
+test "a table reads back with its moves, but for any that are off the calendar or the series" {
+  var board = board_with([:apia], "2027-01-11 09:00")
+  plain = copy board
+  series = moving(board.meetings[0].series, "2027-06-07", "2027-06-08 10:00")
+  board.update_meeting(Meeting { ..board.meetings[0], series })
+  text = json.encode(board)
+  expect read_board(text) == board and board != plain
+
+  (planned, landing) = (day("2027-06-07"), reading("2027-06-08 10:00").minutes)
+  for far in [Int.min_value(), Int.max_value()] {
+    expect read_board(text.replace("[{planned},", "[{far},")) == plain
+    expect read_board(text.replace("{landing}", "{far}")) == plain
+  }
+
+  expect read_board(text.replace("[{planned},", "[{planned + 1},")) == plain
+}
+
+test "a table that was saved before meetings could be moved still opens" {
+  board = board_with([:apia], "2027-01-11 09:00")
+  text = json.encode(board).replace(`,"moves":[]`, "")
+  expect not text.contains("moves") and read_board(text) == board
 }

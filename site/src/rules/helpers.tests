@@ -4,7 +4,7 @@ import ./clock { Instant, Reading }
 import ./board { Board }
 import ./cities { City }
 import ./office { OfficeId }
-import ./series { Repeat, Series }
+import ./series { Move, Repeat, Series, Target }
 
 // Reads a date such as "2027-03-14".
 pub fn day(text: Str) -> Day {
@@ -30,6 +30,13 @@ pub fn repeating(series: Series, repeat: Repeat) -> Series {
 pub fn calling_off(series: Series, date: Str) -> Series {
   var changed = series
   changed.set_called_off(day(date), true)
+  changed
+}
+
+// Moves the meeting that's planned for `date` to a time in the anchor city.
+pub fn moving(series: Series, date: Str, to: Str) -> Series {
+  var changed = series
+  changed.set_move(day(date), Move { to: Target { reading: reading(to) }, run: day(date) })
   changed
 }
 

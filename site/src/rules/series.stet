@@ -20,8 +20,16 @@ pub type Pick = earlier | later
 // clock made of that time.
 pub data Choice { planned: Reading, offered: Resolution, pick: Pick }
 
+// What the anchor's clock should read when one meeting begins, with any choice that was made for
+// it.
+pub data Target { reading: Reading, choice: Choice? = none }
+
+// A meeting that's held apart from its series' time. Those that were moved together share a `run`.
+pub data Move { to: Target, run: Int }
+
 // `day` is any one date of the series, on which it takes the first of its turns. It runs through
-// every year, before that date as well as after. `choices` has those made so far, by date.
+// every year, before that date as well as after. `choices` has those made so far, by date. A moved
+// meeting is still known by its planned date, which is its key in `moves`.
 //
 // Only this file can change a series, so no handler can get round the claims that are here.
 pub type Series {
@@ -31,11 +39,14 @@ pub type Series {
   pub readonly repeat: Repeat = :weekly,
   pub readonly choices: Map<Day, Choice> = Map(),
   pub readonly called_off: List<Day> = [],
+  pub readonly moves: Map<Day, Move> = Map(),
 }
 
 pub Repeat is Json
 pub Pick is Json
 pub Choice is Json
+pub Target is Json
+pub Move is Json
 pub Series is Json { removed = ["picks"] }
 
 // What becomes of one date of a series.
@@ -100,6 +111,24 @@ pub fn Series.next_day(self, from: Day) -> Day {
   day
 }
 
+pub fn Series.previous_day(self, from: Day) -> Day {
+  claim result <= from and @meets_on(result)
+  claim every day in result + 1..=from { not @meets_on(day) }
+
+  var day = from
+  while not @meets_on(day) { day -= 1 }
+  day
+}
+
+// Whether the meeting that's planned for `day` may be moved to that date in the anchor city.
+pub fn Series.has_room(self, day: Day, landing: Day) -> Bool {
+  // It neither reaches nor passes another meeting's planned date.
+  claim result
+    == every other in min(day, landing)..=max(day, landing) { other == day or not @meets_on(other) }
+
+  @previous_day(day - 1) < landing < @next_day(day + 1)
+}
+
 pub fn Series.next_days(self, from: Day, count: Int) -> List<Day> {
   var days = List<Day>()
   for _ in 0..count {
@@ -152,7 +181,7 @@ fn month_number(day: Day) -> Int {
   date.year * 12 + date.month
 }
 
-// What the anchor's clock should read when that date's meeting begins.
+// What the anchor's clock should read when that date's meeting begins, unless it's moved.
 pub fn Series.reading_on(self, day: Day) -> Reading {
   claim result.day() == day and @turns.has(result.minute())
   claim result.minute() == @turns[@turn_on(day)]
@@ -160,24 +189,49 @@ pub fn Series.reading_on(self, day: Day) -> Reading {
   Reading(day, @turns[@turn_on(day)])
 }
 
+fn Series.planned_on(self, day: Day) -> Target {
+  Target { reading: @reading_on(day), choice: @choices.get(day) }
+}
+
+// Where that date's meeting has been moved to, or else its planned time.
+pub fn Series.target_on(self, day: Day) -> Target {
+  if @moves.get(day) is some(move) { move.to } else { @planned_on(day) }
+}
+
+// A moved meeting is held, even if a change to the series has put it on a date with a call-off.
+pub fn Series.is_off(self, day: Day) -> Bool { @called_off.has(day) and not @moves.has(day) }
+
+// Exactly this instant, even if the clock shows that time twice.
+pub fn Target.at(instant: Instant, clock: Clock) -> Target {
+  claim result.reading == clock.read(instant) and result.timing(clock) == :at(instant)
+
+  reading = clock.read(instant)
+  :repeated(earlier, _) = clock.resolve(reading) else return Target { reading }
+  Target.chosen(reading, clock, if instant == earlier { :earlier } else { :later })
+}
+
+pub fn Target.chosen(reading: Reading, clock: Clock, pick: Pick) -> Target {
+  Target { reading, choice: Choice { planned: reading, offered: clock.resolve(reading), pick } }
+}
+
 // A choice only counts for the question that it answered, and an edited clock may ask another.
-pub fn Series.pick_on(self, day: Day, clock: Clock) -> Pick? {
-  choice = try @choices.get(day)
-  planned = @reading_on(day)
-  if choice.planned != planned or choice.offered != clock.resolve(planned) { return none }
+fn Target.pick(self, clock: Clock) -> Pick? {
+  choice = try @choice
+  if choice.planned != @reading or choice.offered != clock.resolve(@reading) { return none }
   choice.pick
 }
 
-// `clock` is the anchor's.
-pub fn Series.timing_on(self, day: Day, clock: Clock) -> Timing {
-  spec planned = @reading_on(day)
-  spec offered = clock.resolve(planned)
-  spec is_earlier = @choices.get(day) == Choice { planned, offered, pick: :earlier }
-  spec is_later = @choices.get(day) == Choice { planned, offered, pick: :later }
+pub fn Series.pick_on(self, day: Day, clock: Clock) -> Pick? { @target_on(day).pick(clock) }
 
-  // The series keeps its local time, unless that doesn't exist and someone has chosen another.
+// `clock` is the anchor's.
+pub fn Target.timing(self, clock: Clock) -> Timing {
+  spec offered = clock.resolve(@reading)
+  spec is_earlier = @choice == Choice { planned: @reading, offered, pick: :earlier }
+  spec is_later = @choice == Choice { planned: @reading, offered, pick: :later }
+
+  // A meeting keeps its local time, unless that doesn't exist and someone has chosen another.
   claim if result is :at(instant) {
-    clock.read(instant) == planned or (offered is :skipped(_, _) and (is_earlier or is_later))
+    clock.read(instant) == @reading or (offered is :skipped(_, _) and (is_earlier or is_later))
   }
 
   // A choice that has been made between these very instants is the one that's followed.
@@ -187,13 +241,29 @@ pub fn Series.timing_on(self, day: Day, clock: Clock) -> Timing {
   }
 
   // A skipped or repeated time is never guessed at, and nothing else is asked about.
-  claim (result is :undecided)
-    == (not @called_off.has(day) and offered is not :once(_) and not is_earlier and not is_later)
-  claim (result is :called_off) == @called_off.has(day)
+  claim (result is :undecided) == (offered is not :once(_) and not is_earlier and not is_later)
+  claim result is not :called_off
 
-  if @called_off.has(day) { return :called_off }
-  instant = settle(clock.resolve(@reading_on(day)), @pick_on(day, clock)) else return :undecided
-  :at(instant)
+  :at(settle(clock.resolve(@reading), @pick(clock)) else return :undecided)
+}
+
+// What would become of that date if its meeting weren't moved.
+pub fn Series.planned_timing_on(self, day: Day, clock: Clock) -> Timing {
+  spec planned = Target { reading: @reading_on(day), choice: @choices.get(day) }
+
+  claim (result is :called_off) == @called_off.has(day)
+  claim result is :called_off or result == planned.timing(clock)
+
+  if @called_off.has(day) { :called_off } else { @planned_on(day).timing(clock) }
+}
+
+pub fn Series.timing_on(self, day: Day, clock: Clock) -> Timing {
+  // A moved meeting goes by its own time alone, and every other by the series'.
+  claim if @moves.get(day) is some(move) { result == move.to.timing(clock) }
+  claim if not @moves.has(day) { result == @planned_timing_on(day, clock) }
+
+  move = @moves.get(day) else return @planned_timing_on(day, clock)
+  move.to.timing(clock)
 }
 
 pub fn Series.timings_in(self, year: Int, clock: Clock) -> List<Timing> {
@@ -223,6 +293,21 @@ pub fn Series.choose(edit self, planned: Reading, clock: Clock, pick: Pick) {
 
   if @reading_on(planned.day()) != planned or clock.resolve(planned) is :once(_) { return }
   @choices[planned.day()] = Choice { planned, offered: clock.resolve(planned), pick }
+}
+
+// The same for a meeting that has been moved to that reading.
+pub fn Series.choose_for_move(edit self, day: Day, reading: Reading, clock: Clock, pick: Pick) {
+  claim @moves.get(day) == match (old @moves).get(day) {
+    some(move) if move.to.reading == reading =>
+      some(Move { ..move, to: Target.chosen(reading, clock, pick) })
+    else => (old @moves).get(day)
+  }
+
+  claim changes_only(old self, self, [day])
+
+  if edit @moves.get(day) is some(move) and move.to.reading == reading {
+    move.to = Target.chosen(reading, clock, pick)
+  }
 }
 
 // This is none if there's a choice to make, and it hasn't been made.
@@ -345,16 +430,50 @@ pub fn Series.end_rotation(edit self, kept: Day) {
   @turns = [@reading_on(kept).minute()]
 }
 
+// The series' own times are as they were, and so is every meeting but those planned for `days`.
+pub spec fn changes_only(before: Series, after: Series, days: [Day]) -> Bool {
+  identical(after, Series { ..before, called_off: after.called_off, moves: after.moves })
+    and every other: Day {
+      days.has(other)
+        or (after.called_off.has(other) == before.called_off.has(other)
+          and after.moves.get(other) == before.moves.get(other))
+    }
+}
+
+// Calling a date off forgets its move.
 pub fn Series.set_called_off(edit self, day: Day, is_off: Bool) {
   claim @called_off.has(day) == is_off
-  claim every other: Day {
-    other == day or @called_off.has(other) == (old @called_off).has(other)
-  }
-
-  claim identical(self, Series { ..old self, called_off: @called_off })
+  claim @moves.get(day) == if is_off { none } else { (old @moves).get(day) }
+  claim changes_only(old self, self, [day])
 
   @called_off.retain(other => other != day)
-  if is_off { @called_off.push(day) }
+  if is_off {
+    @called_off.push(day)
+    @moves.swap_remove(day)
+  }
+}
+
+pub fn Series.call_off(edit self, days: [Day]) {
+  claim every day in days { @is_off(day) }
+  claim changes_only(old self, self, days)
+
+  for day in days { @set_called_off(day, true) }
+}
+
+// A meeting that was called off is held again.
+pub fn Series.set_move(edit self, day: Day, move: Move) {
+  claim @moves.get(day) == move
+  claim changes_only(old self, self, [day])
+
+  if @is_off(day) { @set_called_off(day, false) }
+  @moves[day] = move
+}
+
+pub fn Series.put_back(edit self, days: [Day]) {
+  claim every day in days { not @moves.has(day) }
+  claim changes_only(old self, self, days) and identical(@called_off, old @called_off)
+
+  @moves.retain((day, _) => not days.has(day))
 }
 
 // Whether a call-off on `day` stops a meeting now, but would have none to stop in `changed`. A new

@@ -1,6 +1,6 @@
 import ./cities { City }
 import ./clock { Change, Summer }
-import ./helpers { day, reading, utc }
+import ./helpers { calling_off, day, moving, reading, utc }
 
 const los_angeles = City.los_angeles.clock()
 
@@ -110,4 +110,29 @@ test "a choice doesn't pass to another turn that a new repeat puts on its date" 
   series.set_repeat(series.day, :fortnightly)
   expect series.reading_on(day("2027-03-14")) == reading("2027-03-14 02:15")
   expect series.timing_on(day("2027-03-14"), los_angeles) == :undecided
+}
+
+test "a moved meeting keeps its own local time and its own choice, until it's put back" {
+  var series = weekly("2027-01-10 02:30")
+  spring = day("2027-03-14")
+  series.choose(reading("2027-03-14 02:30"), los_angeles, :earlier)
+  planned = copy series
+
+  series = moving(series, "2027-03-14", "2027-03-14 02:15")
+  expect series.timing_on(spring, los_angeles) == :undecided
+  series.choose_for_move(spring, reading("2027-03-14 02:45"), los_angeles, :later)
+  expect series.timing_on(spring, los_angeles) == :undecided
+  series.choose_for_move(spring, reading("2027-03-14 02:15"), los_angeles, :later)
+  expect series.timing_on(spring, los_angeles) == :at(utc("2027-03-14 10:15"))
+  expect series.timing_on(spring, City.tokyo.clock()) == :at(utc("2027-03-13 17:15"))
+
+  series.put_back([spring])
+  expect series == planned
+}
+
+test "calling a date off forgets its move, and moving it holds it" {
+  plain = weekly("2027-01-11 09:00")
+  moved = moving(plain, "2027-06-07", "2027-06-08 10:00")
+  expect calling_off(moved, "2027-06-07") == calling_off(plain, "2027-06-07")
+  expect moving(calling_off(plain, "2027-06-07"), "2027-06-07", "2027-06-08 10:00") == moved
 }
