@@ -54,6 +54,7 @@ spec fn should_move(
   day: Day,
 ) -> Bool {
   meeting.series.called_off.has(off)
+    and not meeting.series.moves.has(off)
     and meeting.series.meets_on(off)
     and changed.anchor == meeting.series.anchor
     and not changed.meets_on(off)

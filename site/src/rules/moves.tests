@@ -1,6 +1,7 @@
 import ./cities { City }
 import ./helpers { calling_off, day, moving, reading, repeating, utc, weekly }
 import ./office { OfficeId }
+import ./retime
 
 const apia = City.apia.clock()
 const london = City.london.clock()
@@ -78,4 +79,129 @@ test "meetings that were moved together are one run, until one is moved again" {
   plan = moved(moved(run, [next], "2027-06-28 11:00"), [second], "2027-06-14 12:00")
   expect runs_in(plan, 2027) == [[day(first), day(third)], [day(second)], [day(next)]]
   expect runs_in(plan, 2028) == []
+}
+
+test "a moved meeting replaces the date within three days of its planned one, or is dropped" {
+  before = moving(mondays, "2027-06-07", "2027-06-08 10:00")
+  for (start, planned) in [("2027-01-14 09:00", "2027-06-10"), ("2027-01-15 09:00", "2027-06-04")] {
+    var after = copy before
+    after.move(before.day, reading(start))
+    expect after.moves.keys() == [day(planned)] and before.dropped_by(after) == []
+    expect starts(after, [planned]) == [reading("2027-06-08 10:00")]
+  }
+
+  expect repeating(before, :monthly(:first)).moves == before.moves
+  last = repeating(before, :monthly(:last))
+  expect last.moves.is_empty() and before.dropped_by(last) == before.moves.values()
+}
+
+test "a moved meeting is held on a date with an old call-off, which applies once it's put back" {
+  var plan = moving(calling_off(mondays, "2027-06-08"), "2027-06-07", "2027-06-09 10:00")
+  plan.move(plan.day, reading("2027-01-12 10:00"))
+  expect plan.timing_on(day("2027-06-08"), apia) == :at(utc("2027-06-08 21:00"))
+  expect not plan.lapses_in(mondays, day("2027-06-08"))
+  plan.put_back([day("2027-06-08")])
+  expect plan.is_off(day("2027-06-08"))
+}
+
+test "a new anchor keeps a moved meeting's instant, and waits until it has one" {
+  to = City.london.office(OfficeId(2))
+  plan = moving(mondays, "2027-11-01", "2027-10-31 14:30")
+  after = retime.reanchor(plan, day("2027-11-01"), apia, to) else panic("refused")
+  expect after.reading_on(after.day) == reading("2027-10-31 21:00")
+  expect after.timing_on(after.day, london) == :at(utc("2027-10-31 01:30"))
+
+  open = moving(after, "2031-03-30", "2031-03-30 01:30")
+  expect retime.reanchor(open, open.day, london, City.apia.office(OfficeId(1))) is none
+}
+
+type Few = Int where 0 <= it <= 5
+type Shift = Int where -8 <= it <= 8
+
+type Step =
+  | move(from: Few, count: Few, Shift, calendar.Minute)
+  | put_back(Few)
+  | call_off(from: Few, count: Few)
+  | retime(from: Few, Shift, calendar.Minute)
+  | repeat(from: Few, series.Repeat)
+  | anchor(from: Few, City)
+  | rotate(Shift, series.Turns)
+
+// The model: each moved meeting's instant, by its planned date. It's written from the ticket alone.
+type Model = Map<Day, series.Timing>
+
+fn after_change(model: Model, changed: Series) -> Model {
+  var kept = Map<Day, series.Timing>()
+  for planned, timing in model {
+    for near in planned - 3..=planned + 3 {
+      if changed.meets_on(near) { kept[near] = timing }
+    }
+  }
+
+  kept
+}
+
+// The dates are round the end of March, when most clocks change.
+test "whatever is done to a series, its moved meetings are where a plain model has them" (
+  city: City,
+  steps: List<Step>,
+) {
+  var plan = moving(weekly(OfficeId(1), "2027-03-15 10:00"), "2027-03-22", "2027-03-24 12:00")
+  var clock = city.clock()
+  var model: Model = Map.of(plan.moves.keys(), it => (it, plan.timing_on(it, clock)))
+  for step in steps {
+    before = copy plan
+    dates = plan.next_days(day("2027-03-08"), 12)
+    var picked = List<Day>()
+    match step {
+      :move(from, count, shift, minute) => {
+        picked = dates[from..from + count + 1].filter(it => count == 0 or not plan.is_off(it))
+        first = picked.first() else continue
+        to = Reading(plan.target_on(first).reading.day() + shift, minute)
+        plan = move_dates(plan, picked, Target { reading: to }) catch _ { continue }
+        for date in picked {
+          landed = Reading(before.target_on(date).reading.day() + shift, minute)
+          model[date] = if clock.resolve(landed) is :once(instant) {
+            :at(instant)
+          } else {
+            :undecided
+          }
+        }
+      }
+      :put_back(at) => {
+        picked = [dates[at]]
+        plan.put_back(picked)
+        model.swap_remove(dates[at])
+      }
+      :call_off(from, count) => {
+        picked = dates[from..from + count + 1]
+        plan.call_off(picked)
+        for date in picked { model.swap_remove(date) }
+      }
+      :retime(from, shift, minute) => plan.move(dates[from], Reading(dates[from] + shift, minute))
+      :repeat(from, repeat) => plan.set_repeat(dates[from], repeat)
+      :rotate(shift, turns) => plan = plan.rescheduled(dates[0] + shift, turns)
+      :anchor(from, other) => {
+        found = retime.reanchor(plan, dates[from], clock, other.office(OfficeId(2))) catch _ {
+          continue
+        }
+
+        plan = found else continue
+        clock = other.clock()
+        expect before.dropped_by(plan) == []
+      }
+    }
+
+    if picked.is_empty() {
+      kept = after_change(model, plan)
+      expect before.dropped_by(plan).size == model.size - kept.size
+      model = kept
+    } else {
+      for date in dates.filter(it => not picked.has(it)) {
+        expect plan.timing_on(date, clock) == before.timing_on(date, clock)
+      }
+    }
+
+    expect Map.of(plan.moves.keys(), it => (it, plan.timing_on(it, clock))) == model
+  }
 }

@@ -54,9 +54,12 @@ pub fn retime(
   // On the anchor's clock it's the typed time that the series keeps, and not one picked instead.
   claim if result is some(moved) and typed_on == anchor { moved.reading_on(moved.day) == typed }
 
-  // The column that was typed in shows what was typed, or else the time that was picked instead.
+  claim if result is some(moved) { series.carries_moves(plan, moved) }
+
+  // The column that was typed in shows what was typed, or else the time that was picked instead,
+  // unless a moved meeting replaces that very date.
   claim if result is some(moved) {
-    moved.timing_on(moved.day, anchor) is :at(instant) and match resolution {
+    moved.planned_timing_on(moved.day, anchor) is :at(instant) and match resolution {
       :once(_) => typed_on.read(instant) == typed
       :repeated(earlier, later) | :skipped(earlier, later) => instant
         == if pick == Pick.earlier { earlier } else { later }
@@ -76,24 +79,33 @@ pub fn retime(
   moved
 }
 
-// Has the series keep another office's time from now on. It's none for a date that has no instant,
-// and for a rotation, whose turns might not all fall on one weekday there. It fails for a
-// monthly series whose meeting has another date there.
+// Has the series keep another office's time from now on, going by what's planned for `day`. It's
+// none if that or any moved meeting has no instant, and for a rotation, whose turns might not all
+// fall on one weekday there. It fails for a monthly series whose meeting has another date there.
 pub fn reanchor(plan: Series, day: Day, anchor: Clock, to: Office) -> Series? {
   claim fails
     == (plan.repeat is :monthly(_)
       and not plan.is_rotation()
-      and plan.timing_on(day, anchor) is :at(start)
+      and plan.undecided_move(anchor) is none
+      and plan.planned_timing_on(day, anchor) is :at(start)
       and to.clock.read(start).day() != day)
   claim if succeeds {
-    (result is none) == (plan.is_rotation() or plan.timing_on(day, anchor) is not :at(_))
+    (result is none)
+      == (plan.is_rotation()
+        or plan.undecided_move(anchor) is not none
+        or plan.planned_timing_on(day, anchor) is not :at(_))
   }
 
   // The meeting that's on that date doesn't move.
   claim if succeeds and result is some(moved) {
     moved.anchor == to.id
       and moved.meets_on(moved.day)
-      and moved.timing_on(moved.day, to.clock) == plan.timing_on(day, anchor)
+      and moved.planned_timing_on(moved.day, to.clock) == plan.planned_timing_on(day, anchor)
+  }
+
+  // Nor does any that has been moved.
+  claim if succeeds and result is some(moved) {
+    series.keeps_instants(plan, anchor, moved, to.clock)
   }
 
   // Nor does any other go to another week. Each only gets the new anchor's name for its date.
@@ -110,10 +122,10 @@ pub fn reanchor(plan: Series, day: Day, anchor: Clock, to: Office) -> Series? {
       and (every off in moved.called_off { plan.called_off.has(off - (moved.day - day)) })
   }
 
-  if plan.is_rotation() { return none }
-  :at(instant) = plan.timing_on(day, anchor) else return none
+  if plan.is_rotation() or plan.undecided_move(anchor) is not none { return none }
+  :at(instant) = plan.planned_timing_on(day, anchor) else return none
   var moved = plan
-  moved.move_anchor(day, instant, to)
+  moved.move_anchor(day, instant, anchor, to)
   prove moved.day == to.clock.read(instant).day()
   prove if plan.meets_on(day) {
     moved.repeat == plan.repeat and (plan.repeat is not :monthly(_) or moved.day == day)
@@ -133,13 +145,14 @@ pub fn context(plan: Series, day: Day, anchor: Clock, column: Clock, year: Int) 
   }
 
   claim if timing is :undecided and column == anchor {
-    result.day == day and result.minute == plan.reading_on(day).minute()
+    result.day == plan.target_on(day).reading.day()
+      and result.minute == plan.target_on(day).reading.minute()
   }
 
-  planned = plan.reading_on(day)
+  kept = plan.target_on(day).reading
   pick = plan.pick_on(day, anchor)
-  instant = series.settle(anchor.resolve(planned), pick else :earlier) else never
-  shown = if column == anchor and pick is none { planned } else { column.read(instant) }
-  week_start = calendar.monday_of(day) + shown.day() - day
+  instant = series.settle(anchor.resolve(kept), pick else :earlier) else never
+  shown = if column == anchor and pick is none { kept } else { column.read(instant) }
+  week_start = calendar.monday_of(kept.day()) + shown.day() - kept.day()
   Context { day: shown.day(), minute: shown.minute(), week_start, year }
 }

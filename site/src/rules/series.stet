@@ -322,6 +322,58 @@ pub fn settle(resolution: Resolution, pick: Pick?) -> Instant? {
   }
 }
 
+// How many days each planned date shifts, to the nearest that `changed` could meet on.
+pub fn Series.shift_to(self, changed: Series) -> Int {
+  claim -3 <= result <= 3 and (@day + result - changed.day) % 7 == 0
+
+  changed.nearest_weekday(@day) - @day
+}
+
+// Each moved meeting is just as it was, in place of the date within three days of its planned one
+// if there is one, and of no other date.
+pub spec fn carries_moves(before: Series, after: Series) -> Bool {
+  shift = before.shift_to(after)
+  (every day, move in before.moves {
+    if after.meets_on(day + shift) { after.moves.get(day + shift) == move }
+  })
+    and (every day, move in after.moves {
+      after.meets_on(day) and before.moves.get(day - shift) == move
+    })
+}
+
+// Every change to a series' dates ends with this.
+fn Series.carry_moves(edit self, before: Series) {
+  claim carries_moves(before, self) and identical(self, Series { ..old self, moves: @moves })
+
+  shift = before.shift_to(self)
+  var carried = Map<Day, Move>()
+  for day, move in before.moves {
+    if @meets_on(day + shift) { carried[day + shift] = move }
+  }
+
+  @moves = carried
+}
+
+// The moves that have no date to replace in `changed`.
+pub fn Series.dropped_by(self, changed: Series) -> List<Move> {
+  spec shift = @shift_to(changed)
+
+  claim every day, move in @moves { changed.meets_on(day + shift) or result.has(move) }
+
+  @moves.filter((day, _) => not changed.meets_on(day + @shift_to(changed))).values()
+}
+
+// The planned date of a moved meeting that's waiting for a choice, in any year.
+pub fn Series.undecided_move(self, clock: Clock) -> Day? {
+  claim (result is none) == every _, move in @moves { move.to.timing(clock) is :at(_) }
+
+  for day, move in @moves {
+    if move.to.timing(clock) is :undecided { return day }
+  }
+
+  none
+}
+
 // What moving the meeting on `from` to `day` has to leave alone. That includes the other dates'
 // choices, each of which counts for as long as its question is still asked.
 pub spec fn keeps_its_pattern(before: Series, after: Series, from: Day, day: Day) -> Bool {
@@ -349,19 +401,23 @@ pub fn Series.move(edit self, from: Day, to: Reading) {
   claim @meets_on(to.day()) and @reading_on(to.day()) == to
   claim identical(@choices, old @choices) and not @called_off.has(to.day())
   claim @anchor == old @anchor and keeps_its_pattern(old self, self, from, to.day())
+  claim carries_moves(old self, self)
 
+  before = copy self
   day = to.day()
   @turns = [to.minute()] + @turns_from(from)[1..]
   @day = day
   if @repeat is :monthly(week) and not week.holds(day) { @repeat = :monthly(calendar.week_of(day)) }
 
   @called_off.retain(other => other != day)
+  @carry_moves(before)
 }
 
 // Moves the meeting that's on `from` to exactly this instant, even if the anchor's clock shows
 // that time twice.
 pub fn Series.move_to_instant(edit self, from: Day, to: Instant, clock: Clock) {
-  claim @meets_on(clock.read(to).day()) and @timing_on(clock.read(to).day(), clock) == :at(to)
+  claim @day == clock.read(to).day() and @meets_on(@day)
+  claim @planned_timing_on(@day, clock) == :at(to) and carries_moves(old self, self)
   claim @anchor == old @anchor and keeps_its_pattern(old self, self, from, clock.read(to).day())
 
   reading = clock.read(to)
@@ -371,15 +427,32 @@ pub fn Series.move_to_instant(edit self, from: Day, to: Instant, clock: Clock) {
   }
 }
 
-// Has the series keep another office's time, given that the meeting on `from` is at `instant`.
-pub fn Series.move_anchor(edit self, from: Day, instant: Instant, to: Office) {
+// Each moved meeting that has a date in `after` is at the instant that it had, and none is new.
+pub spec fn keeps_instants(before: Series, clock: Clock, after: Series, to: Clock) -> Bool {
+  shift = before.shift_to(after)
+  (every day, move in before.moves {
+    if after.meets_on(day + shift) {
+      after.moves.get(day + shift) is some(kept)
+        and kept.to.timing(to) == move.to.timing(clock)
+        and kept.run == move.run
+    }
+  }) and (every day, _ in after.moves { before.moves.has(day - shift) })
+}
+
+// Has the series keep another office's time in place of `clock`'s, given that the meeting on `from`
+// is planned for `instant`.
+pub fn Series.move_anchor(edit self, from: Day, instant: Instant, clock: Clock, to: Office) {
+  require @undecided_move(clock) is none
+
   // No monthly repeat has a date such as the day before the first Monday.
   claim fails == (old @repeat is :monthly(_) and to.clock.read(instant).day() != from)
   claim if fails { identical(self, old self) }
 
   claim if succeeds {
-    @anchor == to.id and @meets_on(@day) and @timing_on(@day, to.clock) == :at(instant)
+    @anchor == to.id and @meets_on(@day) and @planned_timing_on(@day, to.clock) == :at(instant)
   }
+
+  claim if succeeds { keeps_instants(old self, clock, self, to.clock) }
 
   claim if succeeds { meets_as_often(old self, self, @day) }
 
@@ -403,8 +476,26 @@ pub fn Series.move_anchor(edit self, from: Day, instant: Instant, to: Office) {
   @anchor = to.id
   @called_off = @called_off.map(it => it + days_ahead)
   prove every off in old @called_off { @called_off.has(off + days_ahead) }
+  @moves = on_another_clock(@moves, clock, to.clock)
   @move_to_instant(from, instant, to.clock)
   prove @day == from + days_ahead
+}
+
+fn on_another_clock(moves: Map<Day, Move>, clock: Clock, to: Clock) -> Map<Day, Move> {
+  claim every day, _ in result { moves.has(day) }
+  claim every day, move in moves {
+    result.get(day) is some(kept)
+      and kept.to.timing(to) == move.to.timing(clock)
+      and kept.run == move.run
+  }
+
+  var kept = Map<Day, Move>()
+  for day, move in moves {
+    :at(instant) = move.to.timing(clock) else panic("a moved meeting is waiting for a choice")
+    kept[day] = Move { ..move, to: Target.at(instant, to) }
+  }
+
+  kept
 }
 
 // Every other week is counted from the meeting that's on `from`, and so are a rotation's turns.
@@ -412,14 +503,17 @@ pub fn Series.set_repeat(edit self, from: Day, repeat: Repeat) {
   // That meeting keeps its time, even if it isn't a rotation's first turn.
   claim @reading_on(from) == (old self).reading_on(from)
   claim if repeat is not :monthly(_) { @meets_on(from) }
-  claim identical(self, Series { ..old self, repeat, day: @day, turns: @turns }) and @day == from
+  claim identical(self, Series { ..old self, repeat, day: @day, turns: @turns, moves: @moves })
+  claim @day == from and carries_moves(old self, self)
   claim @turns.size == old @turns.size and every i in 0..@turns.size {
     @turns[i] == (old @turns)[((old self).turn_on(from) + i) % @turns.size]
   }
 
+  before = copy self
   @turns = @turns_from(from)
   @day = from
   @repeat = repeat
+  @carry_moves(before)
 }
 
 // Every date takes the time of the meeting that's on `kept`.
@@ -479,10 +573,7 @@ pub fn Series.put_back(edit self, days: [Day]) {
 // Whether a call-off on `day` stops a meeting now, but would have none to stop in `changed`. A new
 // anchor does that to none, since it keeps every meeting and only renames their dates.
 pub fn Series.lapses_in(self, changed: Series, day: Day) -> Bool {
-  @called_off.has(day)
-    and @meets_on(day)
-    and changed.anchor == @anchor
-    and not changed.meets_on(day)
+  @is_off(day) and @meets_on(day) and changed.anchor == @anchor and not changed.meets_on(day)
 }
 
 pub fn Series.with_call_offs(take self, days: List<Day>) -> Series {
@@ -491,5 +582,10 @@ pub fn Series.with_call_offs(take self, days: List<Day>) -> Series {
 
 // The same series at other times, the first of which it takes on `day`.
 pub fn Series.rescheduled(self, day: SavedDay, turns: Turns) -> Series {
-  Series { ..self, day, turns }
+  claim identical(result, Series { ..self, day, turns, moves: result.moves })
+  claim carries_moves(self, result)
+
+  var plan = Series { ..self, day, turns }
+  plan.carry_moves(self)
+  plan
 }
