@@ -1,7 +1,7 @@
 import ./calendar { Minute, Weekday }
 import ./cities { City }
 import ./clock { Clock }
-import ./helpers { board_with, calling_off, day, repeating }
+import ./helpers { board_with, calling_off, day, moving, repeating }
 import ./office { Hours, Office }
 import ./words
 
@@ -187,4 +187,37 @@ test "a proposal's figures leave out a meeting that a call-off will follow it to
 
   // Accepting it passes it through the same rule, which has nothing left to move.
   expect call_offs.follow(board, meeting, proposal.series, none) == proposal.series
+}
+
+fn with_move(board: Board, series: Series, date: Str, to: Str) -> Meeting {
+  Meeting { ..board.meetings[0], series: moving(series, date, to) }
+}
+
+test "a proposal counts a moved meeting where it is, and offers no rotation on its account" {
+  board = board_with([:apia, :pago_pago], "2027-01-11 10:00")
+  meeting = with_move(board, board.meetings[0].series, "2027-06-07", "2027-06-09 18:00")
+  choices = proposals(board, meeting, 2027)
+  expect choices.map(it => words.series_text(it.series)) == ["Every Tuesday at 10:00"]
+  expect choices[0].series.moves.get(day("2027-06-08"))
+    == meeting.series.moves.get(day("2027-06-07"))
+  expect choices[0].ledger.held == 52
+    and choices[0].ledger.shares.map(it => it.strain) == [120, 120]
+}
+
+test "a proposal doesn't go to a weekday that would drop a move, in any year" {
+  board = board_with([:apia, :pago_pago], "2027-01-11 10:00")
+  series = repeating(board.meetings[0].series, :monthly(:first))
+
+  // June 2027 begins on a Tuesday, so its first Friday is the nearest that's within three days.
+  meeting = with_move(board, series, "2027-06-07", "2027-06-08 10:00")
+  expect proposals(board, meeting, each(2027, 2030)).map(it => words.series_text(it.series))
+    == ["First Friday of the month at 10:00"]
+}
+
+test "a rotation's other dates keep their turns round a moved meeting" {
+  board = board_with([:london], "2027-01-13 10:00")
+  plan = board.meetings[0].series.rescheduled(day("2027-01-13"), [60, 300, 540])
+  moved = moving(plan, "2027-01-20", "2027-01-21 12:00")
+  expect moved.next_days(plan.day, 5).map(it => moved.target_on(it).reading.minute())
+    == [60, 720, 540, 60, 300]
 }

@@ -18,12 +18,13 @@ data Slot { minute: Minute, strains: List<Int> }
 data Mix { minutes: List<Minute>, score: (Int, Int) }
 
 // Whether `plan` is `series` at other times. On its own weekday it keeps its very dates, so a
-// fortnightly series can't slip into the other weeks.
+// fortnightly series can't slip into the other weeks. Every moved meeting stays where it is.
 pub spec fn only_retimes(series: Series, plan: Series) -> Bool {
   plan.anchor == series.anchor
     and plan.repeat == series.repeat
     and plan.called_off == series.called_off
     and plan.choices == series.choices
+    and series.leaves_moves_alone(plan)
     and if plan.weekday() == series.weekday() { series.meets_on(plan.day) }
 }
 
@@ -43,21 +44,30 @@ pub fn suggestions(board: Board, meeting: Meeting, year: Int) -> List<Series> {
       mixes.first_where(((_, other)) => other.score.0 * 10 < mix.score.0 * 9) else (plan, mix)
     prove every pair in plans { only_retimes(meeting.series, pair.0) }
     prove only_retimes(meeting.series, chosen)
-    found.push(chosen.rescheduled(chosen.day, best.minutes.sorted()))
-    if best.score.0 == 0 { break }
+    suggestion = meeting.series.rescheduled(chosen.day, best.minutes.sorted())
+    found.push(suggestion)
+    if suits_everyone(board, meeting, suggestion, year) { break }
   }
 
   found
 }
 
-// The series on its own weekday, and also on the nearest that's clearer of everyone's weekends.
+// No time can mend the strain of a moved meeting, so those are left out.
+fn suits_everyone(board: Board, meeting: Meeting, plan: Series, year: Int) -> Bool {
+  var unmoved = copy plan
+  unmoved.call_off(plan.days_in(year).filter(day => plan.moves.has(day)))
+  fairness.ledger(board, meeting, unmoved, year).worst() == 0
+}
+
+// The series on its own weekday, and also on the nearest that's clearer of everyone's weekends and
+// drops no move.
 fn weekdays_to_try(board: Board, meeting: Meeting, year: Int) -> List<Series> {
   claim every plan in result { only_retimes(meeting.series, plan) }
 
   first = meeting.series.next_day(calendar.year_start(year))
   plans = [0, 1, -1, 2, -2, 3, -3].map(
     shift => meeting.series.rescheduled(first + shift, meeting.series.turns)
-  )
+  ).filter(plan => meeting.series.keeps_every_move_in(plan))
   clearest = plans.min_by(plan => weekend_clashes(board, meeting, plan.day)) else never
   if clearest.day == first { [clearest] } else { [plans[0], clearest] }
 }

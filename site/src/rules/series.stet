@@ -363,6 +363,15 @@ pub fn Series.dropped_by(self, changed: Series) -> List<Move> {
   @moves.filter((day, _) => not changed.meets_on(day + @shift_to(changed))).values()
 }
 
+pub fn Series.keeps_every_move_in(self, changed: Series) -> Bool {
+  @moves.all((day, _) => changed.meets_on(day + @shift_to(changed)))
+}
+
+pub spec fn Series.leaves_moves_alone(self, changed: Series) -> Bool {
+  (every day, move in @moves { changed.moves.get(day + @shift_to(changed)) == move })
+    and (every day, _ in changed.moves { @moves.has(day - @shift_to(changed)) })
+}
+
 // The planned date of a moved meeting that's waiting for a choice, in any year.
 pub fn Series.undecided_move(self, clock: Clock) -> Day? {
   claim (result is none) == every _, move in @moves { move.to.timing(clock) is :at(_) }
