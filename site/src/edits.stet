@@ -13,7 +13,7 @@ import ./saved
 import ./shown
 
 // What to do with a time, once it's clear which instant is meant.
-pub type Purpose = move(MeetingId, from: Day) | add(name: Text) | settle(MeetingId)
+pub type Purpose = move(MeetingId, from: Day) | add(name: Text) | settle(MeetingId, Day)
 
 pub data Request { purpose: Purpose, office: Office, reading: Reading }
 
@@ -50,7 +50,8 @@ fn read_or_complain(text: Str, context: Context) -> Reading? {
 
 pub fn ask_about(meeting: Meeting, day: Day) {
   office = saved.board.anchor_of(meeting.series)
-  submit(Request { purpose: :settle(meeting.id), office, reading: meeting.series.reading_on(day) })
+  reading = meeting.series.target_on(day).reading
+  submit(Request { purpose: :settle(meeting.id, day), office, reading })
 }
 
 fn submit(request: Request) {
@@ -87,9 +88,13 @@ fn carry_out(request: Request, pick: Pick?) {
       if saved.board.meetings.last() is some(added) { shown.select(added.id) }
       shown.reveal_day(plan, plan.day)
     }
-    :settle(id) => {
+    :settle(id, day) => {
       made = pick else return
-      change_meeting(id, it => it.series.choose(reading, office.clock, made))
+      change_meeting(id, it => if it.series.moves.has(day) {
+        it.series.choose_for_move(day, reading, office.clock, made)
+      } else {
+        it.series.choose(reading, office.clock, made)
+      })
     }
   }
 }
@@ -144,6 +149,10 @@ pub fn end_rotation(id: MeetingId, kept: Day) {
 
 pub fn set_called_off(id: MeetingId, day: Day, is_off: Bool) {
   change_meeting(id, it => it.series.set_called_off(day, is_off))
+}
+
+pub fn put_back(id: MeetingId, days: List<Day>) {
+  change_meeting(id, it => it.series.put_back(days))
 }
 
 pub fn remove_meeting(meeting: Meeting) {

@@ -20,3 +20,15 @@ pub fn times(tab: BrowserTab, meeting: Str) -> List<Text> {
 pub fn notes(tab: BrowserTab, row: Int) -> List<Text> {
   tab.texts(css(".meeting:nth-of-type({row}) .time small"))
 }
+
+// The lines of the selected meeting's calendar file that have this label, such as "UID".
+pub fn calendar_lines(tab: BrowserTab, year: Int, label: Str) -> List<Text> {
+  tab.click("Download {year} as a calendar")
+  downloaded(tab, label)
+}
+
+pub fn downloaded(tab: BrowserTab, label: Str) -> List<Text> {
+  (tab.downloads().last() else panic("no file")).body.utf8_lossy()
+    .lines()
+    .filter_map(line => Text(try line.strip_prefix("{label}:")))
+}

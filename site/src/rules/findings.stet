@@ -73,11 +73,11 @@ pub fn outlook(rows: [Row]) -> Text {
 
 // A title and a sentence for a date whose time the anchor's clock skips or repeats.
 pub fn clock_choice(series: Series, anchor: Office, row: Row) -> (Text, Text)? {
-  planned = series.reading_on(row.day)
-  resolution = anchor.clock.resolve(planned)
+  reading = series.target_on(row.day).reading
+  resolution = anchor.clock.resolve(reading)
   if resolution is :once(_) or row.timing is :called_off { return none }
 
-  time = words.time_text(planned.minute())
+  time = words.time_text(reading.minute())
   happens = if resolution is :skipped(_, _) { "is skipped" } else { "happens twice" }
   detail = match (row.timing, resolution) {
     (:at(instant), :repeated(earlier, _)) =>
@@ -86,7 +86,21 @@ pub fn clock_choice(series: Series, anchor: Office, row: Row) -> (Text, Text)? {
     else => "That meeting has no time anywhere else until you choose."
   }
 
-  ("{time} {happens} in {anchor.name} on {words.day_text(row.day)}", detail)
+  ("{time} {happens} in {anchor.name} on {words.day_text(reading.day())}", detail)
+}
+
+// Says where the meetings that are planned for `days` have been moved to.
+pub fn run_text(series: Series, anchor: Office, days: [Day]) -> Text {
+  starts = days.map(day => match series.timing_on(day, anchor.clock) {
+    :at(instant) => anchor.clock.read(instant)
+    else => series.target_on(day).reading
+  })
+
+  if days.size == 1 {
+    return "The meeting planned for {words.day_text(days[0])} is now on {words.dated_text(starts[0])} in {anchor.name}."
+  }
+
+  "{days.size} meetings, planned for {words.dates_text(series, days)}, are now at {words.readings_text(starts)} in {anchor.name}."
 }
 
 table phrase(verdict: Verdict) -> Str {
@@ -107,9 +121,10 @@ fn describe(trouble: Trouble, held: Int, office: Office, anchor: Office) -> Find
   }
 
   detail.add(".")
-  if trouble.verdict == :weekend and first.start.day() != first.day {
-    (planned, actual) = (calendar.weekday_of(first.day), calendar.weekday_of(first.start.day()))
-    detail.add(" {planned.label} in {anchor.name} is {actual.label} there.")
+  in_anchor = anchor.clock.read(first.instant).day()
+  if trouble.verdict == :weekend and first.start.day() != in_anchor {
+    (here, there) = (calendar.weekday_of(in_anchor), calendar.weekday_of(first.start.day()))
+    detail.add(" {here.label} in {anchor.name} is {there.label} there.")
   }
 
   for cause in trouble.causes { detail.add(" {jump_text(cause.office, cause.jump)}.") }
@@ -123,15 +138,7 @@ fn describe(trouble: Trouble, held: Int, office: Office, anchor: Office) -> Find
   Finding { verdict: trouble.verdict, day: first.day, title, detail }
 }
 
-pub fn times_text(visits: [Visit]) -> Text {
-  var times = List<Text>()
-  for visit in visits {
-    text = words.reading_text(visit.start)
-    if not times.has(text) { times.push(text) }
-  }
-
-  words.listed(times, "or")
-}
+pub fn times_text(visits: [Visit]) -> Text { words.readings_text(visits.map(it => it.start)) }
 
 // Counts an office's awkward calls, as in "17 early, 18 late".
 pub fn tally_text(visits: [Visit]) -> Text {

@@ -8,12 +8,12 @@ import ./series { Timing }
 // An office that doesn't attend has no verdict.
 pub data Cell { office: OfficeId, start: Reading, verdict: Verdict? }
 
-// `day` is the date in the anchor city. There's a cell for each office, in the board's order, but
+// `day` is the planned date in the anchor city. There's a cell for each office, in the board's order, but
 // none at all while the meeting is undecided or called off.
-pub data Row { key day: Day, timing: Timing, cells: List<Cell> }
+pub data Row { key day: Day, timing: Timing, is_moved: Bool, cells: List<Cell> }
 
 pub fn row_on(board: Board, meeting: Meeting, day: Day) -> Row {
-  claim result.day == day
+  claim result.day == day and result.is_moved == meeting.series.moves.has(day)
   claim result.timing == meeting.series.timing_on(day, board.anchor_of(meeting.series).clock)
   claim if result.timing is not :at(_) { result.cells.is_empty() }
 
@@ -32,8 +32,9 @@ pub fn row_on(board: Board, meeting: Meeting, day: Day) -> Row {
   }
 
   timing = meeting.series.timing_on(day, board.anchor_of(meeting.series).clock)
-  :at(instant) = timing else return Row { day, timing, cells: [] }
-  Row { day, timing, cells: board.offices.map(office => cell_at(instant, meeting, office)) }
+  is_moved = meeting.series.moves.has(day)
+  :at(instant) = timing else return Row { day, timing, is_moved, cells: [] }
+  Row { day, timing, is_moved, cells: board.offices.map(office => cell_at(instant, meeting, office)) }
 }
 
 fn cell_at(instant: Instant, meeting: Meeting, office: Office) -> Cell {

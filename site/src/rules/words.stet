@@ -22,6 +22,29 @@ pub fn reading_text(reading: Reading) -> Text {
   "{calendar.weekday_of(reading.day()).short} {time_text(reading.minute())}"
 }
 
+pub fn dated_text(reading: Reading) -> Text {
+  "{day_text(reading.day())} {time_text(reading.minute())}"
+}
+
+// Each weekday and time that's among them, once.
+pub fn readings_text(readings: [Reading]) -> Text {
+  listed(Set.of(readings.map(reading_text)).keys(), "or")
+}
+
+// Some of a series' dates, in order. Three or more in a row are written as "6 Apr to 21 Sep".
+pub fn dates_text(series: Series, days: [Day]) -> Text {
+  var runs = List<List<Day>>()
+  for i, day in days {
+    if i == 0 or series.next_day(days[i - 1] + 1) != day { runs.push([]) }
+    runs[runs.size - 1].push(day)
+  }
+
+  and_list(runs.flat_map(run => {
+    texts = run.map(date_text)
+    if run.size < 3 { texts } else { ["{texts[0]} to {texts[run.size - 1]}"] }
+  }))
+}
+
 pub fn offset_text(offset: Int) -> Text {
   if offset == 0 { return "UTC" }
   (hours, minutes) = (offset.abs() / 60, offset.abs() % 60)

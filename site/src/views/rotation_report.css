@@ -8,6 +8,8 @@
 .offer header { display: flex; flex-wrap: wrap; gap: 8px; align-items: center; justify-content: space-between; margin-bottom: 8px }
 .offer p, .verdict { margin: 0; font-size: 1.05rem }
 
+.moved { margin: 0; color: var(--muted-foreground) }
+
 .turns { display: grid; grid-template-columns: repeat(auto-fit, minmax(11.5rem, 1fr)); gap: 12px; margin: 0; padding: 0; list-style: none }
 .turn { display: grid; gap: 2px; max-width: 22rem; margin: 0 }
 .turn small { color: var(--muted-foreground) }

@@ -20,6 +20,11 @@ pub view RotationReport(meeting: Meeting, on.accept: Series) {
   live proposal = @proposals.first_where(it => it.series.turns.size == @chosen_turns)
     else @proposals.get(rotation.recommended(@proposals))
 
+  fn is_open_move(day: Day) -> Bool {
+    current = row.row_on(saved.board, meeting, day)
+    current.is_moved and current.timing is :undecided
+  }
+
   if @proposal is some(chosen) {
     <div class="plans" role="group" aria-label="Plans">
       for choice in @proposals key choice.series.turns.size {
@@ -43,10 +48,13 @@ pub view RotationReport(meeting: Meeting, on.accept: Series) {
     <p class="verdict">
       "There's nothing to share out. Nobody who attends is outside their working hours."
     </p>
+  } else if meeting.series.days_in(shown.year).any(day => is_open_move(day)) {
+    <p class="verdict">"A moved meeting is waiting for a choice. Make it, and plans can be compared."</p>
   } else {
     <p class="verdict">"No plan was found that's easier on the worst-off office than this one."</p>
   }
 
+  <MovedCount plan={@proposal?.series else meeting.series}/>
   <StrainChart meeting={meeting} now={@now} proposal={@proposal}/>
   if meeting.series.is_rotation() {
     kept = meeting.series.next_day(shown.monday)
@@ -55,6 +63,19 @@ pub view RotationReport(meeting: Meeting, on.accept: Series) {
         "End the rotation, and keep {words.time_text(meeting.series.reading_on(kept).minute())}"
       </button>
     </div>
+  }
+}
+
+view MovedCount(plan: Series) {
+  live this_year = plan.days_in(shown.year).count(day => plan.moves.has(day))
+  live others = plan.moves.size - @this_year
+
+  if not plan.moves.is_empty() {
+    <p class="moved">
+      "{shown.year} has {@this_year.with_noun("moved meeting", "moved meetings")}"
+      if @others > 0 { ", and other years have {@others}" }
+      ". Proposals leave moved meetings where they are, and the figures count them there."
+    </p>
   }
 }
 
@@ -89,7 +110,7 @@ view Turn(meeting: Meeting, day: Day) {
   live current = row.row_on(saved.board, meeting, day)
 
   <li class="turn">
-    <small>{words.day_text(day)}</small>
+    <small>{words.day_text(day)} if @current.is_moved { ", moved" }</small>
     for office in fairness.attendees(saved.board, meeting) {
       cell = @current.cell(office.id)
       <div data-verdict={cell?.verdict} data-tip={@current.status(office.id)}>

@@ -3,6 +3,7 @@ import ../edits
 import ../rules/board { Meeting }
 import ../rules/calendar { Day }
 import ../rules/findings { Finding }
+import ../rules/moves
 import ../rules/office { Verdict }
 import ../rules/row { Row }
 import ../rules/words
@@ -17,6 +18,9 @@ pub view YearReport(meeting: Meeting, rows: List<Row>) {
   <ul class="findings" tabindex="-1">
     for row in rows { <ClockChoice meeting={meeting} row={row}/> }
     for i, finding in @found key i { <FindingItem meeting={meeting} finding={finding}/> }
+    for run in moves.runs_in(meeting.series, shown.year) key run[0] {
+      <RunItem meeting={meeting} days={run}/>
+    }
     for row in rows if row.timing is :called_off {
       date = words.day_text(row.day)
       <Item
@@ -53,7 +57,7 @@ view ClockChoice(meeting: Meeting, row: Row) {
   live anchor = saved.board.anchor_of(meeting.series)
 
   choice = findings.clock_choice(meeting.series, @anchor, row) else return
-  date = words.day_text(row.day)
+  date = words.day_text(meeting.series.target_on(row.day).reading.day())
 
   <Item verdict={none} title={choice.0} detail={choice.1}>
     if row.timing is :undecided {
@@ -87,17 +91,37 @@ view FindingItem(meeting: Meeting, finding: Finding) {
         "Call it off"
       </button>
     }
-    <button
-      class="small ghost"
-      aria-label="Show the week: {finding.title}"
-      on.click={
-        shown.go_to(finding.day)
-        Window.scroll_into_view("row-{Int(meeting.id)}")
-      }
-    >
-      "Show the week"
-    </button>
+    <ShowWeek meeting={meeting} day={finding.day} title={finding.title}/>
   </Item>
+}
+
+view RunItem(meeting: Meeting, days: List<Day>) {
+  live anchor = saved.board.anchor_of(meeting.series)
+  live dates = words.dates_text(meeting.series, days)
+
+  <Item verdict={none} title="Moved" detail={findings.run_text(meeting.series, @anchor, days)}>
+    <button
+      class="small"
+      aria-label="Put back {@dates}"
+      on.click={if event.click_count < 2 { edits.put_back(meeting.id, days) }}
+    >
+      "Put back"
+    </button>
+    <ShowWeek meeting={meeting} day={days[0]} title="Moved from {@dates}"/>
+  </Item>
+}
+
+view ShowWeek(meeting: Meeting, day: Day, title: Text) {
+  <button
+    class="small ghost"
+    aria-label="Show the week: {title}"
+    on.click={
+      shown.go_to(day)
+      Window.scroll_into_view("row-{Int(meeting.id)}")
+    }
+  >
+    "Show the week"
+  </button>
 }
 
 view Item(verdict: Verdict?, title: Text, detail: Text, children: view()) {

@@ -26,6 +26,8 @@
 .square[data-verdict="in_hours"] { background: color-mix(in oklab, var(--mark) 45%, var(--card)) }
 .square:not([data-verdict]) { border: 1px dashed var(--input) }
 .square.undecided::before { content: "?"; display: block; font-size: 0.8rem; font-weight: 700; text-align: center }
+.square.moved { position: relative }
+.square.moved::after { content: ""; position: absolute; inset: auto 0 0; height: 5px; border-top: 1px solid var(--card); border-radius: 0 0 3px 3px; background: var(--foreground) }
 .square:hover { filter: brightness(0.88) }
 .square.current { z-index: 1; outline: 2px solid var(--foreground); outline-offset: 0 }
 

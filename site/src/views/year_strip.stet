@@ -26,7 +26,7 @@ pub view YearStrip(meeting: Meeting, rows: List<Row>) {
       <OfficeLine meeting={meeting} rows={rows} office={office}/>
     }
   </div>
-  <Legend/>
+  <Legend has_moves={rows.any(it => it.is_moved)}/>
 }
 
 // The squares are left out of the tab order, since the week's slider does the same for the keys.
@@ -47,10 +47,11 @@ view OfficeLine(meeting: Meeting, rows: List<Row>, office: Office) {
       }
     }
     for i, row in rows {
-      text = describe(row, office)
+      text = describe(row, office) + if row.is_moved { ", moved" } else { "" }
       <button
         class="plain square"
         class.undecided={row.timing is :undecided}
+        class.moved={row.is_moved}
         class.current={row.day == @current}
         style.grid-column-start={i + 1}
         tabindex="-1"
@@ -67,5 +68,5 @@ fn describe(row: Row, office: Office) -> Text {
   status = row.status(office.id)
   start = (row.cell(office.id)
     else return "Week of {words.date_text(calendar.monday_of(row.day))}: {status}").start
-  "{words.day_text(start.day())} {words.time_text(start.minute())}: {status}"
+  "{words.dated_text(start)}: {status}"
 }
