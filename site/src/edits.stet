@@ -5,9 +5,10 @@ import ./rules/calendar { Day }
 import ./rules/call_offs
 import ./rules/clock { Instant, Reading }
 import ./rules/entry { Context }
+import ./rules/moves
 import ./rules/office { Office, OfficeId }
 import ./rules/retime
-import ./rules/series { Pick, Repeat, Series }
+import ./rules/series { Pick, Repeat, Series, Target }
 import ./rules/words
 import ./saved
 import ./shown
@@ -72,6 +73,11 @@ fn carry_out(request: Request, pick: Pick?) {
     :move(id, from) => {
       plan = (saved.board.meeting(id) else return).series
       anchor = saved.board.anchor_of(plan).clock
+      if plan.moves.has(from) {
+        to = moves.typed_target(anchor, office.clock, reading, pick) else return
+        return move_again(id, plan, from, to)
+      }
+
       moved = retime.retime(plan, from, anchor, office.clock, reading, pick) else return
       if plan.is_rotation() and moved.weekday() != plan.weekday() {
         toasts.show(
@@ -79,7 +85,7 @@ fn carry_out(request: Request, pick: Pick?) {
         )
       }
 
-      set_series(id, moved)
+      set_retimed(id, moved)
     }
     :add(name) => {
       plan = retime.start(office, reading, pick) else return
@@ -102,14 +108,34 @@ fn carry_out(request: Request, pick: Pick?) {
 pub fn move_to_instant(meeting: Meeting, day: Day, instant: Instant) {
   anchor = saved.board.anchor_of(meeting.series).clock
   if meeting.series.timing_on(day, anchor) == :at(instant) { return }
+  if meeting.series.moves.has(day) {
+    return move_again(meeting.id, meeting.series, day, Target.at(instant, anchor))
+  }
 
   var moved = meeting.series
   moved.move_to_instant(day, instant, anchor)
-  set_series(meeting.id, moved)
+  set_retimed(meeting.id, moved)
+}
+
+// A time that changes nothing leaves the meeting in its run.
+fn move_again(id: MeetingId, plan: Series, day: Day, to: Target) {
+  anchor = saved.board.anchor_of(plan)
+  if to.timing(anchor.clock) == plan.timing_on(day, anchor.clock) { return }
+
+  moved = moves.move_dates(plan, [day], to) catch refusal {
+    return toasts.show("Nothing was moved. {refusal.explain(plan, anchor.name)}", kind: :error, duration: 15s)
+  }
+
+  change_meeting(id, it => it.series = moved)
 }
 
 pub fn anchor_in(meeting: Meeting, day: Day, office: Office) {
   anchor = saved.board.anchor_of(meeting.series)
+  if meeting.series.undecided_move(anchor.clock) is some(open) {
+    toasts.show("A moved meeting needs a choice first. Make it, and then press the anchor again.", kind: :warning)
+    return ask_about(meeting, open)
+  }
+
   found = retime.reanchor(meeting.series, day, anchor.clock, office) catch other {
     (here, there) = (calendar.weekday_of(day), calendar.weekday_of(other.day))
     return toasts.show(
@@ -119,7 +145,12 @@ pub fn anchor_in(meeting: Meeting, day: Day, office: Office) {
     )
   }
 
-  moved = found else return
+  moved = found else return toasts.show(
+    "A new anchor goes by the planned time, and {words.day_text(day)}'s is called off or needs a choice. Press the anchor in another week.",
+    kind: :error,
+    duration: 15s,
+  )
+
   set_series(meeting.id, moved)
   toasts.show("{meeting.name} now keeps {office.name} time: {words.series_text(moved)}.")
 }
@@ -160,6 +191,17 @@ pub fn remove_meeting(meeting: Meeting) {
   saved.change(it => it.remove_meeting(meeting.id))
 }
 
+// The row won't show the time that was entered if a moved meeting has replaced that very date.
+fn set_retimed(id: MeetingId, plan: Series) {
+  set_series(id, plan)
+  if plan.moves.get(plan.day) is some(move) {
+    toasts.show(
+      "The series has changed, but its meeting for {words.day_text(plan.day)} stays where you moved it, on {words.day_text(move.to.reading.day())}.",
+      duration: 15s,
+    )
+  }
+}
+
 // The table goes on showing the date that was changed, even if that has moved to another week.
 fn set_series(id: MeetingId, plan: Series) {
   change_meeting(id, it => it.series = plan, typed: plan.day)
@@ -177,7 +219,31 @@ pub fn change_meeting(id: MeetingId, make_change: pure fn(edit Meeting), typed: 
     it.update_meeting(meeting)
   })
 
-  report_call_offs(before, (saved.board.meeting(id) else return).series)
+  after = (saved.board.meeting(id) else return).series
+  report_call_offs(before, after)
+  report_moves(before, after)
+}
+
+fn report_moves(before: Series, after: Series) {
+  dropped = before.dropped_by(after).map(move => move.to.reading.day()).sorted()
+  if not dropped.is_empty() {
+    toasts.show(
+      "Dropped {dropped.size.with_noun("move", "moves")}, to {dates_text(dropped)}, since the series no longer meets within three days of what was planned. Undo takes that back.",
+      kind: :warning,
+      duration: 15s,
+    )
+  }
+
+  was_crowded = Set.of(moves.crowded(before).map(day => day + before.shift_to(after)))
+  crowded = moves.crowded(after).filter(day => not was_crowded.has(day))
+  if not crowded.is_empty() {
+    landings = crowded.map(day => after.target_on(day).reading.day())
+    toasts.show(
+      "What you moved to {dates_text(landings)} stays there, but is now on or beyond the date of the meeting before or after it.",
+      kind: :warning,
+      duration: 15s,
+    )
+  }
 }
 
 // A call-off that has lost its meeting has moved to another, unless it's still on its old date.

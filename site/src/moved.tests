@@ -88,3 +88,109 @@ test "proposals count the moved meetings, say how many there are, and leave them
   tab.type("Year", "2028")
   expect entries(tab) == ["The meeting planned for Tue 6 Jun is now on Wed 7 Jun 10:00 in Apia."]
 }
+
+fn warnings(tab: BrowserTab) -> List<Text> { tab.texts(css(".toasts [data-kind=warning]")) }
+
+test "a moved meeting stays through changes to its series, until it has no date to replace" {
+  tab = open_with_kickoff_moved()
+  enter(tab, "Monday kickoff in Apia", "Tue")
+  starts = calendar_lines(tab, 2027, "DTSTART")
+  expect starts.size == 52
+  expect starts.filter(it => "20270606" <= it < "20270613") == ["20270607T210000Z"]
+
+  enter(tab, "Monday kickoff in Apia", "Mon 11")
+  expect tab.is_visible("Apia, Tue 8 Jun 10:00: In hours, moved")
+  expect tab.is_visible("Apia, Mon 14 Jun 11:00: In hours")
+  tab.type("Repeats", "First Monday of the month")
+  expect tab.is_visible("Apia, Tue 8 Jun 10:00: In hours, moved") and warnings(tab) == []
+
+  tab.type("Repeats", "Last Monday of the month")
+  expect entries(tab) == [] and warnings(tab).map(it => it.contains("Tue 8 Jun 2027")) == [true]
+  tab.click("Undo")
+  expect entries(tab) == ["The meeting planned for Mon 7 Jun is now on Tue 8 Jun 10:00 in Apia."]
+}
+
+test "typing moves only a moved meeting, and a new anchor goes by its planned time" {
+  tab = open_with_kickoff_moved()
+  before = calendar_lines(tab, 2027, "DTSTART")
+  tab.type("Week of the year", "23")
+  enter(tab, "Monday kickoff in Apia", "11")
+  expect calendar_lines(tab, 2027, "DTSTART") == before[..22] + ["20270607T220000Z"] + before[23..]
+
+  tab.click("Anchor Monday kickoff in Los Angeles")
+  expect tab.is_visible("Every Sunday at 14:00, Los Angeles time") and warnings(tab) == []
+  expect times(tab, "Monday kickoff")[0] == "Tue 11:00"
+  expect notes(tab, 1)[0] == "8 Jun In hours"
+  expect tab.texts(css(".meeting .moved")) == ["Moved from Sun 6 Jun"]
+}
+
+test "a moved meeting takes an hour that's picked, or a weekday of its own week, if it has room" {
+  tab = open_with_moves("Monday kickoff", [("2027-06-07", "2027-06-04 10:00")])
+  tab.type("Week of the year", "23")
+  enter(tab, "Monday kickoff in Apia", "10am")
+  enter(tab, "Monday kickoff in Apia", "Mon")
+  expect tab.has_text(css(".toasts"), "after Mon 31 May and before Mon 14 Jun")
+  expect tab.is_disabled("Undo")
+
+  enter(tab, "Monday kickoff in Pago Pago", "Wed 9")
+  tab.click("Around the clock")
+  tab.click("Move to Thu 12:00 in Apia, which suits 4")
+  expect times(tab, "Monday kickoff")[0] == "Thu 12:00" and notes(tab, 1)[0] == "3 Jun In hours"
+  expect tab.is_visible("Every Monday at 10:00, Apia time") and tab.is_visible("7 Jun – 13 Jun")
+}
+
+test "whatever changes a series, a move in another year stays or is named in a warning" {
+  set_time_limit(120s)
+  tab = open_with_moves("Monday kickoff", [("2031-06-09", "2031-06-10 15:00")])
+  change = each("weekday", "hour", "anchor", "proposal", "fortnightly", "monthly")
+  match change {
+    "weekday" => enter(tab, "Monday kickoff in London", "Thu 23")
+    "hour" => for step in ["Around the clock", css(".hour:nth-of-type(2)")] { tab.click(step) }
+    "anchor" => tab.click("Anchor Monday kickoff in London")
+    "proposal" => for step in ["Fair rotation", "Use this time"] { tab.click(step) }
+    "fortnightly" => tab.type("Repeats", "Every other Monday")
+    else => tab.type("Repeats", "Second Monday of the month")
+  }
+
+  // 9 June 2031 is 223 weeks after the date that's showing.
+  is_dropped = change == "fortnightly"
+  expect warnings(tab).map(it => it.contains("Tue 10 Jun 2031"))
+    == if is_dropped { [true] } else { [] }
+  tab.type("Year", "2031")
+  expect calendar_lines(tab, 2031, "DTSTART").count(it => it == "20310610T020000Z")
+    == if is_dropped { 0 } else { 1 }
+}
+
+test "the page says so when the date that's typed is one that a moved meeting replaces" {
+  tab = open_with_kickoff_moved()
+  tab.type("Week of the year", "22")
+  enter(tab, "Monday kickoff in Apia", "Sun 9")
+  expect tab.is_visible("Every Sunday at 09:00, Apia time")
+  expect times(tab, "Monday kickoff")[0] == "Tue 10:00"
+  expect tab.has_text(css(".toasts"), "for Sun 6 Jun stays where you moved it, on Tue 8 Jun.")
+}
+
+test "the page warns, once, when the series lands on a moved meeting's day" {
+  tab = open_with_moves("Monday kickoff", [("2027-06-07", "2027-06-13 10:00")])
+  for typed in ["Sun", "11"] { enter(tab, "Monday kickoff in Apia", typed) }
+  expect warnings(tab).map(it => it.contains("Sun 13 Jun 2027 stays there")) == [true]
+  expect entries(tab) == ["The meeting planned for Sun 6 Jun is now on Sun 13 Jun 10:00 in Apia."]
+}
+
+test "a new anchor waits for a moved meeting's choice, in any year" {
+  tab = open_with_moves("All hands", [("2031-03-26", "2031-03-30 01:30")])
+  tab.click("Anchor All hands in Apia")
+  tab.click("02:30, after the change")
+  expect tab.is_visible("Every Wednesday at 14:00, London time")
+  tab.click("Anchor All hands in Apia")
+  tab.type("Year", "2031")
+  expect entries(tab) == ["The meeting planned for Thu 27 Mar is now on Sun 30 Mar 14:30 in Apia."]
+}
+
+test "a new anchor is refused in a week whose planned time needs a choice" {
+  tab = open_with_moves("Server upgrades", [("2027-04-04", "2027-04-11 02:30")])
+  tab.type("Week of the year", "13")
+  tab.click("Anchor Server upgrades in Apia")
+  expect tab.has_text(css(".toasts"), "Press the anchor in another week.")
+    and tab.is_disabled("Undo")
+}

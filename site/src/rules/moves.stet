@@ -98,6 +98,11 @@ pub proof fn leaves_the_others(
   }
 }
 
+// The planned dates of the moved meetings that a change to the series has left with no room.
+pub fn crowded(plan: Series) -> List<Day> {
+  plan.moves.filter((day, move) => not plan.has_room(day, move.to.reading.day())).keys().sorted()
+}
+
 fn free_run(plan: Series) -> Int {
   taken = Set.of(plan.moves.map((_, move) => move.run))
   var run = 0
