@@ -5,6 +5,7 @@ import widgets/toasts
 import widgets/tooltips
 import ./edits
 import ./files
+import ./moving
 import ./offices
 import ./rules/sample
 import ./saved
@@ -12,6 +13,7 @@ import ./shown
 import ./views/choice_dialog { ChoiceDialog }
 import ./views/details { Details }
 import ./views/meeting_table { MeetingTable }
+import ./views/move_dialog { MoveDialog }
 import ./views/office_sheet { OfficeSheet }
 import ./views/replace_dialog { ReplaceDialog }
 import ./views/toolbar { Toolbar }
@@ -56,6 +58,7 @@ view Page() {
       }
       if saved.board.offices.is_empty() { <Welcome/> } else { <Workspace/> }
     </main>
+    if moving.draft is some(draft) { <MoveDialog draft={draft}/> }
     if edits.question is some(request) { <ChoiceDialog request={request}/> }
     if files.question is some(title) { <ReplaceDialog title={title} key={title}/> }
     if offices.editing is some(office) { <OfficeSheet office={office} key={office.id}/> }

@@ -1,5 +1,6 @@
 // What a person can do to the meetings, and the question that the page asks along the way.
 import widgets/toasts
+import ./moving
 import ./rules/board { Meeting, MeetingId }
 import ./rules/calendar { Day }
 import ./rules/call_offs
@@ -14,7 +15,7 @@ import ./saved
 import ./shown
 
 // What to do with a time, once it's clear which instant is meant.
-pub type Purpose = move(MeetingId, from: Day) | add(name: Text) | settle(MeetingId, Day)
+pub type Purpose = move(MeetingId, from: Day) | add(name: Text) | settle(MeetingId, Day) | draft
 
 pub data Request { purpose: Purpose, office: Office, reading: Reading }
 
@@ -55,7 +56,7 @@ pub fn ask_about(meeting: Meeting, day: Day) {
   submit(Request { purpose: :settle(meeting.id, day), office, reading })
 }
 
-fn submit(request: Request) {
+pub fn submit(request: Request) {
   if request.office.clock.resolve(request.reading) is :once(_) {
     carry_out(request, none)
   } else {
@@ -102,6 +103,7 @@ fn carry_out(request: Request, pick: Pick?) {
         it.series.choose(reading, office.clock, made)
       })
     }
+    :draft => moving.set_time(request, pick)
   }
 }
 
@@ -123,7 +125,11 @@ fn move_again(id: MeetingId, plan: Series, day: Day, to: Target) {
   if to.timing(anchor.clock) == plan.timing_on(day, anchor.clock) { return }
 
   moved = moves.move_dates(plan, [day], to) catch refusal {
-    return toasts.show("Nothing was moved. {refusal.explain(plan, anchor.name)}", kind: :error, duration: 15s)
+    return toasts.show(
+      "Nothing was moved. {refusal.explain(plan, anchor.name)}",
+      kind: :error,
+      duration: 15s,
+    )
   }
 
   change_meeting(id, it => it.series = moved)
@@ -132,7 +138,10 @@ fn move_again(id: MeetingId, plan: Series, day: Day, to: Target) {
 pub fn anchor_in(meeting: Meeting, day: Day, office: Office) {
   anchor = saved.board.anchor_of(meeting.series)
   if meeting.series.undecided_move(anchor.clock) is some(open) {
-    toasts.show("A moved meeting needs a choice first. Make it, and then press the anchor again.", kind: :warning)
+    toasts.show(
+      "A moved meeting needs a choice first. Make it, and then press the anchor again.",
+      kind: :warning,
+    )
     return ask_about(meeting, open)
   }
 

@@ -3,7 +3,7 @@ import json
 import test_tabs { BrowserTab, css, open_tab }
 import ./rules/helpers { moving }
 import ./rules/sample
-import ./steps { calendar_lines, enter, notes, times }
+import ./steps { calendar_lines, enter, entries, notes, times }
 
 with test_tabs
 
@@ -21,10 +21,6 @@ fn open_with_moves(name: Str, moves: [(Str, Str)]) -> BrowserTab {
 
 fn open_with_kickoff_moved() -> BrowserTab {
   open_with_moves("Monday kickoff", [("2027-06-07", "2027-06-08 10:00")])
-}
-
-fn entries(tab: BrowserTab) -> List<Text> {
-  tab.texts(css(".findings p")).filter_map(it => Text(try it.strip_prefix("Moved ")))
 }
 
 test "a moved meeting is marked in its planned week, listed, and can be put back" {

@@ -32,3 +32,14 @@ pub fn downloaded(tab: BrowserTab, label: Str) -> List<Text> {
     .lines()
     .filter_map(line => Text(try line.strip_prefix("{label}:")))
 }
+
+// What the report says of each entry of moved meetings.
+pub fn entries(tab: BrowserTab) -> List<Text> {
+  tab.texts(css(".findings p")).filter_map(it => Text(try it.strip_prefix("Moved ")))
+}
+
+// The row that's shown before a move is confirmed, as in "Tue 10:00, 8 Jun In hours".
+pub fn new_time(tab: BrowserTab, office: Str) -> Text {
+  column = tab.texts(css(".cell strong")).find(Text(office)) else panic("no such office")
+  "{tab.value("New time in {office}")}, {tab.texts(css(".cell small"))[column]}"
+}

@@ -3,13 +3,13 @@ import ./board { Board, Meeting }
 import ./calendar { Day }
 import ./clock { Instant, Reading }
 import ./office { Office, OfficeId, Verdict }
-import ./series { Timing }
+import ./series { Series, Timing }
 
 // An office that doesn't attend has no verdict.
 pub data Cell { office: OfficeId, start: Reading, verdict: Verdict? }
 
-// `day` is the planned date in the anchor city. There's a cell for each office, in the board's order, but
-// none at all while the meeting is undecided or called off.
+// `day` is the planned date in the anchor city. There's a cell for each office, in the board's
+// order, but none at all while the meeting is undecided or called off.
 pub data Row { key day: Day, timing: Timing, is_moved: Bool, cells: List<Cell> }
 
 pub fn row_on(board: Board, meeting: Meeting, day: Day) -> Row {
@@ -34,7 +34,12 @@ pub fn row_on(board: Board, meeting: Meeting, day: Day) -> Row {
   timing = meeting.series.timing_on(day, board.anchor_of(meeting.series).clock)
   is_moved = meeting.series.moves.has(day)
   :at(instant) = timing else return Row { day, timing, is_moved, cells: [] }
-  Row { day, timing, is_moved, cells: board.offices.map(office => cell_at(instant, meeting, office)) }
+  Row {
+    day,
+    timing,
+    is_moved,
+    cells: board.offices.map(office => cell_at(instant, meeting, office)),
+  }
 }
 
 fn cell_at(instant: Instant, meeting: Meeting, office: Office) -> Cell {
@@ -57,6 +62,12 @@ pub fn rows_in(board: Board, meeting: Meeting, year: Int) -> List<Row> {
 
 pub fn Row.cell(self, office: OfficeId) -> read Cell? {
   @cells.first_where(it => it.office == office)
+}
+
+// The anchor shows the time that it keeps even when there's no instant for the others to show.
+pub fn Row.start_in(self, office: OfficeId, series: Series) -> Reading? {
+  if @cell(office) is some(cell) { return cell.start }
+  if office == series.anchor { series.target_on(@day).reading } else { none }
 }
 
 // This is none if nobody meets that day.

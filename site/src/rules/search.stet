@@ -65,9 +65,9 @@ fn weekdays_to_try(board: Board, meeting: Meeting, year: Int) -> List<Series> {
   claim every plan in result { only_retimes(meeting.series, plan) }
 
   first = meeting.series.next_day(calendar.year_start(year))
-  plans = [0, 1, -1, 2, -2, 3, -3].map(
-    shift => meeting.series.rescheduled(first + shift, meeting.series.turns)
-  ).filter(plan => meeting.series.keeps_every_move_in(plan))
+  plans = [0, 1, -1, 2, -2, 3, -3]
+    .map(shift => meeting.series.rescheduled(first + shift, meeting.series.turns))
+    .filter(plan => meeting.series.keeps_every_move_in(plan))
   clearest = plans.min_by(plan => weekend_clashes(board, meeting, plan.day)) else never
   if clearest.day == first { [clearest] } else { [plans[0], clearest] }
 }

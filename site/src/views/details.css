@@ -1,7 +1,8 @@
 .details { display: grid; grid-template-columns: minmax(0, 1fr) 270px; outline: none }
 .report { display: grid; grid-template-columns: minmax(0, 1fr); gap: 14px; align-content: start; padding: 20px 24px 24px }
 .contents { display: grid; grid-template-columns: minmax(0, 1fr); gap: 14px; padding: 0 }
-hgroup { display: grid; grid-template-columns: minmax(0, 1fr) }
+header { display: flex; flex-wrap: wrap; gap: 8px 16px; align-items: center }
+hgroup { display: grid; flex: 1 1 16rem; grid-template-columns: minmax(0, 1fr) }
 h2 { overflow: hidden; font-size: 1.5rem; text-overflow: ellipsis; white-space: nowrap }
 
 @media (width < 900px) {

@@ -1,6 +1,8 @@
 // All about the meeting that's selected in the table.
+import icons { Icon }
 import widgets/tabs
 import ../edits
+import ../moving
 import ../rules/board { Meeting }
 import ../rules/series { Series }
 import ../rules/words
@@ -33,10 +35,15 @@ pub view Details(meeting: Meeting) {
 
   <section tabindex="-1" class="panel details" id="details" aria-label="Selected meeting">
     <div class="report">
-      <hgroup>
-        <h2>{meeting.name}</h2>
-        <p>"{words.series_text(meeting.series)}, {@anchor} time"</p>
-      </hgroup>
+      <header>
+        <hgroup>
+          <h2>{meeting.name}</h2>
+          <p>"{words.series_text(meeting.series)}, {@anchor} time"</p>
+        </hgroup>
+        <button on.click={moving.open(meeting)}>
+          <Icon name={icons.calendar_clock}/>"Move or call off dates"
+        </button>
+      </header>
       <tabs.Tabs
         id="reports"
         aria-label="Reports"

@@ -98,7 +98,9 @@ view MeetingRow(meeting: Meeting) {
           meeting.series.weekday(),
         )} if meeting.series.is_rotation() { ", in {meeting.series.turns.size} turns" }
       </small>
-      if @current.is_moved { <span class="badge moved">"Moved from {words.day_text(@current.day)}"</span> }
+      if @current.is_moved {
+        <span class="badge moved">"Moved from {words.day_text(@current.day)}"</span>
+      }
     </th>
     for i, office in saved.board.offices {
       <TimeCell meeting={meeting} current={@current} office={office} column={i}/>

@@ -49,7 +49,9 @@ pub view RotationReport(meeting: Meeting, on.accept: Series) {
       "There's nothing to share out. Nobody who attends is outside their working hours."
     </p>
   } else if meeting.series.days_in(shown.year).any(day => is_open_move(day)) {
-    <p class="verdict">"A moved meeting is waiting for a choice. Make it, and plans can be compared."</p>
+    <p class="verdict">
+      "A moved meeting is waiting for a choice. Make it, and plans can be compared."
+    </p>
   } else {
     <p class="verdict">"No plan was found that's easier on the worst-off office than this one."</p>
   }
@@ -110,7 +112,9 @@ view Turn(meeting: Meeting, day: Day) {
   live current = row.row_on(saved.board, meeting, day)
 
   <li class="turn">
-    <small>{words.day_text(day)} if @current.is_moved { ", moved" }</small>
+    <small>
+      {words.day_text(day)} if @current.is_moved { ", moved" }
+    </small>
     for office in fairness.attendees(saved.board, meeting) {
       cell = @current.cell(office.id)
       <div data-verdict={cell?.verdict} data-tip={@current.status(office.id)}>

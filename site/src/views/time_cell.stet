@@ -10,12 +10,7 @@ import ./time_field { TimeField }
 pub view TimeCell(meeting: Meeting, current: Row, office: Office, column: Int) {
   live cell = current.cells.get(column)
   live is_anchor = meeting.series.anchor == office.id
-
-  // The anchor shows the time that it keeps even when there's no instant for the others to show.
-  live start = match @cell {
-    some(found) => some(found.start)
-    none => if @is_anchor { meeting.series.target_on(current.day).reading } else { none }
-  }
+  live start = current.start_in(office.id, meeting.series)
 
   live crosses_date_line = current.cells.get(column - 1) is some(before)
     and @cell is some(here)

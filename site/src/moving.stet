@@ -1,0 +1,119 @@
+// The move that's being drawn up for some of a meeting's dates. Nothing is saved until it's
+// confirmed.
+import widgets/toasts
+import ./edits { Request }
+import ./rules/board { Meeting }
+import ./rules/calendar { Day }
+import ./rules/entry
+import ./rules/moves
+import ./rules/office { Office }
+import ./rules/retime
+import ./rules/series { Series, Target }
+import ./saved
+import ./shown
+
+// `to` is the new time for the first of the picked dates, and `mistake` says why there's none.
+pub data Draft { meeting: Meeting, picked: List<Day>, to: Target? = none, mistake: Text? = none }
+
+// What confirming would do.
+pub type Outcome = waiting | refused(Text) | ready(Series)
+
+pub var draft: Draft? = none
+
+pub fn Draft.days(self) -> List<Day> { moves.movable(@meeting.series, @picked) }
+
+pub fn Draft.outcome(self, anchor: Office) -> Outcome {
+  if @mistake is some(text) { return :refused(text) }
+  if @days().is_empty() {
+    return :refused("These dates are all called off. Pick one alone to hold it at a new time.")
+  }
+
+  moved = moves.move_dates(@meeting.series, @days(), @to else return :waiting) catch refusal {
+    return :refused(refusal.explain(@meeting.series, anchor.name))
+  }
+
+  :ready(moved)
+}
+
+// The series whose row is shown for `first`. A date that's off has the times that it would be held
+// at.
+pub fn Draft.preview(self, first: Day, anchor: Office) -> Series {
+  if @outcome(anchor) is :ready(moved) { return moved }
+  var held = @meeting.series
+  held.set_called_off(first, false)
+  held
+}
+
+// It starts with the date in the table, unless that's in another year.
+pub fn open(meeting: Meeting) {
+  current = meeting.series.next_day(shown.monday)
+  day = meeting.series.days_in(shown.year).min_by(it => (it - current).abs()) else never
+  @draft = Draft { meeting, picked: [day] }
+}
+
+pub fn close() { @draft = none }
+
+// A time that was typed for one date isn't kept for another.
+pub fn pick(from: Day, through: Day) {
+  current = @draft else return
+  picked =
+    current.meeting.series.days_in(shown.year).filter(day => from <= day <= max(from, through))
+  var changed = Draft { meeting: current.meeting, picked }
+  if changed.days().first() == current.days().first() { changed.to = current.to }
+  @draft = changed
+}
+
+// The last time is forgotten at once, so that a mistake or a canceled choice can't confirm it.
+pub fn type_time(office: Office, text: Str) {
+  current = copy (@draft else return)
+  first = current.days().first() else return
+  if text.is_blank() { return }
+
+  anchor = saved.board.anchor_of(current.meeting.series)
+  plan = current.preview(first, anchor)
+  context = retime.context(plan, first, anchor.clock, office.clock, shown.year)
+  @draft = Draft { ..current, to: none, mistake: none }
+  reading = entry.read_entry(text, context) catch mistake {
+    @draft = Draft {
+      ..current,
+      to: none,
+      mistake: "“{text.trim()}” wasn't used. {mistake.explain()}",
+    }
+
+    return
+  }
+
+  edits.submit(Request { purpose: :draft, office, reading })
+}
+
+pub fn set_time(request: Request, pick: series.Pick?) {
+  if edit @draft is some(current) {
+    anchor = saved.board.anchor_of(current.meeting.series).clock
+    current.to = moves.typed_target(anchor, request.office.clock, request.reading, pick)
+  }
+}
+
+pub fn confirm() {
+  current = copy (@draft else return)
+  anchor = copy saved.board.anchor_of(current.meeting.series)
+  :ready(moved) = current.outcome(anchor) else return
+  close()
+  edits.change_meeting(current.meeting.id, it => it.series = moved)
+
+  open_count = current.days().count(day => moved.timing_on(day, anchor.clock) is :undecided)
+  news = "Moved {current.days().size.with_noun("meeting", "meetings")}."
+  if open_count == 0 {
+    toasts.show(news, kind: :success)
+  } else {
+    toasts.show(
+      "{news} {open_count.with_noun("date needs", "dates need")} a choice.",
+      kind: :warning,
+    )
+  }
+}
+
+pub fn call_off() {
+  current = @draft.take() else return
+  edits.change_meeting(current.meeting.id, it => it.series.call_off(current.picked))
+  toasts.show("Called off {current.picked.size.with_noun("meeting", "meetings")}.", kind: :success)
+}

@@ -1,0 +1,138 @@
+import test_tabs { BrowserTab, css, open_tab }
+import ./steps { calendar_lines, enter, entries, new_time, notes, times }
+
+with test_tabs
+
+fn pick_dates(tab: BrowserTab, meeting: Str, from: Str, through: Str? = none) {
+  tab.click(meeting)
+  tab.click("Move or call off dates")
+  tab.type("From", from)
+  if through is some(last) { tab.type("Through", last) }
+}
+
+test "a move that reaches the next meeting's date is refused, by the anchor's calendar" {
+  tab = open_tab("/")
+  pick_dates(tab, "Monday kickoff", "Mon 7 Jun")
+  expect tab.is_disabled("Move 1 meeting")
+  enter(tab, "New time in Los Angeles", "13 Jun 9:00")
+  expect tab.texts(css("dialog [role=alert]")) == [
+    "The meeting planned for Mon 7 Jun would be on Mon 14 Jun 2027 in Apia. It has to stay after Mon 31 May and before Mon 14 Jun there, which are the series' dates on either side.",
+  ]
+
+  expect tab.is_disabled("Move 1 meeting")
+  tab.click("Cancel")
+  expect tab.is_disabled("Undo")
+
+  pick_dates(tab, "Monday kickoff", "Mon 7 Jun")
+  enter(tab, "New time in Los Angeles", "12 Jun 9:00")
+  expect new_time(tab, "Apia") == "Sun 05:00, 13 Jun Weekend"
+  tab.click("Move 1 meeting")
+  expect entries(tab) == ["The meeting planned for Mon 7 Jun is now on Sun 13 Jun 05:00 in Apia."]
+
+  pick_dates(tab, "Server upgrades", "Sun 6 Jun")
+  enter(tab, "New time in Auckland", "13 Jun 02:30")
+  tab.click("Move 1 meeting")
+  expect tab.is_visible("Auckland, Sun 13 Jun 02:30: Weekend, moved")
+}
+
+test "a run whose second meeting lands on a skipped time leaves that one to choose" {
+  tab = open_tab("/")
+  pick_dates(tab, "All hands", "Wed 17 Mar", through: "Wed 24 Mar")
+  enter(tab, "New time in London", "21 Mar 01:30")
+  expect tab.is_visible("1 more will shift by as many days, to 01:30 in London.")
+  tab.click("Move 2 meetings")
+  expect tab.texts(css(".outlook"))[2] == "1 date needs a choice"
+
+  tab.click("Choose for Sun 28 Mar")
+  tab.click("02:30, after the change")
+  tab.reload()
+  tab.type("Week of the year", "12")
+  expect times(tab, "All hands")[..3] == ["Sun 14:30", "Sun 14:30", "Sun 02:30"]
+}
+
+test "a skipped time for the first date is asked about at once, and canceling moves nothing" {
+  tab = open_tab("/")
+  pick_dates(tab, "Server upgrades", "Sun 5 Sep")
+  for typed in ["12 Sep", "26 Sep 02:30"] { enter(tab, "New time in Auckland", typed) }
+  expect tab.is_visible("There is no 02:30 in Auckland on Sun 26 Sep 2027")
+  tab.click(css(".choice footer button"))
+  expect tab.is_disabled("Move 1 meeting")
+    and new_time(tab, "Auckland") == "Sun 02:30, 5 Sep Weekend"
+  tab.click("Cancel")
+  expect tab.is_disabled("Undo")
+
+  pick_dates(tab, "Server upgrades", "Sun 5 Sep")
+  enter(tab, "New time in Auckland", "26 Sep 02:30")
+  tab.click("03:30, after the change")
+  tab.click("Move 1 meeting")
+  expect entries(tab)
+    == ["The meeting planned for Sun 5 Sep is now on Sun 26 Sep 03:30 in Auckland."]
+}
+
+test "dates that are called off stay off in a run, and are held when picked alone" {
+  tab = open_tab("/")
+  pick_dates(tab, "Shipping desk", "Tue 21 Dec", through: "Tue 28 Dec")
+  tab.click("Call off instead")
+  expect calendar_lines(tab, 2027, "DTSTART").size == 50
+
+  pick_dates(tab, "Shipping desk", "Tue 21 Dec (called off)", through: "Tue 28 Dec (called off)")
+  expect tab.has_text(css("dialog [role=alert]"), "all called off")
+  tab.type("From", "Tue 14 Dec")
+  enter(tab, "New time in Los Angeles", "14:00")
+  expect tab.is_visible("2 dates that are called off will stay off.")
+  tab.click("Move 1 meeting")
+  expect calendar_lines(tab, 2027, "DTSTART")[48..] == ["20271207T210000Z", "20271214T220000Z"]
+
+  pick_dates(tab, "Shipping desk", "Tue 28 Dec (called off)")
+  enter(tab, "New time in Los Angeles", "14:00")
+  tab.click("Move 1 meeting")
+  expect calendar_lines(tab, 2027, "DTSTART")[49..] == ["20271214T220000Z", "20271228T220000Z"]
+
+  // Calling a run off forgets its moves, and each of the four changes is one step of Undo.
+  pick_dates(tab, "Shipping desk", "Tue 14 Dec (moved)", through: "Tue 28 Dec (moved)")
+  tab.click("Call off instead")
+  expect entries(tab) == [] and calendar_lines(tab, 2027, "DTSTART").size == 49
+  for count in [51, 50, 50, 52] {
+    tab.click("Undo")
+    expect calendar_lines(tab, 2027, "DTSTART").size == count
+  }
+
+  expect tab.is_disabled("Undo")
+}
+
+test "a mistake, or another first date, leaves no earlier time to confirm" {
+  tab = open_tab("/")
+  pick_dates(tab, "Monday kickoff", "Mon 7 Jun")
+  enter(tab, "New time in Apia", "Tue")
+  tab.type("Through", "Mon 14 Jun")
+  expect not tab.is_disabled("Move 2 meetings")
+  enter(tab, "New time in Apia", "25:00")
+  expect tab.is_disabled("Move 2 meetings") and tab.has_text(css("dialog"), "“25:00” wasn't used.")
+  enter(tab, "New time in Apia", "Tue")
+  tab.type("From", "Mon 14 Jun")
+  expect tab.is_disabled("Move 1 meeting") and new_time(tab, "Apia") == "Mon 10:00, 14 Jun In hours"
+}
+
+test "the dates on offer are the showing year's, even in the week of the new year" {
+  tab = open_tab("/")
+  tab.type("Week of the year", "0")
+  tab.click("Move or call off dates")
+  expect tab.has_text(css("dialog"), "the meeting planned for Mon 4 Jan")
+  enter(tab, "New time in Apia", "31 Dec")
+  tab.click("Move 1 meeting")
+  expect calendar_lines(tab, 2027, "DTSTART")[0] == "20261230T210000Z"
+}
+
+test "a draft is withdrawn if another tab changes the table, and erases nothing" {
+  (tab, other) = (open_tab("/"), open_tab("/"))
+  pick_dates(tab, "Monday kickoff", "Mon 7 Jun")
+  enter(tab, "New time in Apia", "Tue")
+  enter(other, "Monday kickoff in Apia", "11")
+  expect not tab.is_visible("Move 1 meeting") and tab.has_text(css(".toasts"), "nothing was moved")
+  expect entries(tab) == [] and times(tab, "Monday kickoff")[0] == "Mon 11:00"
+
+  pick_dates(tab, "Monday kickoff", "Mon 7 Jun")
+  enter(tab, "New time in Apia", "Tue")
+  tab.click("Move 1 meeting")
+  expect entries(other) == ["The meeting planned for Mon 7 Jun is now on Tue 8 Jun 11:00 in Apia."]
+}

@@ -1,0 +1,22 @@
+.move { width: min(50rem, 100vw - 32px); max-width: none }
+h2 { overflow-wrap: anywhere }
+
+.dates { display: flex; flex-wrap: wrap; gap: 8px 12px; align-items: end; margin-bottom: 12px }
+.dates label { flex: 0 1 12rem; margin: 0 }
+.dates small { padding-bottom: 8px; color: var(--muted-foreground) }
+
+.cells { display: grid; grid-template-columns: repeat(auto-fill, minmax(8.6rem, 1fr)); gap: 4px }
+.cell { padding: 8px 6px; border-radius: 6px; background: var(--fill, var(--muted)) }
+.cell strong, .cell small { display: block; padding-left: 6px }
+.cell strong { margin-bottom: 4px; overflow: hidden; font-weight: 600; text-overflow: ellipsis; white-space: nowrap }
+.cell :global(input) { border-color: var(--input); background: var(--card) }
+.cell small { margin-top: 4px; color: var(--muted-foreground); white-space: nowrap }
+.cell b { color: var(--ink); font-weight: 600 }
+.cell:not([data-verdict]) b { font-weight: 400 }
+
+/* It keeps its room, so that the click that ends an entry lands where it was aimed. */
+.outcome { min-height: 3em; margin-top: 12px }
+.outcome p { margin: 0 }
+
+footer { flex-wrap: wrap }
+footer .danger { margin-right: auto }

@@ -1,0 +1,133 @@
+// Picks some of a meeting's dates, and moves them or calls them off.
+import widgets/dialog
+import widgets/toasts
+import ../moving { Draft }
+import ../rules/board { Meeting }
+import ../rules/calendar { Day }
+import ../rules/office { Office }
+import ../rules/row { Row }
+import ../rules/words
+import ../saved
+import ../shown
+import ./time_field { TimeField }
+
+pub view MoveDialog(draft: Draft) {
+  // Only another tab can change the board while this is open, and the draft may no longer fit it.
+  var board = copy saved.board
+
+  task withdraw {
+    await until saved.board != @board
+    if moving.draft is none { return }
+    toasts.show("The table was changed in another tab, so nothing was moved.", kind: :warning)
+    moving.close()
+  }
+
+  live plan = draft.meeting.series
+  live anchor = @board.anchor_of(@plan)
+  live days = draft.days()
+  live outcome = draft.outcome(@anchor)
+
+  <dialog.Dialog aria-label="Move meetings" class="move" on.close={moving.close()}>
+    <h2>"Move {draft.meeting.name}"</h2>
+    <DatePickers draft={draft} anchor={@anchor.name}/>
+    if @days.first() is some(first) {
+      previewed = Meeting { ..draft.meeting, series: draft.preview(first, @anchor) }
+      current = row.row_on(@board, previewed, first)
+      <p>
+        "Type the new time for the meeting planned for {words.day_text(first)}, under any city."
+      </p>
+      <div class="cells">
+        for office in @board.offices {
+          <NewTime meeting={previewed} current={current} office={office}/>
+        }
+      </div>
+    }
+    <div class="outcome">
+      if @outcome is :refused(reason) {
+        <p class="danger" role="alert">{reason}</p>
+      } else {
+        <p role="status">{summary(draft, @anchor)}</p>
+      }
+    </div>
+    <footer>
+      <button class="ghost danger" on.click={moving.call_off()}>"Call off instead"</button>
+      <button on.click={moving.close()}>"Cancel"</button>
+      <button class="primary" disabled={@outcome is not :ready(_)} on.click={moving.confirm()}>
+        "Move {@days.size.with_noun("meeting", "meetings")}"
+      </button>
+    </footer>
+  </dialog.Dialog>
+}
+
+// What becomes of the picked dates after the first.
+fn summary(draft: Draft, anchor: Office) -> Text {
+  (others, off) = (draft.days().size - 1, draft.picked.size - draft.days().size)
+  var sentences = List<Text>()
+  if others > 0 {
+    time = draft.to.map(it => words.time_text(it.reading.minute())) else "the same time"
+    sentences.push("{others} more will shift by as many days, to {time} in {anchor.name}.")
+  }
+
+  if off > 0 {
+    sentences.push("{off.with_noun("date that's", "dates that are")} called off will stay off.")
+  }
+
+  sentences.join(" ")
+}
+
+view DatePickers(draft: Draft, anchor: Text) {
+  live plan = draft.meeting.series
+  live dates = @plan.days_in(shown.year)
+  live from = draft.picked[0]
+  live through = draft.picked[draft.picked.size - 1]
+
+  fn label(day: Day) -> Text {
+    note = if @plan.is_off(day) {
+      " (called off)"
+    } else if @plan.moves.has(day) {
+      " (moved)"
+    } else {
+      ""
+    }
+
+    words.day_text(day) + note
+  }
+
+  // One date stays one date when another is picked in its place.
+  <div class="dates">
+    <label>
+      "From"
+      <select
+        value={@from}
+        on.change={moving.pick(value, if @from == @through { value } else { @through })}
+      >
+        for day in @dates { <option value={day}>{label(day)}</option> }
+      </select>
+    </label>
+    <label>
+      "Through"
+      <select value={@through} on.change={moving.pick(@from, value)}>
+        for day in @dates if day >= @from { <option value={day}>{label(day)}</option> }
+      </select>
+    </label>
+    <small>"Planned dates of {shown.year}, in {anchor}"</small>
+  </div>
+}
+
+view NewTime(meeting: Meeting, current: Row, office: Office) {
+  live start = current.start_in(office.id, meeting.series)
+
+  <div class="cell" data-verdict={current.cell(office.id)?.verdict}>
+    <strong>{office.name}</strong>
+    <TimeField
+      aria-label="New time in {office.name}"
+      text={@start.map(words.reading_text) else ""}
+      placeholder="–"
+      on.enter={moving.type_time(office, value)}
+    />
+    <small>
+      if @start is some(reading) { "{words.date_text(reading.day())} " }
+      <b>{current.status(office.id)}</b>
+    </small>
+  </div>
+}
