@@ -17,7 +17,8 @@ import ./shown
 // What to do with a time, once it's clear which instant is meant.
 pub type Purpose = move(MeetingId, from: Day) | add(name: Text) | settle(MeetingId, Day) | draft
 
-pub data Request { purpose: Purpose, office: Office, reading: Reading }
+// `calendar` is the meeting whose download is held up by the question.
+pub data Request { purpose: Purpose, office: Office, reading: Reading, calendar: Meeting? = none }
 
 // A request that's waiting for a choice, since its office's clock skips or repeats its time.
 pub var question: Request? = none
@@ -50,10 +51,11 @@ fn read_or_complain(text: Str, context: Context) -> Reading? {
   }
 }
 
-pub fn ask_about(meeting: Meeting, day: Day) {
+pub fn ask_about(meeting: Meeting, day: Day, is_for_calendar: Bool = false) {
   office = saved.board.anchor_of(meeting.series)
   reading = meeting.series.target_on(day).reading
-  submit(Request { purpose: :settle(meeting.id, day), office, reading })
+  calendar = if is_for_calendar { some(meeting) } else { none }
+  submit(Request { purpose: :settle(meeting.id, day), office, reading, calendar })
 }
 
 pub fn submit(request: Request) {

@@ -59,9 +59,15 @@ pub fn save_calendar(meeting: Meeting) {
   rows = row.rows_in(saved.board, meeting, shown.year)
   if rows.first_where(it => it.timing is :undecided) is some(open) {
     toasts.show("One date needs a choice first. Make it, and then download again.", kind: :warning)
-    return edits.ask_about(meeting, open.day)
+    return edits.ask_about(meeting, open.day, is_for_calendar: true)
   }
 
+  download_calendar(meeting)
+}
+
+// Dates that need a choice are left out.
+pub fn download_calendar(meeting: Meeting) {
+  rows = row.rows_in(saved.board, meeting, shown.year)
   text = invitation.calendar_file(meeting, rows, Clock.now())
   Files.download(Files.from_bytes("{meeting.name} {shown.year}.ics", "text/calendar", text.bytes))
 }

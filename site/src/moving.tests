@@ -1,5 +1,5 @@
 import test_tabs { BrowserTab, css, open_tab }
-import ./steps { calendar_lines, enter, entries, new_time, notes, times }
+import ./steps { calendar_lines, downloaded, enter, entries, new_time, notes, times }
 
 with test_tabs
 
@@ -43,7 +43,13 @@ test "a run whose second meeting lands on a skipped time leaves that one to choo
   tab.click("Move 2 meetings")
   expect tab.texts(css(".outlook"))[2] == "1 date needs a choice"
 
+  tab.click("Download 2027 as a calendar")
+  expect tab.downloads().is_empty()
+  tab.click("Download without undecided dates")
+  expect downloaded(tab, "DTSTART").size == 51
+
   tab.click("Choose for Sun 28 Mar")
+  expect not tab.is_visible("Download without undecided dates")
   tab.click("02:30, after the change")
   tab.reload()
   tab.type("Week of the year", "12")

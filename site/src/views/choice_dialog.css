@@ -5,3 +5,4 @@
 ul { margin: 8px 0 0; padding: 0; list-style: none; font-variant-numeric: tabular-nums }
 li { display: flex; justify-content: space-between; padding: 2px 4px }
 li span { color: var(--muted-foreground) }
+footer { flex-wrap: wrap }

@@ -1,6 +1,7 @@
 // Asks which instant is meant by a time that a clock skips or repeats.
 import widgets/dialog
 import ../edits { Request }
+import ../files
 import ../rules/clock { Instant }
 import ../rules/series { Pick }
 import ../rules/words
@@ -56,7 +57,19 @@ pub view ChoiceDialog(request: Request) {
       :once(_) => {}
     }
     // The focus starts here, so that an Enter that's held down or pressed twice chooses nothing.
-    <footer><button autofocus on.click={edits.drop_question()}>"Cancel"</button></footer>
+    <footer>
+      <button autofocus on.click={edits.drop_question()}>"Cancel"</button>
+      if request.calendar is some(meeting) {
+        <button
+          on.click={
+            files.download_calendar(meeting)
+            edits.drop_question()
+          }
+        >
+          "Download without undecided dates"
+        </button>
+      }
+    </footer>
   </dialog.Dialog>
 }
 

@@ -6,6 +6,7 @@ import ../rules/board { Meeting }
 import ../rules/calendar { Day }
 import ../rules/office { Office }
 import ../rules/row { Row }
+import ../rules/series { Series }
 import ../rules/words
 import ../saved
 import ../shown
@@ -31,14 +32,14 @@ pub view MoveDialog(draft: Draft) {
     <h2>"Move {draft.meeting.name}"</h2>
     <DatePickers draft={draft} anchor={@anchor.name}/>
     if @days.first() is some(first) {
-      previewed = Meeting { ..draft.meeting, series: draft.preview(first, @anchor) }
-      current = row.row_on(@board, previewed, first)
+      previewed = draft.preview(first, @anchor)
+      current = row.row_on(@board, Meeting { ..copy draft.meeting, series: previewed }, first)
       <p>
         "Type the new time for the meeting planned for {words.day_text(first)}, under any city."
       </p>
       <div class="cells">
         for office in @board.offices {
-          <NewTime meeting={previewed} current={current} office={office}/>
+          <NewTime plan={previewed} current={current} office={office}/>
         }
       </div>
     }
@@ -114,8 +115,8 @@ view DatePickers(draft: Draft, anchor: Text) {
   </div>
 }
 
-view NewTime(meeting: Meeting, current: Row, office: Office) {
-  live start = current.start_in(office.id, meeting.series)
+view NewTime(plan: Series, current: Row, office: Office) {
+  live start = current.start_in(office.id, plan)
 
   <div class="cell" data-verdict={current.cell(office.id)?.verdict}>
     <strong>{office.name}</strong>
