@@ -4,16 +4,28 @@ import widgets/toasts
 import ./edits { Request }
 import ./rules/board { Meeting }
 import ./rules/calendar { Day }
+import ./rules/clock { Reading }
 import ./rules/entry
+import ./rules/findings { Finding }
 import ./rules/moves
 import ./rules/office { Office }
 import ./rules/retime
 import ./rules/series { Series, Target }
+import ./rules/suggestions
 import ./saved
 import ./shown
 
 // `to` is the new time for the first of the picked dates, and `mistake` says why there's none.
-pub data Draft { meeting: Meeting, picked: List<Day>, to: Target? = none, mistake: Text? = none }
+pub data Draft {
+  meeting: Meeting,
+  picked: List<Day>,
+  offer: Offer? = none,
+  to: Target? = none,
+  mistake: Text? = none,
+}
+
+// The finding that a draft's dates came from, and the time that was suggested for it if any fits.
+pub data Offer { finding: Finding, suggestion: Reading? }
 
 // What confirming would do.
 pub type Outcome = waiting | refused(Text) | ready(Series)
@@ -49,6 +61,21 @@ pub fn open(meeting: Meeting) {
   current = meeting.series.next_day(shown.monday)
   day = meeting.series.days_in(shown.year).min_by(it => (it - current).abs()) else never
   @draft = Draft { meeting, picked: [day] }
+}
+
+pub fn open_for(meeting: Meeting, finding: Finding) {
+  suggestion = if finding.verdict == :holiday {
+    suggestions.for_holiday(saved.board, meeting, finding.days[0])
+  } else {
+    suggestions.for_hours(saved.board, meeting, finding.days)
+  }
+
+  @draft = Draft {
+    meeting,
+    picked: finding.days,
+    offer: Offer { finding, suggestion },
+    to: suggestion.map(reading => Target { reading }),
+  }
 }
 
 pub fn close() { @draft = none }

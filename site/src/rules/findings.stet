@@ -8,8 +8,8 @@ import ./row { Row }
 import ./series { Series }
 import ./words
 
-// `day` is the first date that it's about, in the anchor city.
-pub data Finding { verdict: Verdict, day: Day, title: Text, detail: Text }
+// `days` has the planned dates that it's about, in the anchor city.
+pub data Finding { verdict: Verdict, days: List<Day>, title: Text, detail: Text }
 
 // Those about the whole series come first, and then the holidays in order of date.
 pub fn findings(board: Board, meeting: Meeting, rows: [Row]) -> List<Finding> {
@@ -34,11 +34,11 @@ pub fn findings(board: Board, meeting: Meeting, rows: [Row]) -> List<Finding> {
 
       title = "{holiday.name} in {office.name}"
       detail = "The meeting on {words.day_text(visit.start.day())} there falls on the holiday."
-      holidays.push(Finding { verdict: :holiday, day: visit.day, title, detail })
+      holidays.push(Finding { verdict: :holiday, days: [visit.day], title, detail })
     }
   }
 
-  found + holidays.sorted_by(it => it.day)
+  found + holidays.sorted_by(it => it.days[0])
 }
 
 pub fn is_all_clear(rows: [Row]) -> Bool {
@@ -135,7 +135,7 @@ fn describe(trouble: Trouble, held: Int, office: Office, anchor: Office) -> Find
     "Drifts {phrase(trouble.verdict)} in {office.name}"
   }
 
-  Finding { verdict: trouble.verdict, day: first.day, title, detail }
+  Finding { verdict: trouble.verdict, days: trouble.visits.map(it => it.day), title, detail }
 }
 
 pub fn times_text(visits: [Visit]) -> Text { words.readings_text(visits.map(it => it.start)) }

@@ -67,10 +67,10 @@ test "the findings have every awkward cell of the year, and nothing else" (
     for verdict in Verdict.all {
       days = rows.filter(it => it.cell(office.id)?.verdict == verdict).map(it => it.day)
       listed = found.filter(it => it.verdict == verdict and it.title.ends_with(" in {office.name}"))
-      expect listed.map(it => it.day) == match verdict {
+      expect listed.map(it => it.days) == match verdict {
         :in_hours => []
-        :holiday => days
-        else => days[..min(days.size, 1)]
+        :holiday => days.map(it => List.filled(1, it))
+        else => [days].filter(it => not it.is_empty())
       }
     }
 

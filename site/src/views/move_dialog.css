@@ -5,6 +5,9 @@ h2 { overflow-wrap: anywhere }
 .dates label { flex: 0 1 12rem; margin: 0 }
 .dates small { padding-bottom: 8px; color: var(--muted-foreground) }
 
+.offer { margin-bottom: 12px; padding-left: 12px; border-left: 4px solid var(--mark) }
+.offer p { margin: 0 }
+
 .cells { display: grid; grid-template-columns: repeat(auto-fill, minmax(8.6rem, 1fr)); gap: 4px }
 .cell { padding: 8px 6px; border-radius: 6px; background: var(--fill, var(--muted)) }
 .cell strong, .cell small { display: block; padding-left: 6px }

@@ -1,7 +1,7 @@
 // Picks some of a meeting's dates, and moves them or calls them off.
 import widgets/dialog
 import widgets/toasts
-import ../moving { Draft }
+import ../moving { Draft, Offer }
 import ../rules/board { Meeting }
 import ../rules/calendar { Day }
 import ../rules/office { Office }
@@ -30,7 +30,11 @@ pub view MoveDialog(draft: Draft) {
 
   <dialog.Dialog aria-label="Move meetings" class="move" on.close={moving.close()}>
     <h2>"Move {draft.meeting.name}"</h2>
-    <DatePickers draft={draft} anchor={@anchor.name}/>
+    if draft.offer is some(offer) {
+      <Suggestion offer={offer} plan={@plan} anchor={@anchor.name}/>
+    } else {
+      <DatePickers draft={draft} anchor={@anchor.name}/>
+    }
     if @days.first() is some(first) {
       previewed = draft.preview(first, @anchor)
       current = row.row_on(@board, Meeting { ..copy draft.meeting, series: previewed }, first)
@@ -74,6 +78,34 @@ fn summary(draft: Draft, anchor: Office) -> Text {
   }
 
   sentences.join(" ")
+}
+
+view Suggestion(offer: Offer, plan: Series, anchor: Text) {
+  live count = offer.finding.days.size.with_noun("meeting", "meetings")
+
+  <div class="offer" data-verdict={offer.finding.verdict}>
+    <p>
+      <strong>"{offer.finding.title}: "</strong>
+      "{@count}, planned for {words.dates_text(plan, offer.finding.days)} in {anchor}."
+    </p>
+    <p>
+      match (offer.suggestion, offer.finding.verdict) {
+        (
+          some(to),
+          :holiday,
+        ) => "Suggested: {words.dated_text(to)} in {anchor}, the nearest day that's nobody's holiday or weekend."
+        (
+          some(to),
+          _,
+        ) => "Suggested: {words.time_text(to.minute())} in {anchor}, the nearest time that suits everyone."
+        (
+          none,
+          :holiday,
+        ) => "No day that it can move to is clear of everyone's holidays and weekends at this time."
+        (none, _) => "No time suits everyone."
+      }
+    </p>
+  </div>
 }
 
 view DatePickers(draft: Draft, anchor: Text) {

@@ -1,5 +1,6 @@
 // What checking every recurrence of a meeting has found, and what can be done about each thing.
 import ../edits
+import ../moving
 import ../rules/board { Meeting }
 import ../rules/calendar { Day }
 import ../rules/findings { Finding }
@@ -82,16 +83,26 @@ view ClockChoice(meeting: Meeting, row: Row) {
 
 view FindingItem(meeting: Meeting, finding: Finding) {
   <Item verdict={finding.verdict} title={finding.title} detail={finding.detail}>
+    if finding.verdict != :weekend {
+      label = if finding.days.size == 1 { "Move it" } else { "Move them" }
+      <button
+        class="small"
+        aria-label="{label} for {finding.title}"
+        on.click={moving.open_for(meeting, finding)}
+      >
+        {label}
+      </button>
+    }
     if finding.verdict == :holiday {
       <button
         class="small"
         aria-label="Call it off for {finding.title}"
-        on.click={set_called_off(event, meeting, finding.day, true)}
+        on.click={set_called_off(event, meeting, finding.days[0], true)}
       >
         "Call it off"
       </button>
     }
-    <ShowWeek meeting={meeting} day={finding.day} title={finding.title}/>
+    <ShowWeek meeting={meeting} day={finding.days[0]} title={finding.title}/>
   </Item>
 }
 
