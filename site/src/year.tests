@@ -152,3 +152,12 @@ test "a choice is asked for again once an edited clock makes it another question
   tab.click("Server upgrades")
   expect findings(tab)[0] == "{title} You chose 03:30 instead."
 }
+
+test "trouble at nearly every meeting isn't called a drift, or blamed on a clock change" {
+  tab = open_tab("/")
+  tab.click("All hands")
+  expect findings(tab)[2..4] == [
+    "Night in Los Angeles 49 of 52 meetings, at Wed 06:00, from 6 Jan to 10 Mar, from 31 Mar to 27 Oct and from 10 Nov to 29 Dec.",
+    "Drifts early in Los Angeles 3 of 52 meetings, at Wed 07:00, from 17 Mar to 24 Mar and on 3 Nov. Clocks in Los Angeles go forward on 14 Mar.",
+  ]
+}

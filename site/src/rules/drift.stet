@@ -4,71 +4,124 @@ import ./clock { Instant, Jump, Reading }
 import ./office { Office, Verdict }
 import ./row { Row }
 
-// A meeting that's held, as one attending office sees it. `day` is its date in the anchor city.
-pub data Visit { day: Day, instant: Instant, start: Reading, verdict: Verdict }
+// A meeting that's held, as one attending office sees it. `day` is its planned date in the anchor
+// city.
+pub data Visit { day: Day, instant: Instant, start: Reading, verdict: Verdict, is_moved: Bool }
 
 // The first and last of some meetings in a row, by the office's own dates.
 pub data Stretch { first: Day, last: Day }
 
 pub data Cause { office: Text, jump: Jump }
 
-// All of an office's meetings that have one awkward verdict. If the series only drifts into that
-// for part of the year, `stretches` says when, and `causes` has the clock changes that first do it.
+// An office's meetings that have one awkward verdict. If that's for part of the year, `stretches`
+// says when. If the series drifts into it, `causes` has the clock changes that first do it.
 pub data Trouble {
   verdict: Verdict,
   visits: List<Visit>,
-  stretches: List<Stretch>,
-  causes: List<Cause>,
+  stretches: List<Stretch> = [],
+  is_drift: Bool = false,
+  causes: List<Cause> = [],
 }
 
 pub fn visits(rows: [Row], office: Office) -> List<Visit> {
   rows.filter_map(row => {
     :at(instant) = row.timing else return none
     cell = try row.cell(office.id)
-    Visit { day: row.day, instant, start: cell.start, verdict: try cell.verdict }
+    Visit {
+      day: row.day,
+      instant,
+      start: cell.start,
+      verdict: try cell.verdict,
+      is_moved: row.is_moved,
+    }
   })
 }
 
-// Holidays aren't troubles, since each is a matter of one date. Nor does one interrupt a stretch.
-pub fn troubles(all_visits: [Visit], office: Office, anchor: Office) -> List<Trouble> {
+// Holidays aren't troubles, since each is a matter of one date. A rotation leaves working hours by
+// design, so it has no drift to explain.
+pub fn troubles(
+  all_visits: [Visit],
+  office: Office,
+  anchor: Office,
+  is_rotation: Bool = false,
+) -> List<Trouble> {
   // No awkward meeting goes unreported.
   claim every visit in all_visits {
-    visit.verdict is (:in_hours | :holiday) or result.any(it => it.verdict == visit.verdict)
+    visit.verdict is (:in_hours | :holiday)
+      or result.any(it => it.verdict == visit.verdict and it.visits.has(visit))
   }
 
-  // A trouble has just the meetings with its verdict, and isn't made up.
+  // A trouble has just the meetings with its verdict, and isn't made up. Those that were moved may
+  // be apart from the rest.
   claim every trouble in result {
+    matching = all_visits.filter(it => it.verdict == trouble.verdict)
     trouble.verdict is not (:in_hours | :holiday)
       and not trouble.visits.is_empty()
-      and trouble.visits == all_visits.filter(it => it.verdict == trouble.verdict)
+      and (trouble.visits == matching
+        or trouble.visits == matching.filter(it => it.is_moved != trouble.is_drift))
   }
 
-  usual = all_visits.filter(it => it.verdict != :holiday)
+  // No clock is blamed for what a move did, or for what over three quarters of the meetings have.
+  claim every trouble in result {
+    if trouble.is_drift or not trouble.causes.is_empty() {
+      trouble.visits.all(it => not it.is_moved)
+        and 4 * all_visits.count(it => it.verdict == trouble.verdict) <= 3 * all_visits.size
+    }
+  }
+
   clocks: List<Office> = if office.id == anchor.id { [office] } else { [anchor, office] }
-  var found = List<Trouble>()
-  for verdict in [Verdict.weekend, :night, :early, :late] {
-    matching = all_visits.filter(it => it.verdict == verdict)
-    if matching.is_empty() { continue }
-
-    found.push(Trouble {
-      verdict,
-      stretches: if matching.size < usual.size { stretches(usual, verdict) } else { [] },
-      causes: causes(usual, verdict, clocks),
-      visits: matching,
-    })
-  }
-
-  found
+  [Verdict.weekend, :night, :early, :late].flat_map(
+    verdict => troubles_with(verdict, all_visits, clocks, is_rotation)
+  )
 }
 
-fn stretches(usual: [Visit], verdict: Verdict) -> List<Stretch> {
+fn troubles_with(
+  verdict: Verdict,
+  all_visits: [Visit],
+  clocks: [Office],
+  is_rotation: Bool,
+) -> List<Trouble> {
+  matching = all_visits.filter(it => it.verdict == verdict)
+  if matching.is_empty() { return [] }
+  if is_rotation { return [Trouble { verdict, visits: matching }] }
+
+  usual = all_visits.filter(it => it.verdict != :holiday)
+  unmoved = all_visits.filter(it => not it.is_moved)
+  if not is_occasional(verdict, all_visits) or not is_occasional(verdict, unmoved) {
+    dates = if matching.size < usual.size { stretches(usual, matching) } else { [] }
+    return [Trouble { verdict, visits: matching, stretches: dates }]
+  }
+
+  (drifted, moved) = (matching.filter(it => not it.is_moved), matching.filter(it => it.is_moved))
+  drift = Trouble {
+    verdict,
+    visits: drifted,
+    stretches: stretches(usual, drifted),
+    is_drift: true,
+    causes: causes(usual.filter(it => not it.is_moved), verdict, clocks),
+  }
+
+  if moved.is_empty() { return [drift] }
+  [drift, Trouble { verdict, visits: moved, stretches: stretches(usual, moved) }]
+}
+
+// Whether some of the meetings have that verdict, but not over three quarters, nor all but
+// holidays.
+fn is_occasional(verdict: Verdict, all_visits: [Visit]) -> Bool {
+  count = all_visits.count(it => it.verdict == verdict)
+  0 < count < all_visits.count(it => it.verdict != :holiday) and 4 * count <= 3 * all_visits.size
+}
+
+// `usual` has no holidays, so they don't interrupt a stretch. Moves can put two dates out of order.
+fn stretches(usual: [Visit], troubled: [Visit]) -> List<Stretch> {
   var found = List<Stretch>()
   for i, visit in usual {
-    if visit.verdict != verdict { continue }
+    if not troubled.has(visit) { continue }
 
     day = visit.start.day()
-    if i > 0 and usual[i - 1].verdict == verdict {
-      found[found.size - 1].last = day
+    if i > 0 and troubled.has(usual[i - 1]) {
+      edit stretch = found[found.size - 1]
+      stretch = Stretch { first: min(stretch.first, day), last: max(stretch.last, day) }
     } else {
       found.push(Stretch { first: day, last: day })
     }

@@ -17,15 +17,13 @@ pub fn findings(board: Board, meeting: Meeting, rows: [Row]) -> List<Finding> {
   var found = List<Finding>(), holidays = List<Finding>()
   for office in board.offices {
     visits = drift.visits(rows, office)
-    for trouble in drift.troubles(visits, office, anchor) {
-      // A rotation leaves working hours by design, so there's no drift to explain.
-      plain = if meeting.series.is_rotation() {
-        Trouble { ..trouble, stretches: [], causes: [] }
-      } else {
-        trouble
-      }
-
-      found.push(describe(plain, visits.size, office, anchor))
+    for trouble in drift.troubles(
+      visits,
+      office,
+      anchor,
+      is_rotation: meeting.series.is_rotation(),
+    ) {
+      found.push(describe(trouble, visits.size, office, anchor))
     }
 
     for visit in visits {
@@ -129,10 +127,10 @@ fn describe(trouble: Trouble, held: Int, office: Office, anchor: Office) -> Find
 
   for cause in trouble.causes { detail.add(" {jump_text(cause.office, cause.jump)}.") }
 
-  title = if trouble.stretches.is_empty() {
-    "{trouble.verdict.label} in {office.name}"
-  } else {
+  title = if trouble.is_drift {
     "Drifts {phrase(trouble.verdict)} in {office.name}"
+  } else {
+    "{trouble.verdict.label} in {office.name}"
   }
 
   Finding { verdict: trouble.verdict, days: trouble.visits.map(it => it.day), title, detail }

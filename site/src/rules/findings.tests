@@ -1,7 +1,9 @@
 import ./calendar { Minute, Weekday }
 import ./cities { City }
-import ./helpers { board_with }
+import ./helpers { board_with, day, moving }
+import ./moves
 import ./office { Length, OfficeId }
+import ./series { Target }
 
 fn sentences(board: Board) -> List<Text> {
   meeting = board.meetings[0]
@@ -84,4 +86,50 @@ test "the findings have every awkward cell of the year, and nothing else" (
       }
     }
   }
+}
+
+fn with_series(board: Board, series: Series) -> Board {
+  var changed = board
+  changed.update_meeting(Meeting { ..board.meetings[0], series })
+  changed
+}
+
+test "trouble at three quarters of the meetings is a drift, and at any more it isn't" {
+  board = board_with([:los_angeles, :tokyo], "2027-01-12 16:00")
+
+  // 34 of the 52 are early in Tokyo. The first call-off is one of those, and the others aren't.
+  var series = copy board.meetings[0].series
+  series.call_off([day("2027-06-01")] + series.days_in(2027)[..7])
+  expect sentences(with_series(board, series))[0].starts_with("Drifts early in Tokyo: 33 of 44 ")
+  series.call_off([day("2027-12-28")])
+  expect sentences(with_series(board, series))
+    == ["Early in Tokyo: 33 of 43 meetings, at Wed 08:00, from 17 Mar to 3 Nov."]
+}
+
+test "trouble that a move makes is no drift, even just after the clocks change" {
+  board = board_with([:london], "2027-01-12 10:00")
+  series = moving(board.meetings[0].series, "2027-03-30", "2027-03-30 08:00")
+  expect sentences(with_series(board, series))
+    == ["Early in London: 1 of 52 meetings, at Tue 08:00, on 30 Mar."]
+}
+
+test "moving some meetings out of trouble doesn't make a drift of the rest" {
+  board = board_with([:london], "2027-01-12 08:00")
+  var series = copy board.meetings[0].series
+  series = moves.move_dates(series, series.days_in(2027)[..12 + each(0, 20)], Target {
+    reading: helpers.reading("2027-01-05 10:00"),
+  })
+
+  expect sentences(with_series(board, series)).map(it => it.starts_with("Early in London: "))
+    == [true]
+  expect not sentences(with_series(board, series))[0].contains("Clocks")
+}
+
+test "a drift is told apart from a move with the same verdict, and keeps its own cause" {
+  board = board_with([:los_angeles, :tokyo], "2027-01-12 16:00")
+  series = moving(board.meetings[0].series, "2027-02-02", "2027-02-02 14:30")
+  expect sentences(with_series(board, series)) == [
+    "Drifts early in Tokyo: 34 of 52 meetings, at Wed 08:00, from 17 Mar to 3 Nov. Clocks in Los Angeles go forward on 14 Mar.",
+    "Early in Tokyo: 1 of 52 meetings, at Wed 07:30, on 3 Feb.",
+  ]
 }
