@@ -161,3 +161,17 @@ test "trouble at nearly every meeting isn't called a drift, or blamed on a clock
     "Drifts early in Los Angeles 3 of 52 meetings, at Wed 07:00, from 17 Mar to 24 Mar and on 3 Nov. Clocks in Los Angeles go forward on 14 Mar.",
   ]
 }
+
+test "the picture gives the time of every stretch, however short, at any width" {
+  tab = open_tab("/")
+  tab.resize(each(340, 660, 910, 1280), 800)
+  tab.click("All hands")
+  expect tab.texts(css("[aria-label='Short stretches in Los Angeles'] li"))
+    == ["Wed 07:00 from 17 Mar to 24 Mar and on 3 Nov"]
+  expect tab.texts(css("[aria-label='Short stretches in Auckland'] li"))
+    == ["Thu 02:00 on 1 Apr and from 30 Sep to 28 Oct"]
+  expect tab.count(css(".short-bands")) == 2
+
+  // The three long stretches still have their own labels.
+  expect tab.texts(in_line("Los Angeles", ".band")).count(it => it.ends_with("06:00")) == 3
+}

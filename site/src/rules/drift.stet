@@ -146,8 +146,8 @@ fn causes(usual: [Visit], verdict: Verdict, offices: [Office]) -> List<Cause> {
 }
 
 // Meetings in a row that an office has at one weekday and time. `from` and `until` are positions
-// among the year's rows, and `until` is just past the end.
-pub data Band { from: Int, until: Int, start: Reading }
+// among the year's rows, and `until` is just past the end. `last` is the office's date for the last.
+pub data Band { from: Int, until: Int, start: Reading, last: Day }
 
 pub fn bands(rows: [Row], office: Office) -> List<Band> {
   var found = List<Band>()
@@ -155,9 +155,9 @@ pub fn bands(rows: [Row], office: Office) -> List<Band> {
     start = (row.cell(office.id) else continue).start
     if found.last() is some(band)
         and (start.minutes - band.start.minutes) % (7 * calendar.minutes_per_day) == 0 {
-      found[found.size - 1].until = i + 1
+      found[found.size - 1] = Band { ..band, until: i + 1, last: start.day() }
     } else {
-      found.push(Band { from: i, until: i + 1, start })
+      found.push(Band { from: i, until: i + 1, start, last: start.day() })
     }
   }
 

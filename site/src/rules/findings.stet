@@ -138,6 +138,20 @@ fn describe(trouble: Trouble, held: Int, office: Office, anchor: Office) -> Find
 
 pub fn times_text(visits: [Visit]) -> Text { words.readings_text(visits.map(it => it.start)) }
 
+// The times and dates of an office's bands that are under an eighth of the year. On a phone, those
+// have no room for a label in the year's picture.
+pub fn short_bands(rows: [Row], office: Office) -> List<(Text, Text)> {
+  var dates = Map<Text, List<Text>>()
+  for band in drift.bands(rows, office) {
+    if 8 * (band.until - band.from) >= rows.size { continue }
+
+    stretch = Stretch { first: band.start.day(), last: band.last }
+    dates.get_or_insert(words.reading_text(band.start), []).push(stretch_text(stretch))
+  }
+
+  dates.map((time, stretches) => (time, words.and_list(stretches)))
+}
+
 // Counts an office's awkward calls, as in "17 early, 18 late".
 pub fn tally_text(visits: [Visit]) -> Text {
   [Verdict.early, :late, :night, :weekend]

@@ -22,6 +22,10 @@
 @container (width < 60px) { .weekday { display: none } }
 @container (width < 27px) { .band > span { display: none } }
 
+.short-bands { display: flex; flex-wrap: wrap; grid-column: -2; gap: 0 16px; margin: -3px 0 4px; padding: 0; color: var(--muted-foreground); font-size: 0.75rem; list-style: none }
+.short-bands li { margin: 0 }
+.short-bands b { color: var(--foreground); font-weight: 600 }
+
 .square { grid-row: 2; min-width: 0; height: 22px; min-height: 0; padding: 0; border-radius: 3px; background: var(--mark, none) }
 .square[data-verdict="in_hours"] { background: color-mix(in oklab, var(--mark) 45%, var(--card)) }
 .square:not([data-verdict]) { border: 1px dashed var(--input) }
@@ -35,6 +39,7 @@
   .strip { grid-template-columns: minmax(0, 1fr); gap: 0 }
   .strip > strong { margin-top: 8px }
   .line { column-gap: 0 }
+  .short-bands { margin: 2px 0 0 }
   .months { font-size: 0.6rem; letter-spacing: 0 }
   .square { border-radius: 0 }
 }

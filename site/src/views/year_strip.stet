@@ -24,6 +24,7 @@ pub view YearStrip(meeting: Meeting, rows: List<Row>) {
     for office in saved.board.offices if meeting.includes(office.id) {
       <strong>{office.name}</strong>
       <OfficeLine meeting={meeting} rows={rows} office={office}/>
+      if not meeting.series.is_rotation() { <ShortBands rows={rows} office={office}/> }
     }
   </div>
   <Legend has_moves={rows.any(it => it.is_moved)}/>
@@ -62,6 +63,16 @@ view OfficeLine(meeting: Meeting, rows: List<Row>, office: Office) {
       ></button>
     }
   </div>
+}
+
+view ShortBands(rows: List<Row>, office: Office) {
+  live bands = findings.short_bands(rows, office)
+
+  if not @bands.is_empty() {
+    <ul class="short-bands" aria-label="Short stretches in {office.name}">
+      for (time, dates) in @bands key time { <li><b>{time}</b> " {dates}"</li> }
+    </ul>
+  }
 }
 
 fn describe(row: Row, office: Office) -> Text {
