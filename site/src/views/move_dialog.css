@@ -2,7 +2,8 @@
 h2 { overflow-wrap: anywhere }
 
 .dates { display: flex; flex-wrap: wrap; gap: 8px 12px; align-items: end; margin-bottom: 12px }
-.dates label { flex: 0 1 12rem; margin: 0 }
+.dates label { flex: 1 1 7rem; min-width: 0; max-width: 13rem; margin: 0 }
+.dates select { width: 100%; min-width: 0 }
 .dates small { padding-bottom: 8px; color: var(--muted-foreground) }
 
 .offer { margin-bottom: 12px; padding-left: 12px; border-left: 4px solid var(--mark) }
