@@ -1,6 +1,9 @@
 // The page's clock starts on Monday 1 March 2027, and it opens on the sample board. Its columns are
 // Apia, Auckland, London, Los Angeles and Pago Pago.
-import test_tabs { css, open_tab }
+import json
+import test_tabs { BrowserTab, css, open_tab }
+import ./rules/cities { City }
+import ./rules/helpers { board_with }
 import ./steps { enter, notes, times }
 
 with test_tabs
@@ -68,6 +71,29 @@ test "on a phone every office's time is in view, and nothing runs off the side" 
   }
 
   expect tab.bounding_boxes(css(".time")).all(box => box.x + box.width <= 360.0)
+}
+
+// The button is always drawn, but the last column's heading covers it when that's in view.
+fn shows_more(tab: BrowserTab) -> Bool {
+  (button, last) = (tab.bounding_box(css(".more button")), tab.bounding_box(css(".corner.year")))
+  button.x + button.width <= min(last.x, 1280.0)
+}
+
+test "the table says that there are more columns, for just as long as some lie to the right" {
+  tab = open_tab("/")
+  expect not tab.overflows_horizontally(css("#meetings")) and not shows_more(tab)
+  tab.store(:local, "board", json.encode(board_with(City.all[..12], "2027-01-11 10:00")))
+
+  // Each press goes half a screen, and the 12 offices take two screens.
+  for _ in 0..2 {
+    expect shows_more(tab)
+    tab.click(css(".more button"))
+  }
+
+  last = tab.bounding_box(css(".outlook"))
+  expect not shows_more(tab) and last.x + last.width <= 1280.0
+  tab.resize(360, 740)
+  expect not tab.is_visible(css(".more button"))
 }
 
 test "the first and last weeks that can be shown take an entry, and go no further" {

@@ -146,7 +146,8 @@ fn causes(usual: [Visit], verdict: Verdict, offices: [Office]) -> List<Cause> {
 }
 
 // Meetings in a row that an office has at one weekday and time. `from` and `until` are positions
-// among the year's rows, and `until` is just past the end. `last` is the office's date for the last.
+// among the year's rows, and `until` is just past the end. `last` is the office's date for the
+// last.
 pub data Band { from: Int, until: Int, start: Reading, last: Day }
 
 pub fn bands(rows: [Row], office: Office) -> List<Band> {

@@ -8,8 +8,27 @@ th strong { display: block; color: var(--foreground); font-size: 1rem; font-weig
 th small { display: flex; gap: 4px; align-items: center; color: var(--muted-foreground); font-weight: 400 }
 .corner, .office, .meeting th { padding: 10px 16px }
 .corner:first-child { width: 216px }
-.corner:last-child { width: 164px }
+.corner.year { width: 164px }
 .office { width: 170px }
+
+/* A button and a shadow stay at the right edge, until the last column comes into view and covers them. */
+.more, .meeting::after, .new-meeting::after {
+  position: sticky;
+  right: 0;
+  z-index: 1;
+  width: 0;
+  min-width: 0;
+  padding: 0;
+  overflow: visible;
+  border: 0;
+  box-shadow: -4px 0 10px 3px rgb(0 0 0 / 0.3);
+  clip-path: inset(0 0 0 -164px);
+}
+.meeting::after, .new-meeting::after { content: ""; display: table-cell }
+.more { z-index: 3 }
+.more button { position: absolute; right: 8px; bottom: 5px; white-space: nowrap }
+.corner.year { z-index: 4 }
+.meeting > :global(.outlook), .new-meeting td:last-child { position: relative; z-index: 2 }
 
 .new-meeting th, .new-meeting td { padding: 8px 10px; background: var(--muted) }
 .new-meeting th input { width: 100%; font-weight: 400 }
@@ -37,7 +56,7 @@ th small { display: flex; gap: 4px; align-items: center; color: var(--muted-fore
   .meetings :global(:is(table, thead, tbody)) { display: block; min-width: 0 }
   .meetings :global(thead tr) { display: flex; flex-wrap: wrap; padding: 4px 0 }
   .meeting, .new-meeting { display: grid; grid-template-columns: 1fr 1fr; gap: 2px; height: auto; border-top: 1px solid var(--border) }
-  .corner, .key .wide-only { display: none }
+  .corner, .more, .meeting::after, .new-meeting::after, .key .wide-only { display: none }
   .office { position: static; width: auto; max-width: 100%; height: auto; padding: 6px 0 6px 16px; border: 0; background: none; box-shadow: none }
   .meeting th, .new-meeting th { position: static; grid-column: 1 / -1; min-width: 0; height: auto; border: 0 }
   .meeting:not(.selected) th, .new-meeting th { box-shadow: none }

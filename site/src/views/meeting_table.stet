@@ -1,4 +1,5 @@
 // The grid of meetings against offices, for the week that's showing.
+import browser
 import fields
 import icons { Icon }
 import extra/data_table { Column }
@@ -24,6 +25,7 @@ pub view MeetingTable() {
   live table = data_table.table(@lines, line => "{line.id}", @columns, is_paged: false)
 
   <data_table.Table
+    id="meetings"
     table={@table}
     label="Meetings"
     empty="No meetings yet. Type a day and a time under the city whose clock the meeting should keep."
@@ -34,7 +36,8 @@ pub view MeetingTable() {
       if saved.board.offices.get(index - 1) is some(office) {
         <OfficeHeader office={office}/>
       } else {
-        <th scope="col" class="corner">{column.label}</th>
+        <th scope="col" class="corner" class.year={index > 0}>{column.label}</th>
+        if index > 0 { <MoreColumns/> }
       }
     }
     view body() {
@@ -58,6 +61,20 @@ fn columns_for(all: [Office], year: Int) -> List<Column> {
   }
 
   columns + [data_table.column("year", "All of {year}", has_data: false)]
+}
+
+// It's for the pointer, since Tab and a screen reader already go through every column.
+view MoreColumns() {
+  fn scroll_on() {
+    box = document.get_element_by_id("meetings") else return
+    box.scroll_left += F64(box.client_width) / 2.0
+  }
+
+  <td class="more" aria-hidden="true">
+    <button class="small primary" tabindex="-1" aria-label="More columns" on.click={scroll_on()}>
+      "More"<Icon name={icons.chevron_right}/>
+    </button>
+  </td>
 }
 
 view OfficeHeader(office: Office) {
