@@ -51,14 +51,8 @@ pub fn troubles(
       or result.any(it => it.verdict == visit.verdict and it.visits.has(visit))
   }
 
-  // A trouble has just the meetings with its verdict, and isn't made up. Those that were moved may
-  // be apart from the rest.
   claim every trouble in result {
-    matching = all_visits.filter(it => it.verdict == trouble.verdict)
-    trouble.verdict is not (:in_hours | :holiday)
-      and not trouble.visits.is_empty()
-      and (trouble.visits == matching
-        or trouble.visits == matching.filter(it => it.is_moved != trouble.is_drift))
+    trouble.verdict is not (:in_hours | :holiday) and is_sound(trouble, all_visits)
   }
 
   // No clock is blamed for what a move did, or for what over three quarters of the meetings have.
@@ -75,24 +69,42 @@ pub fn troubles(
   )
 }
 
+// A trouble has just the meetings with its verdict, and isn't made up. Those that were moved may be
+// apart from the rest.
+spec fn is_sound(trouble: Trouble, all_visits: [Visit]) -> Bool {
+  matching = all_visits.filter(it => it.verdict == trouble.verdict)
+  not trouble.visits.is_empty()
+    and (trouble.visits == matching
+      or (trouble.is_drift and trouble.visits == matching.filter(it => not it.is_moved))
+      or (not trouble.is_drift and trouble.visits == matching.filter(it => it.is_moved)))
+}
+
 fn troubles_with(
   verdict: Verdict,
   all_visits: [Visit],
   clocks: [Office],
   is_rotation: Bool,
 ) -> List<Trouble> {
+  claim every visit in all_visits {
+    visit.verdict != verdict or result.any(it => it.visits.has(visit))
+  }
+
+  claim every trouble in result { trouble.verdict == verdict and is_sound(trouble, all_visits) }
+
   matching = all_visits.filter(it => it.verdict == verdict)
   if matching.is_empty() { return [] }
   if is_rotation { return [Trouble { verdict, visits: matching }] }
 
   usual = all_visits.filter(it => it.verdict != :holiday)
   unmoved = all_visits.filter(it => not it.is_moved)
-  if not is_occasional(verdict, all_visits) or not is_occasional(verdict, unmoved) {
+  (drifted, moved) = (matching.filter(it => not it.is_moved), matching.filter(it => it.is_moved))
+  if drifted.is_empty()
+      or not is_occasional(verdict, all_visits)
+      or not is_occasional(verdict, unmoved) {
     dates = if matching.size < usual.size { stretches(usual, matching) } else { [] }
     return [Trouble { verdict, visits: matching, stretches: dates }]
   }
 
-  (drifted, moved) = (matching.filter(it => not it.is_moved), matching.filter(it => it.is_moved))
   drift = Trouble {
     verdict,
     visits: drifted,
@@ -105,11 +117,10 @@ fn troubles_with(
   [drift, Trouble { verdict, visits: moved, stretches: stretches(usual, moved) }]
 }
 
-// Whether some of the meetings have that verdict, but not over three quarters, nor all but
-// holidays.
+// Whether at most three quarters of the meetings have that verdict, and some other isn't a holiday.
 fn is_occasional(verdict: Verdict, all_visits: [Visit]) -> Bool {
   count = all_visits.count(it => it.verdict == verdict)
-  0 < count < all_visits.count(it => it.verdict != :holiday) and 4 * count <= 3 * all_visits.size
+  count < all_visits.count(it => it.verdict != :holiday) and 4 * count <= 3 * all_visits.size
 }
 
 // `usual` has no holidays, so they don't interrupt a stretch. Moves can put two dates out of order.

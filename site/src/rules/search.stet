@@ -3,7 +3,7 @@
 import ./board { Board, Meeting }
 import ./calendar { Minute, minutes_per_day }
 import ./fairness
-import ./series { Series, max_turns }
+import ./series { Series, max_turns, same_moves }
 import ./clock
 
 const step = 30
@@ -24,7 +24,7 @@ pub spec fn only_retimes(series: Series, plan: Series) -> Bool {
     and plan.repeat == series.repeat
     and plan.called_off == series.called_off
     and plan.choices == series.choices
-    and series.leaves_moves_alone(plan)
+    and same_moves(series, plan)
     and if plan.weekday() == series.weekday() { series.meets_on(plan.day) }
 }
 
@@ -44,7 +44,7 @@ pub fn suggestions(board: Board, meeting: Meeting, year: Int) -> List<Series> {
       mixes.first_where(((_, other)) => other.score.0 * 10 < mix.score.0 * 9) else (plan, mix)
     prove every pair in plans { only_retimes(meeting.series, pair.0) }
     prove only_retimes(meeting.series, chosen)
-    suggestion = meeting.series.rescheduled(chosen.day, best.minutes.sorted())
+    suggestion = chosen.with_turns(best.minutes.sorted())
     found.push(suggestion)
     if suits_everyone(board, meeting, suggestion, year) { break }
   }
@@ -67,7 +67,7 @@ fn weekdays_to_try(board: Board, meeting: Meeting, year: Int) -> List<Series> {
   first = meeting.series.next_day(calendar.year_start(year))
   plans = [0, 1, -1, 2, -2, 3, -3]
     .map(shift => meeting.series.rescheduled(first + shift, meeting.series.turns))
-    .filter(plan => meeting.series.keeps_every_move_in(plan))
+    .filter(plan => meeting.series.has_same_moves(plan))
   clearest = plans.min_by(plan => weekend_clashes(board, meeting, plan.day)) else never
   if clearest.day == first { [clearest] } else { [plans[0], clearest] }
 }
@@ -85,7 +85,7 @@ fn weekend_clashes(board: Board, meeting: Meeting, day: Int) -> Int {
 fn slots(board: Board, meeting: Meeting, plan: Series, year: Int) -> List<Slot> {
   var found = List<Slot>()
   for minute in 0..minutes_per_day by step {
-    ledger = fairness.ledger(board, meeting, plan.rescheduled(plan.day, [minute]), year)
+    ledger = fairness.ledger(board, meeting, plan.with_turns([minute]), year)
     if ledger.undecided == 0 {
       found.push(Slot { minute, strains: ledger.shares.map(it => it.strain) })
     }

@@ -332,13 +332,12 @@ pub fn Series.shift_to(self, changed: Series) -> Int {
 // Each moved meeting is just as it was, in place of the date within three days of its planned one
 // if there is one, and of no other date.
 pub spec fn carries_moves(before: Series, after: Series) -> Bool {
-  shift = before.shift_to(after)
-  (every day, move in before.moves {
-    if after.meets_on(day + shift) { after.moves.get(day + shift) == move }
-  })
-    and (every day, move in after.moves {
-      after.meets_on(day) and before.moves.get(day - shift) == move
-    })
+  every day: SavedDay {
+    if after.meets_on(day) returns meets {
+      after.moves.get(day)
+        == if meets { before.moves.get(day - before.shift_to(after)) } else { none }
+    }
+  }
 }
 
 // Every change to a series' dates ends with this.
@@ -348,6 +347,17 @@ fn Series.carry_moves(edit self, before: Series) {
   shift = before.shift_to(self)
   var carried = Map<Day, Move>()
   for day, move in before.moves {
+    invariant every near: SavedDay {
+      if @meets_on(near) returns meets {
+        carried.get(near)
+          == if meets and not _rest.has(near - shift) {
+            before.moves.get(near - shift)
+          } else {
+            none
+          }
+      }
+    }
+
     if @meets_on(day + shift) { carried[day + shift] = move }
   }
 
@@ -363,13 +373,17 @@ pub fn Series.dropped_by(self, changed: Series) -> List<Move> {
   @moves.filter((day, _) => not changed.meets_on(day + @shift_to(changed))).values()
 }
 
-pub fn Series.keeps_every_move_in(self, changed: Series) -> Bool {
-  @moves.all((day, _) => changed.meets_on(day + @shift_to(changed)))
+// Whether `changed` has just the same moved meetings, each within three days of its planned date.
+pub fn Series.has_same_moves(self, changed: Series) -> Bool {
+  claim result == same_moves(self, changed)
+
+  changed.moves.size == @moves.size
+    and @moves.all((day, move) => changed.moves.get(day + @shift_to(changed)) == move)
 }
 
-pub spec fn Series.leaves_moves_alone(self, changed: Series) -> Bool {
-  (every day, move in @moves { changed.moves.get(day + @shift_to(changed)) == move })
-    and (every day, _ in changed.moves { @moves.has(day - @shift_to(changed)) })
+pub spec fn same_moves(before: Series, after: Series) -> Bool {
+  after.moves.size == before.moves.size
+    and every day, move in before.moves { after.moves.get(day + before.shift_to(after)) == move }
 }
 
 // The planned date of a moved meeting that's waiting for a choice, in any year.
@@ -436,16 +450,26 @@ pub fn Series.move_to_instant(edit self, from: Day, to: Instant, clock: Clock) {
   }
 }
 
-// Each moved meeting that has a date in `after` is at the instant that it had, and none is new.
+// As `carries_moves`, but each has the instant that it had, on the new anchor's clock.
 pub spec fn keeps_instants(before: Series, clock: Clock, after: Series, to: Clock) -> Bool {
-  shift = before.shift_to(after)
-  (every day, move in before.moves {
-    if after.meets_on(day + shift) {
-      after.moves.get(day + shift) is some(kept)
-        and kept.to.timing(to) == move.to.timing(clock)
-        and kept.run == move.run
+  every day: SavedDay {
+    if after.meets_on(day) returns meets {
+      is_same_meeting(
+        if meets { before.moves.get(day - before.shift_to(after)) } else { none },
+        clock,
+        after.moves.get(day),
+        to,
+      )
     }
-  }) and (every day, _ in after.moves { before.moves.has(day - shift) })
+  }
+}
+
+spec fn is_same_meeting(before: Move?, clock: Clock, after: Move?, to: Clock) -> Bool {
+  match (before, after) {
+    (some(move), some(kept)) => kept.run == move.run
+      and if move.to.timing(clock) returns was and kept.to.timing(to) returns now { now == was }
+    else => before is none and after is none
+  }
 }
 
 // Has the series keep another office's time in place of `clock`'s, given that the meeting on `from`
@@ -491,12 +515,7 @@ pub fn Series.move_anchor(edit self, from: Day, instant: Instant, clock: Clock, 
 }
 
 fn on_another_clock(moves: Map<Day, Move>, clock: Clock, to: Clock) -> Map<Day, Move> {
-  claim every day, _ in result { moves.has(day) }
-  claim every day, move in moves {
-    result.get(day) is some(kept)
-      and kept.to.timing(to) == move.to.timing(clock)
-      and kept.run == move.run
-  }
+  claim every day: Day { is_same_meeting(moves.get(day), clock, result.get(day), to) }
 
   var kept = Map<Day, Move>()
   for day, move in moves {
@@ -598,3 +617,5 @@ pub fn Series.rescheduled(self, day: SavedDay, turns: Turns) -> Series {
   plan.carry_moves(self)
   plan
 }
+
+pub fn Series.with_turns(self, turns: Turns) -> Series { Series { ..self, turns } }

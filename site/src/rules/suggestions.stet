@@ -1,7 +1,7 @@
 // A better time for just the dates that a finding is about. Each is the anchor's time for the
 // first.
 import ./board { Board, Meeting }
-import ./calendar { Day, minutes_per_day }
+import ./calendar { Day, Minute, minutes_per_day }
 import ./clock { Instant, Reading }
 import ./moves
 import ./office { Office }
@@ -52,12 +52,26 @@ pub fn for_holiday(board: Board, meeting: Meeting, day: Day) -> Reading? {
   }
 
   current = meeting.series.target_on(day).reading
-  var clear = List<Day>()
-  for other in meeting.series.previous_day(day - 1) + 1..meeting.series.next_day(day + 1) {
-    if is_clear(board, meeting, Reading(other, current.minute())) { clear.push(other) }
+  (before, after) = (meeting.series.previous_day(day - 1), meeting.series.next_day(day + 1))
+  clear = clear_days(board, meeting, before + 1, after, current.minute())
+  Reading(try nearest(clear, current.day()), current.minute())
+}
+
+fn clear_days(board: Board, meeting: Meeting, from: Day, until: Day, minute: Minute) -> List<Day> {
+  claim every day in result {
+    from <= day < until and is_clear(board, meeting, Reading(day, minute))
   }
 
-  Reading(try nearest(clear, current.day()), current.minute())
+  claim every day in from..until {
+    if is_clear(board, meeting, Reading(day, minute)) { result.has(day) }
+  }
+
+  var days = List<Day>()
+  for day in from..until {
+    if is_clear(board, meeting, Reading(day, minute)) { days.push(day) }
+  }
+
+  days
 }
 
 fn is_clear(board: Board, meeting: Meeting, reading: Reading) -> Bool {
