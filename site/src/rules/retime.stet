@@ -127,6 +127,8 @@ pub fn reanchor(plan: Series, day: Day, anchor: Clock, to: Office) -> Series? {
   var moved = plan
   moved.move_anchor(day, instant, anchor, to)
   prove moved.day == to.clock.read(instant).day()
+
+  // The other dates follow, since the repeat is as it was and a monthly one has kept its date.
   prove if plan.meets_on(day) {
     moved.repeat == plan.repeat and (plan.repeat is not :monthly(_) or moved.day == day)
   }

@@ -508,9 +508,13 @@ pub fn Series.move_anchor(edit self, from: Day, instant: Instant, clock: Clock, 
 
   @anchor = to.id
   @called_off = @called_off.map(it => it + days_ahead)
+
+  // Each call-off has taken the new anchor's name for its date.
   prove every off in old @called_off { @called_off.has(off + days_ahead) }
   @moves = on_another_clock(@moves, clock, to.clock)
   @move_to_instant(from, instant, to.clock)
+
+  // So has the series' own date, by as many days.
   prove @day == from + days_ahead
 }
 
