@@ -21,6 +21,11 @@ pub fn notes(tab: BrowserTab, row: Int) -> List<Text> {
   tab.texts(css(".meeting:nth-of-type({row}) .time small"))
 }
 
+// The ends in a row of the table, such as "until 17:30".
+pub fn ends(tab: BrowserTab, row: Int) -> List<Text> {
+  tab.texts(css(".meeting:nth-of-type({row}) .until")).filter(it => not it.is_empty())
+}
+
 // The lines of the selected meeting's calendar file that have this label, such as "UID".
 pub fn calendar_lines(tab: BrowserTab, year: Int, label: Str) -> List<Text> {
   tab.click("Download {year} as a calendar")

@@ -6,7 +6,7 @@ import ./office { Office, OfficeId, Verdict }
 import ./series { Series, Timing }
 
 // An office that doesn't attend has no verdict.
-pub data Cell { office: OfficeId, start: Reading, verdict: Verdict? }
+pub data Cell { office: OfficeId, start: Reading, end: Reading, verdict: Verdict? }
 
 // `day` is the planned date in the anchor city. There's a cell for each office, in the board's
 // order, but none at all while the meeting is undecided or called off.
@@ -22,6 +22,7 @@ pub fn row_on(board: Board, meeting: Meeting, day: Day) -> Row {
     result.cells.size == board.offices.size and every i, office in board.offices {
       result.cells[i].office == office.id
         and result.cells[i].start == office.clock.read(instant)
+        and result.cells[i].end == office.clock.read(instant.plus(meeting.length))
         and result.cells[i].verdict
           == if meeting.includes(office.id) {
             some(office.judge(instant, meeting.length))
@@ -46,6 +47,7 @@ fn cell_at(instant: Instant, meeting: Meeting, office: Office) -> Cell {
   Cell {
     office: office.id,
     start: office.clock.read(instant),
+    end: office.clock.read(instant.plus(meeting.length)),
     verdict: if meeting.includes(office.id) { office.judge(instant, meeting.length) } else { none },
   }
 }

@@ -21,3 +21,9 @@ test "through the year the anchor's time stays, and the others drift" {
   expect rows.filter(row => row.cells[0].start.minute() == 15 * 60).map(row => row.day)
     == ["2027-03-16", "2027-03-23", "2027-11-02"].map(day)
 }
+
+test "a cell's end is what its own clock reads then, even if that changes during the meeting" {
+  board = board_with([:london, :los_angeles], "2027-03-28 00:30")
+  row = row_on(board, board.meetings[0], day("2027-03-28"))
+  expect row.cells.map(it => it.end) == ["2027-03-28 02:30", "2027-03-27 18:30"].map(reading)
+}

@@ -26,6 +26,11 @@ pub fn dated_text(reading: Reading) -> Text {
   "{day_text(reading.day())} {time_text(reading.minute())}"
 }
 
+// An end on another date than the start has its weekday.
+pub fn until_text(start: Reading, end: Reading) -> Text {
+  "until {if end.day() == start.day() { time_text(end.minute()) } else { reading_text(end) }}"
+}
+
 // Each weekday and time that's among them, once.
 pub fn readings_text(readings: [Reading]) -> Text {
   listed(Set.of(readings.map(reading_text)).keys(), "or")

@@ -14,7 +14,8 @@ h2 { overflow-wrap: anywhere }
 .cell strong, .cell small { display: block; padding-left: 6px }
 .cell strong { margin-bottom: 4px; overflow: hidden; font-weight: 600; text-overflow: ellipsis; white-space: nowrap }
 .cell :global(input) { border-color: var(--input); background: var(--card) }
-.cell small { margin-top: 4px; color: var(--muted-foreground); white-space: nowrap }
+.until { min-height: 1lh; margin-top: 4px; padding-left: 6px; color: var(--muted-foreground); font-size: 0.875rem; white-space: nowrap }
+.cell small { color: var(--muted-foreground); white-space: nowrap }
 .cell b { color: var(--ink); font-weight: 600 }
 .cell:not([data-verdict]) b { font-weight: 400 }
 

@@ -158,6 +158,9 @@ view NewTime(plan: Series, current: Row, office: Office) {
       placeholder="–"
       on.enter={moving.type_time(office, value)}
     />
+    <div class="until">
+      if current.cell(office.id) is some(held) { {words.until_text(held.start, held.end)} }
+    </div>
     <small>
       if @start is some(reading) { "{words.date_text(reading.day())} " }
       <b>{current.status(office.id)}</b>

@@ -45,6 +45,9 @@ pub view TimeCell(meeting: Meeting, current: Row, office: Office, column: Int) {
         </button>
       }
     </div>
+    <div class="until">
+      if @cell is some(held) { {words.until_text(held.start, held.end)} }
+    </div>
     <small>
       if @start is some(reading) { <span>"{words.date_text(reading.day())} "</span> }
       if @is_anchor and current.timing is :undecided {
