@@ -44,6 +44,17 @@ test "a moved meeting is marked in its planned week, listed, and can be put back
   expect entries(tab).size == 1
 }
 
+test "the mark gives the planned time when the meeting is still on its date in the anchor city" {
+  tab = open_with_moves("Shipping desk", [("2027-06-08", "2027-06-08 01:00")])
+  tab.type("Week of the year", "23")
+  expect tab.texts(css(".meeting .moved")) == ["Moved from 13:00 in Los Angeles"]
+
+  // Apia has both of these on the Tuesday, but Los Angeles has the second on the Monday.
+  expect times(tab, "Shipping desk")[0] == "Tue 21:00"
+  enter(tab, "Shipping desk in Apia", "19:00")
+  expect tab.texts(css(".meeting .moved")) == ["Moved from Tue 8 Jun"]
+}
+
 test "findings go by the new time, and calling a moved meeting off forgets its move" {
   tab = open_with_moves("Shipping desk", [
     ("2027-02-02", "2027-02-05 13:00"),

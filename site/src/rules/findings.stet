@@ -1,7 +1,7 @@
 // Puts a year of one meeting into sentences.
 import ./board { Board, Meeting }
 import ./calendar { Day }
-import ./clock { Jump }
+import ./clock { Jump, Reading }
 import ./drift { Stretch, Trouble, Visit }
 import ./office { Office, Verdict }
 import ./row { Row }
@@ -87,13 +87,23 @@ pub fn clock_choice(series: Series, anchor: Office, row: Row) -> (Text, Text)? {
   ("{time} {happens} in {anchor.name} on {words.day_text(reading.day())}", detail)
 }
 
-// Says where the meetings that are planned for `days` have been moved to.
-pub fn run_text(series: Series, anchor: Office, days: [Day]) -> Text {
-  starts = days.map(day => match series.timing_on(day, anchor.clock) {
+// What the anchor's cell shows for the meeting that's planned for `day`.
+fn start_in_anchor(series: Series, anchor: Office, day: Day) -> Reading {
+  match series.timing_on(day, anchor.clock) {
     :at(instant) => anchor.clock.read(instant)
     else => series.target_on(day).reading
-  })
+  }
+}
 
+// A moved meeting's planned date, or its planned time if it's still on that date.
+pub fn moved_mark(series: Series, anchor: Office, day: Day) -> Text {
+  if start_in_anchor(series, anchor, day).day() != day { return "Moved from {words.day_text(day)}" }
+  "Moved from {words.time_text(series.reading_on(day).minute())} in {anchor.name}"
+}
+
+// Says where the meetings that are planned for `days` have been moved to.
+pub fn run_text(series: Series, anchor: Office, days: [Day]) -> Text {
+  starts = days.map(day => start_in_anchor(series, anchor, day))
   if days.size == 1 {
     return "The meeting planned for {words.day_text(days[0])} is now on {words.dated_text(starts[0])} in {anchor.name}."
   }

@@ -1,6 +1,6 @@
 import ./calendar { Minute, Weekday }
 import ./cities { City }
-import ./helpers { board_with, day, moving }
+import ./helpers { board_with, day, moving, reading, weekly }
 import ./moves
 import ./office { Length, OfficeId }
 import ./series { Target }
@@ -117,7 +117,7 @@ test "moving some meetings out of trouble doesn't make a drift of the rest" {
   board = board_with([:london], "2027-01-12 08:00")
   var series = copy board.meetings[0].series
   series = moves.move_dates(series, series.days_in(2027)[..12 + each(0, 20)], Target {
-    reading: helpers.reading("2027-01-05 10:00"),
+    reading: reading("2027-01-05 10:00"),
   })
 
   expect sentences(with_series(board, series)).map(it => it.starts_with("Early in London: "))
@@ -132,4 +132,16 @@ test "a drift is told apart from a move with the same verdict, and keeps its own
     "Drifts early in Tokyo: 34 of 52 meetings, at Wed 08:00, from 17 Mar to 3 Nov. Clocks in Los Angeles go forward on 14 Mar.",
     "Early in Tokyo: 1 of 52 meetings, at Wed 07:30, on 3 Feb.",
   ]
+}
+
+test "a moved meeting's mark has its own turn's time, and goes by the date that its cell shows" {
+  santiago = City.santiago.office(OfficeId(1))
+  turns = weekly(santiago.id, "2027-08-29 09:00").with_turns([9 * 60, 18 * 60])
+  (planned, skipped) = (day("2027-09-05"), reading("2027-09-05 00:30"))
+  var series = moving(turns, "2027-09-05", "2027-09-05 00:30")
+  expect moved_mark(series, santiago, planned) == "Moved from 18:00 in Santiago"
+
+  // That's 23:30 on the Saturday.
+  series.choose_for_move(planned, skipped, santiago.clock, :earlier)
+  expect moved_mark(series, santiago, planned) == "Moved from Sun 5 Sep"
 }

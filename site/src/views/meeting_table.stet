@@ -7,6 +7,7 @@ import ../edits
 import ../offices
 import ../rules/board { Meeting }
 import ../rules/clock { Reading }
+import ../rules/findings
 import ../rules/office { Office }
 import ../rules/row
 import ../rules/words
@@ -116,7 +117,8 @@ view MeetingRow(meeting: Meeting) {
         )} if meeting.series.is_rotation() { ", in {meeting.series.turns.size} turns" }
       </small>
       if @current.is_moved {
-        <span class="badge moved">"Moved from {words.day_text(@current.day)}"</span>
+        anchor = saved.board.anchor_of(meeting.series)
+        <span class="badge moved">{findings.moved_mark(meeting.series, anchor, @current.day)}</span>
       }
     </th>
     for i, office in saved.board.offices {
