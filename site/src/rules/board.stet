@@ -1,11 +1,13 @@
 // All that the administrator has entered: the offices and their meetings.
 import json { Json }
+import ./calendar { Day }
 import ./office { Length, Office, OfficeId }
 import ./series { Series }
 
 pub type MeetingId = distinct Int
 
-// Every office attends unless it's `absent`, including one that's added later.
+// Every office attends unless it's `absent`, including one that's added later. A moved meeting may
+// have another length than the series', so go by `length_on` for any one date.
 pub data Meeting {
   key id: MeetingId,
   name: Text,
@@ -28,6 +30,8 @@ pub Meeting is Json
 pub Board is Json
 
 pub fn Meeting.includes(self, office: OfficeId) -> Bool { not @absent.has(office) }
+
+pub fn Meeting.length_on(self, day: Day) -> Length { @series.length_on(day, @length) }
 
 pub fn Meeting.set_attending(edit self, office: OfficeId, is_attending: Bool) {
   claim every other: OfficeId {

@@ -60,3 +60,15 @@ test "a table that was saved before meetings could be moved still opens" {
   text = json.encode(board).replace(`,"moves":[]`, "")
   expect not text.contains("moves") and read_board(text) == board
 }
+
+test "a moved meeting reads back with its own length, and one that was saved without any has none" {
+  var board = board_with([:apia], "2027-01-11 09:00")
+  series = moving(board.meetings[0].series, "2027-06-07", "2027-06-08 10:00", length: 95)
+  board.update_meeting(Meeting { ..board.meetings[0], series })
+  text = json.encode(board)
+  expect read_board(text) == board
+  expect read_board(text.replace(`"length":95`, `"length":481`)) is none
+
+  older = read_board(text.replace(`,"length":95`, "")) else panic("refused")
+  expect older.meetings[0].length_on(day("2027-06-07")) == 60
+}

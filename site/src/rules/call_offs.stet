@@ -83,7 +83,8 @@ fn is_on_holiday(board: Board, meeting: Meeting, plan: Series, day: Day) -> Bool
 
   claim result
     == (timing is :at(start) and any office in board.offices {
-      meeting.includes(office.id) and office.judge(start, meeting.length) == :holiday
+      meeting.includes(office.id)
+        and office.judge(start, plan.length_on(day, meeting.length)) == :holiday
     })
 
   if_held = Meeting { ..meeting, series: plan.with_call_offs([]) }

@@ -1,8 +1,8 @@
 // Adds up what a year of a meeting costs each office, and says when one plan is fairer than
 // another.
 import ./board { Board, Meeting }
-import ./office { Length, Office, OfficeId }
-import ./series { Series, Timing }
+import ./office { Office, OfficeId }
+import ./series { Call, Series }
 
 // `strain` is the year's total, in minutes.
 pub data Share { key office: OfficeId, strain: Int, weekends: Size }
@@ -18,44 +18,44 @@ pub fn attendees(board: Board, meeting: Meeting) -> List<Office> {
 
 // What the year would cost if the meeting followed `series`, which needn't be its own.
 pub fn ledger(board: Board, meeting: Meeting, series: Series, year: Int) -> Ledger {
-  spec dates = series.timings_in(year, board.anchor_of(series).clock)
+  spec dates = series.calls_in(year, board.anchor_of(series).clock, meeting.length)
   spec offices = attendees(board, meeting)
 
-  claim result.held == dates.count(date => date is :at(_))
-  claim result.undecided == dates.count(date => date is :undecided)
+  claim result.held == dates.count(date => date.timing is :at(_))
+  claim result.undecided == dates.count(date => date.timing is :undecided)
 
   // Each office that attends is charged for every meeting that's held, at its full length.
   claim result.shares.size == offices.size and every i, office in offices {
     result.shares[i].office == office.id
-      and result.shares[i].strain == dates.sum(date => strain_of(date, office, meeting.length))
-      and result.shares[i].weekends == dates.count(date => is_weekend(date, office, meeting.length))
+      and result.shares[i].strain == dates.sum(date => strain_of(date, office))
+      and result.shares[i].weekends == dates.count(date => is_weekend(date, office))
   }
 
-  timings = series.timings_in(year, board.anchor_of(series).clock)
+  calls = series.calls_in(year, board.anchor_of(series).clock, meeting.length)
   Ledger {
-    held: timings.count(timing => timing is :at(_)),
-    undecided: timings.count(timing => timing is :undecided),
-    shares: attendees(board, meeting).map(office => share_of(office, timings, meeting.length)),
+    held: calls.count(call => call.timing is :at(_)),
+    undecided: calls.count(call => call.timing is :undecided),
+    shares: attendees(board, meeting).map(office => share_of(office, calls)),
   }
 }
 
-spec fn strain_of(date: Timing, office: Office, length: Length) -> Int {
-  if date is :at(start) { office.strain(office.span(start, length)) } else { 0 }
+spec fn strain_of(date: Call, office: Office) -> Int {
+  if date.timing is :at(start) { office.strain(office.span(start, date.length)) } else { 0 }
 }
 
-spec fn is_weekend(date: Timing, office: Office, length: Length) -> Bool {
-  date is :at(start) and office.is_weekend(office.span(start, length))
+spec fn is_weekend(date: Call, office: Office) -> Bool {
+  date.timing is :at(start) and office.is_weekend(office.span(start, date.length))
 }
 
-fn share_of(office: Office, timings: [Timing], length: Length) -> Share {
+fn share_of(office: Office, calls: [Call]) -> Share {
   claim result.office == office.id
-  claim result.strain == timings.sum(date => strain_of(date, office, length))
-  claim result.weekends == timings.count(date => is_weekend(date, office, length))
+  claim result.strain == calls.sum(date => strain_of(date, office))
+  claim result.weekends == calls.count(date => is_weekend(date, office))
 
   var share = Share { office: office.id, strain: 0, weekends: 0 }
-  for timing in timings {
-    :at(start) = timing else continue
-    span = office.span(start, length)
+  for call in calls {
+    :at(start) = call.timing else continue
+    span = office.span(start, call.length)
     share.strain += office.strain(span)
     if office.is_weekend(span) { share.weekends += 1 }
   }

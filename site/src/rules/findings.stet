@@ -27,7 +27,8 @@ pub fn findings(board: Board, meeting: Meeting, rows: [Row]) -> List<Finding> {
     }
 
     for visit in visits {
-      holiday = office.holiday_in(office.span(visit.instant, meeting.length)) else continue
+      span = office.span(visit.instant, meeting.length_on(visit.day))
+      holiday = office.holiday_in(span) else continue
       if visit.verdict != :holiday { continue }
 
       title = "{holiday.name} in {office.name}"
@@ -104,11 +105,20 @@ pub fn moved_mark(series: Series, anchor: Office, day: Day) -> Text {
 // Says where the meetings that are planned for `days` have been moved to.
 pub fn run_text(series: Series, anchor: Office, days: [Day]) -> Text {
   starts = days.map(day => start_in_anchor(series, anchor, day))
+  place = "in {anchor.name}{lengths_text(series, days)}"
   if days.size == 1 {
-    return "The meeting planned for {words.day_text(days[0])} is now on {words.dated_text(starts[0])} in {anchor.name}."
+    return "The meeting planned for {words.day_text(days[0])} is now on {words.dated_text(starts[0])} {place}."
   }
 
-  "{days.size} meetings, planned for {words.dates_text(series, days)}, are now at {words.readings_text(starts)} in {anchor.name}."
+  "{days.size} meetings, planned for {words.dates_text(series, days)}, are now at {words.readings_text(starts)} {place}."
+}
+
+// The lengths that those meetings have of their own, which the series' Length doesn't show.
+fn lengths_text(series: Series, days: [Day]) -> Text {
+  own = days.filter_map(day => (try series.moves.get(day)).length)
+  if own.is_empty() { return "" }
+  lengths = words.listed(Set.of(own).keys().map(it => words.length_text(it)), "or")
+  if own.size == days.size { ", for {lengths}" } else { ", {own.size} of them for {lengths}" }
 }
 
 table phrase(verdict: Verdict) -> Str {

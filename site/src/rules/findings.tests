@@ -4,6 +4,7 @@ import ./helpers { board_with, day, moving, reading, weekly }
 import ./moves
 import ./office { Length, OfficeId }
 import ./series { Target }
+import ./fairness
 
 fn sentences(board: Board) -> List<Text> {
   meeting = board.meetings[0]
@@ -144,4 +145,27 @@ test "a moved meeting's mark has its own turn's time, and goes by the date that 
   // That's 23:30 on the Saturday.
   series.choose_for_move(planned, skipped, santiago.clock, :earlier)
   expect moved_mark(series, santiago, planned) == "Moved from Sun 5 Sep"
+}
+
+test "a moved meeting's own length counts in its cells and its strain, and is given in the report" {
+  board = board_with([:london], "2027-01-14 16:00")
+  (planned, london) = (day("2027-12-30"), board.offices[0])
+  series = moving(board.meetings[0].series, "2027-12-30", "2027-12-30 16:00", length: 100)
+  late = Meeting { ..board.meetings[0], series }
+  cell = row.row_on(board, late, planned).cells[0]
+  expect cell.end == reading("2027-12-30 17:40") and cell.verdict == Verdict.late
+  expect fairness.ledger(board, late, series, 2027).worst() == 40
+  expect run_text(series, london, [planned]).ends_with("16:00 in London, for 1 h 40 min.")
+
+  mixed = moving(series, "2027-12-23", "2027-12-23 16:00")
+  expect run_text(mixed, london, [planned - 7, planned])
+    .ends_with("in London, 1 of them for 1 h 40 min.")
+}
+
+test "a moved meeting's own length can take it into a holiday" {
+  board = board_with([:los_angeles], "2027-01-13 10:00")
+  series = moving(board.meetings[0].series, "2027-11-24", "2027-11-24 22:00", length: 121)
+  meeting = Meeting { ..board.meetings[0], series }
+  expect findings(board, meeting, row.rows_in(board, meeting, 2027)).map(it => it.title)
+    == ["Thanksgiving in Los Angeles"]
 }

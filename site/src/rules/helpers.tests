@@ -3,7 +3,7 @@ import ./calendar { Day }
 import ./clock { Instant, Reading }
 import ./board { Board }
 import ./cities { City }
-import ./office { OfficeId }
+import ./office { Length, OfficeId }
 import ./series { Move, Repeat, Series, Target }
 
 // Reads a date such as "2027-03-14".
@@ -34,9 +34,9 @@ pub fn calling_off(series: Series, date: Str) -> Series {
 }
 
 // Moves the meeting that's planned for `date` to a time in the anchor city.
-pub fn moving(series: Series, date: Str, to: Str) -> Series {
+pub fn moving(series: Series, date: Str, to: Str, length: Length? = none) -> Series {
   var changed = series
-  changed.set_move(day(date), Move { to: Target { reading: reading(to) }, run: day(date) })
+  changed.set_move(day(date), Move { to: Target { reading: reading(to) }, run: day(date), length })
   changed
 }
 

@@ -19,12 +19,12 @@ fn events(meeting: Meeting, rows: [Row]) -> List<Event> {
   claim result.size == held.size and every i, row in held {
     result[i].day == row.day
       and row.timing == :at(result[i].start)
-      and result[i].end.minutes - result[i].start.minutes == meeting.length
+      and result[i].end.minutes - result[i].start.minutes == meeting.length_on(row.day)
   }
 
   rows.filter(row => row.timing is :at(_)).map(row => {
     :at(start) = row.timing else never
-    Event { day: row.day, start, end: start.plus(meeting.length) }
+    Event { day: row.day, start, end: start.plus(meeting.length_on(row.day)) }
   })
 }
 

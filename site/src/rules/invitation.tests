@@ -1,7 +1,7 @@
 import time
 import ./calendar { Minute }
 import ./cities { City }
-import ./helpers { board_with, calling_off, repeating }
+import ./helpers { board_with, calling_off, moving, repeating }
 import ./office { Length }
 
 const now = time.parse("2027-03-01T09:05:00Z") else never
@@ -40,15 +40,17 @@ test "a file reads back as the dates that are held, each at its full length" (
   city: City,
   minute: Minute,
   length: Length,
+  own: Length,
 ) {
   board = board_with([city], "2027-01-10 {words.time_text(minute)}")
   series = calling_off(board.meetings[0].series, "2027-06-06")
-  meeting = Meeting { ..board.meetings[0], series, length }
+  first_moved = moving(series, "2027-01-03", "2027-01-04 12:00", length: own)
+  meeting = Meeting { ..board.meetings[0], series: first_moved, length }
   rows = row.rows_in(board, meeting, 2027)
   held = rows.filter_map(it => if it.timing is :at(start) { some(start) } else { none })
   file = calendar_file(meeting, rows, now)
 
   expect 49 <= held.size <= 51 and instants(file, "DTSTART") == held
-  expect instants(file, "DTEND") == held.map(start => start.plus(length))
+  expect instants(file, "DTEND") == [held[0].plus(own)] + held[1..].map(start => start.plus(length))
   expect Set.of(file.lines().filter(line => line.starts_with("UID:"))).size == held.size
 }

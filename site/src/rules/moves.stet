@@ -1,6 +1,7 @@
 // Moves some of a series' meetings, and leaves the series as it is.
 import ./calendar { Day }
 import ./clock { Clock, Reading }
+import ./office { Length }
 import ./series { Move, Pick, Series, Target }
 import ./words
 
@@ -51,8 +52,9 @@ pub fn landing(plan: Series, day: Day, first: Day, to: Reading) -> Reading {
   Reading(plan.target_on(day).reading.day() + shift, to.minute())
 }
 
-// Moves the first of `days` to `to`, and the others along with it.
-pub fn move_dates(plan: Series, days: [Day], to: Target) -> Series {
+// Moves the first of `days` to `to`, and the others along with it. Without a `length`, each keeps
+// the one that it has.
+pub fn move_dates(plan: Series, days: [Day], to: Target, length: Length? = none) -> Series {
   claim fails == any day in days {
     not plan.has_room(day, landing(plan, day, days[0], to.reading).day())
   }
@@ -61,6 +63,7 @@ pub fn move_dates(plan: Series, days: [Day], to: Target) -> Series {
     every day in days {
       result.moves.get(day) is some(move)
         and move.to.reading == landing(plan, day, days[0], to.reading)
+        and move.length == if length is none { plan.moves.get(day)?.length } else { length }
         and if day == days[0] { move.to == to }
     }
   }
@@ -75,7 +78,8 @@ pub fn move_dates(plan: Series, days: [Day], to: Target) -> Series {
 
     // A choice that was made for another time doesn't count for this one.
     target = if day == days[0] { to } else { Target { ..plan.target_on(day), reading } }
-    moved.set_move(day, Move { to: target, run })
+    own = if length is none { plan.moves.get(day)?.length } else { length }
+    moved.set_move(day, Move { to: target, run, length: own })
   }
 
   moved
@@ -95,6 +99,10 @@ pub proof fn leaves_the_others(
   claim if before.timing_on(other, clock) returns was
       and after.timing_on(other, clock) returns now {
     now == was
+  }
+
+  claim every usual: Length {
+    after.length_on(other, usual) == before.length_on(other, usual)
   }
 }
 

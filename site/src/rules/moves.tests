@@ -1,6 +1,6 @@
 import ./cities { City }
 import ./helpers { calling_off, day, moving, reading, repeating, utc, weekly }
-import ./office { OfficeId }
+import ./office { Length, OfficeId }
 import ./retime
 
 const apia = City.apia.clock()
@@ -119,7 +119,7 @@ type Few = Int where 0 <= it <= 5
 type Shift = Int where -8 <= it <= 8
 
 type Step =
-  | move(from: Few, count: Few, Shift, calendar.Minute)
+  | move(from: Few, count: Few, Shift, calendar.Minute, Length?)
   | put_back(Few)
   | call_off(from: Few, count: Few)
   | retime(from: Few, Shift, calendar.Minute)
@@ -127,14 +127,21 @@ type Step =
   | anchor(from: Few, City)
   | rotate(Shift, series.Turns)
 
-// The model: each moved meeting's instant, by its planned date. It's written from the ticket alone.
-type Model = Map<Day, series.Timing>
+// The model: each moved meeting's instant and length, by its planned date. It's written from the
+// tickets alone.
+type Model = Map<Day, (series.Timing, Length)>
+
+const usual: Length = 45
+
+fn moves_of(plan: Series, clock: Clock) -> Model {
+  Map.of(plan.moves.keys(), it => (it, (plan.timing_on(it, clock), plan.length_on(it, usual))))
+}
 
 fn after_change(model: Model, changed: Series) -> Model {
-  var kept = Map<Day, series.Timing>()
-  for planned, timing in model {
+  var kept: Model = Map()
+  for planned, held in model {
     for near in planned - 3..=planned + 3 {
-      if changed.meets_on(near) { kept[near] = timing }
+      if changed.meets_on(near) { kept[near] = held }
     }
   }
 
@@ -148,24 +155,26 @@ test "whatever is done to a series, its moved meetings are where a plain model h
 ) {
   var plan = moving(weekly(OfficeId(1), "2027-03-15 10:00"), "2027-03-22", "2027-03-24 12:00")
   var clock = city.clock()
-  var model: Model = Map.of(plan.moves.keys(), it => (it, plan.timing_on(it, clock)))
+  var model = moves_of(plan, clock)
   for step in steps {
     before = copy plan
     dates = plan.next_days(day("2027-03-08"), 12)
     var picked = List<Day>()
     match step {
-      :move(from, count, shift, minute) => {
+      :move(from, count, shift, minute, length) => {
         picked = dates[from..from + count + 1].filter(it => count == 0 or not plan.is_off(it))
         first = picked.first() else continue
         to = Reading(plan.target_on(first).reading.day() + shift, minute)
-        plan = move_dates(plan, picked, Target { reading: to }) catch _ { continue }
+        plan = move_dates(plan, picked, Target { reading: to }, length: length) catch _ { continue }
         for date in picked {
           landed = Reading(before.target_on(date).reading.day() + shift, minute)
-          model[date] = if clock.resolve(landed) is :once(instant) {
+          timing: series.Timing = if clock.resolve(landed) is :once(instant) {
             :at(instant)
           } else {
             :undecided
           }
+
+          model[date] = (timing, length else (model.get(date).map(it => it.1) else usual))
         }
       }
       :put_back(at) => {
@@ -199,9 +208,10 @@ test "whatever is done to a series, its moved meetings are where a plain model h
     } else {
       for date in dates.filter(it => not picked.has(it)) {
         expect plan.timing_on(date, clock) == before.timing_on(date, clock)
+        expect plan.length_on(date, usual) == before.length_on(date, usual)
       }
     }
 
-    expect Map.of(plan.moves.keys(), it => (it, plan.timing_on(it, clock))) == model
+    expect moves_of(plan, clock) == model
   }
 }

@@ -2,7 +2,7 @@
 import ./board { Board, Meeting }
 import ./calendar { Day }
 import ./clock { Instant, Reading }
-import ./office { Office, OfficeId, Verdict }
+import ./office { Length, Office, OfficeId, Verdict }
 import ./series { Series, Timing }
 
 // An office that doesn't attend has no verdict.
@@ -22,10 +22,10 @@ pub fn row_on(board: Board, meeting: Meeting, day: Day) -> Row {
     result.cells.size == board.offices.size and every i, office in board.offices {
       result.cells[i].office == office.id
         and result.cells[i].start == office.clock.read(instant)
-        and result.cells[i].end == office.clock.read(instant.plus(meeting.length))
+        and result.cells[i].end == office.clock.read(instant.plus(meeting.length_on(day)))
         and result.cells[i].verdict
           == if meeting.includes(office.id) {
-            some(office.judge(instant, meeting.length))
+            some(office.judge(instant, meeting.length_on(day)))
           } else {
             none
           }
@@ -39,16 +39,16 @@ pub fn row_on(board: Board, meeting: Meeting, day: Day) -> Row {
     day,
     timing,
     is_moved,
-    cells: board.offices.map(office => cell_at(instant, meeting, office)),
+    cells: board.offices.map(office => cell_at(instant, meeting.length_on(day), meeting, office)),
   }
 }
 
-fn cell_at(instant: Instant, meeting: Meeting, office: Office) -> Cell {
+fn cell_at(instant: Instant, length: Length, meeting: Meeting, office: Office) -> Cell {
   Cell {
     office: office.id,
     start: office.clock.read(instant),
-    end: office.clock.read(instant.plus(meeting.length)),
-    verdict: if meeting.includes(office.id) { office.judge(instant, meeting.length) } else { none },
+    end: office.clock.read(instant.plus(length)),
+    verdict: if meeting.includes(office.id) { office.judge(instant, length) } else { none },
   }
 }
 

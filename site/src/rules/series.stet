@@ -4,7 +4,7 @@ import json { Json }
 import time
 import ./calendar { Day, Minute, SavedDay, Week, Weekday }
 import ./clock { Clock, Instant, Reading, Resolution }
-import ./office { Office, OfficeId }
+import ./office { Length, Office, OfficeId }
 
 pub const max_turns = 4
 
@@ -25,7 +25,8 @@ pub data Choice { planned: Reading, offered: Resolution, pick: Pick }
 pub data Target { reading: Reading, choice: Choice? = none }
 
 // A meeting that's held apart from its series' time. Those that were moved together share a `run`.
-pub data Move { to: Target, run: Int }
+// It lasts as long as the series' other meetings, unless it has a `length` of its own.
+pub data Move { to: Target, run: Int, length: Length? = none }
 
 // `day` is any one date of the series, on which it takes the first of its turns. It runs through
 // every year, before that date as well as after. `choices` has those made so far, by date. A moved
@@ -51,6 +52,8 @@ pub Series is Json { removed = ["picks"] }
 
 // What becomes of one date of a series.
 pub type Timing = at(Instant) | undecided | called_off
+
+pub data Call { timing: Timing, length: Length }
 
 // Why a monthly series is refused an anchor: the meeting is on this other date there.
 pub data OtherDate { day: Day }
@@ -266,12 +269,25 @@ pub fn Series.timing_on(self, day: Day, clock: Clock) -> Timing {
   move.to.timing(clock)
 }
 
-pub fn Series.timings_in(self, year: Int, clock: Clock) -> List<Timing> {
+// How long that date's meeting lasts, given how long the series' meetings usually do.
+pub fn Series.length_on(self, day: Day, usual: Length) -> Length {
+  claim if @moves.get(day) is some(move) and move.length is some(own) {
+    result == own
+  } else {
+    result == usual
+  }
+
+  (@moves.get(day) else return usual).length else usual
+}
+
+pub fn Series.calls_in(self, year: Int, clock: Clock, usual: Length) -> List<Call> {
   spec days = @days_in(year)
 
-  claim result.size == days.size and every i, day in days { result[i] == @timing_on(day, clock) }
+  claim result.size == days.size and every i, day in days {
+    result[i].timing == @timing_on(day, clock) and result[i].length == @length_on(day, usual)
+  }
 
-  @days_in(year).map(day => @timing_on(day, clock))
+  @days_in(year).map(day => Call { timing: @timing_on(day, clock), length: @length_on(day, usual) })
 }
 
 // Answers the question that `clock` asks about a planned time. It does nothing if there's no such
@@ -467,6 +483,7 @@ pub spec fn keeps_instants(before: Series, clock: Clock, after: Series, to: Cloc
 spec fn is_same_meeting(before: Move?, clock: Clock, after: Move?, to: Clock) -> Bool {
   match (before, after) {
     (some(move), some(kept)) => kept.run == move.run
+      and kept.length == move.length
       and if move.to.timing(clock) returns was and kept.to.timing(to) returns now { now == was }
     else => before is none and after is none
   }

@@ -4,7 +4,7 @@ import ./board { Board, Meeting }
 import ./calendar { Day, Minute, minutes_per_day }
 import ./clock { Instant, Reading }
 import ./moves
-import ./office { Office }
+import ./office { Length, Office }
 
 const step = 30
 
@@ -37,7 +37,7 @@ pub fn for_holiday(board: Board, meeting: Meeting, day: Day) -> Reading? {
       and every office in board.offices {
         not meeting.includes(office.id)
           or (is_working_day(office, start)
-            and is_working_day(office, start.plus(meeting.length - 1)))
+            and is_working_day(office, start.plus(meeting.length_on(day) - 1)))
       }
   }
 
@@ -46,39 +46,46 @@ pub fn for_holiday(board: Board, meeting: Meeting, day: Day) -> Reading? {
   }
 
   claim every other in meeting.series.previous_day(day - 1) + 1..meeting.series.next_day(day + 1) {
-    if is_clear(board, meeting, Reading(other, now.minute())) {
+    if is_clear(board, meeting, Reading(other, now.minute()), meeting.length_on(day)) {
       result is some(to) and is_as_near(to.day(), other, now.day())
     }
   }
 
   current = meeting.series.target_on(day).reading
   (before, after) = (meeting.series.previous_day(day - 1), meeting.series.next_day(day + 1))
-  clear = clear_days(board, meeting, before + 1, after, current.minute())
+  clear = clear_days(board, meeting, before + 1, after, current.minute(), meeting.length_on(day))
   Reading(try nearest(clear, current.day()), current.minute())
 }
 
-fn clear_days(board: Board, meeting: Meeting, from: Day, until: Day, minute: Minute) -> List<Day> {
+fn clear_days(
+  board: Board,
+  meeting: Meeting,
+  from: Day,
+  until: Day,
+  minute: Minute,
+  length: Length,
+) -> List<Day> {
   claim every day in result {
-    from <= day < until and is_clear(board, meeting, Reading(day, minute))
+    from <= day < until and is_clear(board, meeting, Reading(day, minute), length)
   }
 
   claim every day in from..until {
-    if is_clear(board, meeting, Reading(day, minute)) { result.has(day) }
+    if is_clear(board, meeting, Reading(day, minute), length) { result.has(day) }
   }
 
   var days = List<Day>()
   for day in from..until {
-    if is_clear(board, meeting, Reading(day, minute)) { days.push(day) }
+    if is_clear(board, meeting, Reading(day, minute), length) { days.push(day) }
   }
 
   days
 }
 
-fn is_clear(board: Board, meeting: Meeting, reading: Reading) -> Bool {
+fn is_clear(board: Board, meeting: Meeting, reading: Reading, length: Length) -> Bool {
   :once(start) = board.anchor_of(meeting.series).clock.resolve(reading) else return false
   board.offices.all(
     office => not meeting.includes(office.id)
-      or office.judge(start, meeting.length) is not (:holiday | :weekend)
+      or office.judge(start, length) is not (:holiday | :weekend)
   )
 }
 
@@ -95,7 +102,8 @@ pub fn for_hours(board: Board, meeting: Meeting, days: [Day]) -> Reading? {
       meeting.series.has_room(day, landing.day())
         and board.anchor_of(meeting.series).clock.resolve(landing) is :once(start)
         and every office in board.offices {
-          not meeting.includes(office.id) or office.strain(office.span(start, meeting.length)) == 0
+          not meeting.includes(office.id)
+            or office.strain(office.span(start, meeting.length_on(day))) == 0
         }
     }
   }
@@ -117,14 +125,14 @@ pub fn for_hours(board: Board, meeting: Meeting, days: [Day]) -> Reading? {
 fn suits(board: Board, meeting: Meeting, days: [Day], to: Reading) -> Bool {
   days.all(day => {
     landing = moves.landing(meeting.series, day, days[0], to)
-    is_painless(board, meeting, landing) and meeting.series.has_room(day, landing.day())
+    is_painless(board, meeting, landing, meeting.length_on(day))
+      and meeting.series.has_room(day, landing.day())
   })
 }
 
-fn is_painless(board: Board, meeting: Meeting, reading: Reading) -> Bool {
+fn is_painless(board: Board, meeting: Meeting, reading: Reading, length: Length) -> Bool {
   :once(start) = board.anchor_of(meeting.series).clock.resolve(reading) else return false
   board.offices.all(
-    office => not meeting.includes(office.id)
-      or office.strain(office.span(start, meeting.length)) == 0
+    office => not meeting.includes(office.id) or office.strain(office.span(start, length)) == 0
   )
 }

@@ -75,3 +75,16 @@ test "a meeting that has been moved is suggested a time on the date where it is 
   expect for_hours(board, Meeting { ..board.meetings[0], series }, [day("2027-06-06")])
     == reading("2027-06-08 16:00")
 }
+
+test "a suggestion leaves room for each meeting's own length" {
+  board = board_with([:london], "2027-01-14 19:00")
+  (first, second) = (day("2027-06-10"), day("2027-06-17"))
+  series = moving(board.meetings[0].series, "2027-06-17", "2027-06-17 22:00", length: 150)
+  meeting = Meeting { ..board.meetings[0], series }
+  expect for_hours(board, meeting, [first]) == reading("2027-06-10 16:00")
+  expect for_hours(board, meeting, [first, second]) == reading("2027-06-10 14:30")
+
+  // It runs past midnight, so it can't begin on the day before the holiday.
+  feast = always_open(board, office_hours, ["2027-06-18"])
+  expect for_holiday(feast, meeting, second) == reading("2027-06-16 22:00")
+}

@@ -3,7 +3,7 @@ import ../edits
 import ../rules/board { Meeting }
 import ../rules/clock { Instant }
 import ../rules/fairness
-import ../rules/office { Office }
+import ../rules/office { Length, Office }
 import ../rules/words
 import ../saved
 import ../shown
@@ -13,6 +13,7 @@ import ../rules/calendar
 pub view DayReport(meeting: Meeting) {
   live anchor = saved.board.anchor_of(meeting.series)
   live day = meeting.series.next_day(shown.monday)
+  live length = meeting.length_on(@day)
   live attendees = fairness.attendees(saved.board, meeting)
 
   if meeting.series.timing_on(@day, @anchor.clock) is :at(current) {
@@ -27,7 +28,7 @@ pub view DayReport(meeting: Meeting) {
         <small>"In hours"</small>
       </div>
       for start in @anchor.clock.hours_round(current) key start.minutes {
-        suited = @attendees.count(office => office.judge(start, meeting.length) == :in_hours)
+        suited = @attendees.count(office => office.judge(start, @length) == :in_hours)
         <button
           class="plain hour"
           aria-label="Move to {words.reading_text(@anchor.clock.read(start))} in {@anchor.name}, which suits {suited}"
@@ -35,7 +36,7 @@ pub view DayReport(meeting: Meeting) {
           on.click={edits.move_to_instant(meeting, @day, start)}
         >
           for office in @attendees {
-            <Hour meeting={meeting} office={office} start={start}/>
+            <Hour office={office} start={start} length={@length}/>
           }
           <small class.best={suited == @attendees.size}>"{suited}"</small>
         </button>
@@ -50,9 +51,9 @@ pub view DayReport(meeting: Meeting) {
 }
 
 // The first hour of an office's day has the weekday in place of the time.
-view Hour(meeting: Meeting, office: Office, start: Instant) {
+view Hour(office: Office, start: Instant, length: Length) {
   live reading = office.clock.read(start)
-  live verdict = office.judge(start, meeting.length)
+  live verdict = office.judge(start, length)
   live minute = @reading.minute()
 
   <span
