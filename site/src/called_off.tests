@@ -52,6 +52,15 @@ test "a meeting that's off for Christmas stays off at a new time, whichever year
   expect dates_off(tab) == ["Wed 24 Dec in London"]
 }
 
+test "the length that's typed with a new time decides whether a call-off has a holiday to move to" {
+  tab = open_tab("/")
+  enter(tab, "Shipping desk in Los Angeles", "Thu")
+  tab.click("Call it off for Thanksgiving in Los Angeles")
+  (typed, off) = each(("Wed 22-0:30", "Wed 24 Nov"), ("Wed 23:30-0:00", ""))
+  enter(tab, "Shipping desk in Los Angeles", typed)
+  expect dates_off(tab) == if off == "" { [] } else { ["{off} in Los Angeles"] }
+}
+
 test "a call-off that has moved forgets its old date" {
   tab = open_with_christmas_off()
   enter(tab, "All hands in Apia", "14:00")

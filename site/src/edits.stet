@@ -7,7 +7,8 @@ import ./rules/call_offs
 import ./rules/clock { Instant, Reading }
 import ./rules/entry { Context }
 import ./rules/moves
-import ./rules/office { Office, OfficeId }
+import ./rules/office { Length, Office, OfficeId }
+import ./rules/ranges
 import ./rules/retime
 import ./rules/series { Pick, Repeat, Series, Target }
 import ./rules/words
@@ -17,10 +18,30 @@ import ./shown
 // What to do with a time, once it's clear which instant is meant.
 pub type Purpose = move(MeetingId, from: Day) | add(name: Text) | settle(MeetingId, Day) | draft
 
-// `calendar` is the meeting whose download is held up by the question.
-pub data Request { purpose: Purpose, office: Office, reading: Reading, calendar: Meeting? = none }
+// `reading` is the start, and the picks are the choices that have been made so far. `calendar` is
+// the meeting whose download is held up by the question.
+pub data Request {
+  purpose: Purpose,
+  office: Office,
+  reading: Reading,
+  end: Reading? = none,
+  typed: Text = "",
+  pick: Pick? = none,
+  end_pick: Pick? = none,
+  calendar: Meeting? = none,
+}
 
-// A request that's waiting for a choice, since its office's clock skips or repeats its time.
+fn Request.start(self) -> Instant? { series.settle(@office.clock.resolve(@reading), @pick) }
+
+// The end is only asked about once the start is settled.
+pub fn Request.is_about_end(self) -> Bool { @start() is not none }
+
+pub fn Request.asked(self) -> Reading {
+  if @is_about_end() and @end is some(end) { end } else { @reading }
+}
+
+// A request that's waiting for a choice, since its office's clock skips or repeats its start or
+// end.
 pub var question: Request? = none
 
 // How many meetings this tab has added.
@@ -29,8 +50,7 @@ pub var added_count = 0
 pub fn type_time(meeting: Meeting, day: Day, office: Office, text: Str) {
   anchor = saved.board.anchor_of(meeting.series).clock
   context = retime.context(meeting.series, day, anchor, office.clock, shown.year)
-  reading = read_or_complain(text, context) else return
-  submit(Request { purpose: :move(meeting.id, day), office, reading })
+  submit_text(:move(meeting.id, day), office, text, context)
 }
 
 // A new meeting is anchored where its time is typed. Without a day, it takes that office's first
@@ -39,15 +59,24 @@ pub fn type_new_meeting(name: Str, office: Office, text: Str) {
   days = List.filled_by(7, offset => shown.monday + offset)
   day = days.first_where(it => office.works_on(it)) else shown.monday
   context = Context { day, minute: none, week_start: shown.monday, year: shown.year }
-  reading = read_or_complain(text, context) else return
-  submit(Request { purpose: :add(name), office, reading })
+  submit_text(:add(name), office, text, context)
 }
 
-fn read_or_complain(text: Str, context: Context) -> Reading? {
-  if text.is_blank() { return none }
-  entry.read_entry(text, context) catch mistake {
-    toasts.show("“{text.trim()}” wasn't used. {mistake.explain()}", kind: :error, duration: 8s)
-    return none
+pub fn submit_text(purpose: Purpose, office: Office, typed: Str, context: Context) {
+  if typed.is_blank() { return }
+  found = entry.read_entry(typed, context) catch mistake {
+    return complain(purpose, typed, mistake.explain())
+  }
+
+  submit(Request { purpose, office, reading: found.start, end: found.end, typed })
+}
+
+fn complain(purpose: Purpose, typed: Str, reason: Str) {
+  message = "“{typed.trim()}” wasn't used. {reason}"
+  if purpose is :draft {
+    moving.set_mistake(message)
+  } else {
+    toasts.show(message, kind: :error, duration: 8s)
   }
 }
 
@@ -58,27 +87,37 @@ pub fn ask_about(meeting: Meeting, day: Day, is_for_calendar: Bool = false) {
   submit(Request { purpose: :settle(meeting.id, day), office, reading, calendar })
 }
 
-pub fn submit(request: Request) {
-  if request.office.clock.resolve(request.reading) is :once(_) {
-    carry_out(request, none)
-  } else {
-    @question = request
+fn submit(request: Request) {
+  start = request.start() else return ask(request)
+  end = request.end else return carry_out(request, none)
+  length = ranges.length_until(request.office.clock, start, end, request.end_pick) catch refusal {
+    return complain(request.purpose, request.typed, refusal.explain())
   }
+
+  if length is none { ask(request) } else { carry_out(request, length) }
 }
 
-pub fn answer(pick: Pick) { carry_out(@question.take() else return, pick) }
+fn ask(request: Request) { @question = request }
+
+pub fn answer(pick: Pick) {
+  var request = @question.take() else return
+  if request.is_about_end() { request.end_pick = pick } else { request.pick = pick }
+  submit(request)
+}
 
 pub fn drop_question() { @question = none }
 
-fn carry_out(request: Request, pick: Pick?) {
-  (office, reading) = (request.office, request.reading)
+// `length` is none if no end was typed.
+fn carry_out(request: Request, length: Length?) {
+  (office, reading, pick) = (request.office, request.reading, request.pick)
   match request.purpose {
     :move(id, from) => {
-      plan = (saved.board.meeting(id) else return).series
+      meeting = saved.board.meeting(id) else return
+      plan = meeting.series
       anchor = saved.board.anchor_of(plan).clock
       if plan.moves.has(from) {
         to = moves.typed_target(anchor, office.clock, reading, pick) else return
-        return move_again(id, plan, from, to)
+        return move_again(meeting, from, to, length)
       }
 
       moved = retime.retime(plan, from, anchor, office.clock, reading, pick) else return
@@ -88,11 +127,12 @@ fn carry_out(request: Request, pick: Pick?) {
         )
       }
 
-      set_retimed(id, moved)
+      set_retimed(id, moved, length)
     }
     :add(name) => {
       plan = retime.start(office, reading, pick) else return
-      saved.change(it => it.add_meeting(it.free_name(name), plan))
+      minutes = length else board.default_length
+      saved.change(it => it.add_meeting(it.free_name(name), plan, length: minutes))
       @added_count += 1
       if saved.board.meetings.last() is some(added) { shown.select(added.id) }
       shown.reveal_day(plan, plan.day)
@@ -105,7 +145,7 @@ fn carry_out(request: Request, pick: Pick?) {
         it.series.choose(reading, office.clock, made)
       })
     }
-    :draft => moving.set_time(request, pick)
+    :draft => moving.set_time(request, length)
   }
 }
 
@@ -113,20 +153,22 @@ pub fn move_to_instant(meeting: Meeting, day: Day, instant: Instant) {
   anchor = saved.board.anchor_of(meeting.series).clock
   if meeting.series.timing_on(day, anchor) == :at(instant) { return }
   if meeting.series.moves.has(day) {
-    return move_again(meeting.id, meeting.series, day, Target.at(instant, anchor))
+    return move_again(meeting, day, Target.at(instant, anchor), none)
   }
 
   var moved = meeting.series
   moved.move_to_instant(day, instant, anchor)
-  set_retimed(meeting.id, moved)
+  set_retimed(meeting.id, moved, none)
 }
 
 // A time that changes nothing leaves the meeting in its run.
-fn move_again(id: MeetingId, plan: Series, day: Day, to: Target) {
+fn move_again(meeting: Meeting, day: Day, to: Target, length: Length?) {
+  plan = meeting.series
   anchor = saved.board.anchor_of(plan)
-  if to.timing(anchor.clock) == plan.timing_on(day, anchor.clock) { return }
+  is_as_long = length is none or length == meeting.length_on(day)
+  if is_as_long and to.timing(anchor.clock) == plan.timing_on(day, anchor.clock) { return }
 
-  moved = moves.move_dates(plan, [day], to) catch refusal {
+  moved = moves.move_dates(plan, [day], to, length: length) catch refusal {
     return toasts.show(
       "Nothing was moved. {refusal.explain(plan, anchor.name)}",
       kind: :error,
@@ -134,7 +176,7 @@ fn move_again(id: MeetingId, plan: Series, day: Day, to: Target) {
     )
   }
 
-  change_meeting(id, it => it.series = moved)
+  change_meeting(meeting.id, it => it.series = moved)
 }
 
 pub fn anchor_in(meeting: Meeting, day: Day, office: Office) {
@@ -162,7 +204,7 @@ pub fn anchor_in(meeting: Meeting, day: Day, office: Office) {
     duration: 15s,
   )
 
-  set_series(meeting.id, moved)
+  set_series(meeting.id, moved, none)
   toasts.show("{meeting.name} now keeps {office.name} time: {words.series_text(moved)}.")
 }
 
@@ -203,8 +245,8 @@ pub fn remove_meeting(meeting: Meeting) {
 }
 
 // The row won't show the time that was entered if a moved meeting has replaced that very date.
-fn set_retimed(id: MeetingId, plan: Series) {
-  set_series(id, plan)
+fn set_retimed(id: MeetingId, plan: Series, length: Length?) {
+  set_series(id, plan, length)
   if plan.moves.get(plan.day) is some(move) {
     toasts.show(
       "The series has changed, but its meeting for {words.day_text(plan.day)} stays where you moved it, on {words.day_text(move.to.reading.day())}.",
@@ -214,8 +256,8 @@ fn set_retimed(id: MeetingId, plan: Series) {
 }
 
 // The table goes on showing the date that was changed, even if that has moved to another week.
-fn set_series(id: MeetingId, plan: Series) {
-  change_meeting(id, it => it.series = plan, typed: plan.day)
+fn set_series(id: MeetingId, plan: Series, length: Length?) {
+  change_meeting(id, it => it.set_series(plan, length), typed: plan.day)
   shown.reveal_day(plan, plan.day)
 }
 
@@ -226,7 +268,10 @@ pub fn change_meeting(id: MeetingId, make_change: pure fn(edit Meeting), typed: 
     current = it.meeting(id) else return
     var meeting: Meeting = copy current
     make_change(edit meeting)
-    meeting.series = call_offs.follow(it, current, meeting.series, typed)
+
+    // It's the new length that decides whether a date is on a holiday.
+    resized = Meeting { ..copy current, length: meeting.length }
+    meeting.series = call_offs.follow(it, resized, meeting.series, typed)
     it.update_meeting(meeting)
   })
 

@@ -217,6 +217,7 @@ test "a long name moves nothing, so the click that ends it lands where it was ai
 
 test "a name that gets shorter can still be clicked as its entry ends" {
   tab = open_tab("/")
+  tab.click("Name")  // This scrolls the page, so it comes before anything is measured.
   before = tab.bounding_box("Monday kickoff")
   enter(tab, "Name", "-1")
   expect tab.bounding_box(css(".selected .name")) == before

@@ -1,6 +1,6 @@
 // The ends that the page shows. Its columns are Apia, Auckland, London, Los Angeles and Pago Pago.
 import test_tabs { css, open_tab }
-import ./steps { ends, enter, times }
+import ./steps { ends, enter, length, times }
 
 with test_tabs
 
@@ -9,7 +9,7 @@ test "each cell gives its end, with the weekday if that's another date, until it
   expect ends(tab, 4) == ["until 12:00", "until 12:00", "until 23:00", "until 15:00", "until 12:00"]
 
   enter(tab, "Finance check-in in Apia", "12")
-  expect tab.value("Length") == "60"
+  expect length(tab) == "1 h"
   expect times(tab, "Finance check-in")[2] == "Wed 23:00" and ends(tab, 4)[2] == "until Thu 00:00"
 
   tab.click("Move or call off dates")

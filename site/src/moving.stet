@@ -5,10 +5,9 @@ import ./edits { Request }
 import ./rules/board { Meeting }
 import ./rules/calendar { Day }
 import ./rules/clock { Reading }
-import ./rules/entry
 import ./rules/findings { Finding }
 import ./rules/moves
-import ./rules/office { Office }
+import ./rules/office { Length, Office }
 import ./rules/retime
 import ./rules/series { Series, Target }
 import ./rules/suggestions
@@ -16,11 +15,13 @@ import ./saved
 import ./shown
 
 // `to` is the new time for the first of the picked dates, and `mistake` says why there's none.
+// `length` goes with that time, if an end was typed.
 pub data Draft {
   meeting: Meeting,
   picked: List<Day>,
   offer: Offer? = none,
   to: Target? = none,
+  length: Length? = none,
   mistake: Text? = none,
 }
 
@@ -40,7 +41,8 @@ pub fn Draft.outcome(self, anchor: Office) -> Outcome {
     return :refused("These dates are all called off. Pick one alone to hold it at a new time.")
   }
 
-  moved = moves.move_dates(@meeting.series, @days(), @to else return :waiting) catch refusal {
+  to = @to else return :waiting
+  moved = moves.move_dates(@meeting.series, @days(), to, length: @length) catch refusal {
     return :refused(refusal.explain(@meeting.series, anchor.name))
   }
 
@@ -86,11 +88,16 @@ pub fn pick(from: Day, through: Day) {
   picked =
     current.meeting.series.days_in(shown.year).filter(day => from <= day <= max(from, through))
   var changed = Draft { meeting: current.meeting, picked }
-  if changed.days().first() == current.days().first() { changed.to = current.to }
+  if changed.days().first() == current.days().first() {
+    changed.to = current.to
+    changed.length = current.length
+  }
+
   @draft = changed
 }
 
-// The last time is forgotten at once, so that a mistake or a canceled choice can't confirm it.
+// The last time is forgotten at once, so that a mistake or a canceled choice can't confirm it. A
+// time without an end keeps the length that the row was showing.
 pub fn type_time(office: Office, text: Str) {
   current = copy (@draft else return)
   first = current.days().first() else return
@@ -99,24 +106,20 @@ pub fn type_time(office: Office, text: Str) {
   anchor = saved.board.anchor_of(current.meeting.series)
   plan = current.preview(first, anchor)
   context = retime.context(plan, first, anchor.clock, office.clock, shown.year)
-  @draft = Draft { ..current, to: none, mistake: none }
-  reading = entry.read_entry(text, context) catch mistake {
-    @draft = Draft {
-      ..current,
-      to: none,
-      mistake: "“{text.trim()}” wasn't used. {mistake.explain()}",
-    }
-
-    return
-  }
-
-  edits.submit(Request { purpose: :draft, office, reading })
+  length = if current.outcome(anchor) is :ready(_) { current.length } else { none }
+  @draft = Draft { ..current, to: none, length, mistake: none }
+  edits.submit_text(:draft, office, text, context)
 }
 
-pub fn set_time(request: Request, pick: series.Pick?) {
+pub fn set_mistake(message: Text) {
+  if edit @draft is some(current) { current.mistake = message }
+}
+
+pub fn set_time(request: Request, length: Length?) {
   if edit @draft is some(current) {
     anchor = saved.board.anchor_of(current.meeting.series).clock
-    current.to = moves.typed_target(anchor, request.office.clock, request.reading, pick)
+    current.to = moves.typed_target(anchor, request.office.clock, request.reading, request.pick)
+    if length is not none { current.length = length }
   }
 }
 

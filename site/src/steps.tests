@@ -26,6 +26,18 @@ pub fn ends(tab: BrowserTab, row: Int) -> List<Text> {
   tab.texts(css(".meeting:nth-of-type({row}) .until")).filter(it => not it.is_empty())
 }
 
+// A meeting's start and end in an office's column, as in "Wed 23:00 until Thu 00:00".
+pub fn range(tab: BrowserTab, meeting: Str, office: Str) -> Text {
+  row = tab.texts(css(".meeting .name")).find(Text(meeting)) else panic("no such meeting")
+  column = tab.texts(css("th.office strong")).find(Text(office)) else panic("no such office")
+  "{tab.value("{meeting} in {office}")} {ends(tab, row + 1)[column]}"
+}
+
+// What the selected meeting's Length says.
+pub fn length(tab: BrowserTab) -> Text {
+  tab.texts(css(".settings label:nth-of-type(3) option:checked")).join("")
+}
+
 // The lines of the selected meeting's calendar file that have this label, such as "UID".
 pub fn calendar_lines(tab: BrowserTab, year: Int, label: Str) -> List<Text> {
   tab.click("Download {year} as a calendar")

@@ -4,6 +4,8 @@ import ./calendar { Day }
 import ./office { Length, Office, OfficeId }
 import ./series { Series }
 
+pub const default_length: Length = 60
+
 pub type MeetingId = distinct Int
 
 // Every office attends unless it's `absent`, including one that's added later. A moved meeting may
@@ -12,7 +14,7 @@ pub data Meeting {
   key id: MeetingId,
   name: Text,
   series: Series,
-  length: Length = 60,
+  length: Length = default_length,
   absent: List<OfficeId> = [],
 }
 
@@ -32,6 +34,14 @@ pub Board is Json
 pub fn Meeting.includes(self, office: OfficeId) -> Bool { not @absent.has(office) }
 
 pub fn Meeting.length_on(self, day: Day) -> Length { @series.length_on(day, @length) }
+
+// A time without an end keeps the length.
+pub fn Meeting.set_series(edit self, series: Series, length: Length?) {
+  claim identical(self, Meeting { ..old self, series, length: length else old @length })
+
+  @series = series
+  if length is some(typed) { @length = typed }
+}
 
 pub fn Meeting.set_attending(edit self, office: OfficeId, is_attending: Bool) {
   claim every other: OfficeId {
@@ -115,10 +125,10 @@ pub fn Board.free_name(self, wanted: Str) -> Text {
   name
 }
 
-pub fn Board.add_meeting(edit self, name: Str, series: Series) -> ignorable MeetingId? {
+pub fn Board.add_meeting(edit self, name: Str, series: Series, length: Length = default_length) -> ignorable MeetingId? {
   claim (result is none) == not @offices.any(it => it.id == series.anchor)
   claim @meetings == match result {
-    some(id) => old @meetings + [Meeting { id, name, series }]
+    some(id) => old @meetings + [Meeting { id, name, series, length }]
     none => old @meetings
   }
 
@@ -126,7 +136,7 @@ pub fn Board.add_meeting(edit self, name: Str, series: Series) -> ignorable Meet
 
   if @office(series.anchor) is none { return none }
   id = MeetingId(@take_id())
-  @meetings.push(Meeting { id, name, series })
+  @meetings.push(Meeting { id, name, series, length })
   id
 }
 

@@ -1,6 +1,6 @@
-// Reads what someone types into a cell, such as "9:30", "Tue 4pm" or "Sun 14 Mar 02:30".
+// Reads what someone types into a cell, such as "9:30", "Tue 2-3pm" or "Sun 14 Mar 02:30".
 import time
-import ./calendar { Day, Minute, Weekday }
+import ./calendar { Day, Minute, Weekday, minutes_per_day }
 import ./clock { Reading }
 import ./words
 
@@ -8,37 +8,101 @@ import ./words
 // days from `week_start`.
 pub data Context { day: Day, minute: Minute?, week_start: Day, year: Int }
 
-pub type Mistake = unreadable | no_time | no_such_date | wrong_weekday(Day, Weekday)
+// What an office's clock should read when a meeting begins, and when it ends if that was typed.
+pub data Entry { start: Reading, end: Reading? = none }
+
+pub type Mistake =
+  | unreadable
+  | unreadable_end
+  | no_time
+  | no_such_date
+  | wrong_weekday(Day, Weekday)
 
 pub fn Mistake.explain(self) -> Text {
   match self {
     :unreadable => "Type a time such as 9:30, Tue 4pm or 14 Mar 02:30."
+    :unreadable_end => "The end can't be read. Type just a time of day there, as in Tue 9-10:30."
     :no_time => "Add a time of day, such as 9:30."
     :no_such_date => "There's no such date from {calendar.first_year} to {calendar.last_year}."
     :wrong_weekday(day, typed) => "{words.date_text(day)} {calendar.year_of(day)} is a {calendar.weekday_of(day).label}, not a {typed.label}."
   }
 }
 
-pub fn read_entry(text: Str, context: Context) -> Reading {
+pub fn read_entry(text: Str, context: Context) -> Entry {
   var parts = text.lower_ascii()
     .replace(",", " ")
     .split(' ')
     .filter(it => not it.is_empty())
     .map(it => Text(it))
+  end_text = take_end(edit parts)
   if parts.is_empty() { fail Mistake.unreadable }
 
+  start = read_start(parts, end_text else "", context)
+  end = read_time(end_text else return Entry { start }) else fail Mistake.unreadable_end
+  Entry { start, end: next_reading(start, end) }
+}
+
+// That time of day on the start's date, or on the next if it isn't later than the start.
+fn next_reading(start: Reading, minute: Minute) -> Reading {
+  claim result.minute() == minute
+  claim result.day() == if minute > start.minute() { start.day() } else { start.day() + 1 }
+
+  Reading { minutes: start.minutes + (minute - start.minute() - 1).floor_mod(minutes_per_day) + 1 }
+}
+
+// Takes off what follows the last hyphen, en dash or "to". Those in "2027-03-02" and "october"
+// don't count.
+fn take_end(edit parts: List<Text>) -> Text? {
+  for position in reverse 0..parts.size {
+    part = copy parts[position]
+    if is_iso_date(part) or month_named(part) is not none { continue }
+
+    (before, after) = cut_range(part) else continue
+    end = "{after} {parts[position + 1..].join(" ")}"
+    parts.truncate(position)
+    if not before.is_empty() { parts.push(before) }
+    return end.trim()
+  }
+
+  none
+}
+
+fn cut_range(part: Str) -> (Str, Str)? {
+  cuts = ["-", "–", "to"].filter_map(mark => {
+    (before, after) = part.cut_last_text(mark)
+    (before, try after)
+  })
+
+  cuts.max_by(((before, _)) => before.size)
+}
+
+fn read_start(take parts: List<Text>, end_text: Str, context: Context) -> Reading {
   weekday = take_weekday(edit parts)
   date = take_date(edit parts, context)
   minute = if parts.is_empty() {
     context.minute else fail Mistake.no_time
   } else {
-    read_time(parts.join(" ")) else fail Mistake.unreadable
+    read_start_time(parts.join(" "), end_text) else fail Mistake.unreadable
   }
 
   named = weekday else return Reading(date else context.day, minute)
   day = date else calendar.on_or_after(context.week_start, named)
   if calendar.weekday_of(day) != named { fail Mistake.wrong_weekday(day, named) }
   Reading(day, minute)
+}
+
+// A start with no am or pm takes the end's, if that puts it earlier in the day than the end.
+fn read_start_time(text: Str, end_text: Str) -> Minute? {
+  for suffix in ["am", "pm"] {
+    if end_text.ends_with(suffix)
+        and read_time("{text}{suffix}") is some(start)
+        and read_time(end_text) is some(end)
+        and start < end {
+      return start
+    }
+  }
+
+  read_time(text)
 }
 
 // A name may be cut short, to three letters or more.
@@ -62,8 +126,13 @@ fn month_named(part: Str) -> Int? {
 
 fn number_at(parts: [Text], position: Int) -> Int? { (try parts.get(position)).parse_digits(10) }
 
+// Whether it's written like one, even if there's no such date.
+fn is_iso_date(part: Str) -> Bool {
+  part.split('-').map(it => it.size) == [4, 2, 2] and part.bytes.all(c => c == '-' or c.is_digit())
+}
+
 fn take_date(edit parts: List<Text>, context: Context) -> Day? {
-  if parts.find_where(part => part.size == 10 and part[4] == '-') is some(position) {
+  if parts.find_where(part => is_iso_date(part)) is some(position) {
     date = time.Date.parse(parts.remove(position)) else fail Mistake.no_such_date
     return checked_day(date.year, date.month, date.day)
   }

@@ -14,7 +14,7 @@ test "a time can be written in the usual ways" {
     ("4pm", "16:00"), ("4:05 PM", "16:05"), ("12am", "00:00"), ("12:30pm", "12:30"),
     ("noon", "12:00"), ("midnight", "00:00"),
   ] {
-    expect read_entry(typed, cell) == reading("2027-01-13 {meant}")
+    expect read_entry(typed, cell) == Entry { start: reading("2027-01-13 {meant}") }
   }
 }
 
@@ -24,9 +24,10 @@ test "a day can come before or after the time, or by itself" {
     ("Thurs", "2027-01-14 10:15"), ("14 Mar 2:30", "2027-03-14 02:30"),
     ("March 14, 9", "2027-03-14 09:00"), ("9:00 Mar 14", "2027-03-14 09:00"),
     ("Sun 14 Mar 2027", "2027-03-14 10:15"), ("29 feb 2028 8pm", "2028-02-29 20:00"),
-    ("2027-11-07 01:30", "2027-11-07 01:30"),
+    ("2027-11-07 01:30", "2027-11-07 01:30"), ("9 2027-11-07", "2027-11-07 09:00"),
+    ("5 October 9", "2027-10-05 09:00"), ("9am 5 octo", "2027-10-05 09:00"),
   ] {
-    expect read_entry(typed, cell) == reading(meant)
+    expect read_entry(typed, cell) == Entry { start: reading(meant) }
   }
 }
 
@@ -52,7 +53,7 @@ test "a weekday that doesn't match its date is pointed out" {
 
 test "what a cell shows reads back as the same time" (weekday: Weekday, minute: Minute) {
   shown = Reading(cell.week_start + Int(weekday), minute)
-  expect read_entry(words.reading_text(shown), cell) == shown
+  expect read_entry(words.reading_text(shown), cell) == Entry { start: shown }
 }
 
 test "a date within a week of the cell's means that date, and any other is in the year that's showing" {
@@ -62,11 +63,61 @@ test "a date within a week of the cell's means that date, and any other is in th
   for meant in own - 20..=own + 20 {
     date = calendar.date_of(meant)
     expected = if (meant - own).abs() < 7 { meant } else { day("{year}{"{date}"[4..]}") }
-    expect read_entry(words.date_text(meant), context) == Reading(expected, 615)
+    expect read_entry(words.date_text(meant), context) == Entry { start: Reading(expected, 615) }
   }
 }
 
 test "no text makes the reader panic" (first: Text, second: Text) {
   _ = read_entry("{first} mar {second}", cell) catch _ {}
   _ = read_entry(first, cell) catch _ {}
+  _ = read_entry("{first}{each("-", "–", "to")}{second}", cell) catch _ {}
+}
+
+test "an end follows a hyphen, an en dash or “to”, with or without spaces" {
+  mark = each("-", "–", "to", "TO")
+  (left, right) = (each("", " "), each("", " "))
+  for (typed, day_meant) in [
+    ("9:00", "01-13"), ("0900", "01-13"), ("9 AM", "01-13"), ("Fri 9", "01-15"), ("9 Sat", "01-16"),
+    ("2027-03-02 9:00", "03-02"), ("9 2027-03-02", "03-02"), ("5 October, 9", "10-05"),
+    ("9am 5 October", "10-05"), ("9am 5 Oct", "10-05"),
+  ] {
+    expect read_entry("{typed}{left}{mark}{right}10:30", cell)
+      == Entry { start: reading("2027-{day_meant} 09:00"), end: reading("2027-{day_meant} 10:30") }
+  }
+}
+
+test "a start takes the end's am or pm, if that puts it earlier in the day" {
+  for (typed, start, end) in [
+    ("2-3pm", "14:00", "13 15:00"), ("11-1pm", "11:00", "13 13:00"), ("3-3pm", "03:00", "13 15:00"),
+    ("12-1:30 pm", "12:00", "13 13:30"), ("12-1am", "00:00", "13 01:00"),
+    ("11-12pm", "11:00", "13 12:00"), ("11-1am", "11:00", "14 01:00"),
+    ("9am-10pm", "09:00", "13 22:00"), ("14-3pm", "14:00", "13 15:00"),
+    ("0:30-1pm", "00:30", "13 13:00"), ("2pm-3", "14:00", "14 03:00"),
+    ("9 to noon", "09:00", "13 12:00"), ("noon-1pm", "12:00", "13 13:00"),
+    ("10pm-midnight", "22:00", "14 00:00"), ("Wed to 11pm", "10:15", "13 23:00"),
+  ] {
+    expect read_entry(typed, cell)
+      == Entry { start: reading("2027-01-13 {start}"), end: reading("2027-01-{end}") }
+  }
+}
+
+test "an end is on the start's date, unless it isn't later in the day" (from: Minute, to: Minute) {
+  for end in [to, from] {
+    expect read_entry("{words.time_text(from)}-{words.time_text(end)}", cell) == Entry {
+      start: Reading(cell.day, from),
+      end: Reading(cell.day + if end > from { 0 } else { 1 }, end),
+    }
+  }
+}
+
+test "a range that can't be read is never taken for a date" {
+  for typed in ["9-", "9 to", "9-25:00", "9:00-25:00", "9-24:00", "23-Thu 1", "9-10 Tue", "9-0pm"] {
+    expect read_entry(typed, cell) fails Mistake.unreadable_end
+  }
+
+  for typed in ["-", "to 9", "25-9", "9-10-11", "9:00-10-30", "9--10", "2027-3-2", "tomorrow 9"] {
+    expect read_entry(typed, cell) fails Mistake.unreadable
+  }
+
+  expect read_entry("2027-02-30 9-10", cell) fails Mistake.no_such_date
 }

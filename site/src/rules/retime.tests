@@ -34,8 +34,8 @@ test "a new anchor takes the series over at its own day and time, with the dates
 
 test "a weekday typed across the date line stays in the anchor's week" {
   cell = context(mondays, mondays.day, apia, los_angeles, 2027)
-  expect entry.read_entry("Sun", cell) == reading("2027-01-10 12:00")
-  expect entry.read_entry("Thu 15:00", cell) == reading("2027-01-14 15:00")
+  expect entry.read_entry("Sun", cell).start == reading("2027-01-10 12:00")
+  expect entry.read_entry("Thu 15:00", cell).start == reading("2027-01-14 15:00")
 }
 
 test "a monthly series goes by its planned date, when a choice has put the meeting before midnight" {

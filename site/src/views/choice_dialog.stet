@@ -8,9 +8,9 @@ import ../rules/words
 import ../saved
 
 pub view ChoiceDialog(request: Request) {
-  live resolution = request.office.clock.resolve(request.reading)
-  live time = words.time_text(request.reading.minute())
-  live place = "in {request.office.name} on {words.full_day_text(request.reading.day())}"
+  live resolution = request.office.clock.resolve(request.asked())
+  live time = words.time_text(request.asked().minute())
+  live place = "in {request.office.name} on {words.full_day_text(request.asked().day())}"
   live shift = words.length_text(request.office.clock.shift())
 
   // Only another tab can change the board while this is open, and the question may no longer apply.
@@ -29,7 +29,8 @@ pub view ChoiceDialog(request: Request) {
       :skipped(earlier, later) => {
         <h2>"There is no {@time} {@place}"</h2>
         <p>
-          "The clocks go forward by {@shift}, and jump over it. Which time should it be instead?"
+          "The clocks go forward by {@shift}, and jump over it. "
+          if request.is_about_end() { "When should the meeting end instead?" } else { "Which time should it be instead?" }
         </p>
         <div class="options">
           <Option
@@ -48,7 +49,10 @@ pub view ChoiceDialog(request: Request) {
       }
       :repeated(earlier, later) => {
         <h2>"{@time} happens twice {@place}"</h2>
-        <p>"The clocks go back by {@shift}, and pass it again. Which one do you mean?"</p>
+        <p>
+          "The clocks go back by {@shift}, and pass it again. "
+          if request.is_about_end() { "At which one does the meeting end?" } else { "Which one do you mean?" }
+        </p>
         <div class="options">
           <Option request={request} pick={:earlier} instant={earlier} label="The first {@time}"/>
           <Option request={request} pick={:later} instant={later} label="The second {@time}"/>

@@ -17,7 +17,7 @@ const repeats: List<Repeat> = [
 const usual_lengths: List<Length> = [15, 30, 45, 60, 90, 120, 180, 240]
 
 pub view MeetingSettings(meeting: Meeting) {
-  live lengths = Set.of(usual_lengths + [meeting.length])
+  live lengths = Set.of((usual_lengths + [meeting.length]).sorted())
   live repeat = Int(repeats.find(meeting.series.repeat) else 0)
 
   <div class="settings">

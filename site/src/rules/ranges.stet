@@ -1,0 +1,42 @@
+// How long a meeting lasts, when its end has been typed as well as its start.
+import ./clock { Clock, Instant, Reading }
+import ./office { Length }
+import ./series { Pick }
+import ./words
+
+// Only a choice for a skipped or repeated time can put an end before its start.
+pub type Refusal = too_long(start: Reading, end: Reading, minutes: Int) | not_after_start
+
+pub fn Refusal.explain(self) -> Text {
+  match self {
+    :too_long(start, end, minutes) => "{words.reading_text(start)} {words.until_text(start, end)} is {words.length_text(minutes)}, which is longer than 8 hours."
+    :not_after_start => "With that choice, the end isn't after the start."
+  }
+}
+
+// The time that passes from `start` until `clock` reads `end`, even if it changes meanwhile. It's
+// none if the end needs a pick, and none is given.
+pub fn length_until(clock: Clock, start: Instant, end: Reading, pick: Pick?) -> Length? {
+  spec resolution = clock.resolve(end)
+
+  claim (succeeds and result is none) == (resolution is not :once(_) and pick is none)
+  claim fails
+    == (series.settle(resolution, pick) is some(instant)
+      and not (0 < instant.minutes - start.minutes <= 8 * 60))
+
+  // The clock then shows the end that was typed, or else the time that was picked instead.
+  claim if succeeds and result is some(length) {
+    match resolution {
+      :once(_) => clock.read(start.plus(length)) == end
+      :repeated(earlier, later) | :skipped(earlier, later) => start.plus(length)
+        == if pick == Pick.earlier { earlier } else { later }
+    }
+  }
+
+  instant = try series.settle(clock.resolve(end), pick)
+  minutes = instant.minutes - start.minutes
+  if minutes <= 0 { fail Refusal.not_after_start }
+  length =
+    Length.of(minutes) else fail Refusal.too_long(clock.read(start), clock.read(instant), minutes)
+  length
+}
