@@ -3,7 +3,7 @@ import json
 import test_tabs { BrowserTab, css, open_tab }
 import ./rules/helpers { moving }
 import ./rules/sample
-import ./steps { calendar_lines, enter, entries, notes, times }
+import ./steps { calendar_lines, enter, entries, length, notes, range, times }
 
 with test_tabs
 
@@ -129,6 +129,34 @@ test "typing moves only a moved meeting, and a new anchor goes by its planned ti
   expect times(tab, "Monday kickoff")[0] == "Tue 11:00"
   expect notes(tab, 1)[0] == "8 Jun In hours"
   expect tab.texts(css(".meeting .moved")) == ["Moved from Sun 6 Jun"]
+}
+
+test "a range for a moved meeting changes no other, and it keeps that length until it's put back" {
+  tab = open_with_kickoff_moved()
+  before = calendar_lines(tab, 2027, "DTEND")
+  tab.type("Week of the year", "23")
+  enter(tab, "Monday kickoff in Apia", "10-11")
+  enter(tab, "Monday kickoff in Apia", "14 Jun 10-12")
+  expect tab.is_disabled("Undo")
+
+  enter(tab, "Monday kickoff in Apia", "10-13:30")
+  expect calendar_lines(tab, 2027, "DTEND") == before[..22] + ["20270608T003000Z"] + before[23..]
+  expect length(tab) == "1 h" and notes(tab, 1)[3] == "7 Jun Late"
+  expect entries(tab)[0].ends_with("Tue 8 Jun 10:00 in Apia, for 3 h 30 min.")
+  expect tab.is_visible("A moved meeting keeps the length that was typed for it.")
+
+  tab.type("Length", "30 min")
+  tab.click("Anchor Monday kickoff in Auckland")
+  enter(tab, "Monday kickoff in Apia", "12")
+  expect range(tab, "Monday kickoff", "Apia") == "Tue 12:00 until 15:30"
+
+  // At 30 minutes, this hour would suit Los Angeles too.
+  tab.click("Around the clock")
+  tab.click("Move to Tue 10:00 in Auckland, which suits 3")
+  expect range(tab, "Monday kickoff", "Apia") == "Tue 11:00 until 14:30"
+  tab.click("Through the year")
+  tab.click("Put back 7 Jun")
+  expect range(tab, "Monday kickoff", "Apia") == "Mon 10:00 until 10:30"
 }
 
 test "a moved meeting takes an hour that's picked, or a weekday of its own week, if it has room" {

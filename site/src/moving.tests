@@ -1,5 +1,5 @@
 import test_tabs { BrowserTab, css, open_tab }
-import ./steps { calendar_lines, downloaded, enter, entries, new_time, notes, times }
+import ./steps { calendar_lines, downloaded, enter, entries, length, new_time, notes, range, times }
 
 with test_tabs
 
@@ -117,6 +117,55 @@ test "a mistake, or another first date, leaves no earlier time to confirm" {
   enter(tab, "New time in Apia", "Tue")
   tab.type("From", "Mon 14 Jun")
   expect tab.is_disabled("Move 1 meeting") and new_time(tab, "Apia") == "Mon 10:00, 14 Jun In hours"
+}
+
+fn new_end(tab: BrowserTab) -> Text { tab.texts(css(".cell .until"))[0] }
+
+test "a range sets the length of just the picked meetings, as one step of Undo" {
+  tab = open_tab("/")
+  before = calendar_lines(tab, 2027, "DTEND")
+  pick_dates(tab, "Monday kickoff", "Mon 7 Jun")
+  enter(tab, "New time in Apia", "Tue 9-10:30")
+  expect new_end(tab) == "until 10:30" and tab.is_visible("This one will last 1 h 30 min.")
+
+  tab.type("Through", "Mon 14 Jun")
+  enter(tab, "New time in Los Angeles", "16")
+  expect new_end(tab) == "until 13:30"
+  expect tab.has_text(css("dialog [role=status]"), "The 2 that move will last 1 h 30 min.")
+  expect new_time(tab, "Los Angeles") == "Mon 16:00, 7 Jun Late"
+  tab.click("Move 2 meetings")
+  expect length(tab) == "1 h"
+  expect calendar_lines(tab, 2027, "DTEND")
+    == before[..22] + ["20270608T003000Z", "20270615T003000Z"] + before[24..]
+
+  tab.click("Undo")
+  expect calendar_lines(tab, 2027, "DTEND") == before and tab.is_disabled("Undo")
+}
+
+test "a range that's refused for a move says why, and leaves no length behind" {
+  tab = open_tab("/")
+  pick_dates(tab, "Monday kickoff", "Mon 7 Jun")
+  enter(tab, "New time in Apia", "Tue 9-10:30")
+  (typed, reason) =
+    each(("9-5", "longer than 8 hours"), ("9-", "can't be read"), ("14 Jun 9-12", "has to stay"))
+  enter(tab, "New time in Apia", typed)
+  expect tab.has_text(css("dialog [role=alert]"), reason) and tab.is_disabled("Move 1 meeting")
+  enter(tab, "New time in Apia", "11")
+  expect new_end(tab) == "until 12:00"
+}
+
+test "a move's end that the clock repeats is asked about, and canceling leaves nothing to confirm" {
+  tab = open_tab("/")
+  pick_dates(tab, "All hands", "Wed 27 Oct")
+  enter(tab, "New time in London", "31 Oct 0:30-1:30")
+  tab.click(css(".choice footer button"))
+  expect tab.is_disabled("Move 1 meeting")
+
+  enter(tab, "New time in London", "31 Oct 0:30-1:30")
+  tab.click("The second 01:30")
+  tab.click("Move 1 meeting")
+  tab.click("Show the week: Moved from 27 Oct")
+  expect range(tab, "All hands", "Apia") == "Sun 12:30 until 14:30"
 }
 
 test "the dates on offer are the showing year's, even in the week of the new year" {

@@ -44,6 +44,9 @@ pub view MeetingSettings(meeting: Meeting) {
         }
       </select>
     </label>
+    if meeting.series.moves.any((_, move) => move.length is not none) {
+      <small class="muted">"A moved meeting keeps the length that was typed for it."</small>
+    }
     <fieldset>
       <legend>"Who attends"</legend>
       for office in saved.board.offices {

@@ -37,7 +37,7 @@ th small { display: flex; gap: 4px; align-items: center; color: var(--muted-fore
 .meeting th { cursor: pointer }
 .meeting th small { display: block; overflow: hidden; text-overflow: ellipsis; white-space: nowrap }
 .name { display: block; width: 100%; text-align: start; min-height: 0; padding: 0; overflow: hidden; background: none; color: var(--foreground); font-size: 1rem; font-weight: 600; text-overflow: ellipsis; white-space: nowrap }
-.moved { max-width: 100%; height: auto; margin-top: 4px; border-radius: 10px; background: var(--foreground); color: var(--card); white-space: normal; overflow-wrap: anywhere }
+.moved { max-width: 100%; height: auto; margin-top: 4px; padding-block: 3px; border-radius: 10px; background: var(--foreground); color: var(--card); line-height: 1.2; white-space: normal; text-wrap: balance; overflow-wrap: anywhere }
 .selected th { background: var(--selected); box-shadow: inset 4px 0 var(--primary) }
 
 .office .name { display: flex; gap: 6px; justify-content: start; align-items: center }

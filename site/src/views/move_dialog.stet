@@ -73,6 +73,11 @@ fn summary(draft: Draft, anchor: Office) -> Text {
     sentences.push("{others} more will shift by as many days, to {time} in {anchor.name}.")
   }
 
+  if draft.to is not none and draft.length is some(length) {
+    which = if others > 0 { "The {others + 1} that move" } else { "This one" }
+    sentences.push("{which} will last {words.length_text(length)}.")
+  }
+
   if off > 0 {
     sentences.push("{off.with_noun("date that's", "dates that are")} called off will stay off.")
   }
