@@ -59,7 +59,9 @@ view Page() {
       if saved.board.offices.is_empty() { <Welcome/> } else { <Workspace/> }
     </main>
     if moving.draft is some(draft) { <MoveDialog draft={draft}/> }
-    if edits.question is some(request) { <ChoiceDialog request={request} key={request.asked().minutes}/> }
+    if edits.question is some(request) {
+      <ChoiceDialog request={request} key={request.asked().minutes}/>
+    }
     if files.question is some(title) { <ReplaceDialog title={title} key={title}/> }
     if offices.editing is some(office) { <OfficeSheet office={office} key={office.id}/> }
     <dialog.ConfirmDialog/>

@@ -107,8 +107,14 @@ pub fn answer(pick: Pick) {
 
 pub fn drop_question() { @question = none }
 
-// `length` is none if no end was typed.
 fn carry_out(request: Request, length: Length?) {
+  // A range is only used with the length that reaches its end, and a time alone has no length.
+  proved require match (request.end, length) {
+    (some(end), some(minutes)) => request.start() is some(start)
+      and series.settle(request.office.clock.resolve(end), request.end_pick) == start.plus(minutes)
+    else => request.end is none and length is none
+  }
+
   (office, reading, pick) = (request.office, request.reading, request.pick)
   match request.purpose {
     :move(id, from) => {

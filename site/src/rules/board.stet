@@ -125,7 +125,12 @@ pub fn Board.free_name(self, wanted: Str) -> Text {
   name
 }
 
-pub fn Board.add_meeting(edit self, name: Str, series: Series, length: Length = default_length) -> ignorable MeetingId? {
+pub fn Board.add_meeting(
+  edit self,
+  name: Str,
+  series: Series,
+  length: Length = default_length,
+) -> ignorable MeetingId? {
   claim (result is none) == not @offices.any(it => it.id == series.anchor)
   claim @meetings == match result {
     some(id) => old @meetings + [Meeting { id, name, series, length }]

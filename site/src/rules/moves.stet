@@ -63,8 +63,14 @@ pub fn move_dates(plan: Series, days: [Day], to: Target, length: Length? = none)
     every day in days {
       result.moves.get(day) is some(move)
         and move.to.reading == landing(plan, day, days[0], to.reading)
-        and move.length == if length is none { plan.moves.get(day)?.length } else { length }
         and if day == days[0] { move.to == to }
+    }
+  }
+
+  claim if succeeds {
+    every day in days {
+      result.moves.get(day) is some(move)
+        and move.length == if length is none { plan.moves.get(day)?.length } else { length }
     }
   }
 
@@ -72,7 +78,18 @@ pub fn move_dates(plan: Series, days: [Day], to: Target, length: Length? = none)
 
   var moved = plan
   run = free_run(plan)
-  for day in days {
+  for at, day in days {
+    invariant every done in days[..at] {
+      moved.moves.get(done) is some(move)
+        and move.to.reading == landing(plan, done, days[0], to.reading)
+        and if done == days[0] { move.to == to }
+    }
+
+    invariant every done in days[..at] {
+      moved.moves.get(done) is some(move)
+        and move.length == if length is none { plan.moves.get(done)?.length } else { length }
+    }
+
     reading = landing(plan, day, days[0], to.reading)
     if not plan.has_room(day, reading.day()) { fail NoRoom { day, landing: reading.day() } }
 

@@ -30,7 +30,11 @@ pub view ChoiceDialog(request: Request) {
         <h2>"There is no {@time} {@place}"</h2>
         <p>
           "The clocks go forward by {@shift}, and jump over it. "
-          if request.is_about_end() { "When should the meeting end instead?" } else { "Which time should it be instead?" }
+          if request.is_about_end() {
+            "When should the meeting end instead?"
+          } else {
+            "Which time should it be instead?"
+          }
         </p>
         <div class="options">
           <Option
@@ -51,7 +55,11 @@ pub view ChoiceDialog(request: Request) {
         <h2>"{@time} happens twice {@place}"</h2>
         <p>
           "The clocks go back by {@shift}, and pass it again. "
-          if request.is_about_end() { "At which one does the meeting end?" } else { "Which one do you mean?" }
+          if request.is_about_end() {
+            "At which one does the meeting end?"
+          } else {
+            "Which one do you mean?"
+          }
         </p>
         <div class="options">
           <Option request={request} pick={:earlier} instant={earlier} label="The first {@time}"/>
