@@ -58,3 +58,69 @@ Each was seen, and follows README.md's rules or isn't covered by them. The likel
 10. **An office that never closes gets "Night"** for a call from 23:30 until 00:30.
 11. **A pasted range with thin or no-break spaces is refused,** as in "2:00 – 3:30 PM" with those for
     its spaces. The message shows text that looks right. "2-3 p.m." is refused too.
+
+## 9 January 2027, a second review, at dd2ee7b
+
+This one looked where the first didn't. One small bug was found, in the table's date line. No wrong
+time, lost data or panic was seen.
+
+**What was tried,** on the released page in Chromium:
+
+- 600 random tables, with odd hours, working weeks and holidays, and clocks such as Chatham's, Lord
+  Howe's and Havana's. The findings' counts, times and dates, the holidays and the strain all agreed
+  with a separate model that uses the tz database, and each clock change that was blamed is real.
+  No single time on any weekday's half hours was much fairer than the page's best plan.
+- About 11,800 random presses and entries, which also added, changed and removed offices. The table
+  was the same after a reload at the end of each run.
+- The office's form with real keys: city names, holidays by date, double clicks, Escape and Ctrl+Z.
+- A tab that's frozen, or left and brought back by Back, while another tab saves.
+- 246 saved tables with one value spoiled in each. Each was refused, or opened without a panic.
+- 40 offices with 100 holidays each, and ten years of moves. They load in 2 s, and an entry with Fair
+  rotation open takes 1 s.
+
+Every case below starts from the example, in the week of 1 March 2027 unless it gives another.
+
+### Bugs
+
+1. **The date line is drawn three times in one row, since two columns are out of order.**
+   - Input: add Brisbane, and then Sydney, both from the list. For All hands, type "13" under London.
+   - Right answer: README.md says that the columns are in the order that a new day reaches them,
+     which "puts the date line in one place". So Sydney (UTC+11 that week) comes before Brisbane
+     (UTC+10), with one line between them. That's what the page shows if Sydney is added first.
+   - What it did: the row reads Auckland Thu 02:00, Brisbane Wed 23:00, Sydney Thu 00:00 and London
+     Wed 13:00, with a date line between each two of them. The times are right.
+
+### For the owner to decide
+
+Each was seen, and follows README.md's rules or isn't covered by them. The likeliest to hurt are first.
+
+1. **Looking at another repeat and going back can swap a fortnightly series' weeks.** In the week of
+   12 April, focus Repeats for Finance check-in, and press Down and then Up. It's "Every other
+   Thursday" again, but on 22 Apr and not 15 Apr, and so on all year. No message says so.
+2. **A half-typed time is saved on going to another tab,** as someone might to check an email. Type
+   "Thu 1" for Shipping desk under Los Angeles, and switch tabs. The series is now Thursdays at 01:00.
+3. **Round the new year, the move dialog opens on another date than the row's.** In the week of
+   13 December, Server upgrades shows Sun 2 Jan. "Move or call off dates" opens on Sun 5 Dec, and
+   "Call off instead" calls that off. The dialog gives the date, but the message after it doesn't.
+4. **A time that was chosen for one date can become the whole series'.** In the week of 8 March, add
+   "Sun 2:30" under Los Angeles, and choose 03:30. The series is still at 02:30. Type "Sat" there, and
+   it's every Saturday at 03:30, without a message.
+5. **An unlisted city is saved on a clock that nobody chose.** In Add office, "Wellington" and Enter
+   saves it on UTC. "Santiago de Compostela" and Enter saves it on Chile's clock. The form and the
+   column show the offset, but nothing asks about it.
+6. **Ticking "Every year" doesn't keep a holiday's date.** One that was saved as 17 March 2027 becomes
+   1 January.
+7. **A moved meeting isn't in the table in the week that it's held.** Move Server upgrades' 7 Mar to
+   21 Mar. In the week of 15 March, its row shows 4 Apr.
+8. **"No time suits everyone" can be false,** since only half hours are tried. Add Kathmandu, and have
+   just it and Apia attend Finance check-in, for 45 min. "Move them" says that no time suits everyone,
+   but typing "9" under Kathmandu gives "All 26 suit everyone".
+9. **A plan that "Suits everyone" can fall on holidays,** like the first review's gap 4. Fair rotation
+   says that of Monday kickoff on Tuesdays. Once it's accepted, the row says "50 of 52 suit everyone".
+10. **A new anchor across the date line changes every UID,** like the first review's gap 7. Anchor
+    Finance check-in in Pago Pago. Its calendar has the same 26 instants, and none of the old UIDs.
+11. **A rotation's times are listed by the clock, and not as they're taken.** Accept the rotation for
+    All hands, and type "19" under London in the week of 8 March. It's called "18:00, 19:00 and 21:00
+    in turn", but goes 18:00, 21:00, 19:00.
+12. **Escape stops closing "Discard your changes?"** Change something in an office's form, and press
+    Escape four times. The question stays open from the third on. "Keep editing" still closes it.
