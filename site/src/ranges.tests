@@ -124,3 +124,41 @@ test "a start and an end that are both repeated are asked about in turn" {
   expect tab.is_disabled("Undo") == is_refused
   expect tab.screen().contains("the end isn't after the start") == is_refused
 }
+
+test "an end with no start time is refused wherever it's typed, and saves nothing" {
+  tab = open_tab("/")
+  for field in ["Shipping desk in Los Angeles", "New meeting in Los Angeles"] {
+    for (typed, meant) in [
+      ("Wed - 15:00", "Wed 15:00"),
+      ("Thu 4 Mar - 4pm", "Thu 4 Mar 16:00"),
+      ("Wed to 15:00", "Wed 15:00"),
+    ] {
+      enter(tab, field, typed)
+      expect tab.is_disabled("Undo") and tab.has_text(css(".toasts"), "“{typed}” wasn't used.")
+      expect tab.has_text(css(".toasts"), "type “{meant}”")
+      wait(10s)
+    }
+  }
+
+  tab.click("Shipping desk")
+  tab.click("Move or call off dates")
+  enter(tab, "New time in Los Angeles", "Wed - 15:00")
+  expect tab.is_disabled("Move 1 meeting")
+  expect tab.has_text(css("dialog [role=alert]"), "type “Wed 15:00”")
+  tab.click("Cancel")
+
+  enter(tab, "Shipping desk in Los Angeles", "Wed")
+  expect range(tab, "Shipping desk", "Los Angeles") == "Wed 13:00 until 14:00"
+  enter(tab, "Shipping desk in Los Angeles", "Wed 15:00")
+  expect range(tab, "Shipping desk", "Los Angeles") == "Wed 15:00 until 16:00"
+}
+
+test "an evening range after a date needs its colons, since its start would be a year" {
+  tab = open_tab("/")
+  enter(tab, "All hands in London", "17 Mar 2000-2100")
+  expect tab.is_disabled("Undo") and tab.value("Year") == "2027"
+  expect tab.has_text(css(".toasts"), "type “17 Mar 20:00-21:00”")
+
+  enter(tab, "All hands in London", each("17 Mar 20:00-21:00", "Wed 2000-2100"))
+  expect range(tab, "All hands", "London") == "Wed 20:00 until 21:00"
+}
