@@ -42,6 +42,13 @@ pub fn read_entry(text: Str, context: Context) -> Entry {
   Entry { start, end: next_reading(start, end) }
 }
 
+// An entry that has an end never takes its start from the time that the cell showed.
+pub proof fn ranges_have_their_own_start(text: Str, context: Context, other: Minute?) {
+  claim if read_entry(text, context) returns found and found.end is not none {
+    read_entry(text, Context { ..context, minute: other }) returns again and again == found
+  }
+}
+
 // That time of day on the start's date, or on the next if it isn't later than the start.
 fn next_reading(start: Reading, minute: Minute) -> Reading {
   claim result.minute() == minute

@@ -121,3 +121,21 @@ test "a range that can't be read is never taken for a date" {
 
   expect read_entry("2027-02-30 9-10", cell) fails Mistake.no_such_date
 }
+
+test "an end is used exactly when a start time was typed before it, whatever the day looks like" (
+  from: Minute,
+  to: Minute,
+) {
+  for named in [
+    "", "Wed", "wednesday,", "17 Mar", "Mar 17", "Wed 17 March", "17 Mar 2027", "Mar 17, 2000",
+    "2027-03-17",
+  ] {
+    for mark in ["-", " - ", "–", " to "] {
+      end = "{mark}{words.time_text(to)}"
+      expect read_entry("{named}{end}", cell) fails _
+
+      found = read_entry("{named} {words.time_text(from)}{end}", cell)
+      expect found.start.minute() == from and found.end?.minute() == to
+    }
+  }
+}
