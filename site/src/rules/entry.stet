@@ -15,6 +15,7 @@ pub type Mistake =
   | unreadable
   | unreadable_end
   | no_time
+  | no_start(day_words: List<Text>, end: Minute)
   | no_such_date
   | wrong_weekday(Day, Weekday)
 
@@ -23,9 +24,27 @@ pub fn Mistake.explain(self) -> Text {
     :unreadable => "Type a time such as 9:30, Tue 4pm or 14 Mar 02:30."
     :unreadable_end => "The end can't be read. Type just a time of day there, as in Tue 9-10:30."
     :no_time => "Add a time of day, such as 9:30."
+    :no_start(day_words, end) => advice_for_no_start(day_words, end)
     :no_such_date => "There's no such date from {calendar.first_year} to {calendar.last_year}."
     :wrong_weekday(day, typed) => "{words.date_text(day)} {calendar.year_of(day)} is a {calendar.weekday_of(day).label}, not a {typed.label}."
   }
+}
+
+// The one time that was typed may have been meant as the start, or a start taken for a year.
+fn advice_for_no_start(day_words: [Text], end: Minute) -> Text {
+  until = words.time_text(end)
+  as_start = "To start at {until}, type {quoted(day_words, until)}."
+  if day_words.last() is some(year) and year.size == 4 and read_time(year) is some(start) {
+    range = quoted(day_words[..day_words.size - 1], "{words.time_text(start)}-{until}")
+    return "After a date, {year} is a year and not a start time. For a range, type {range}. {as_start}"
+  }
+
+  range = quoted(day_words, "{words.time_text((end - 60).floor_mod(minutes_per_day))}-{until}")
+  "An end needs a start time before it, as in {range}. {as_start}"
+}
+
+fn quoted(day_words: [Text], times: Str) -> Text {
+  "“{day_words.map(word => "{word[..1].upper_ascii()}{word[1..]} ").join("")}{times}”"
 }
 
 pub fn read_entry(text: Str, context: Context) -> Entry {
@@ -35,9 +54,9 @@ pub fn read_entry(text: Str, context: Context) -> Entry {
     .filter(it => not it.is_empty())
     .map(it => Text(it))
   end_text = take_end(edit parts)
-  if parts.is_empty() { fail Mistake.unreadable }
+  if parts.is_empty() and read_time(end_text else "") is none { fail Mistake.unreadable }
 
-  start = read_start(parts, end_text else "", context)
+  start = read_start(parts, end_text, context)
   end = read_time(end_text else return Entry { start }) else fail Mistake.unreadable_end
   Entry { start, end: next_reading(start, end) }
 }
@@ -83,13 +102,17 @@ fn cut_range(part: Str) -> (Str, Str)? {
   cuts.max_by(((before, _)) => before.size)
 }
 
-fn read_start(take parts: List<Text>, end_text: Str, context: Context) -> Reading {
+fn read_start(take parts: List<Text>, end_text: Text?, context: Context) -> Reading {
+  typed = copy parts
   weekday = take_weekday(edit parts)
   date = take_date(edit parts, context)
-  minute = if parts.is_empty() {
-    context.minute else fail Mistake.no_time
+  minute = if not parts.is_empty() {
+    read_start_time(parts.join(" "), end_text else "") else fail Mistake.unreadable
+  } else if end_text is some(text) {
+    end = read_time(text) else fail Mistake.unreadable_end
+    fail Mistake.no_start(typed, end)
   } else {
-    read_start_time(parts.join(" "), end_text) else fail Mistake.unreadable
+    context.minute else fail Mistake.no_time
   }
 
   named = weekday else return Reading(date else context.day, minute)

@@ -33,7 +33,7 @@ test "a day can come before or after the time, or by itself" {
 
 test "what isn't a time is refused" {
   for typed in [
-    "", "24:00", "9:60", "9:5", "13pm", "0am", "-1", "9 30", "soon", "mon tue 9", "Mar", "09300",
+    "", "24:00", "9:60", "9:5", "13pm", "0am", "9 30", "soon", "mon tue 9", "Mar", "09300",
   ] {
     expect read_entry(typed, cell) fails Mistake.unreadable
   }
@@ -94,7 +94,7 @@ test "a start takes the end's am or pm, if that puts it earlier in the day" {
     ("9am-10pm", "09:00", "13 22:00"), ("14-3pm", "14:00", "13 15:00"),
     ("0:30-1pm", "00:30", "13 13:00"), ("2pm-3", "14:00", "14 03:00"),
     ("9 to noon", "09:00", "13 12:00"), ("noon-1pm", "12:00", "13 13:00"),
-    ("10pm-midnight", "22:00", "14 00:00"), ("Wed to 11pm", "10:15", "13 23:00"),
+    ("10pm-midnight", "22:00", "14 00:00"),
   ] {
     expect read_entry(typed, cell)
       == Entry { start: reading("2027-01-13 {start}"), end: reading("2027-01-{end}") }
@@ -111,11 +111,13 @@ test "an end is on the start's date, unless it isn't later in the day" (from: Mi
 }
 
 test "a range that can't be read is never taken for a date" {
-  for typed in ["9-", "9 to", "9-25:00", "9:00-25:00", "9-24:00", "23-Thu 1", "9-10 Tue", "9-0pm"] {
+  for typed in [
+    "9-", "9 to", "9-25:00", "9:00-25:00", "9-24:00", "23-Thu 1", "9-10 Tue", "9-0pm", "Wed -",
+  ] {
     expect read_entry(typed, cell) fails Mistake.unreadable_end
   }
 
-  for typed in ["-", "to 9", "25-9", "9-10-11", "9:00-10-30", "9--10", "2027-3-2", "tomorrow 9"] {
+  for typed in ["-", "25-9", "9-10-11", "9:00-10-30", "9--10", "2027-3-2", "tomorrow 9"] {
     expect read_entry(typed, cell) fails Mistake.unreadable
   }
 
@@ -138,4 +140,26 @@ test "an end is used exactly when a start time was typed before it, whatever the
       expect found.start.minute() == from and found.end?.minute() == to
     }
   }
+}
+
+test "an end with no start time is answered with both things that it may have meant" {
+  for (typed, range, start) in [
+    ("Wed to 11pm", "Wed 22:00-23:00", "Wed 23:00"),
+    ("thu 4 mar - 0:30", "Thu 4 Mar 23:30-00:30", "Thu 4 Mar 00:30"),
+    ("Mar 9-10", "Mar 9 09:00-10:00", "Mar 9 10:00"),
+    ("2027-03-02-15", "2027-03-02 14:00-15:00", "2027-03-02 15:00"),
+    ("-1", "00:00-01:00", "01:00"),
+    ("to 9", "08:00-09:00", "09:00"),
+  ] {
+    expect refusal(typed)
+      == "An end needs a start time before it, as in “{range}”. To start at {start[start.size - 5..]}, type “{start}”."
+  }
+
+  expect refusal("Wed 17 Mar 2000-2100")
+    == "After a date, 2000 is a year and not a start time. For a range, type “Wed 17 Mar 20:00-21:00”. To start at 21:00, type “Wed 17 Mar 2000 21:00”."
+}
+
+fn refusal(typed: Str) -> Text {
+  _ = read_entry(typed, cell) catch mistake { return mistake.explain() }
+  "It was used."
 }
