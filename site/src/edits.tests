@@ -77,6 +77,31 @@ test "the date that a cell shows can be typed back in the week of the new year" 
   expect tab.is_visible("Every Monday at 11:00, Apia time") and tab.is_visible("28 Dec – 3 Jan")
 }
 
+test "in December, a date in January is the coming one" {
+  tab = open_tab("/")
+  tab.type("Week of the year", "50")
+  expect tab.is_visible("13 Dec – 19 Dec") and notes(tab, 5)[1] == "2 Jan Weekend"
+  enter(tab, "Server upgrades in Auckland", "9 Jan 3:00")
+  expect tab.is_visible("Second Sunday of the month at 03:00, Auckland time")
+  expect times(tab, "Server upgrades")[1] == "Sun 03:00" and notes(tab, 5)[1] == "9 Jan Weekend"
+  expect tab.is_visible("13 Dec – 19 Dec")
+}
+
+test "a date without a year is up to 60 days after the cell's, or else in the year that's showing" {
+  (week, typed, meant, year) = each(
+    ("52", "Tue 11 Jan 14:00", "Tue 14:00, 11 Jan", "2028"),
+    ("52", "26 Feb", "Sat 13:00, 26 Feb", "2028"),
+    ("52", "27 Feb", "Sat 13:00, 27 Feb", "2027"),
+    ("1", "22 Dec", "Wed 13:00, 22 Dec", "2027"),
+  )
+
+  tab = open_tab("/")
+  tab.type("Week of the year", week)
+  enter(tab, "Shipping desk in Los Angeles", typed)
+  expect "{times(tab, "Shipping desk")[3]}, {notes(tab, 2)[3][..6]}" == meant
+  expect tab.value("Year") == year
+}
+
 test "a skipped time prompts a choice, and nothing changes until it's made" {
   tab = open_tab("/")
   enter(tab, "Monday kickoff in Los Angeles", "14 Mar 2:30")

@@ -178,6 +178,16 @@ test "the dates on offer are the showing year's, even in the week of the new yea
   expect calendar_lines(tab, 2027, "DTSTART")[0] == "20261230T210000Z"
 }
 
+test "a meeting in December can be moved to a date in January" {
+  tab = open_tab("/")
+  tab.type("Week of the year", "51")
+  pick_dates(tab, "Finance check-in", "Thu 23 Dec")
+  enter(tab, "New time in Apia", "4 Jan")
+  expect new_time(tab, "Apia") == "Tue 11:00, 4 Jan In hours"
+  tab.click("Move 1 meeting")
+  expect calendar_lines(tab, 2027, "DTSTART").last() == "20280103T220000Z"
+}
+
 test "a draft is withdrawn if another tab changes the table, and erases nothing" {
   (tab, other) = (open_tab("/"), open_tab("/"))
   pick_dates(tab, "Monday kickoff", "Mon 7 Jun")
