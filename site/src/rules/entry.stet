@@ -187,6 +187,17 @@ fn take_date(edit parts: List<Text>, context: Context) -> Day? {
 
 // Round the new year, the cell's own week has dates that aren't in the year that's showing.
 fn day_without_year(month: Int, day: Int, context: Context) -> Day {
+  spec is_near = any near in context.day - 6..=context.day + 60 {
+    calendar.date_of(near).month == month and calendar.date_of(near).day == day
+  }
+
+  claim if is_near { succeeds and -6 <= result - context.day <= 60 }
+  claim if succeeds {
+    calendar.date_of(result).month == month
+      and calendar.date_of(result).day == day
+      and (is_near or calendar.year_of(result) == context.year)
+  }
+
   for near in context.day - 6..=context.day + 6 {
     date = calendar.date_of(near)
     if date.month == month and date.day == day { return near }

@@ -56,14 +56,24 @@ test "what a cell shows reads back as the same time" (weekday: Weekday, minute: 
   expect read_entry(words.reading_text(shown), cell) == Entry { start: shown }
 }
 
-test "a date within a week of the cell's means that date, and any other is in the year that's showing" {
-  own = day("2027-12-25") + each(0..14)
+test "a date from 6 days before the cell's to 60 after means that date, and any other is in the year that's showing" {
+  own = day("2027-10-25") + each(0..75)
   year = each(2027, 2028)
   context = Context { day: own, minute: 615, week_start: calendar.monday_of(own), year }
-  for meant in own - 20..=own + 20 {
+  for meant in own - 20..=own + 70 {
     date = calendar.date_of(meant)
-    expected = if (meant - own).abs() < 7 { meant } else { day("{year}{"{date}"[4..]}") }
-    expect read_entry(words.date_text(meant), context) == Entry { start: Reading(expected, 615) }
+    expected = if -6 <= meant - own <= 60 {
+      some(date)
+    } else {
+      time.Date.of(year, date.month, date.day)
+    }
+
+    if expected is some(found) {
+      expect read_entry(words.date_text(meant), context)
+        == Entry { start: Reading(found.day_number(), 615) }
+    } else {
+      expect read_entry(words.date_text(meant), context) fails Mistake.no_such_date
+    }
   }
 }
 
