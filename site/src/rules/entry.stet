@@ -185,7 +185,8 @@ fn take_date(edit parts: List<Text>, context: Context) -> Day? {
   checked_day(year, month, day)
 }
 
-// Round the new year, the cell's own week has dates that aren't in the year that's showing.
+// Round the new year, the cell's own week and those soon after it have dates that aren't in the
+// year that's showing.
 fn day_without_year(month: Int, day: Int, context: Context) -> Day {
   spec is_near = any near in context.day - 6..=context.day + 60 {
     calendar.date_of(near).month == month and calendar.date_of(near).day == day
@@ -198,7 +199,7 @@ fn day_without_year(month: Int, day: Int, context: Context) -> Day {
       and (is_near or calendar.year_of(result) == context.year)
   }
 
-  for near in context.day - 6..=context.day + 6 {
+  for near in context.day - 6..=context.day + 60 {
     date = calendar.date_of(near)
     if date.month == month and date.day == day { return near }
   }
