@@ -178,6 +178,35 @@ test "the dates on offer are the showing year's, even in the week of the new yea
   expect calendar_lines(tab, 2027, "DTSTART")[0] == "20261230T210000Z"
 }
 
+test "the dialog opens on the row's date in the next year, and calls off just that one" {
+  tab = open_tab("/")
+  tab.type("Week of the year", "50")
+  tab.click("Server upgrades")
+  tab.click("Move or call off dates")
+  expect tab.has_text(css("dialog"), "the meeting planned for Sun 2 Jan 2028,")
+  expect tab.texts(css("dialog option:checked")) == ["Sun 2 Jan 2028", "Sun 2 Jan 2028"]
+  tab.click("Call off instead")
+  expect notes(tab, 5)[1] == "2 Jan Called off"
+  expect tab.is_visible("Auckland, Sun 5 Dec 02:30: Weekend")
+}
+
+test "the dialog opens on the row's date in the year before, which a run can begin with" {
+  tab = open_tab("/")
+  tab.type("Week of the year", "0")
+  tab.click("Shipping desk")
+  tab.click("Move or call off dates")
+  expect tab.has_text(css("dialog"), "the meeting planned for Tue 29 Dec 2026,")
+  tab.type("From", "Tue 5 Jan")
+  expect tab.has_text(css("dialog"), "the meeting planned for Tue 5 Jan,")
+
+  tab.type("From", "Tue 29 Dec 2026")
+  tab.type("Through", "Tue 5 Jan")
+  enter(tab, "New time in Los Angeles", "Wed 14")
+  tab.click("Move 2 meetings")
+  expect times(tab, "Shipping desk")[3] == "Wed 14:00" and notes(tab, 2)[3] == "30 Dec In hours"
+  expect calendar_lines(tab, 2027, "DTSTART")[..2] == ["20270106T220000Z", "20270112T210000Z"]
+}
+
 test "a meeting in December can be moved to a date in January" {
   tab = open_tab("/")
   tab.type("Week of the year", "51")
