@@ -207,6 +207,32 @@ test "the dialog opens on the row's date in the year before, which a run can beg
   expect calendar_lines(tab, 2027, "DTSTART")[..2] == ["20270106T220000Z", "20270112T210000Z"]
 }
 
+type Year = Int where 2000 <= it <= 2099
+type WeekOfYear = Int where 0 <= it <= 52
+
+test "in any week, the dialog shows and calls off the meeting that its row shows" (
+  year: Year,
+  any_week: WeekOfYear,
+) {
+  set_time_limit(120s)
+  tab = open_tab("/")
+  tab.type("Year", "{year}")
+  for week in [any_week, 0, 52] {
+    tab.type("Week of the year", "{week}")
+
+    // They're weekly, fortnightly and monthly.
+    for (row, meeting) in [(2, "Shipping desk"), (4, "Finance check-in"), (5, "Server upgrades")] {
+      tab.click(meeting)
+      tab.click("Move or call off dates")
+      expect tab.texts(css(".cell small"))
+        == notes(tab, row).map(it => it.replace("Choose a time", "Not decided"))
+      tab.click("Call off instead")
+      expect notes(tab, row).all(it => it.ends_with("Called off"))
+      tab.click("Undo")
+    }
+  }
+}
+
 test "a meeting in December can be moved to a date in January" {
   tab = open_tab("/")
   tab.type("Week of the year", "51")
