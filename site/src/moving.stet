@@ -58,11 +58,14 @@ pub fn Draft.preview(self, first: Day, anchor: Office) -> Series {
   held
 }
 
-// It starts with the date in the table, unless that's in another year.
+// It starts with the date in the table.
 pub fn open(meeting: Meeting) {
-  current = meeting.series.next_day(shown.monday)
-  day = meeting.series.days_in(shown.year).min_by(it => (it - current).abs()) else never
-  @draft = Draft { meeting, picked: [day] }
+  @draft = Draft { meeting, picked: [meeting.series.next_day(shown.monday)] }
+}
+
+// The dates of the year that's showing, and the one in the table, which may be in another year.
+pub fn days_on_offer(plan: Series) -> List<Day> {
+  Set.of(plan.days_in(shown.year) + [plan.next_day(shown.monday)]).keys().sorted()
 }
 
 pub fn open_for(meeting: Meeting, finding: Finding) {
@@ -85,8 +88,7 @@ pub fn close() { @draft = none }
 // A time that was typed for one date isn't kept for another.
 pub fn pick(from: Day, through: Day) {
   current = @draft else return
-  picked =
-    current.meeting.series.days_in(shown.year).filter(day => from <= day <= max(from, through))
+  picked = days_on_offer(current.meeting.series).filter(day => from <= day <= max(from, through))
   var changed = Draft { meeting: current.meeting, picked }
   if changed.days().first() == current.days().first() {
     changed.to = current.to

@@ -168,10 +168,10 @@ test "a move's end that the clock repeats is asked about, and canceling leaves n
   expect range(tab, "All hands", "Apia") == "Sun 12:30 until 14:30"
 }
 
-test "the dates on offer are the showing year's, even in the week of the new year" {
+test "the year's first meeting can be moved into the year before, and stays in its own calendar" {
   tab = open_tab("/")
   tab.type("Week of the year", "0")
-  tab.click("Move or call off dates")
+  pick_dates(tab, "Monday kickoff", "Mon 4 Jan")
   expect tab.has_text(css("dialog"), "the meeting planned for Mon 4 Jan")
   enter(tab, "New time in Apia", "31 Dec")
   tab.click("Move 1 meeting")
@@ -185,6 +185,7 @@ test "the dialog opens on the row's date in the next year, and calls off just th
   tab.click("Move or call off dates")
   expect tab.has_text(css("dialog"), "the meeting planned for Sun 2 Jan 2028,")
   expect tab.texts(css("dialog option:checked")) == ["Sun 2 Jan 2028", "Sun 2 Jan 2028"]
+  expect tab.is_visible("Planned dates of 2027, and Sun 2 Jan 2028, in Auckland")
   tab.click("Call off instead")
   expect notes(tab, 5)[1] == "2 Jan Called off"
   expect tab.is_visible("Auckland, Sun 5 Dec 02:30: Weekend")
@@ -207,17 +208,11 @@ test "the dialog opens on the row's date in the year before, which a run can beg
   expect calendar_lines(tab, 2027, "DTSTART")[..2] == ["20270106T220000Z", "20270112T210000Z"]
 }
 
-type Year = Int where 2000 <= it <= 2099
-type WeekOfYear = Int where 0 <= it <= 52
-
-test "in any week, the dialog shows and calls off the meeting that its row shows" (
-  year: Year,
-  any_week: WeekOfYear,
-) {
+test "all through a year, the dialog shows and calls off the meeting that its row shows" {
   set_time_limit(120s)
   tab = open_tab("/")
-  tab.type("Year", "{year}")
-  for week in [any_week, 0, 52] {
+  tab.type("Year", each("2000", "2027", "2028", "2099"))
+  for week in [0, 13, 50, 52] {
     tab.type("Week of the year", "{week}")
 
     // They're weekly, fortnightly and monthly.

@@ -39,7 +39,7 @@ pub view MoveDialog(draft: Draft) {
       previewed = draft.preview(first, @anchor)
       current = row.row_on(@board, Meeting { ..copy draft.meeting, series: previewed }, first)
       <p>
-        "Type the new time for the meeting planned for {words.day_text(first)}, under any city."
+        "Type the new time for the meeting planned for {planned_text(first)}, under any city."
       </p>
       <div class="cells">
         for office in @board.offices {
@@ -62,6 +62,11 @@ pub view MoveDialog(draft: Draft) {
       </button>
     </footer>
   </dialog.Dialog>
+}
+
+// A date has its year unless that's the one that's showing.
+fn planned_text(day: Day) -> Text {
+  if calendar.year_of(day) == shown.year { words.day_text(day) } else { words.full_day_text(day) }
 }
 
 // What becomes of the picked dates after the first.
@@ -115,7 +120,8 @@ view Suggestion(offer: Offer, plan: Series, anchor: Text) {
 
 view DatePickers(draft: Draft, anchor: Text) {
   live plan = draft.meeting.series
-  live dates = @plan.days_in(shown.year)
+  live dates = moving.days_on_offer(@plan)
+  live outside = @dates.first_where(day => calendar.year_of(day) != shown.year)
   live from = draft.picked[0]
   live through = draft.picked[draft.picked.size - 1]
 
@@ -128,7 +134,7 @@ view DatePickers(draft: Draft, anchor: Text) {
       ""
     }
 
-    words.day_text(day) + note
+    planned_text(day) + note
   }
 
   // One date stays one date when another is picked in its place.
@@ -148,7 +154,11 @@ view DatePickers(draft: Draft, anchor: Text) {
         for day in @dates if day >= @from { <option value={day}>{label(day)}</option> }
       </select>
     </label>
-    <small>"Planned dates of {shown.year}, in {anchor}"</small>
+    <small>
+      "Planned dates of {shown.year}, "
+      if @outside is some(day) { "and {planned_text(day)}, " }
+      "in {anchor}"
+    </small>
   </div>
 }
 
