@@ -162,3 +162,27 @@ test "an evening range after a date needs its colons, since its start would be a
   enter(tab, "All hands in London", each("17 Mar 20:00-21:00", "Wed 2000-2100"))
   expect range(tab, "All hands", "London") == "Wed 20:00 until 21:00"
 }
+
+fn messages(tab: BrowserTab) -> List<Text> { tab.texts(css(".toasts [data-kind]")) }
+
+test "a range across a clock change says how long it is, and that the other dates are too" {
+  tab = open_tab("/")
+  tab.type("Week of the year", "13")
+  enter(tab, "Server upgrades in Auckland", "1-4")
+  expect length(tab) == "4 h"
+    and range(tab, "Server upgrades", "Auckland") == "Sun 01:00 until 04:00"
+  expect tab.is_visible(
+    "Clocks in Auckland go back on 4 Apr, so “1-4” is 4 h and not 3 h. The meeting lasts 4 h, and the series' other dates do too."
+  )
+
+  wait(30s)
+  enter(tab, "Server upgrades in Auckland", "4-7")
+  expect length(tab) == "3 h" and messages(tab) == []
+
+  tab.click("Today")
+  enter(tab, "All hands in Los Angeles", "Sun 14 Mar 1-4")
+  expect length(tab) == "2 h"
+  expect tab.is_visible(
+    "Clocks in Los Angeles go forward on 14 Mar, so “Sun 14 Mar 1-4” is 2 h and not 3 h. The meeting lasts 2 h, and the series' other dates do too."
+  )
+}
