@@ -186,3 +186,58 @@ test "a range across a clock change says how long it is, and that the other date
     "Clocks in Los Angeles go forward on 14 Mar, so “Sun 14 Mar 1-4” is 2 h and not 3 h. The meeting lasts 2 h, and the series' other dates do too."
   )
 }
+
+type Place = series | new_meeting | moved_meeting | dialog | dialog_for_run
+
+test "wherever a range is typed, a clock change is named exactly when it alters the length" {
+  place = each(Place.series, :new_meeting, :moved_meeting, :dialog, :dialog_for_run)
+
+  // London skips 01:00 to 02:00 on 28 March, and repeats that hour on 31 October.
+  cases: List<(Str, List<Str>, Str, Str)> = [
+    ("27 Mar 23-3", [], "4 h", "3 h"),
+    ("28 Mar 1:30-4", ["02:30, after the change"], "2 h 30 min", "1 h 30 min"),
+    ("28 Mar 1:30-4", ["00:30, before the change"], "2 h 30 min", "2 h 30 min"),
+    ("28 Mar 0-1:30", ["00:30, before the change"], "1 h 30 min", "30 min"),
+    ("31 Oct 0:30-3:30", [], "3 h", "4 h"),
+    ("31 Oct 1:15-1:45", ["The first 01:15", "The second 01:45"], "30 min", "1 h 30 min"),
+    ("31 Oct 2-5", [], "3 h", "3 h"),
+  ]
+
+  (typed, choices, gap, lasts) = cases[each(0..cases.size)]
+  (week, next, change) = if typed.contains("Mar") {
+    ("12", "Wed 31 Mar", "forward on 28 Mar")
+  } else {
+    ("43", "Wed 3 Nov", "back on 31 Oct")
+  }
+
+  tab = open_tab("/")
+  tab.type("Week of the year", week)
+  tab.click("All hands")
+  if place is (:moved_meeting | :dialog | :dialog_for_run) { tab.click("Move or call off dates") }
+  if place == :dialog_for_run { tab.type("Through", next) }
+  if place == :moved_meeting {
+    enter(tab, "New time in London", "15")
+    tab.click("Move 1 meeting")
+    wait(10s)
+  }
+
+  (field, outcome) = match place {
+    :series => ("All hands", "The meeting lasts {lasts}, and the series' other dates do too.")
+    :new_meeting =>
+      ("New meeting", "The meeting lasts {lasts}, and the series' other dates do too.")
+    :moved_meeting => ("All hands", "Only this meeting lasts {lasts}.")
+    :dialog => ("New time", "This one will last {lasts}.")
+    :dialog_for_run => ("New time", "The 2 that move will last {lasts}.")
+  }
+
+  enter(tab, "{field} in London", typed)
+  for choice in choices { tab.click(choice) }
+  said = (messages(tab) + tab.texts(css(".outcome"))).join(" ")
+  if gap == lasts {
+    expect not said.contains("Clocks")
+  } else {
+    expect said.contains(
+      "Clocks in London go {change}, so “{typed}” is {lasts} and not {gap}. {outcome}"
+    )
+  }
+}
