@@ -6,6 +6,7 @@ import ./rules/calendar { Day }
 import ./rules/call_offs
 import ./rules/clock { Instant, Reading }
 import ./rules/entry { Context }
+import ./rules/findings
 import ./rules/moves
 import ./rules/office { Length, Office, OfficeId }
 import ./rules/ranges
@@ -38,6 +39,14 @@ pub fn Request.is_about_end(self) -> Bool { @start() is not none }
 
 pub fn Request.asked(self) -> Reading {
   if @is_about_end() and @end is some(end) { end } else { @reading }
+}
+
+// Why its range lasts that long, if a clock change makes that differ from the times that were typed.
+pub fn Request.clock_note(self, minutes: Int) -> Text? {
+  end = try @end
+  jump = try ranges.change_behind(@office.clock, @reading, end, minutes)
+  gap = words.length_text(end.minutes - @reading.minutes)
+  "{findings.jump_text(@office.name, jump)}, so “{@typed.trim()}” is {words.length_text(minutes)} and not {gap}."
 }
 
 // A request that's waiting for a choice, since its office's clock skips or repeats its start or
@@ -91,7 +100,12 @@ fn submit(request: Request) {
   start = request.start() else return ask(request)
   end = request.end else return carry_out(request, none)
   length = ranges.length_until(request.office.clock, start, end, request.end_pick) catch refusal {
-    return complain(request.purpose, request.typed, refusal.explain())
+    var reason = refusal.explain()
+    if refusal is :too_long(_, _, minutes) and request.clock_note(minutes) is some(note) {
+      reason.add(" {note}")
+    }
+
+    return complain(request.purpose, request.typed, reason)
   }
 
   if length is none { ask(request) } else { carry_out(request, length) }
@@ -123,7 +137,8 @@ fn carry_out(request: Request, length: Length?) {
       anchor = saved.board.anchor_of(plan).clock
       if plan.moves.has(from) {
         to = moves.typed_target(anchor, office.clock, reading, pick) else return
-        return move_again(meeting, from, to, length)
+        if move_again(meeting, from, to, length) { report_clock_change(request, length, none) }
+        return
       }
 
       moved = retime.retime(plan, from, anchor, office.clock, reading, pick) else return
@@ -134,6 +149,7 @@ fn carry_out(request: Request, length: Length?) {
       }
 
       set_retimed(id, moved, length)
+      report_clock_change(request, length, moved)
     }
     :add(name) => {
       plan = retime.start(office, reading, pick) else return
@@ -142,6 +158,7 @@ fn carry_out(request: Request, length: Length?) {
       @added_count += 1
       if saved.board.meetings.last() is some(added) { shown.select(added.id) }
       shown.reveal_day(plan, plan.day)
+      report_clock_change(request, length, plan)
     }
     :settle(id, day) => {
       made = pick else return
@@ -155,11 +172,26 @@ fn carry_out(request: Request, length: Length?) {
   }
 }
 
+// `whole` is the series that has taken the length, and is none if just a moved meeting has.
+fn report_clock_change(request: Request, length: Length?, whole: Series?) {
+  minutes = length else return
+  note = request.clock_note(minutes) else return
+  lasts = "lasts {words.length_text(minutes)}"
+  outcome = match whole {
+    none => "Only this meeting {lasts}."
+    some(plan) if plan.has_own_lengths() => "The meeting {lasts}, and the series' other dates do too, unless they were moved with a length of their own."
+    some(_) => "The meeting {lasts}, and the series' other dates do too."
+  }
+
+  toasts.show("{note} {outcome}", kind: :warning, duration: 15s)
+}
+
 pub fn move_to_instant(meeting: Meeting, day: Day, instant: Instant) {
   anchor = saved.board.anchor_of(meeting.series).clock
   if meeting.series.timing_on(day, anchor) == :at(instant) { return }
   if meeting.series.moves.has(day) {
-    return move_again(meeting, day, Target.at(instant, anchor), none)
+    _ = move_again(meeting, day, Target.at(instant, anchor), none)
+    return
   }
 
   var moved = meeting.series
@@ -167,22 +199,24 @@ pub fn move_to_instant(meeting: Meeting, day: Day, instant: Instant) {
   set_retimed(meeting.id, moved, none)
 }
 
-// A time that changes nothing leaves the meeting in its run.
-fn move_again(meeting: Meeting, day: Day, to: Target, length: Length?) {
+// A time that changes nothing leaves the meeting in its run. This is false if it's refused.
+fn move_again(meeting: Meeting, day: Day, to: Target, length: Length?) -> Bool {
   plan = meeting.series
   anchor = saved.board.anchor_of(plan)
   is_as_long = length is none or length == meeting.length_on(day)
-  if is_as_long and to.timing(anchor.clock) == plan.timing_on(day, anchor.clock) { return }
+  if is_as_long and to.timing(anchor.clock) == plan.timing_on(day, anchor.clock) { return true }
 
   moved = moves.move_dates(plan, [day], to, length: length) catch refusal {
-    return toasts.show(
+    toasts.show(
       "Nothing was moved. {refusal.explain(plan, anchor.name)}",
       kind: :error,
       duration: 15s,
     )
+    return false
   }
 
   change_meeting(meeting.id, it => it.series = moved)
+  true
 }
 
 pub fn anchor_in(meeting: Meeting, day: Day, office: Office) {

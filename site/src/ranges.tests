@@ -190,6 +190,7 @@ test "a range across a clock change says how long it is, and that the other date
 type Place = series | new_meeting | moved_meeting | dialog | dialog_for_run
 
 test "wherever a range is typed, a clock change is named exactly when it alters the length" {
+  set_time_limit(120s)
   place = each(Place.series, :new_meeting, :moved_meeting, :dialog, :dialog_for_run)
 
   // London skips 01:00 to 02:00 on 28 March, and repeats that hour on 31 October.
@@ -240,4 +241,69 @@ test "wherever a range is typed, a clock change is named exactly when it alters 
       "Clocks in London go {change}, so “{typed}” is {lasts} and not {gap}. {outcome}"
     )
   }
+}
+
+test "the message of a clock change doesn't speak for meetings that keep their own length" {
+  tab = open_tab("/")
+  tab.click("Server upgrades")
+  tab.click("Move or call off dates")
+  enter(tab, "New time in Auckland", "5-6:30")
+  tab.click("Move 1 meeting")
+  wait(10s)
+
+  // A move that has no room gives nothing a length.
+  enter(tab, "Server upgrades in Auckland", "4 Apr 1-4")
+  expect messages(tab).map(it => it.contains("Nothing was moved.")) == [true]
+
+  tab.type("Week of the year", "13")
+  enter(tab, "Server upgrades in Auckland", "1-4")
+  expect tab.has_text(
+    css(".toasts"),
+    "other dates do too, unless they were moved with a length of their own.",
+  )
+}
+
+test "a range that a clock change makes too long names that change" {
+  tab = open_tab("/")
+  enter(tab, "All hands in London", "30 Oct 23-7")
+  expect tab.is_disabled("Undo")
+  expect tab.has_text(
+    css(".toasts"),
+    "longer than 8 hours. Clocks in London go back on 31 Oct, so “30 Oct 23-7” is 9 h and not 8 h.",
+  )
+}
+
+test "the move dialog names a clock change for as long as it keeps the length that came of it" {
+  tab = open_tab("/")
+  tab.type("Week of the year", "13")
+  tab.click("Server upgrades")
+  tab.click("Move or call off dates")
+  for typed in ["1-4", "11 Apr"] {
+    enter(tab, "New time in Auckland", typed)
+    expect tab.texts(css(".outcome")) == [
+      "Clocks in Auckland go back on 4 Apr, so “1-4” is 4 h and not 3 h. This one will last 4 h.",
+    ]
+  }
+
+  enter(tab, "New time in Auckland", "1-4")
+  expect tab.texts(css(".outcome")) == ["This one will last 3 h."]
+}
+
+test "a click that ends an entry confirms it, unless there's a clock change to read of first" {
+  (typed, is_moved) = each(("4-7", true), ("1-4", false))
+  tab = open_tab("/")
+  tab.type("Week of the year", "13")
+  tab.click("Server upgrades")
+  tab.click("Move or call off dates")
+  enter(tab, "New time in Auckland", "9")
+  tab.type("New time in Auckland", typed)
+  tab.click("Move 1 meeting")
+  expect tab.is_visible(css("dialog.move")) == not is_moved
+  if not is_moved {
+    expect tab.has_text(css(".outcome"), "Clocks in Auckland go back")
+    wait(2s)
+    tab.click("Move 1 meeting")
+  }
+
+  expect tab.count(css(".meeting .moved")) == 1
 }

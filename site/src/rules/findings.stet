@@ -187,6 +187,6 @@ fn stretch_text(stretch: Stretch) -> Text {
   "from {words.date_text(stretch.first)} to {words.date_text(stretch.last)}"
 }
 
-fn jump_text(office: Str, jump: Jump) -> Text {
+pub fn jump_text(office: Str, jump: Jump) -> Text {
   "Clocks in {office} go {jump.direction()} on {words.date_text(jump.day())}"
 }

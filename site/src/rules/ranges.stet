@@ -1,5 +1,6 @@
 // How long a meeting lasts, when its end has been typed as well as its start.
-import ./clock { Clock, Instant, Reading }
+import ./calendar
+import ./clock { Clock, Instant, Jump, Reading }
 import ./office { Length }
 import ./series { Pick }
 import ./words
@@ -39,4 +40,31 @@ pub fn length_until(clock: Clock, start: Instant, end: Reading, pick: Pick?) -> 
   length =
     Length.of(minutes) else fail Refusal.too_long(clock.read(start), clock.read(instant), minutes)
   length
+}
+
+// The clock change that makes a range last `minutes`, if that isn't the gap between its two times.
+// It's the nearest, since a choice for a skipped time can leave it just outside the meeting.
+pub fn change_behind(clock: Clock, start: Reading, end: Reading, minutes: Int) -> Jump? {
+  if minutes == end.minutes - start.minutes { return none }
+
+  year = calendar.year_of(start.day())
+  middle = (start.minutes + end.minutes) / 2
+  (clock.jumps(year - 1) + clock.jumps(year) + clock.jumps(year + 1)).min_by(
+    jump => (jump.from.minutes - middle).abs()
+  )
+}
+
+// There's a change to name exactly when a range's length isn't the gap between its two times.
+pub proof fn finds_a_change(
+  clock: Clock,
+  start: Reading,
+  pick: Pick?,
+  end: Reading,
+  end_pick: Pick?,
+) {
+  claim if series.settle(clock.resolve(start), pick) is some(instant)
+      and length_until(clock, instant, end, end_pick) returns some(length)
+      and change_behind(clock, start, end, length) returns change {
+    (change is none) == (length == end.minutes - start.minutes)
+  }
 }

@@ -28,3 +28,18 @@ test "an end that's skipped or repeated waits for a pick, which has to be after 
     expect length(start, "03-28 01:30", pick: Pick.earlier) fails Refusal.not_after_start
   }
 }
+
+test "the change that's named is the one during the range, even if it's in another year" {
+  summer = clock.Summer {
+    begins: clock.Change { day: calendar.yearly(6, 1), at: 0 },
+    ends: clock.Change { day: calendar.yearly(1, 1), at: 120 },
+  }
+
+  found = change_behind(
+    Clock { standard: 0, summer },
+    reading("2027-12-31 23:00"),
+    reading("2028-01-01 03:00"),
+    300,
+  )
+  expect found?.instant == utc("2028-01-01 01:00")
+}

@@ -280,6 +280,8 @@ pub fn Series.length_on(self, day: Day, usual: Length) -> Length {
   (@moves.get(day) else return usual).length else usual
 }
 
+pub fn Series.has_own_lengths(self) -> Bool { @moves.any((_, move) => move.length is not none) }
+
 pub fn Series.calls_in(self, year: Int, clock: Clock, usual: Length) -> List<Call> {
   spec days = @days_in(year)
 

@@ -44,7 +44,7 @@ pub view MeetingSettings(meeting: Meeting) {
         }
       </select>
     </label>
-    if meeting.series.moves.any((_, move) => move.length is not none) {
+    if meeting.series.has_own_lengths() {
       <small class="muted">"A moved meeting keeps the length that was typed for it."</small>
     }
     <fieldset>

@@ -57,7 +57,8 @@ pub view MoveDialog(draft: Draft) {
     <footer>
       <button class="ghost danger" on.click={moving.call_off()}>"Call off instead"</button>
       <button on.click={moving.close()}>"Cancel"</button>
-      <button class="primary" disabled={@outcome is not :ready(_)} on.click={moving.confirm()}>
+      // The key stops the click that ends an entry from confirming before its note has been seen.
+      <button key={draft.range?.clock_note} class="primary" disabled={@outcome is not :ready(_)} on.click={moving.confirm()}>
         "Move {@days.size.with_noun("meeting", "meetings")}"
       </button>
     </footer>
@@ -78,9 +79,10 @@ fn summary(draft: Draft, anchor: Office) -> Text {
     sentences.push("{others} more will shift by as many days, to {time} in {anchor.name}.")
   }
 
-  if draft.to is not none and draft.length is some(length) {
+  if draft.to is not none and draft.range is some(range) {
+    if range.clock_note is some(note) { sentences.push(note) }
     which = if others > 0 { "The {others + 1} that move" } else { "This one" }
-    sentences.push("{which} will last {words.length_text(length)}.")
+    sentences.push("{which} will last {words.length_text(range.length)}.")
   }
 
   if off > 0 {
