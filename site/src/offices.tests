@@ -1,4 +1,7 @@
+import json
 import test_tabs { BrowserTab, css, open_tab, role }
+import ./rules/cities { City }
+import ./rules/office { OfficeId }
 import ./steps { enter, notes, times }
 
 with test_tabs
@@ -14,6 +17,49 @@ test "a listed city fills in the form, and takes its place among the columns" {
   expect columns(tab) == ["Apia", "Auckland", "Riyadh", "London", "Los Angeles", "Pago Pago"]
   enter(tab, "All hands in Riyadh", "Sun 10")
   expect notes(tab, 3)[2..4] == ["7 Mar In hours", "7 Mar Weekend"]
+}
+
+fn add_offices(tab: BrowserTab, names: [Str]) {
+  for name in names {
+    tab.click("Add office")
+    tab.type("Office name", name)
+    tab.click("Save office")
+  }
+}
+
+// The offices that have a date line on their left, in the row of All hands.
+fn date_lines(tab: BrowserTab) -> List<Text> {
+  columns(tab).filter(
+    office => tab.count(
+      css(".meeting:nth-of-type(3) .date-line [aria-label='All hands in {office}']")
+    ) == 1
+  )
+}
+
+test "Sydney comes before Brisbane, even if it was added or saved after it" {
+  tab = open_tab("/")
+  add_offices(tab, ["Brisbane", "Sydney"])
+  enter(tab, "All hands in London", "13")
+  expect columns(tab)[..5] == ["Apia", "Auckland", "Sydney", "Brisbane", "London"]
+  expect times(tab, "All hands")[2..4] == ["Thu 00:00", "Wed 23:00"]
+    and date_lines(tab) == ["Brisbane"]
+
+  offices = [City.brisbane.office(OfficeId(1)), City.sydney.office(OfficeId(2))]
+  tab.store(:local, "board", "\{\"offices\":{json.encode(offices)},\"meetings\":[],\"next_id\":3}")
+  tab.reload()
+  expect columns(tab) == ["Sydney", "Brisbane"]
+}
+
+test "Chicago comes before Mexico City all year, though their clocks agree in the winter" {
+  tab = open_tab("/")
+  add_offices(tab, ["Mexico City", "Chicago"])
+  tab.type("Week of the year", "23")
+  enter(tab, "All hands in Chicago", "Thu 0:30")
+  expect columns(tab)[3..5] == ["Chicago", "Mexico City"]
+  expect times(tab, "All hands")[3..5] == ["Thu 00:30", "Wed 23:30"]
+    and date_lines(tab) == ["Mexico City"]
+  tab.type("Week of the year", "1")
+  expect columns(tab)[3..5] == ["Chicago", "Mexico City"]
 }
 
 test "a listed city that's typed out, and never picked, still gets its clock" {
