@@ -1,11 +1,87 @@
+import ./board_file { read_board }
+import ./calendar { the, yearly }
 import ./cities { City }
-import ./helpers { board_with, weekly }
+import ./clock { Change, Clock, Offset, Summer }
+import ./helpers { board_with, utc, weekly }
 
 test "offices are in the order that a new day reaches them" {
   var board = board_with([:honolulu, :apia, :london], "2027-01-11 09:00")
   expect board.offices.map(it => it.name) == ["Apia", "London", "Honolulu"]
   board.update_office(City.pago_pago.office(board.offices[0].id))
   expect board.offices.map(it => it.name) == ["London", "Honolulu", "Pago Pago"]
+}
+
+// The positions of two offices, if the later one's clock is sometimes ahead and never behind. An
+// offset only changes at a jump, so it's enough to look at those.
+fn out_of_order(board: Board) -> (Int, Int)? {
+  years = List.filled_by(102, i => 1999 + i)
+  jumps = board.offices.flat_map(it => years.flat_map(year => it.clock.jumps(year)))
+  instants = Set.of(jumps.map(it => it.instant) + [utc("2027-01-01 00:00")]).keys()
+  offsets = board.offices.map(office => instants.map(it => office.clock.offset_at(it)))
+  for later in 0..offsets.size {
+    for earlier in 0..later {
+      leads = List.filled_by(instants.size, i => offsets[later][i] - offsets[earlier][i])
+      if leads.any(it => it > 0) and leads.all(it => it >= 0) { return (earlier, later) }
+    }
+  }
+
+  none
+}
+
+// Enters the clocks in that order and backwards, by adding offices, editing them and opening a
+// file.
+fn expect_in_order(clocks: List<Clock>) {
+  for entered in [clocks, clocks.reversed()] {
+    offices = List.filled_by(entered.size, i => Office {
+      id: OfficeId(i + 1),
+      name: "{i}",
+      clock: entered[i],
+    })
+
+    var added = Board(), edited = Board()
+    for office in offices {
+      added.add_office(office)
+      edited.add_office(Office { ..office, clock: Clock { standard: office.clock.standard } })
+    }
+
+    for office in offices { edited.update_office(office) }
+    file = "\{\"offices\":{json.encode(offices)},\"meetings\":[],\"next_id\":{offices.size + 1}}"
+    for board in [added, edited, read_board(file) else panic("refused")] {
+      expect board.offices.sorted_by(it => Int(it.id)) == offices
+      expect out_of_order(board) is none
+    }
+  }
+}
+
+test "a clock that's sometimes ahead of another, and never behind, comes first" (
+  standard: Offset,
+  one: Summer,
+  other: Summer,
+) {
+  // Clocks that differ in just one thing are the likeliest never to overtake each other.
+  summers: List<Summer?> = [
+    none,
+    one,
+    Summer { ..one, begins: other.begins },
+    Summer { ..one, ends: other.ends },
+    Summer { ..one, shift: other.shift },
+  ]
+
+  expect_in_order(
+    summers.map(summer => Clock { standard, summer })
+      + [Clock { standard: min(standard + one.shift, 14 * 60) }]
+  )
+}
+
+test "that holds for the listed cities, and for clocks that differ only in a rare year" {
+  expect_in_order(City.all.map(it => it.clock()))
+
+  // February has a fifth Sunday in 2004, 2032, 2060 and 2088 alone.
+  ends = Change { day: yearly(10, 1), at: 120 }
+  expect_in_order([calendar.Week.last, :fourth].map(week => Clock {
+    standard: 0,
+    summer: Summer { begins: Change { day: the(week, :sunday, 2), at: 120 }, ends },
+  }))
 }
 
 test "an office can be removed only once no meeting is anchored there" {
