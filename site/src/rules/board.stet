@@ -77,6 +77,10 @@ fn Board.take_id(edit self) -> Int {
   @next_id - 1
 }
 
+pub fn Board.sort_offices(edit self) {
+  @offices.sort_with((one, other) => one.clock.comes_before(other.clock))
+}
+
 // The office gets a new id, whichever it came with.
 pub fn Board.add_office(edit self, office: Office) -> ignorable OfficeId {
   claim is_permutation(@offices, old @offices + [Office { ..office, id: result }])
@@ -84,7 +88,7 @@ pub fn Board.add_office(edit self, office: Office) -> ignorable OfficeId {
 
   id = OfficeId(@take_id())
   @offices.push(Office { ..office, id })
-  @offices.sort_by(it => -it.clock.standard)
+  @sort_offices()
   id
 }
 
@@ -99,7 +103,7 @@ pub fn Board.update_office(edit self, office: Office) {
 
   position = @offices.find_where(it => it.id == office.id) else return
   @offices[position] = office
-  @offices.sort_by(it => -it.clock.standard)
+  @sort_offices()
 }
 
 // An office stays for as long as a meeting is anchored there.

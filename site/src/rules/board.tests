@@ -73,7 +73,7 @@ test "a clock that's sometimes ahead of another, and never behind, comes first" 
   )
 }
 
-test "that holds for the listed cities, and for clocks that differ only in a rare year" {
+test "the listed cities are in order, and so are clocks that differ only in a rare year" {
   expect_in_order(City.all.map(it => it.clock()))
 
   // February has a fifth Sunday in 2004, 2032, 2060 and 2088 alone.

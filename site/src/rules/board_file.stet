@@ -24,6 +24,9 @@ pub fn read_board(text: Str) -> Board? {
   var found = try json.try_decode<Board>(text)
   if not found.has_sound_ids() { return none }
 
+  // A file or an older version may have the offices in another order.
+  found.sort_offices()
+
   for i, earlier in (try json.try_decode<OldBoard>(text)).meetings {
     var meeting: Meeting = copy found.meetings[i]
     clock = copy found.anchor_of(meeting.series).clock

@@ -136,6 +136,34 @@ pub fn Clock.jumps(self, year: Int) -> List<Jump> {
   })
 }
 
+// The order of the columns. A clock that's sometimes ahead of another, and never behind it, has the
+// greater standard offset, or else the same one and more summer time.
+pub fn Clock.comes_before(self, other: Clock) -> Bool {
+  if @standard != other.standard { return @standard > other.standard }
+  self != other and @summer_total() > other.summer_total()
+}
+
+// Its lead over its standard time, added up for every minute of 28 years. The calendar repeats after
+// that many, and two clocks can agree in one year but not in the next.
+fn Clock.summer_total(self) -> Int {
+  summer = @summer else return 0
+  from = calendar.year_start(2001) * minutes_per_day
+  until = calendar.year_start(2029) * minutes_per_day
+  var edges: List<Int> = [until]
+  for year in 2000..=2029 {
+    edges.push(summer.begins.instant_in(year, @standard).minutes)
+    edges.push(summer.ends.instant_in(year, @standard + summer.shift).minutes)
+  }
+
+  var total = 0, since = from
+  for edge in edges.filter(it => from < it <= until).sorted() {
+    if @is_summer(Instant { minutes: since }) { total += (edge - since) * summer.shift }
+    since = edge
+  }
+
+  total
+}
+
 pub fn Jump.day(self) -> Day { @from.day() }
 
 pub fn Jump.direction(self) -> Str {
