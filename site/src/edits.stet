@@ -41,7 +41,8 @@ pub fn Request.asked(self) -> Reading {
   if @is_about_end() and @end is some(end) { end } else { @reading }
 }
 
-// Why its range lasts that long, if a clock change makes that differ from the times that were typed.
+// Why its range lasts that long, if a clock change makes that differ from the times that were
+// typed.
 pub fn Request.clock_note(self, minutes: Int) -> Text? {
   end = try @end
   jump = try ranges.change_behind(@office.clock, @reading, end, minutes)

@@ -143,8 +143,8 @@ pub fn Clock.comes_before(self, other: Clock) -> Bool {
   self != other and @summer_total() > other.summer_total()
 }
 
-// Its lead over its standard time, added up for every minute of 28 years. The calendar repeats after
-// that many, and two clocks can agree in one year but not in the next.
+// Its lead over its standard time, added up for every minute of 28 years. The calendar repeats
+// after that many, and two clocks can agree in one year but not in the next.
 fn Clock.summer_total(self) -> Int {
   summer = @summer else return 0
   from = calendar.year_start(2001) * minutes_per_day

@@ -38,9 +38,7 @@ pub view MoveDialog(draft: Draft) {
     if @days.first() is some(first) {
       previewed = draft.preview(first, @anchor)
       current = row.row_on(@board, Meeting { ..copy draft.meeting, series: previewed }, first)
-      <p>
-        "Type the new time for the meeting planned for {planned_text(first)}, under any city."
-      </p>
+      <p>"Type the new time for the meeting planned for {planned_text(first)}, under any city."</p>
       <div class="cells">
         for office in @board.offices {
           <NewTime plan={previewed} current={current} office={office}/>
@@ -58,7 +56,12 @@ pub view MoveDialog(draft: Draft) {
       <button class="ghost danger" on.click={moving.call_off()}>"Call off instead"</button>
       <button on.click={moving.close()}>"Cancel"</button>
       // The key stops the click that ends an entry from confirming before its note has been seen.
-      <button key={draft.range?.clock_note} class="primary" disabled={@outcome is not :ready(_)} on.click={moving.confirm()}>
+      <button
+        key={draft.range?.clock_note}
+        class="primary"
+        disabled={@outcome is not :ready(_)}
+        on.click={moving.confirm()}
+      >
         "Move {@days.size.with_noun("meeting", "meetings")}"
       </button>
     </footer>
