@@ -1,10 +1,9 @@
 // The page's clock starts on Monday 1 March 2027, and it opens on the sample board. Its columns are
 // Apia, Auckland, London, Los Angeles and Pago Pago.
-import json
 import test_tabs { BrowserTab, css, open_tab }
 import ./rules/cities { City }
 import ./rules/helpers { board_with }
-import ./steps { enter, notes, times }
+import ./steps { enter, notes, store_board, times }
 
 with test_tabs
 
@@ -82,7 +81,7 @@ fn shows_more(tab: BrowserTab) -> Bool {
 test "the table says that there are more columns, for just as long as some lie to the right" {
   tab = open_tab("/")
   expect not tab.overflows_horizontally(css("#meetings")) and not shows_more(tab)
-  tab.store(:local, "board", json.encode(board_with(City.all[..12], "2027-01-11 10:00")))
+  store_board(tab, board_with(City.all[..12], "2027-01-11 10:00"))
 
   // Each press goes half a screen, and the 12 offices take two screens.
   for _ in 0..2 {

@@ -6,25 +6,14 @@ import ./rules/office { Verdict }
 import ./rules/row
 import ./rules/sample
 import ./rules/series { Repeat, Series }
-import ./steps { enter }
+import ./steps { calendar_lines, enter, open_with_board, plain_messages, warnings }
 
 with test_tabs
-
-fn messages(tab: BrowserTab) -> List<Text> { tab.texts(css(".toasts [data-kind=info]")) }
-
-fn warnings(tab: BrowserTab) -> List<Text> { tab.texts(css(".toasts [data-kind=warning]")) }
 
 // The dates that are listed as off in the year that's showing, such as "Thu 25 Dec in London".
 fn dates_off(tab: BrowserTab) -> List<Text> {
   tab.texts(css(".findings p span"))
     .filter_map(it => Text(try (try it.strip_prefix("There's no meeting on ")).strip_suffix(".")))
-}
-
-fn events_in(tab: BrowserTab, year: Str) -> Int {
-  tab.click("Download {year} as a calendar")
-  (tab.downloads().last() else panic("no file")).body.utf8_lossy()
-    .lines()
-    .count(line => line == "BEGIN:VEVENT")
 }
 
 // All hands is off on Wed 24 Dec 2031 in London, and the page shows 2031.
@@ -43,9 +32,10 @@ test "a meeting that's off for Christmas stays off at a new time, whichever year
   // It's still Thursday in Apia, but no longer Wednesday in London, which is the anchor.
   enter(tab, "All hands in Apia", "14:00")
   expect tab.is_visible("Every Thursday at 01:00, London time") and warnings(tab) == []
-  expect messages(tab).any(it => it.contains("Thu 25 Dec 2031"))
+  expect plain_messages(tab).any(it => it.contains("Thu 25 Dec 2031"))
   tab.type("Year", "2031")
-  expect dates_off(tab) == ["Thu 25 Dec in London"] and events_in(tab, "2031") == 51
+  expect dates_off(tab) == ["Thu 25 Dec in London"]
+    and calendar_lines(tab, 2031, "DTSTART").size == 51
 
   tab.click("Undo")
   expect tab.is_visible("Every Wednesday at 14:00, London time")
@@ -66,14 +56,16 @@ test "a call-off that has moved forgets its old date" {
   enter(tab, "All hands in Apia", "14:00")
   tab.click("Hold it on Thu 25 Dec")
   enter(tab, "All hands in London", "Wed 14:00")
-  expect dates_off(tab) == [] and events_in(tab, "2031") == 53 and warnings(tab) == []
+  expect dates_off(tab) == []
+    and calendar_lines(tab, 2031, "DTSTART").size == 53
+    and warnings(tab) == []
 }
 
 test "a meeting that moves clear of the holiday is held, and is off again if it moves back" {
   tab = open_tab("/")
   tab.click("Call it off for King's Birthday in Auckland")
   enter(tab, "Monday kickoff in Apia", "Tue")
-  expect dates_off(tab) == [] and messages(tab) == []
+  expect dates_off(tab) == [] and plain_messages(tab) == []
   expect warnings(tab).map(it => it.contains("Mon 7 Jun 2027")) == [true]
   enter(tab, "Monday kickoff in Apia", "Mon")
   expect dates_off(tab) == ["Mon 7 Jun in Apia"]
@@ -85,8 +77,9 @@ test "a proposal on another weekday takes a call-off with it" {
   tab.click("Call it off for Christmas Day in Apia")
   for step in ["Fair rotation", "Use this time"] { tab.click(step) }
   expect tab.is_visible("Every Tuesday at 10:00, Apia time") and warnings(tab) == []
-  expect messages(tab).any(it => it.contains("Tue 26 Dec 2028"))
-  expect dates_off(tab) == ["Tue 26 Dec in Apia"] and events_in(tab, "2028") == 51
+  expect plain_messages(tab).any(it => it.contains("Tue 26 Dec 2028"))
+  expect dates_off(tab) == ["Tue 26 Dec in Apia"]
+    and calendar_lines(tab, 2028, "DTSTART").size == 51
 }
 
 test "the meeting whose time is typed is held, even on the holiday" {
@@ -103,7 +96,7 @@ test "one change can move a call-off and leave another, and the page names each"
   tab.type("Year", "2028")
   tab.click("Call it off for Christmas Day in Apia")
   enter(tab, "Monday kickoff in Apia", "Tue")
-  expect messages(tab).map(it => (it.contains("Tue 26 Dec 2028"), it.contains("Jun")))
+  expect plain_messages(tab).map(it => (it.contains("Tue 26 Dec 2028"), it.contains("Jun")))
     == [(true, false)]
   expect warnings(tab).map(it => (it.contains("Mon 7 Jun 2027"), it.contains("Dec")))
     == [(true, false)]
@@ -176,8 +169,7 @@ test "after any change, each call-off of any year is where the holidays put it" 
   }
 
   board.update_meeting(meeting)
-  tab = open_tab("/")
-  tab.store(:local, "board", json.encode(board))
+  tab = open_with_board(board)
   tab.click(name)
 
   // Each change starts from the last, so the later ones also meet call-offs that have lapsed.

@@ -1,5 +1,5 @@
 import test_tabs { BrowserTab, css, open_tab }
-import ./steps { enter, times }
+import ./steps { add_office, enter, times }
 
 with test_tabs
 
@@ -47,17 +47,15 @@ test "a day on which the clocks go back has 25 hours, once its meeting is decide
   expect times(tab, "Server upgrades")[1..3] == ["Sun 02:30", "Sat 15:30"]
 }
 
-fn open_with(city: Str, start: Str) -> BrowserTab {
+fn open_with_meeting_in(city: Str, start: Str) -> BrowserTab {
   tab = open_tab("/")
-  tab.click("Add office")
-  enter(tab, "Office name", city)
-  tab.click("Save office")
+  add_office(tab, city)
   enter(tab, "New meeting in {city}", start)
   tab
 }
 
 test "the hours are headed by their own date, when a choice has put the meeting before midnight" {
-  tab = open_with("Santiago", "Sun 5 Sep 0:30")
+  tab = open_with_meeting_in("Santiago", "Sun 5 Sep 0:30")
   tab.click("23:30, before the change")
   tab.click("Around the clock")
   expect tab.has_text(css(".contents p"), "one instant of Sat 4 Sep in Santiago")
@@ -70,7 +68,7 @@ test "the heading has the weekday of every hour under it, whatever was chosen" {
     ("Cairo", "Fri 30 Apr 0:30"),
   )
 
-  tab = open_with(city, start)
+  tab = open_with_meeting_in(city, start)
   tab.click(css(".option:nth-child({each(1, 2)}) button"))
   tab.click("Around the clock")
   weekday = tab.texts(css(".contents p"))[0].split(' ').list()[6]

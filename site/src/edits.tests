@@ -1,5 +1,5 @@
 import test_tabs { css, open_tab }
-import ./steps { enter, notes, times }
+import ./steps { enter, meeting_names, notes, times }
 
 with test_tabs
 
@@ -175,7 +175,7 @@ test "a new meeting's name is emptied by adding that meeting, and by nothing els
   }
 
   enter(tab, "New meeting in Apia", "Tue 11")
-  expect tab.texts(css(".meeting .name")).last() == "Budget"
+  expect meeting_names(tab).last() == "Budget"
   expect tab.value("Name of a new meeting") == ""
 }
 
@@ -203,7 +203,7 @@ test "a name that's half typed goes to its own meeting, and a blank one is turne
   tab.type("Name", " Kickoff ")
   tab.click("All hands")
   enter(tab, "Name", " ")
-  expect tab.texts(css(".meeting .name"))[..3] == ["Kickoff", "Shipping desk", "All hands"]
+  expect meeting_names(tab)[..3] == ["Kickoff", "Shipping desk", "All hands"]
   expect tab.value("Name") == "All hands"
 }
 
@@ -229,7 +229,7 @@ test "every meeting can be deleted, and brought back" {
   for _ in 0..5 { tab.click("Delete meeting") }
   expect tab.count(css(".meeting")) == 0 and not tab.is_visible("Delete meeting")
   tab.click("Undo")
-  expect tab.texts(css(".meeting .name")) == ["Server upgrades"]
+  expect meeting_names(tab) == ["Server upgrades"]
 }
 
 test "a long name moves nothing, so the click that ends it lands where it was aimed" {

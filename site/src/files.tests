@@ -1,5 +1,5 @@
 import test_tabs { css, open_tab }
-import ./steps { enter, open_file, times }
+import ./steps { add_office, enter, open_file, reload_with, times }
 
 with test_tabs
 
@@ -69,9 +69,7 @@ test "an empty table leads through a first office to a first meeting" {
   tab.click("More")
   tab.click("Start an empty table")
   tab.reload()
-  tab.click("Add the first office")
-  tab.type("Office name", "Suva")
-  tab.click("Save office")
+  add_office(tab, "Suva", button: "Add the first office")
   expect tab.has_text(css("main"), "No meetings yet")
   enter(tab, "New meeting in Suva", "Fri 9")
   expect times(tab, "Meeting") == ["Fri 09:00"] and not tab.has_text(css("main"), "No meetings yet")
@@ -85,7 +83,6 @@ test "an empty table leads through a first office to a first meeting" {
 test "saved text that can't be read gives the example, and says so" {
   tab = open_tab("/")
   expect not tab.is_visible(css(".alert"))
-  tab.store(:local, "board", "nonsense")
-  tab.reload()
+  reload_with(tab, "nonsense")
   expect tab.count(css(".meeting")) == 5 and tab.has_text(css(".alert"), "couldn't be read")
 }

@@ -1,6 +1,6 @@
-import json
 import test_tabs { BrowserTab, css, open_tab }
 import ./rules/helpers { board_with, weekly }
+import ./steps { meeting_names, open_with_board }
 
 with test_tabs
 
@@ -18,8 +18,7 @@ test "a meeting stays selected while Tab goes through the rows below it" {
   tab.press_in("Finance check-in", "enter")
   tab_to(tab, "Delete meeting")
   tab.press("enter")
-  expect tab.texts(css(".meeting .name"))
-    == ["Monday kickoff", "Shipping desk", "All hands", "Server upgrades"]
+  expect meeting_names(tab) == ["Monday kickoff", "Shipping desk", "All hands", "Server upgrades"]
 }
 
 test "Tab reaches the details of whichever meeting was last pressed or typed in" {
@@ -31,8 +30,7 @@ test "Tab reaches the details of whichever meeting was last pressed or typed in"
     board.add_meeting(other, weekly(board.offices[0].id, "2027-01-13 10:00"))
   }
 
-  tab = open_tab("/")
-  tab.store(:local, "board", json.encode(board))
+  tab = open_with_board(board)
   tab.click(if name == "Budget" { "Hiring" } else { "Budget" })
   if is_typed_in { tab.type("{name} in Pago Pago", "11") } else { tab.press_in(name, "enter") }
   tab_to(tab, "Name of a new meeting")

@@ -1,9 +1,10 @@
 // What the page does with meetings that have been moved.
-import json
-import test_tabs { BrowserTab, css, open_tab }
+import test_tabs { BrowserTab, css }
 import ./rules/helpers { moving }
 import ./rules/sample
-import ./steps { calendar_lines, enter, entries, length, notes, range, times }
+import ./steps {
+  calendar_lines, enter, entries, length, notes, open_with_board, range, times, warnings,
+}
 
 with test_tabs
 
@@ -13,8 +14,7 @@ fn open_with_moves(name: Str, moves: [(Str, Str)]) -> BrowserTab {
   var meeting = copy (board.meetings.first_where(it => it.name == name) else panic("no meeting"))
   for (date, to) in moves { meeting.series = moving(meeting.series, date, to) }
   board.update_meeting(meeting)
-  tab = open_tab("/")
-  tab.store(:local, "board", json.encode(board))
+  tab = open_with_board(board)
   tab.click(name)
   tab
 }
@@ -95,8 +95,6 @@ test "proposals count the moved meetings, say how many there are, and leave them
   tab.type("Year", "2028")
   expect entries(tab) == ["The meeting planned for Tue 6 Jun is now on Wed 7 Jun 10:00 in Apia."]
 }
-
-fn warnings(tab: BrowserTab) -> List<Text> { tab.texts(css(".toasts [data-kind=warning]")) }
 
 test "a moved meeting stays through changes to its series, until it has no date to replace" {
   tab = open_with_kickoff_moved()

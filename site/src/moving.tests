@@ -1,5 +1,7 @@
 import test_tabs { BrowserTab, css, open_tab }
-import ./steps { calendar_lines, downloaded, enter, entries, length, new_time, notes, range, times }
+import ./steps {
+  calendar_lines, downloaded, enter, entries, length, new_time, notes, outlook, range, times,
+}
 
 with test_tabs
 
@@ -41,7 +43,7 @@ test "a run whose second meeting lands on a skipped time leaves that one to choo
   enter(tab, "New time in London", "21 Mar 01:30")
   expect tab.is_visible("1 more will shift by as many days, to 01:30 in London.")
   tab.click("Move 2 meetings")
-  expect tab.texts(css(".outlook"))[2] == "1 date needs a choice"
+  expect outlook(tab, 3) == "1 date needs a choice"
 
   tab.click("Download 2027 as a calendar")
   expect tab.downloads().is_empty()

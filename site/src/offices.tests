@@ -2,11 +2,9 @@ import json
 import test_tabs { BrowserTab, css, open_tab, role }
 import ./rules/cities { City }
 import ./rules/office { OfficeId }
-import ./steps { enter, notes, times }
+import ./steps { add_office, columns, enter, notes, reload_with, times }
 
 with test_tabs
-
-fn columns(tab: BrowserTab) -> List<Text> { tab.texts(css("th.office strong")) }
 
 test "a listed city fills in the form, and takes its place among the columns" {
   tab = open_tab("/")
@@ -17,14 +15,6 @@ test "a listed city fills in the form, and takes its place among the columns" {
   expect columns(tab) == ["Apia", "Auckland", "Riyadh", "London", "Los Angeles", "Pago Pago"]
   enter(tab, "All hands in Riyadh", "Sun 10")
   expect notes(tab, 3)[2..4] == ["7 Mar In hours", "7 Mar Weekend"]
-}
-
-fn add_offices(tab: BrowserTab, names: [Str]) {
-  for name in names {
-    tab.click("Add office")
-    tab.type("Office name", name)
-    tab.click("Save office")
-  }
 }
 
 // The offices that have a date line on their left, in the row of All hands.
@@ -38,21 +28,20 @@ fn date_lines(tab: BrowserTab) -> List<Text> {
 
 test "Sydney comes before Brisbane, even if it was added or saved after it" {
   tab = open_tab("/")
-  add_offices(tab, ["Brisbane", "Sydney"])
+  for city in ["Brisbane", "Sydney"] { add_office(tab, city) }
   enter(tab, "All hands in London", "13")
   expect columns(tab)[..5] == ["Apia", "Auckland", "Sydney", "Brisbane", "London"]
   expect times(tab, "All hands")[2..4] == ["Thu 00:00", "Wed 23:00"]
     and date_lines(tab) == ["Brisbane"]
 
   offices = [City.brisbane.office(OfficeId(1)), City.sydney.office(OfficeId(2))]
-  tab.store(:local, "board", "\{\"offices\":{json.encode(offices)},\"meetings\":[],\"next_id\":3}")
-  tab.reload()
+  reload_with(tab, "\{\"offices\":{json.encode(offices)},\"meetings\":[],\"next_id\":3}")
   expect columns(tab) == ["Sydney", "Brisbane"]
 }
 
 test "Chicago comes before Mexico City all year, though their clocks agree in the winter" {
   tab = open_tab("/")
-  add_offices(tab, ["Mexico City", "Chicago"])
+  for city in ["Mexico City", "Chicago"] { add_office(tab, city) }
   tab.type("Week of the year", "23")
   enter(tab, "All hands in Chicago", "Thu 0:30")
   expect columns(tab)[3..5] == ["Chicago", "Mexico City"]
@@ -64,9 +53,7 @@ test "Chicago comes before Mexico City all year, though their clocks agree in th
 
 test "a listed city that's typed out, and never picked, still gets its clock" {
   tab = open_tab("/")
-  tab.click("Add office")
-  tab.type("Office name", "sao paulo")
-  tab.click("Save office")
+  add_office(tab, "sao paulo")
   expect tab.value("All hands in São Paulo") == "Wed 11:00"
 }
 

@@ -1,10 +1,8 @@
 // Typing an end as well as a start.
-import test_tabs { BrowserTab, css, open_tab, wait }
-import ./steps { calendar_lines, downloaded, enter, length, range }
+import test_tabs { css, open_tab, wait }
+import ./steps { calendar_lines, downloaded, enter, length, messages, outlook, range }
 
 with test_tabs
-
-fn outlook(tab: BrowserTab, row: Int) -> Text { tab.texts(css(".outlook"))[row - 1] }
 
 test "a range sets the start and the length, as one step of Undo" {
   tab = open_tab("/")
@@ -162,8 +160,6 @@ test "an evening range after a date needs its colons, since its start would be a
   enter(tab, "All hands in London", each("17 Mar 20:00-21:00", "Wed 2000-2100"))
   expect range(tab, "All hands", "London") == "Wed 20:00 until 21:00"
 }
-
-fn messages(tab: BrowserTab) -> List<Text> { tab.texts(css(".toasts [data-kind]")) }
 
 test "a range across a clock change says how long it is, and that the other dates are too" {
   tab = open_tab("/")

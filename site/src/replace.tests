@@ -1,7 +1,7 @@
 import json
 import test_tabs { BrowserTab, css, open_tab }
 import ./rules/board { Board }
-import ./steps { enter, open_file }
+import ./steps { add_office, enter, meeting_names, open_file }
 
 with test_tabs
 
@@ -71,9 +71,7 @@ test "whatever was entered, and whatever would replace it, it stays saved until 
     }
     "only an office" => {
       choose(tab, "Start an empty table")
-      tab.click("Add the first office")
-      tab.type("Office name", "Suva")
-      tab.click("Save office")
+      add_office(tab, "Suva", button: "Add the first office")
     }
     else => enter(open_tab("/"), "Name", "Kickoff")
   }
@@ -101,9 +99,8 @@ test "a table that has been put back as the example, or emptied by hand, isn't a
   enter(tab, "New meeting in Apia", "9")
   tab.click("Delete meeting")
   choose(tab, "Start an empty table")
-  tab.click("Add the first office")
-  tab.type("Office name", "Suva")
-  for step in ["Save office", "Edit Suva", "Remove this office"] { tab.click(step) }
+  add_office(tab, "Suva", button: "Add the first office")
+  for step in ["Edit Suva", "Remove this office"] { tab.click(step) }
   choose(tab, "Show the example")
   expect meetings(tab) == 5 and not is_asking(tab)
 }
@@ -119,5 +116,5 @@ test "the question follows what another tab does meanwhile, and says that it has
   expect tab.has_text(css("dialog"), "changed in another tab")
   tab.click("Replace the table")
   tab.click("Undo")
-  expect other.texts(css(".meeting .name")).last() == "Meeting"
+  expect meeting_names(other).last() == "Meeting"
 }

@@ -1,5 +1,5 @@
 import test_tabs { open_tab }
-import ./steps { enter, times }
+import ./steps { enter, reload_with, times }
 
 with test_tabs
 
@@ -44,8 +44,7 @@ test "a question is withdrawn if another tab changes what it was about" {
 
 test "a pick that the first version saved is still followed, and outlasts the next save" {
   tab = open_tab("/")
-  tab.store(:local, "board", old_board.utf8_lossy())
-  tab.reload()
+  reload_with(tab, old_board.utf8_lossy())
   enter(tab, "Name", "Patching")
   tab.reload()
   tab.type("Week of the year", "13")

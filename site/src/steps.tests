@@ -1,5 +1,22 @@
 // Steps and questions that the page tests share.
-import test_tabs { BrowserTab, css }
+import json
+import test_tabs { BrowserTab, css, open_tab }
+import ./rules/board { Board }
+
+// The page takes it up as it would another tab's change, so there's nothing to undo.
+pub fn open_with_board(board: Board) -> BrowserTab {
+  tab = open_tab("/")
+  store_board(tab, board)
+  tab
+}
+
+pub fn store_board(tab: BrowserTab, board: Board) { tab.store(:local, "board", json.encode(board)) }
+
+// Opens the page afresh on text that an older version, or someone's hand, has left in the browser.
+pub fn reload_with(tab: BrowserTab, saved: Str) {
+  tab.store(:local, "board", saved)
+  tab.reload()
+}
 
 pub fn enter(tab: BrowserTab, field: Str, text: Str) {
   tab.type(field, text)
@@ -11,9 +28,28 @@ pub fn open_file(tab: BrowserTab, contents: [u8]) {
   tab.type(css("input[type=file]"), "table.json")
 }
 
+// A listed city's name fills in the rest of the form.
+pub fn add_office(tab: BrowserTab, name: Str, button: Str = "Add office") {
+  tab.click(button)
+  tab.type("Office name", name)
+  tab.click("Save office")
+}
+
+// Every message that's showing at the foot of the page, of whatever kind.
+pub fn messages(tab: BrowserTab) -> List<Text> { tab.texts(css(".toasts [data-kind]")) }
+
+pub fn warnings(tab: BrowserTab) -> List<Text> { tab.texts(css(".toasts [data-kind=warning]")) }
+
+// Those that aren't a warning, an error or a success.
+pub fn plain_messages(tab: BrowserTab) -> List<Text> { tab.texts(css(".toasts [data-kind=info]")) }
+
+pub fn columns(tab: BrowserTab) -> List<Text> { tab.texts(css("th.office strong")) }
+
+pub fn meeting_names(tab: BrowserTab) -> List<Text> { tab.texts(css(".meeting .name")) }
+
 // What a meeting's row has in each office's column.
 pub fn times(tab: BrowserTab, meeting: Str) -> List<Text> {
-  tab.texts(css("th.office strong")).map(office => tab.value("{meeting} in {office}"))
+  columns(tab).map(office => tab.value("{meeting} in {office}"))
 }
 
 // The dates and verdicts in a row of the table, which are counted from 1.
@@ -26,10 +62,13 @@ pub fn ends(tab: BrowserTab, row: Int) -> List<Text> {
   tab.texts(css(".meeting:nth-of-type({row}) .until")).filter(it => not it.is_empty())
 }
 
+// What a row of the table says of its year, such as "27 of 52 suit everyone".
+pub fn outlook(tab: BrowserTab, row: Int) -> Text { tab.texts(css(".outlook"))[row - 1] }
+
 // A meeting's start and end in an office's column, as in "Wed 23:00 until Thu 00:00".
 pub fn range(tab: BrowserTab, meeting: Str, office: Str) -> Text {
-  row = tab.texts(css(".meeting .name")).find(Text(meeting)) else panic("no such meeting")
-  column = tab.texts(css("th.office strong")).find(Text(office)) else panic("no such office")
+  row = meeting_names(tab).find(Text(meeting)) else panic("no such meeting")
+  column = columns(tab).find(Text(office)) else panic("no such office")
   "{tab.value("{meeting} in {office}")} {ends(tab, row + 1)[column]}"
 }
 

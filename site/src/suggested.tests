@@ -1,11 +1,9 @@
 import test_tabs { BrowserTab, css, open_tab }
-import ./steps { calendar_lines, enter, entries, new_time, notes, times }
+import ./steps { calendar_lines, enter, entries, new_time, notes, outlook, times }
 
 with test_tabs
 
 fn offer(tab: BrowserTab) -> List<Text> { tab.texts(css("dialog .offer p")) }
-
-fn outlook(tab: BrowserTab, row: Int) -> Text { tab.texts(css(".outlook"))[row - 1] }
 
 test "the meeting on King's Birthday moves to the Tuesday, and keeps its UID" {
   tab = open_tab("/")

@@ -1,5 +1,5 @@
 import test_tabs { BrowserTab, css, open_tab }
-import ./steps { enter, notes, times }
+import ./steps { enter, notes, outlook, times }
 
 with test_tabs
 
@@ -94,7 +94,7 @@ test "another year is checked afresh" {
   tab = open_tab("/")
   tab.type("Year", "2029")
   expect tab.count(in_line("Apia", ".square")) == 53
-  expect tab.texts(css(".outlook"))[0] == "0 of 53 suit everyone"
+  expect outlook(tab, 1) == "0 of 53 suit everyone"
   expect findings(tab)
     .has("New Year's Day in Apia The meeting on Mon 1 Jan there falls on the holiday.")
 }
@@ -115,7 +115,7 @@ test "each row sums up its year" {
   expect tab.count(css(".meeting:nth-of-type(1) .slivers [data-verdict=holiday]")) == 2
   tab.click("Finance check-in")
   for office in ["Apia", "Auckland", "Los Angeles", "Pago Pago"] { tab.click("{office} attends") }
-  expect tab.texts(css(".outlook"))[3] == "Nobody meets" and findings(tab) == []
+  expect outlook(tab, 4) == "Nobody meets" and findings(tab) == []
 }
 
 test "a double click calls off one date, and deletes one meeting" {

@@ -127,8 +127,8 @@ type Step =
   | anchor(from: Few, City)
   | rotate(Shift, series.Turns)
 
-// The model: each moved meeting's instant and length, by its planned date. It's written from the
-// tickets alone.
+// The model: each moved meeting's instant and length, by its planned date. It follows the rules
+// for moved meetings in README.md, and is kept apart from the code that it checks.
 type Model = Map<Day, (series.Timing, Length)>
 
 const usual: Length = 45

@@ -1,15 +1,12 @@
 import ./cities { City }
 import ./clock { Change, Summer }
-import ./helpers { calling_off, day, moving, reading, utc }
+import ./helpers { calling_off, day, moving, reading, utc, weekly }
 
+const anchor = OfficeId(1)
 const los_angeles = City.los_angeles.clock()
 
-fn weekly(start: Str) -> Series {
-  Series { anchor: OfficeId(1), day: reading(start).day(), turns: [reading(start).minute()] }
-}
-
 test "a series runs through the whole year, before its date as well as after" {
-  fridays = weekly("2027-06-04 09:00")
+  fridays = weekly(anchor, "2027-06-04 09:00")
   days = fridays.days_in(2027)
   expect (days.size, days[0], days[52]) == (53, day("2027-01-01"), day("2027-12-31"))
   expect Series { ..fridays, repeat: :fortnightly }.days_in(2027)[..2]
@@ -19,13 +16,13 @@ test "a series runs through the whole year, before its date as well as after" {
 }
 
 test "a series keeps its local time when the clocks change" {
-  series = weekly("2027-01-11 09:00")
+  series = weekly(anchor, "2027-01-11 09:00")
   expect series.timing_on(day("2027-03-08"), los_angeles) == :at(utc("2027-03-08 17:00"))
   expect series.timing_on(day("2027-03-15"), los_angeles) == :at(utc("2027-03-15 16:00"))
 }
 
 test "a skipped time waits for a choice, which holds for that date alone" {
-  var series = weekly("2027-01-10 02:30")
+  var series = weekly(anchor, "2027-01-10 02:30")
   spring = day("2027-03-14")
   expect series.timing_on(spring, los_angeles) == :undecided
   series.choose(reading("2027-03-14 02:30"), los_angeles, :earlier)
@@ -36,7 +33,7 @@ test "a skipped time waits for a choice, which holds for that date alone" {
 }
 
 test "a choice doesn't settle the question that another clock asks" {
-  var series = weekly("2027-01-10 02:30")
+  var series = weekly(anchor, "2027-01-10 02:30")
   series.choose(reading("2027-03-14 02:30"), los_angeles, :later)
   summer = los_angeles.summer else never
   for edited in [
@@ -60,27 +57,27 @@ test "a choice doesn't settle the question that another clock asks" {
 }
 
 test "a choice that was made for a series' old time doesn't settle its new one" {
-  var series = weekly("2027-01-10 02:30")
+  var series = weekly(anchor, "2027-01-10 02:30")
   series.choose(reading("2027-03-14 02:30"), los_angeles, :later)
   series.move(series.day, reading("2027-01-10 02:15"))
   expect series.timing_on(day("2027-03-14"), los_angeles) == :undecided
 }
 
 test "a move into a repeated hour keeps which of the two was meant" {
-  var series = weekly("2027-01-10 09:00")
+  var series = weekly(anchor, "2027-01-10 09:00")
   series.move_to_instant(day("2027-11-07"), utc("2027-11-07 09:30"), los_angeles)
   expect series.turns == [90] and series.pick_on(day("2027-11-07"), los_angeles) == Pick.later
 }
 
 test "moving one turn of a rotation leaves the others on their dates" {
-  var series = Series { ..weekly("2027-01-05 01:00"), turns: [60, 120, 180] }
+  var series = Series { ..weekly(anchor, "2027-01-05 01:00"), turns: [60, 120, 180] }
   series.move(day("2027-01-12"), reading("2027-01-12 02:30"))
   expect series.days_in(2027)[..5].map(it => series.reading_on(it).minute())
     == [60, 150, 180, 60, 150]
 }
 
 test "a rotation takes one turn at each meeting" (repeat: Repeat, start: SavedDay, turns: Turns) {
-  series = Series { anchor: OfficeId(1), day: start, turns, repeat }
+  series = Series { anchor, day: start, turns, repeat }
   days = series.days_in(2027) + series.days_in(2028)
   for i in 1..days.size {
     expect series.turn_on(days[i]) == (series.turn_on(days[i - 1]) + 1) % turns.size
@@ -89,13 +86,13 @@ test "a rotation takes one turn at each meeting" (repeat: Repeat, start: SavedDa
 }
 
 test "a monthly series follows its date into another week of the month" {
-  var series = Series { ..weekly("2027-03-01 09:00"), repeat: :monthly(:first) }
+  var series = Series { ..weekly(anchor, "2027-03-01 09:00"), repeat: :monthly(:first) }
   series.move(series.day, reading("2027-03-10 09:00"))
   expect series.repeat == :monthly(:second) and series.weekday() == :wednesday
 }
 
 test "ending a rotation asks again where a time changes, and keeps the dates that are called off" {
-  var series = Series { ..weekly("2027-03-14 02:30"), turns: [150, 135] }
+  var series = Series { ..weekly(anchor, "2027-03-14 02:30"), turns: [150, 135] }
   series.choose(reading("2027-03-14 02:30"), los_angeles, :later)
   series.set_called_off(day("2027-03-28"), true)
   series.end_rotation(day("2027-03-21"))
@@ -105,7 +102,7 @@ test "ending a rotation asks again where a time changes, and keeps the dates tha
 }
 
 test "a choice doesn't pass to another turn that a new repeat puts on its date" {
-  var series = Series { ..weekly("2027-02-28 02:30"), turns: [150, 135] }
+  var series = Series { ..weekly(anchor, "2027-02-28 02:30"), turns: [150, 135] }
   series.choose(reading("2027-03-14 02:30"), los_angeles, :later)
   series.set_repeat(series.day, :fortnightly)
   expect series.reading_on(day("2027-03-14")) == reading("2027-03-14 02:15")
@@ -113,7 +110,7 @@ test "a choice doesn't pass to another turn that a new repeat puts on its date" 
 }
 
 test "a moved meeting keeps its own local time and its own choice, until it's put back" {
-  var series = weekly("2027-01-10 02:30")
+  var series = weekly(anchor, "2027-01-10 02:30")
   spring = day("2027-03-14")
   series.choose(reading("2027-03-14 02:30"), los_angeles, :earlier)
   planned = copy series
@@ -131,7 +128,7 @@ test "a moved meeting keeps its own local time and its own choice, until it's pu
 }
 
 test "calling a date off forgets its move, and moving it holds it" {
-  plain = weekly("2027-01-11 09:00")
+  plain = weekly(anchor, "2027-01-11 09:00")
   moved = moving(plain, "2027-06-07", "2027-06-08 10:00")
   expect calling_off(moved, "2027-06-07") == calling_off(plain, "2027-06-07")
   expect moving(calling_off(plain, "2027-06-07"), "2027-06-07", "2027-06-08 10:00") == moved
