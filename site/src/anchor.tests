@@ -1,5 +1,5 @@
 import test_tabs { css, open_tab }
-import ./steps { notes, times }
+import ./steps { notes, show_week, times }
 
 with test_tabs
 
@@ -13,8 +13,8 @@ test "a monthly series is refused an anchor where it has another date, and takes
     "Monday kickoff still keeps Apia time. It's on Monday there but Sunday in Los Angeles, so the other months' dates would move. To change its anchor, make the series weekly first."
   )
 
-  for (week, note) in [("22", "7 Jun In hours"), ("35", "6 Sep In hours")] {
-    tab.type("Week of the year", week)
+  for (week, note) in [("2027-05-31", "7 Jun In hours"), ("2027-08-30", "6 Sep In hours")] {
+    show_week(tab, week)
     expect notes(tab, 1)[0] == note
   }
 

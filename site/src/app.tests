@@ -3,7 +3,7 @@
 import test_tabs { BrowserTab, css, open_tab }
 import ./rules/cities { City }
 import ./rules/helpers { board_with }
-import ./steps { enter, notes, store_board, times }
+import ./steps { enter, notes, show_week, store_board, times }
 
 with test_tabs
 
@@ -99,11 +99,11 @@ test "the first and last weeks that can be shown take an entry, and go no furthe
   tab = open_tab("/")
   tab.click("Fair rotation")
   for (year, week, step, title) in [
-    ("2000", "0", "Previous week", "27 Dec – 2 Jan"),
-    ("2099", "52", "Next week", "28 Dec – 3 Jan"),
+    ("2000", "1999-12-27", "Previous week", "27 Dec – 2 Jan"),
+    ("2099", "2099-12-28", "Next week", "28 Dec – 3 Jan"),
   ] {
     tab.type("Year", year)
-    tab.type("Week of the year", week)
+    show_week(tab, week)
     tab.click(step)
     enter(tab, "Monday kickoff in Pago Pago", "11")
     expect tab.is_visible(title) and times(tab, "Monday kickoff")[0] == "Mon 11:00"

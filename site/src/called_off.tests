@@ -6,7 +6,7 @@ import ./rules/office { Verdict }
 import ./rules/row
 import ./rules/sample
 import ./rules/series { Repeat, Series }
-import ./steps { calendar_lines, enter, open_with_board, plain_messages, warnings }
+import ./steps { calendar_lines, enter, open_with_board, plain_messages, show_week, warnings }
 
 with test_tabs
 
@@ -84,7 +84,7 @@ test "a proposal on another weekday takes a call-off with it" {
 
 test "the meeting whose time is typed is held, even on the holiday" {
   tab = open_with_christmas_off()
-  if each(true, false) { tab.type("Week of the year", "51") }
+  if each(true, false) { show_week(tab, "2031-12-22") }
   enter(tab, "All hands in Apia", "25 Dec 14:00")
   expect dates_off(tab) == [] and tab.is_visible("Call it off for Christmas Day in Apia")
   expect warnings(tab).map(it => it.contains("Wed 24 Dec 2031")) == [true]

@@ -1,5 +1,5 @@
 import test_tabs { BrowserTab, css, open_tab }
-import ./steps { add_office, enter, times }
+import ./steps { add_office, enter, show_week, times }
 
 with test_tabs
 
@@ -36,7 +36,7 @@ test "a day on which the clocks go back has 25 hours, once its meeting is decide
   tab = open_tab("/")
   tab.click("Server upgrades")
   tab.click("Around the clock")
-  tab.type("Week of the year", "13")
+  show_week(tab, "2027-03-29")
   expect tab.count(css(".hour")) == 0 and tab.has_text(css(".contents"), "waiting for a choice")
   enter(tab, "Server upgrades in Auckland", "12:30")
   expect tab.texts(css(".hour span:first-child"))[..5]

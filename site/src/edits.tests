@@ -1,5 +1,5 @@
 import test_tabs { css, open_tab }
-import ./steps { enter, meeting_names, notes, times }
+import ./steps { enter, meeting_names, notes, show_week, times }
 
 with test_tabs
 
@@ -14,7 +14,7 @@ test "a time typed under any city fills in the row, and is saved" {
   expect notes(tab, 1)[3..] == ["1 Mar In hours", "1 Mar In hours"]
 
   // The series is still Apia's, so it's Los Angeles that shifts in the summer.
-  tab.type("Week of the year", "26")
+  show_week(tab, "2027-06-28")
   expect times(tab, "Monday kickoff")
     == ["Tue 12:00", "Tue 11:00", "Tue 00:00", "Mon 16:00", "Mon 12:00"]
 }
@@ -49,14 +49,14 @@ test "a new anchor leaves this week alone, and keeps its own time from then on" 
   tab = open_tab("/")
   tab.click("Anchor Monday kickoff in Los Angeles")
   expect times(tab, "Monday kickoff") == kickoff
-  tab.type("Week of the year", "26")
+  show_week(tab, "2027-06-28")
   expect times(tab, "Monday kickoff")
     == ["Mon 09:00", "Mon 08:00", "Sun 21:00", "Sun 13:00", "Sun 09:00"]
 }
 
 test "a new anchor in the summer takes the time that's showing then" {
   tab = open_tab("/")
-  tab.type("Week of the year", "26")
+  show_week(tab, "2027-06-28")
   tab.click("Anchor Monday kickoff in Los Angeles")
   expect tab.is_visible("Every Sunday at 14:00, Los Angeles time")
 }
@@ -71,7 +71,7 @@ test "a date that's typed without its year is in the year that's showing" {
 
 test "the date that a cell shows can be typed back in the week of the new year" {
   tab = open_tab("/")
-  tab.type("Week of the year", "0")
+  show_week(tab, "2026-12-28")
   expect notes(tab, 1)[0] == "28 Dec In hours"
   enter(tab, "Monday kickoff in Apia", "28 Dec 11:00")
   expect tab.is_visible("Every Monday at 11:00, Apia time") and tab.is_visible("28 Dec – 3 Jan")
@@ -79,7 +79,7 @@ test "the date that a cell shows can be typed back in the week of the new year" 
 
 test "in December, a date in January is the coming one" {
   tab = open_tab("/")
-  tab.type("Week of the year", "50")
+  show_week(tab, "2027-12-13")
   expect tab.is_visible("13 Dec – 19 Dec") and notes(tab, 5)[1] == "2 Jan Weekend"
   enter(tab, "Server upgrades in Auckland", "9 Jan 3:00")
   expect tab.is_visible("Second Sunday of the month at 03:00, Auckland time")
@@ -89,14 +89,14 @@ test "in December, a date in January is the coming one" {
 
 test "a date without a year is up to 60 days after the cell's, or else in the year that's showing" {
   (week, typed, meant, year) = each(
-    ("52", "Tue 11 Jan 14:00", "Tue 14:00, 11 Jan", "2028"),
-    ("52", "26 Feb", "Sat 13:00, 26 Feb", "2028"),
-    ("52", "27 Feb", "Sat 13:00, 27 Feb", "2027"),
-    ("1", "22 Dec", "Wed 13:00, 22 Dec", "2027"),
+    ("2027-12-27", "Tue 11 Jan 14:00", "Tue 14:00, 11 Jan", "2028"),
+    ("2027-12-27", "26 Feb", "Sat 13:00, 26 Feb", "2028"),
+    ("2027-12-27", "27 Feb", "Sat 13:00, 27 Feb", "2027"),
+    ("2027-01-04", "22 Dec", "Wed 13:00, 22 Dec", "2027"),
   )
 
   tab = open_tab("/")
-  tab.type("Week of the year", week)
+  show_week(tab, week)
   enter(tab, "Shipping desk in Los Angeles", typed)
   expect "{times(tab, "Shipping desk")[3]}, {notes(tab, 2)[3][..6]}" == meant
   expect tab.value("Year") == year
@@ -129,7 +129,7 @@ test "a repeated time prompts a choice between two instants" {
 
 test "a recurrence that meets a repeated time shows nobody else a time until it's decided" {
   tab = open_tab("/")
-  tab.type("Week of the year", "13")
+  show_week(tab, "2027-03-29")
   expect times(tab, "Server upgrades") == ["", "Sun 02:30", "", "", ""]
   tab.click("Choose a time")
   tab.click("The second 02:30")

@@ -1,6 +1,6 @@
 // The ends that the page shows. Its columns are Apia, Auckland, London, Los Angeles and Pago Pago.
 import test_tabs { css, open_tab }
-import ./steps { ends, enter, length, times }
+import ./steps { ends, enter, length, show_week, times }
 
 with test_tabs
 
@@ -22,6 +22,6 @@ test "the ends follow the Length, and a date that needs a choice has none" {
   tab = open_tab("/")
   tab.type("Length", "4 h")
   expect ends(tab, 1)[1..4] == ["until 14:00", "until Mon 01:00", "until 17:00"]
-  tab.type("Week of the year", "13")
+  show_week(tab, "2027-03-29")
   expect ends(tab, 5) == []
 }

@@ -3,7 +3,7 @@ import test_tabs { BrowserTab, css }
 import ./rules/helpers { moving }
 import ./rules/sample
 import ./steps {
-  calendar_lines, enter, entries, length, notes, open_with_board, range, times, warnings,
+  calendar_lines, enter, entries, length, notes, open_with_board, range, show_week, times, warnings,
 }
 
 with test_tabs
@@ -46,7 +46,7 @@ test "a moved meeting is marked in its planned week, listed, and can be put back
 
 test "the mark gives the planned time when the meeting is still on its date in the anchor city" {
   tab = open_with_moves("Shipping desk", [("2027-06-08", "2027-06-08 01:00")])
-  tab.type("Week of the year", "23")
+  show_week(tab, "2027-06-07")
   expect tab.texts(css(".meeting .moved")) == ["Moved from 13:00 in Los Angeles"]
 
   // Apia has both of these on the Tuesday, but Los Angeles has the second on the Monday.
@@ -118,7 +118,7 @@ test "a moved meeting stays through changes to its series, until it has no date 
 test "typing moves only a moved meeting, and a new anchor goes by its planned time" {
   tab = open_with_kickoff_moved()
   before = calendar_lines(tab, 2027, "DTSTART")
-  tab.type("Week of the year", "23")
+  show_week(tab, "2027-06-07")
   enter(tab, "Monday kickoff in Apia", "11")
   expect calendar_lines(tab, 2027, "DTSTART") == before[..22] + ["20270607T220000Z"] + before[23..]
 
@@ -132,7 +132,7 @@ test "typing moves only a moved meeting, and a new anchor goes by its planned ti
 test "a range for a moved meeting changes no other, and it keeps that length until it's put back" {
   tab = open_with_kickoff_moved()
   before = calendar_lines(tab, 2027, "DTEND")
-  tab.type("Week of the year", "23")
+  show_week(tab, "2027-06-07")
   enter(tab, "Monday kickoff in Apia", "10-11")
   enter(tab, "Monday kickoff in Apia", "14 Jun 10-12")
   expect tab.is_disabled("Undo")
@@ -159,7 +159,7 @@ test "a range for a moved meeting changes no other, and it keeps that length unt
 
 test "a moved meeting takes an hour that's picked, or a weekday of its own week, if it has room" {
   tab = open_with_moves("Monday kickoff", [("2027-06-07", "2027-06-04 10:00")])
-  tab.type("Week of the year", "23")
+  show_week(tab, "2027-06-07")
   enter(tab, "Monday kickoff in Apia", "10am")
   enter(tab, "Monday kickoff in Apia", "Mon")
   expect tab.has_text(css(".toasts"), "after Mon 31 May and before Mon 14 Jun")
@@ -196,7 +196,7 @@ test "whatever changes a series, a move in another year stays or is named in a w
 
 test "the page says so when the date that's typed is one that a moved meeting replaces" {
   tab = open_with_kickoff_moved()
-  tab.type("Week of the year", "22")
+  show_week(tab, "2027-05-31")
   enter(tab, "Monday kickoff in Apia", "Sun 9")
   expect tab.is_visible("Every Sunday at 09:00, Apia time")
   expect times(tab, "Monday kickoff")[0] == "Tue 10:00"
@@ -222,7 +222,7 @@ test "a new anchor waits for a moved meeting's choice, in any year" {
 
 test "a new anchor is refused in a week whose planned time needs a choice" {
   tab = open_with_moves("Server upgrades", [("2027-04-04", "2027-04-11 02:30")])
-  tab.type("Week of the year", "13")
+  show_week(tab, "2027-03-29")
   tab.click("Anchor Server upgrades in Apia")
   expect tab.has_text(css(".toasts"), "Press the anchor in another week.")
     and tab.is_disabled("Undo")

@@ -1,6 +1,7 @@
 import test_tabs { BrowserTab, css, open_tab }
 import ./steps {
-  calendar_lines, downloaded, enter, entries, length, new_time, notes, outlook, range, times,
+  calendar_lines, downloaded, enter, entries, length, new_time, notes, outlook, range, show_week,
+  times,
 }
 
 with test_tabs
@@ -54,7 +55,7 @@ test "a run whose second meeting lands on a skipped time leaves that one to choo
   expect not tab.is_visible("Download without undecided dates")
   tab.click("02:30, after the change")
   tab.reload()
-  tab.type("Week of the year", "12")
+  show_week(tab, "2027-03-22")
   expect times(tab, "All hands")[..3] == ["Sun 14:30", "Sun 14:30", "Sun 02:30"]
 }
 
@@ -172,7 +173,7 @@ test "a move's end that the clock repeats is asked about, and canceling leaves n
 
 test "the year's first meeting can be moved into the year before, and stays in its own calendar" {
   tab = open_tab("/")
-  tab.type("Week of the year", "0")
+  show_week(tab, "2026-12-28")
   pick_dates(tab, "Monday kickoff", "Mon 4 Jan")
   expect tab.has_text(css("dialog"), "the meeting planned for Mon 4 Jan")
   enter(tab, "New time in Apia", "31 Dec")
@@ -182,7 +183,7 @@ test "the year's first meeting can be moved into the year before, and stays in i
 
 test "the dialog opens on the row's date in the next year, and calls off just that one" {
   tab = open_tab("/")
-  tab.type("Week of the year", "50")
+  show_week(tab, "2027-12-13")
   tab.click("Server upgrades")
   tab.click("Move or call off dates")
   expect tab.has_text(css("dialog"), "the meeting planned for Sun 2 Jan 2028,")
@@ -195,7 +196,7 @@ test "the dialog opens on the row's date in the next year, and calls off just th
 
 test "the dialog opens on the row's date in the year before, which a run can begin with" {
   tab = open_tab("/")
-  tab.type("Week of the year", "0")
+  show_week(tab, "2026-12-28")
   tab.click("Shipping desk")
   tab.click("Move or call off dates")
   expect tab.has_text(css("dialog"), "the meeting planned for Tue 29 Dec 2026,")
@@ -212,10 +213,17 @@ test "the dialog opens on the row's date in the year before, which a run can beg
 
 test "all through a year, the dialog shows and calls off the meeting that its row shows" {
   set_time_limit(120s)
+  (year, weeks) = each(
+    ("2000", ["1999-12-27", "2000-03-27", "2000-12-11", "2000-12-25"]),
+    ("2027", ["2026-12-28", "2027-03-29", "2027-12-13", "2027-12-27"]),
+    ("2028", ["2027-12-27", "2028-03-27", "2028-12-11", "2028-12-25"]),
+    ("2099", ["2098-12-29", "2099-03-30", "2099-12-14", "2099-12-28"]),
+  )
+
   tab = open_tab("/")
-  tab.type("Year", each("2000", "2027", "2028", "2099"))
-  for week in [0, 13, 50, 52] {
-    tab.type("Week of the year", "{week}")
+  tab.type("Year", year)
+  for week in weeks {
+    show_week(tab, week)
 
     // They're weekly, fortnightly and monthly.
     for (row, meeting) in [(2, "Shipping desk"), (4, "Finance check-in"), (5, "Server upgrades")] {
@@ -232,7 +240,7 @@ test "all through a year, the dialog shows and calls off the meeting that its ro
 
 test "a meeting in December can be moved to a date in January" {
   tab = open_tab("/")
-  tab.type("Week of the year", "51")
+  show_week(tab, "2027-12-20")
   pick_dates(tab, "Finance check-in", "Thu 23 Dec")
   enter(tab, "New time in Apia", "4 Jan")
   expect new_time(tab, "Apia") == "Tue 11:00, 4 Jan In hours"

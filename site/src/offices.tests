@@ -2,7 +2,7 @@ import json
 import test_tabs { BrowserTab, css, open_tab, role }
 import ./rules/cities { City }
 import ./rules/office { OfficeId }
-import ./steps { add_office, columns, enter, notes, reload_with, times }
+import ./steps { add_office, columns, enter, notes, reload_with, show_week, times }
 
 with test_tabs
 
@@ -42,12 +42,12 @@ test "Sydney comes before Brisbane, even if it was added or saved after it" {
 test "Chicago comes before Mexico City all year, though their clocks agree in the winter" {
   tab = open_tab("/")
   for city in ["Mexico City", "Chicago"] { add_office(tab, city) }
-  tab.type("Week of the year", "23")
+  show_week(tab, "2027-06-07")
   enter(tab, "All hands in Chicago", "Thu 0:30")
   expect columns(tab)[3..5] == ["Chicago", "Mexico City"]
   expect times(tab, "All hands")[3..5] == ["Thu 00:30", "Wed 23:30"]
     and date_lines(tab) == ["Mexico City"]
-  tab.type("Week of the year", "1")
+  show_week(tab, "2027-01-04")
   expect columns(tab)[3..5] == ["Chicago", "Mexico City"]
 }
 

@@ -1,6 +1,6 @@
 // Typing an end as well as a start.
 import test_tabs { css, open_tab, wait }
-import ./steps { calendar_lines, downloaded, enter, length, messages, outlook, range }
+import ./steps { calendar_lines, downloaded, enter, length, messages, outlook, range, show_week }
 
 with test_tabs
 
@@ -82,7 +82,7 @@ test "a suggestion goes by the length that was typed" {
   ]
 
   tab.click("Move 34 meetings")
-  tab.type("Week of the year", "23")
+  show_week(tab, "2027-06-07")
   expect range(tab, "Shipping desk", "Los Angeles") == "Tue 14:00 until 15:30"
   expect tab.texts(css(".meeting .moved")) == ["Moved from 12:00 in Los Angeles"]
 }
@@ -163,7 +163,7 @@ test "an evening range after a date needs its colons, since its start would be a
 
 test "a range across a clock change says how long it is, and that the other dates are too" {
   tab = open_tab("/")
-  tab.type("Week of the year", "13")
+  show_week(tab, "2027-03-29")
   enter(tab, "Server upgrades in Auckland", "1-4")
   expect length(tab) == "4 h"
     and range(tab, "Server upgrades", "Auckland") == "Sun 01:00 until 04:00"
@@ -202,13 +202,13 @@ test "wherever a range is typed, a clock change is named exactly when it alters 
 
   (typed, choices, gap, lasts) = cases[each(0..cases.size)]
   (week, next, change) = if typed.contains("Mar") {
-    ("12", "Wed 31 Mar", "forward on 28 Mar")
+    ("2027-03-22", "Wed 31 Mar", "forward on 28 Mar")
   } else {
-    ("43", "Wed 3 Nov", "back on 31 Oct")
+    ("2027-10-25", "Wed 3 Nov", "back on 31 Oct")
   }
 
   tab = open_tab("/")
-  tab.type("Week of the year", week)
+  show_week(tab, week)
   tab.click("All hands")
   if place is (:moved_meeting | :dialog | :dialog_for_run) { tab.click("Move or call off dates") }
   if place == :dialog_for_run { tab.type("Through", next) }
@@ -251,7 +251,7 @@ test "the message of a clock change doesn't speak for meetings that keep their o
   enter(tab, "Server upgrades in Auckland", "4 Apr 1-4")
   expect messages(tab).map(it => it.contains("Nothing was moved.")) == [true]
 
-  tab.type("Week of the year", "13")
+  show_week(tab, "2027-03-29")
   enter(tab, "Server upgrades in Auckland", "1-4")
   expect tab.has_text(
     css(".toasts"),
@@ -271,7 +271,7 @@ test "a range that a clock change makes too long names that change" {
 
 test "the move dialog names a clock change for as long as it keeps the length that came of it" {
   tab = open_tab("/")
-  tab.type("Week of the year", "13")
+  show_week(tab, "2027-03-29")
   tab.click("Server upgrades")
   tab.click("Move or call off dates")
   for typed in ["1-4", "11 Apr"] {
@@ -288,7 +288,7 @@ test "the move dialog names a clock change for as long as it keeps the length th
 test "a click that ends an entry confirms it, unless there's a clock change to read of first" {
   (typed, is_moved) = each(("4-7", true), ("1-4", false))
   tab = open_tab("/")
-  tab.type("Week of the year", "13")
+  show_week(tab, "2027-03-29")
   tab.click("Server upgrades")
   tab.click("Move or call off dates")
   enter(tab, "New time in Auckland", "9")

@@ -1,5 +1,5 @@
 import test_tabs { open_tab }
-import ./steps { enter, reload_with, times }
+import ./steps { enter, reload_with, show_week, times }
 
 with test_tabs
 
@@ -47,6 +47,6 @@ test "a pick that the first version saved is still followed, and outlasts the ne
   reload_with(tab, old_board.utf8_lossy())
   enter(tab, "Name", "Patching")
   tab.reload()
-  tab.type("Week of the year", "13")
+  show_week(tab, "2027-03-29")
   expect times(tab, "Patching") == ["Sun 02:30", "Sat 14:30"]
 }

@@ -2,6 +2,8 @@
 import json
 import test_tabs { BrowserTab, css, open_tab }
 import ./rules/board { Board }
+import ./rules/calendar
+import ./rules/helpers { day }
 
 // The page takes it up as it would another tab's change, so there's nothing to undo.
 pub fn open_with_board(board: Board) -> BrowserTab {
@@ -16,6 +18,15 @@ pub fn store_board(tab: BrowserTab, board: Board) { tab.store(:local, "board", j
 pub fn reload_with(tab: BrowserTab, saved: Str) {
   tab.store(:local, "board", saved)
   tab.reload()
+}
+
+// Slides to the week that begins on a Monday such as "2027-06-07". The slider only has the weeks of
+// the year that's showing, the first of which may begin in December.
+pub fn show_week(tab: BrowserTab, monday: Str) {
+  year = tab.value("Year").to_int() else never
+  days = day(monday) - calendar.monday_of(calendar.year_start(year))
+  expect days % 7 == 0 and 0 <= days / 7 <= 53
+  tab.type("Week of the year", "{days / 7}")
 }
 
 pub fn enter(tab: BrowserTab, field: Str, text: Str) {

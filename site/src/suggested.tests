@@ -1,5 +1,5 @@
 import test_tabs { BrowserTab, css, open_tab }
-import ./steps { calendar_lines, enter, entries, new_time, notes, outlook, times }
+import ./steps { calendar_lines, enter, entries, new_time, notes, outlook, show_week, times }
 
 with test_tabs
 
@@ -16,11 +16,11 @@ test "the meeting on King's Birthday moves to the Tuesday, and keeps its UID" {
   tab.click("Move 1 meeting")
   tab.reload()
 
-  tab.type("Week of the year", "23")
+  show_week(tab, "2027-06-07")
   expect tab.is_visible("Moved from Mon 7 Jun")
   expect notes(tab, 1).count(it => it.ends_with("In hours")) == 4
-  for week in ["22", "24"] {
-    tab.type("Week of the year", week)
+  for week in ["2027-05-31", "2027-06-14"] {
+    show_week(tab, week)
     expect times(tab, "Monday kickoff")[0] == "Mon 10:00" and tab.count(css(".meeting .moved")) == 0
   }
 
