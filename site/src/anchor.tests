@@ -1,7 +1,25 @@
+// Giving a series another anchor city.
 import test_tabs { css, open_tab }
 import ./steps { notes, show_week, times }
 
 with test_tabs
+
+test "a new anchor leaves this week alone, and keeps its own time from then on" {
+  tab = open_tab("/")
+  tab.click("Anchor Monday kickoff in Los Angeles")
+  expect times(tab, "Monday kickoff")
+    == ["Mon 10:00", "Mon 10:00", "Sun 21:00", "Sun 13:00", "Sun 10:00"]
+  show_week(tab, "2027-06-28")
+  expect times(tab, "Monday kickoff")
+    == ["Mon 09:00", "Mon 08:00", "Sun 21:00", "Sun 13:00", "Sun 09:00"]
+}
+
+test "a new anchor in the summer takes the time that's showing then" {
+  tab = open_tab("/")
+  show_week(tab, "2027-06-28")
+  tab.click("Anchor Monday kickoff in Los Angeles")
+  expect tab.is_visible("Every Sunday at 14:00, Los Angeles time")
+}
 
 test "a monthly series is refused an anchor where it has another date, and takes one with the same" {
   tab = open_tab("/")

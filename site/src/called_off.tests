@@ -1,3 +1,4 @@
+// What becomes of a date that's called off, when its series changes.
 import json
 import test_tabs { BrowserTab, css, open_tab }
 import ./rules/board { Board, Meeting }

@@ -1,3 +1,4 @@
+// The report “Around the clock”, and picking an hour there.
 import test_tabs { BrowserTab, css, open_tab }
 import ./steps { add_office, enter, show_week, times }
 

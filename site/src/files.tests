@@ -1,3 +1,4 @@
+// Saving and opening the table as a file, and downloading a calendar.
 import test_tabs { css, open_tab }
 import ./steps { add_office, enter, open_file, reload_with, times }
 

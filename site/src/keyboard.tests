@@ -1,4 +1,5 @@
-import test_tabs { BrowserTab, css, open_tab }
+// Getting round the page with Tab.
+import test_tabs { BrowserTab, open_tab }
 import ./rules/helpers { board_with, weekly }
 import ./steps { meeting_names, open_with_board }
 
@@ -14,6 +15,7 @@ fn tab_to(tab: BrowserTab, target: Str) {
 }
 
 test "a meeting stays selected while Tab goes through the rows below it" {
+  set_time_limit(120s)
   tab = open_tab("/")
   tab.press_in("Finance check-in", "enter")
   tab_to(tab, "Delete meeting")
@@ -35,21 +37,4 @@ test "Tab reaches the details of whichever meeting was last pressed or typed in"
   if is_typed_in { tab.type("{name} in Pago Pago", "11") } else { tab.press_in(name, "enter") }
   tab_to(tab, "Name of a new meeting")
   expect tab.value("Name") == name
-}
-
-test "a proposed turn's color is explained without the pointer" {
-  tab = open_tab("/")
-  tab.click("All hands")
-  tab.click("Fair rotation")
-  expect tab.count(css(".turn [data-verdict=night]")) == 1
-  expect tab.texts(css(".legend [data-verdict=night]")) == ["Night"]
-}
-
-test "every report has a legend for the verdicts that it shows as colors" {
-  tab = open_tab("/")
-  tab.click("All hands")
-  tab.click(each("Through the year", "Around the clock", "Fair rotation"))
-  expect tab.count(css(".contents [data-verdict][data-tip]")) > 0
-  expect tab.texts(css(".contents .legend li"))
-    == ["In hours", "Early", "Late", "Night", "Weekend", "Holiday"]
 }

@@ -1,3 +1,4 @@
+// Adding, changing and removing offices, and the order of their columns.
 import json
 import test_tabs { BrowserTab, css, open_tab, role }
 import ./rules/cities { City }

@@ -1,3 +1,4 @@
+// The question that's asked before another table takes this one's place.
 import json
 import test_tabs { BrowserTab, css, open_tab }
 import ./rules/board { Board }

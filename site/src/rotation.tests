@@ -1,3 +1,4 @@
+// The report “Fair rotation”, and series that rotate.
 import test_tabs { BrowserTab, css, open_tab }
 import ./steps { enter, times }
 

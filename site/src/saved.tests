@@ -1,3 +1,4 @@
+// Saving in the browser, Undo and two tabs.
 import test_tabs { open_tab }
 import ./steps { enter, reload_with, show_week, times }
 

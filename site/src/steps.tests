@@ -1,4 +1,5 @@
-// Steps and questions that the page tests share.
+// Steps and questions that the page tests share. The page's clock starts on Monday 1 March 2027,
+// and it opens on the example, whose columns are Apia, Auckland, London, Los Angeles and Pago Pago.
 import json
 import test_tabs { BrowserTab, css, open_tab }
 import ./rules/board { Board }

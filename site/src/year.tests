@@ -1,3 +1,4 @@
+// The report “Through the year”: its picture, its findings and their buttons.
 import test_tabs { BrowserTab, css, open_tab }
 import ./steps { enter, notes, outlook, times }
 

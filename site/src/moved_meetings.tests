@@ -1,4 +1,4 @@
-// What the page does with meetings that have been moved.
+// Meetings that have already been moved: how they're shown, and what later changes do to them.
 import test_tabs { BrowserTab, css }
 import ./rules/helpers { moving }
 import ./rules/sample

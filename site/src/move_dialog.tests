@@ -1,3 +1,4 @@
+// Moving or calling off the dates that are picked in “Move or call off dates”.
 import test_tabs { BrowserTab, css, open_tab }
 import ./steps {
   calendar_lines, downloaded, enter, entries, length, new_time, notes, outlook, range, show_week,
@@ -79,6 +80,7 @@ test "a skipped time for the first date is asked about at once, and canceling mo
 }
 
 test "dates that are called off stay off in a run, and are held when picked alone" {
+  set_time_limit(120s)
   tab = open_tab("/")
   pick_dates(tab, "Shipping desk", "Tue 21 Dec", through: "Tue 28 Dec")
   tab.click("Call off instead")

@@ -1,5 +1,6 @@
+// Moving a finding's dates by “Move it” or “Move them”, and the time that's suggested.
 import test_tabs { BrowserTab, css, open_tab }
-import ./steps { calendar_lines, enter, entries, new_time, notes, outlook, show_week, times }
+import ./steps { calendar_lines, enter, entries, new_time, notes, outlook, range, show_week, times }
 
 with test_tabs
 
@@ -100,4 +101,20 @@ test "a weekend finding offers no move, and a night one does" {
   expect tab.texts(css(".findings [data-verdict=weekend] button")).all(it => it == "Show the week")
   tab.click("All hands")
   expect tab.is_visible("Move them for Night in Apia")
+}
+
+test "a suggestion goes by the length that was typed" {
+  tab = open_tab("/")
+  enter(tab, "Shipping desk in Los Angeles", "12-1:30pm")
+  expect range(tab, "Shipping desk", "Los Angeles") == "Tue 12:00 until 13:30"
+  tab.click("Move them for Drifts early in Auckland")
+  expect tab.texts(css("dialog .offer p")) == [
+    "Drifts early in Auckland: 34 meetings, planned for 16 Mar to 2 Nov in Los Angeles.",
+    "Suggested: 14:00 in Los Angeles, the nearest time that suits everyone.",
+  ]
+
+  tab.click("Move 34 meetings")
+  show_week(tab, "2027-06-07")
+  expect range(tab, "Shipping desk", "Los Angeles") == "Tue 14:00 until 15:30"
+  expect tab.texts(css(".meeting .moved")) == ["Moved from 12:00 in Los Angeles"]
 }
