@@ -1,6 +1,6 @@
 // Giving a series another anchor city.
 import test_tabs { css, open_tab }
-import ./steps { notes, show_week, times }
+import ./steps { messages, notes, outlook, show_week, times }
 
 with test_tabs
 
@@ -56,4 +56,13 @@ test "only a monthly series is refused an anchor across the date line" {
   expect tab.is_visible("Every Sunday at 13:00, Los Angeles time")
   tab.click("Anchor Finance check-in in Los Angeles")
   expect tab.is_visible("Every other Wednesday at 14:00, Los Angeles time")
+}
+
+test "anchoring the shipping desk in Auckland mends its drift there, and Los Angeles shifts" {
+  tab = open_tab("/")
+  tab.click("Anchor Shipping desk in Auckland")
+  expect messages(tab) == ["Shipping desk now keeps Auckland time: Every Wednesday at 10:00."]
+  expect outlook(tab, 2) == "All 52 suit everyone"
+  show_week(tab, "2027-06-07")
+  expect tab.value("Shipping desk in Los Angeles") == "Tue 15:00"
 }

@@ -7,7 +7,9 @@ import ./rules/office { Verdict }
 import ./rules/row
 import ./rules/sample
 import ./rules/series { Repeat, Series }
-import ./steps { calendar_lines, enter, open_with_board, plain_messages, show_week, warnings }
+import ./steps {
+  calendar_lines, enter, notes, open_with_board, plain_messages, show_week, warnings,
+}
 
 with test_tabs
 
@@ -194,4 +196,14 @@ test "after any change, each call-off of any year is where the holidays put it" 
     expect after.series != before
     expect after.series.called_off.sorted() == should_be_off(board, before, after, typed)
   }
+}
+
+test "a time that's typed in a called-off row retimes the series, and holds that date again" {
+  tab = open_tab("/")
+  show_week(tab, "2027-06-07")
+  tab.click("Call it off for King's Birthday in Auckland")
+  expect dates_off(tab) == ["Mon 7 Jun in Apia"]
+  enter(tab, "Monday kickoff in Apia", "11")
+  expect tab.is_visible("Every Monday at 11:00, Apia time") and dates_off(tab) == []
+  expect notes(tab, 1)[..2] == ["7 Jun In hours", "7 Jun Holiday"]
 }

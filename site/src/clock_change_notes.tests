@@ -1,6 +1,6 @@
 // What the page says when a clock change alters the length of a range that's typed.
 import test_tabs { css, open_tab, wait }
-import ./steps { enter, length, messages, range, show_week }
+import ./steps { enter, length, messages, pick_dates, range, show_week }
 
 with test_tabs
 
@@ -145,4 +145,23 @@ test "a click that ends an entry confirms it, unless there's a clock change to r
   }
 
   expect tab.count(css(".meeting .moved")) == 1
+}
+
+test "a moved meeting alone takes the length that a chosen start gives, as one step of Undo" {
+  tab = open_tab("/")
+  show_week(tab, "2027-03-22")
+  pick_dates(tab, "All hands", "Wed 24 Mar")
+  enter(tab, "New time in London", "Thu")
+  tab.click("Move 1 meeting")
+  wait(10s)
+
+  enter(tab, "All hands in London", "28 Mar 1:30-3")
+  tab.click("02:30, after the change")
+  expect range(tab, "All hands", "Apia") == "Sun 14:30 until 15:00" and length(tab) == "1 h"
+  expect messages(tab) == [
+    "Clocks in London go forward on 28 Mar, so “28 Mar 1:30-3” is 30 min and not 1 h 30 min. Only this meeting lasts 30 min.",
+  ]
+
+  tab.click("Undo")
+  expect range(tab, "All hands", "London") == "Thu 14:00 until 15:00"
 }

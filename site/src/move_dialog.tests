@@ -1,18 +1,11 @@
 // Moving or calling off the dates that are picked in “Move or call off dates”.
 import test_tabs { BrowserTab, css, open_tab }
 import ./steps {
-  calendar_lines, downloaded, enter, entries, length, new_time, notes, outlook, range, show_week,
-  times,
+  calendar_lines, downloaded, enter, entries, length, messages, new_time, notes, outlook,
+  pick_dates, range, show_week, times,
 }
 
 with test_tabs
-
-fn pick_dates(tab: BrowserTab, meeting: Str, from: Str, through: Str? = none) {
-  tab.click(meeting)
-  tab.click("Move or call off dates")
-  tab.type("From", from)
-  if through is some(last) { tab.type("Through", last) }
-}
 
 test "a move that reaches the next meeting's date is refused, by the anchor's calendar" {
   tab = open_tab("/")
@@ -262,4 +255,27 @@ test "a draft is withdrawn if another tab changes the table, and erases nothing"
   enter(tab, "New time in Apia", "Tue")
   tab.click("Move 1 meeting")
   expect entries(other) == ["The meeting planned for Mon 7 Jun is now on Tue 8 Jun 11:00 in Apia."]
+}
+
+test "a run across the new year is listed in each of its years, and put back in just one" {
+  tab = open_tab("/")
+  show_week(tab, "2027-12-13")
+  pick_dates(tab, "Server upgrades", "Sun 5 Dec", through: "Sun 2 Jan 2028")
+  enter(tab, "New time in Auckland", "12 Dec 4-5:30")
+  tab.click("Move 2 meetings")
+  expect messages(tab) == ["Moved 2 meetings."]
+  expect range(tab, "Server upgrades", "Auckland") == "Sun 04:00 until 05:30"
+  expect notes(tab, 5)[1] == "9 Jan Weekend"
+
+  december =
+    "The meeting planned for Sun 5 Dec is now on Sun 12 Dec 04:00 in Auckland, for 1 h 30 min."
+  expect entries(tab) == [december]
+  tab.type("Year", "2028")
+  expect entries(tab)
+    == ["The meeting planned for Sun 2 Jan is now on Sun 9 Jan 04:00 in Auckland, for 1 h 30 min."]
+
+  tab.click("Put back 2 Jan")
+  expect entries(tab) == []
+  tab.type("Year", "2027")
+  expect entries(tab) == [december]
 }

@@ -118,3 +118,14 @@ test "a suggestion goes by the length that was typed" {
   expect range(tab, "Shipping desk", "Los Angeles") == "Tue 14:00 until 15:30"
   expect tab.texts(css(".meeting .moved")) == ["Moved from 12:00 in Los Angeles"]
 }
+
+test "when no day is clear of holidays and weekends, the dialog says so and has nothing to move" {
+  tab = open_tab("/")
+  tab.click("Edit Auckland")
+  for weekday in ["Tuesday", "Wednesday", "Thursday", "Friday"] { tab.click(weekday) }
+  tab.click("Save office")
+  tab.click("Move it for King's Birthday in Auckland")
+  expect offer(tab)[1]
+    == "No day that it can move to is clear of everyone's holidays and weekends at this time."
+  expect tab.is_disabled("Move 1 meeting")
+}

@@ -1,9 +1,10 @@
 // Meetings that have already been moved: how they're shown, and what later changes do to them.
-import test_tabs { BrowserTab, css }
+import test_tabs { BrowserTab, css, open_tab, wait }
 import ./rules/helpers { moving }
 import ./rules/sample
 import ./steps {
-  calendar_lines, enter, entries, length, notes, open_with_board, range, show_week, times, warnings,
+  calendar_lines, enter, entries, length, notes, open_with_board, pick_dates, range, show_week,
+  times, warnings,
 }
 
 with test_tabs
@@ -226,4 +227,18 @@ test "a new anchor is refused in a week whose planned time needs a choice" {
   tab.click("Anchor Server upgrades in Apia")
   expect tab.has_text(css(".toasts"), "Press the anchor in another week.")
     and tab.is_disabled("Undo")
+}
+
+test "a run says that it has left a date to choose, and a new anchor asks about that date" {
+  tab = open_tab("/")
+  pick_dates(tab, "All hands", "Wed 17 Mar", through: "Wed 24 Mar")
+  enter(tab, "New time in London", "21 Mar 01:30")
+  tab.click("Move 2 meetings")
+  expect warnings(tab) == ["Moved 2 meetings. 1 date needs a choice."]
+  wait(30s)
+
+  tab.click("Anchor All hands in Apia")
+  expect warnings(tab)
+    == ["A moved meeting needs a choice first. Make it, and then press the anchor again."]
+  expect tab.is_visible("There is no 01:30 in London on Sun 28 Mar 2027")
 }

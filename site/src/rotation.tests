@@ -147,3 +147,9 @@ test "a rotation that's made fortnightly keeps the time that's showing, and its 
   tab.type("Repeats", "Every other Wednesday")
   expect next_four(tab) == ["Wed 21:00", "Wed 07:00", "Wed 07:00", "Wed 18:00"]
 }
+
+test "once the best single time is accepted, the page says that it has found no easier plan" {
+  tab = open_rotation("All hands")
+  for step in ["One time", "Use this time", "Fair rotation"] { tab.click(step) }
+  expect tab.is_visible("No plan was found that's easier on the worst-off office than this one.")
+}

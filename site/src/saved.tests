@@ -1,6 +1,6 @@
 // Saving in the browser, Undo and two tabs.
 import test_tabs { open_tab }
-import ./steps { enter, reload_with, show_week, times }
+import ./steps { enter, meeting_names, messages, reload_with, show_week, times }
 
 with test_tabs
 
@@ -50,4 +50,18 @@ test "a pick that the first version saved is still followed, and outlasts the ne
   tab.reload()
   show_week(tab, "2027-03-29")
   expect times(tab, "Patching") == ["Sun 02:30", "Sat 14:30"]
+}
+
+test "the keys put a deleted meeting back in its row, and delete it again" {
+  tab = open_tab("/")
+  tab.click("Shipping desk")
+  tab.click("Delete meeting")
+  expect messages(tab) == ["Deleted Shipping desk. Undo brings it back."]
+  others: List<Text> = ["Monday kickoff", "All hands", "Finance check-in", "Server upgrades"]
+  expect meeting_names(tab) == others
+
+  tab.press("ctrl+z")
+  expect meeting_names(tab) == others[..1] + ["Shipping desk"] + others[1..]
+  tab.press("ctrl+shift+z")
+  expect meeting_names(tab) == others
 }

@@ -48,12 +48,17 @@ pub fn add_office(tab: BrowserTab, name: Str, button: Str = "Add office") {
 }
 
 // Every message that's showing at the foot of the page, of whatever kind.
-pub fn messages(tab: BrowserTab) -> List<Text> { tab.texts(css(".toasts [data-kind]")) }
+pub fn messages(tab: BrowserTab) -> List<Text> { messages_with(tab, "[data-kind]") }
 
-pub fn warnings(tab: BrowserTab) -> List<Text> { tab.texts(css(".toasts [data-kind=warning]")) }
+pub fn warnings(tab: BrowserTab) -> List<Text> { messages_with(tab, "[data-kind=warning]") }
 
 // Those that aren't a warning, an error or a success.
-pub fn plain_messages(tab: BrowserTab) -> List<Text> { tab.texts(css(".toasts [data-kind=info]")) }
+pub fn plain_messages(tab: BrowserTab) -> List<Text> { messages_with(tab, "[data-kind=info]") }
+
+// Each ends with its close button, which isn't part of what it says.
+fn messages_with(tab: BrowserTab, selector: Str) -> List<Text> {
+  tab.texts(css(".toasts {selector}")).map(it => it.replace(" ×", ""))
+}
 
 pub fn columns(tab: BrowserTab) -> List<Text> { tab.texts(css("th.office strong")) }
 
@@ -110,4 +115,12 @@ pub fn entries(tab: BrowserTab) -> List<Text> {
 pub fn new_time(tab: BrowserTab, office: Str) -> Text {
   column = tab.texts(css(".cell strong")).find(Text(office)) else panic("no such office")
   "{tab.value("New time in {office}")}, {tab.texts(css(".cell small"))[column]}"
+}
+
+// Opens the move dialog on some of a meeting's planned dates, such as "Mon 7 Jun".
+pub fn pick_dates(tab: BrowserTab, meeting: Str, from: Str, through: Str? = none) {
+  tab.click(meeting)
+  tab.click("Move or call off dates")
+  tab.type("From", from)
+  if through is some(last) { tab.type("Through", last) }
 }

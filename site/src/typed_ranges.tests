@@ -1,6 +1,6 @@
 // Typing an end as well as a start in the table.
 import test_tabs { css, open_tab, wait }
-import ./steps { calendar_lines, downloaded, enter, length, outlook, range }
+import ./steps { calendar_lines, downloaded, enter, length, outlook, range, show_week }
 
 with test_tabs
 
@@ -143,4 +143,13 @@ test "an evening range after a date needs its colons, since its start would be a
 
   enter(tab, "All hands in London", each("17 Mar 20:00-21:00", "Wed 2000-2100"))
   expect range(tab, "All hands", "London") == "Wed 20:00 until 21:00"
+}
+
+test "a new meeting that's typed for January, in December's last week, shows its own week" {
+  tab = open_tab("/")
+  show_week(tab, "2027-12-27")
+  enter(tab, "New meeting in London", "4 Jan 9-9:45")
+  expect tab.is_visible("3 Jan – 9 Jan") and tab.value("Year") == "2028"
+  expect tab.is_visible("Every Tuesday at 09:00, London time")
+  expect range(tab, "Meeting", "Apia") == "Tue 22:00 until 22:45"
 }
