@@ -4,6 +4,7 @@ import ./moving
 import ./rules/board { Meeting, MeetingId }
 import ./rules/calendar { Day }
 import ./rules/call_offs
+import ./rules/choice { Pick, Target }
 import ./rules/clock { Instant, Reading }
 import ./rules/entry { Context }
 import ./rules/findings
@@ -11,7 +12,7 @@ import ./rules/moves
 import ./rules/office { Length, Office, OfficeId }
 import ./rules/ranges
 import ./rules/retime
-import ./rules/series { Pick, Repeat, Series, Target }
+import ./rules/series { Repeat, Series }
 import ./rules/words
 import ./saved
 import ./shown
@@ -32,7 +33,7 @@ pub data Request {
   calendar: Meeting? = none,
 }
 
-fn Request.start(self) -> Instant? { series.settle(@office.clock.resolve(@reading), @pick) }
+fn Request.start(self) -> Instant? { choice.settle(@office.clock.resolve(@reading), @pick) }
 
 // The end is only asked about once the start is settled.
 pub fn Request.is_about_end(self) -> Bool { @start() is not none }
@@ -126,7 +127,7 @@ fn carry_out(request: Request, length: Length?) {
   // A range is only used with the length that reaches its end, and a time alone has no length.
   proved require match (request.end, length) {
     (some(end), some(minutes)) => request.start() is some(start)
-      and series.settle(request.office.clock.resolve(end), request.end_pick) == start.plus(minutes)
+      and choice.settle(request.office.clock.resolve(end), request.end_pick) == start.plus(minutes)
     else => request.end is none and length is none
   }
 

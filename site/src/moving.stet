@@ -4,12 +4,13 @@ import widgets/toasts
 import ./edits { Request }
 import ./rules/board { Meeting }
 import ./rules/calendar { Day }
+import ./rules/choice { Target }
 import ./rules/clock { Reading }
 import ./rules/findings { Finding }
 import ./rules/moves
 import ./rules/office { Length, Office }
 import ./rules/retime
-import ./rules/series { Series, Target }
+import ./rules/series { Series }
 import ./rules/suggestions
 import ./saved
 import ./shown

@@ -2,7 +2,8 @@
 import json { Json }
 import ./board { Board, Meeting }
 import ./calendar { Day, SavedDay }
-import ./series { Pick, Series }
+import ./choice { Pick }
+import ./series { Series }
 
 // What every version has saved. A Board's own fields have defaults, so any object would pass for
 // one.

@@ -1,9 +1,9 @@
 import ./calendar { Minute, Weekday }
+import ./choice { Target }
 import ./cities { City }
 import ./helpers { board_with, day, moving, reading, weekly }
 import ./moves
 import ./office { Length, OfficeId }
-import ./series { Target }
 import ./fairness
 
 fn sentences(board: Board) -> List<Text> {

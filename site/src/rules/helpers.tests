@@ -1,10 +1,11 @@
 import time
 import ./calendar { Day }
+import ./choice { Target }
 import ./clock { Instant, Reading }
 import ./board { Board }
 import ./cities { City }
 import ./office { Length, OfficeId }
-import ./series { Move, Repeat, Series, Target }
+import ./series { Move, Repeat, Series }
 
 // Reads a date such as "2027-03-14".
 pub fn day(text: Str) -> Day {

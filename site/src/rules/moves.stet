@@ -1,8 +1,9 @@
 // Moves some of a series' meetings, and leaves the series as it is.
 import ./calendar { Day }
+import ./choice { Pick, Target }
 import ./clock { Clock, Reading }
 import ./office { Length }
-import ./series { Move, Pick, Series, Target }
+import ./series { Move, Series }
 import ./words
 
 // Why nothing was moved: the meeting that's planned for `day` would have landed on that date.
@@ -22,11 +23,7 @@ pub fn typed_target(anchor: Clock, typed_on: Clock, typed: Reading, pick: Pick?)
 
   // The column that was typed in shows what was typed, or else the time that was picked instead.
   claim if result is some(target) {
-    target.timing(anchor) is :at(instant) and match resolution {
-      :once(_) => typed_on.read(instant) == typed
-      :repeated(earlier, later) | :skipped(earlier, later) => instant
-        == if pick == Pick.earlier { earlier } else { later }
-    }
+    target.timing(anchor) is :at(instant) and choice.shows_typed(typed_on, instant, typed, pick)
   }
 
   // A time that's skipped on the first date of a run is still the one for the others.
@@ -34,7 +31,7 @@ pub fn typed_target(anchor: Clock, typed_on: Clock, typed: Reading, pick: Pick?)
     return Target.chosen(typed, anchor, try pick)
   }
 
-  Target.at(try series.settle(typed_on.resolve(typed), pick), anchor)
+  Target.at(try choice.settle(typed_on.resolve(typed), pick), anchor)
 }
 
 // Those of the picked dates that a move applies to. One that's off stays off, unless it's alone.

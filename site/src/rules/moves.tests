@@ -129,7 +129,7 @@ type Step =
 
 // The model: each moved meeting's instant and length, by its planned date. It follows the rules
 // for moved meetings in README.md, and is kept apart from the code that it checks.
-type Model = Map<Day, (series.Timing, Length)>
+type Model = Map<Day, (choice.Timing, Length)>
 
 const usual: Length = 45
 
@@ -168,7 +168,7 @@ test "whatever is done to a series, its moved meetings are where a plain model h
         plan = move_dates(plan, picked, Target { reading: to }, length: length) catch _ { continue }
         for date in picked {
           landed = Reading(before.target_on(date).reading.day() + shift, minute)
-          timing: series.Timing = if clock.resolve(landed) is :once(instant) {
+          timing: choice.Timing = if clock.resolve(landed) is :once(instant) {
             :at(instant)
           } else {
             :undecided

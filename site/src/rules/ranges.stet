@@ -1,8 +1,8 @@
 // How long a meeting lasts, when its end has been typed as well as its start.
 import ./calendar
+import ./choice { Pick }
 import ./clock { Clock, Instant, Jump, Reading }
 import ./office { Length }
-import ./series { Pick }
 import ./words
 
 // Only a choice for a skipped or repeated time can put an end before its start.
@@ -22,19 +22,15 @@ pub fn length_until(clock: Clock, start: Instant, end: Reading, pick: Pick?) -> 
 
   claim (succeeds and result is none) == (resolution is not :once(_) and pick is none)
   claim fails
-    == (series.settle(resolution, pick) is some(instant)
+    == (choice.settle(resolution, pick) is some(instant)
       and not (0 < instant.minutes - start.minutes <= 8 * 60))
 
   // The clock then shows the end that was typed, or else the time that was picked instead.
   claim if succeeds and result is some(length) {
-    match resolution {
-      :once(_) => clock.read(start.plus(length)) == end
-      :repeated(earlier, later) | :skipped(earlier, later) => start.plus(length)
-        == if pick == Pick.earlier { earlier } else { later }
-    }
+    choice.shows_typed(clock, start.plus(length), end, pick)
   }
 
-  instant = try series.settle(clock.resolve(end), pick)
+  instant = try choice.settle(clock.resolve(end), pick)
   minutes = instant.minutes - start.minutes
   if minutes <= 0 { fail Refusal.not_after_start }
   length =
@@ -62,7 +58,7 @@ pub proof fn finds_a_change(
   end: Reading,
   end_pick: Pick?,
 ) {
-  claim if series.settle(clock.resolve(start), pick) is some(instant)
+  claim if choice.settle(clock.resolve(start), pick) is some(instant)
       and length_until(clock, instant, end, end_pick) returns some(length)
       and change_behind(clock, start, end, length) returns change {
     (change is none) == (length == end.minutes - start.minutes)

@@ -1,9 +1,10 @@
 // What happens to a series when a time is typed under some office, or its anchor is changed.
 import ./calendar { Day, SavedDay }
+import ./choice { Pick }
 import ./clock { Clock, Reading }
 import ./entry { Context }
 import ./office { Office }
-import ./series { Pick, Series }
+import ./series { Series }
 
 // A new series, anchored where its time is typed. It's none if the time needs a pick, and none is
 // given.
@@ -21,11 +22,8 @@ pub fn start(office: Office, typed: Reading, pick: Pick?) -> Series? {
 
   // Its first date is at what was typed, or else at the time that was picked instead.
   claim if result is some(plan) {
-    plan.timing_on(plan.day, office.clock) is :at(instant) and match resolution {
-      :once(_) => office.clock.read(instant) == typed
-      :repeated(earlier, later) | :skipped(earlier, later) => instant
-        == if pick == Pick.earlier { earlier } else { later }
-    }
+    plan.timing_on(plan.day, office.clock) is :at(instant)
+      and choice.shows_typed(office.clock, instant, typed, pick)
   }
 
   var plan = Series(office.id, typed)
@@ -59,14 +57,11 @@ pub fn retime(
   // The column that was typed in shows what was typed, or else the time that was picked instead,
   // unless a moved meeting replaces that very date.
   claim if result is some(moved) {
-    moved.planned_timing_on(moved.day, anchor) is :at(instant) and match resolution {
-      :once(_) => typed_on.read(instant) == typed
-      :repeated(earlier, later) | :skipped(earlier, later) => instant
-        == if pick == Pick.earlier { earlier } else { later }
-    }
+    moved.planned_timing_on(moved.day, anchor) is :at(instant)
+      and choice.shows_typed(typed_on, instant, typed, pick)
   }
 
-  instant = try series.settle(typed_on.resolve(typed), pick)
+  instant = try choice.settle(typed_on.resolve(typed), pick)
   var moved = plan
   if typed_on == anchor {
     // A time that's skipped on this one date is still the one to keep on all the others.
@@ -153,7 +148,7 @@ pub fn context(plan: Series, day: Day, anchor: Clock, column: Clock, year: Int) 
 
   kept = plan.target_on(day).reading
   pick = plan.pick_on(day, anchor)
-  instant = series.settle(anchor.resolve(kept), pick else :earlier) else never
+  instant = choice.settle(anchor.resolve(kept), pick else :earlier) else never
   shown = if column == anchor and pick is none { kept } else { column.read(instant) }
   week_start = calendar.monday_of(kept.day()) + shown.day() - kept.day()
   Context { day: shown.day(), minute: shown.minute(), week_start, year }

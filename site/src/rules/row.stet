@@ -1,9 +1,10 @@
 // A row of the table: one date of one meeting, as every office sees it.
 import ./board { Board, Meeting }
 import ./calendar { Day }
+import ./choice { Timing }
 import ./clock { Instant, Reading }
 import ./office { Length, Office, OfficeId, Verdict }
-import ./series { Series, Timing }
+import ./series { Series }
 
 // An office that doesn't attend has no verdict.
 pub data Cell { office: OfficeId, start: Reading, end: Reading, verdict: Verdict? }

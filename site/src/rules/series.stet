@@ -3,7 +3,8 @@
 import json { Json }
 import time
 import ./calendar { Day, Minute, SavedDay, Week, Weekday }
-import ./clock { Clock, Instant, Reading, Resolution }
+import ./choice { Choice, Pick, Target, Timing }
+import ./clock { Clock, Instant, Reading }
 import ./office { Length, Office, OfficeId }
 
 pub const max_turns = 4
@@ -12,17 +13,6 @@ pub type Repeat = weekly | fortnightly | monthly(Week)
 
 // The times of day that a series takes in turn. Unless it's a rotation, there's just one.
 pub type Turns = List<Minute> where 1 <= it.size <= max_turns
-
-// Which of two instants stands for a time that the clock skips or repeats.
-pub type Pick = earlier | later
-
-// A pick, with the question that it answered: the time that was planned, and what the anchor's
-// clock made of that time.
-pub data Choice { planned: Reading, offered: Resolution, pick: Pick }
-
-// What the anchor's clock should read when one meeting begins, with any choice that was made for
-// it.
-pub data Target { reading: Reading, choice: Choice? = none }
 
 // A meeting that's held apart from its series' time. Those that were moved together share a `run`.
 // It lasts as long as the series' other meetings, unless it has a `length` of its own.
@@ -44,14 +34,8 @@ pub type Series {
 }
 
 pub Repeat is Json
-pub Pick is Json
-pub Choice is Json
-pub Target is Json
 pub Move is Json
 pub Series is Json { removed = ["picks"] }
-
-// What becomes of one date of a series.
-pub type Timing = at(Instant) | undecided | called_off
 
 pub data Call { timing: Timing, length: Length }
 
@@ -204,51 +188,7 @@ pub fn Series.target_on(self, day: Day) -> Target {
 // A moved meeting is held, even if a change to the series has put it on a date with a call-off.
 pub fn Series.is_off(self, day: Day) -> Bool { @called_off.has(day) and not @moves.has(day) }
 
-// Exactly this instant, even if the clock shows that time twice.
-pub fn Target.at(instant: Instant, clock: Clock) -> Target {
-  claim result.reading == clock.read(instant) and result.timing(clock) == :at(instant)
-
-  reading = clock.read(instant)
-  :repeated(earlier, _) = clock.resolve(reading) else return Target { reading }
-  Target.chosen(reading, clock, if instant == earlier { :earlier } else { :later })
-}
-
-pub fn Target.chosen(reading: Reading, clock: Clock, pick: Pick) -> Target {
-  Target { reading, choice: Choice { planned: reading, offered: clock.resolve(reading), pick } }
-}
-
-// A choice only counts for the question that it answered, and an edited clock may ask another.
-fn Target.pick(self, clock: Clock) -> Pick? {
-  choice = try @choice
-  if choice.planned != @reading or choice.offered != clock.resolve(@reading) { return none }
-  choice.pick
-}
-
 pub fn Series.pick_on(self, day: Day, clock: Clock) -> Pick? { @target_on(day).pick(clock) }
-
-// `clock` is the anchor's.
-pub fn Target.timing(self, clock: Clock) -> Timing {
-  spec offered = clock.resolve(@reading)
-  spec is_earlier = @choice == Choice { planned: @reading, offered, pick: :earlier }
-  spec is_later = @choice == Choice { planned: @reading, offered, pick: :later }
-
-  // A meeting keeps its local time, unless that doesn't exist and someone has chosen another.
-  claim if result is :at(instant) {
-    clock.read(instant) == @reading or (offered is :skipped(_, _) and (is_earlier or is_later))
-  }
-
-  // A choice that has been made between these very instants is the one that's followed.
-  claim if result is :at(instant)
-      and offered is (:repeated(earlier, later) | :skipped(earlier, later)) {
-    (is_earlier and instant == earlier) or (is_later and instant == later)
-  }
-
-  // A skipped or repeated time is never guessed at, and nothing else is asked about.
-  claim (result is :undecided) == (offered is not :once(_) and not is_earlier and not is_later)
-  claim result is not :called_off
-
-  :at(settle(clock.resolve(@reading), @pick(clock)) else return :undecided)
-}
 
 // What would become of that date if its meeting weren't moved.
 pub fn Series.planned_timing_on(self, day: Day, clock: Clock) -> Timing {
@@ -325,18 +265,6 @@ pub fn Series.choose_for_move(edit self, day: Day, reading: Reading, clock: Cloc
 
   if edit @moves.get(day) is some(move) and move.to.reading == reading {
     move.to = Target.chosen(reading, clock, pick)
-  }
-}
-
-// This is none if there's a choice to make, and it hasn't been made.
-pub fn settle(resolution: Resolution, pick: Pick?) -> Instant? {
-  match resolution {
-    :once(instant) => instant
-    :repeated(earlier, later) | :skipped(earlier, later) => if (try pick) == :earlier {
-      earlier
-    } else {
-      later
-    }
   }
 }
 
@@ -461,11 +389,9 @@ pub fn Series.move_to_instant(edit self, from: Day, to: Instant, clock: Clock) {
   claim @planned_timing_on(@day, clock) == :at(to) and carries_moves(old self, self)
   claim @anchor == old @anchor and keeps_its_pattern(old self, self, from, clock.read(to).day())
 
-  reading = clock.read(to)
-  @move(from, reading)
-  if clock.resolve(reading) is :repeated(earlier, _) {
-    @choose(reading, clock, if to == earlier { :earlier } else { :later })
-  }
+  target = Target.at(to, clock)
+  @move(from, target.reading)
+  if target.choice is some(made) { @choose(target.reading, clock, made.pick) }
 }
 
 // As `carries_moves`, but each has the instant that it had, on the new anchor's clock.

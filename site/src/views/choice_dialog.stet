@@ -2,8 +2,8 @@
 import widgets/dialog
 import ../edits { Request }
 import ../files
+import ../rules/choice { Pick }
 import ../rules/clock { Instant }
-import ../rules/series { Pick }
 import ../rules/words
 import ../saved
 
