@@ -18,7 +18,7 @@ import ./saved
 import ./shown
 
 // What to do with a time, once it's clear which instant is meant.
-pub type Purpose = move(MeetingId, from: Day) | add(name: Text) | settle(MeetingId, Day) | draft
+pub type Purpose = new_time(MeetingId, from: Day) | add(name: Text) | settle(MeetingId, Day) | draft
 
 // `reading` is the start, and the picks are the choices that have been made so far. `calendar` is
 // the meeting whose download is held up by the question.
@@ -61,7 +61,7 @@ pub var added_count = 0
 pub fn type_time(meeting: Meeting, day: Day, office: Office, text: Str) {
   anchor = saved.board.anchor_of(meeting.series).clock
   context = retime.context(meeting.series, day, anchor, office.clock, shown.year)
-  submit_text(:move(meeting.id, day), office, text, context)
+  submit_text(:new_time(meeting.id, day), office, text, context)
 }
 
 // A new meeting is anchored where its time is typed. Without a day, it takes that office's first
@@ -133,7 +133,7 @@ fn carry_out(request: Request, length: Length?) {
 
   (office, reading, pick) = (request.office, request.reading, request.pick)
   match request.purpose {
-    :move(id, from) => {
+    :new_time(id, from) => {
       meeting = saved.board.meeting(id) else return
       plan = meeting.series
       anchor = saved.board.anchor_of(plan).clock
@@ -143,15 +143,15 @@ fn carry_out(request: Request, length: Length?) {
         return
       }
 
-      moved = retime.retime(plan, from, anchor, office.clock, reading, pick) else return
-      if plan.is_rotation() and moved.weekday() != plan.weekday() {
+      retimed = retime.retime(plan, from, anchor, office.clock, reading, pick) else return
+      if plan.is_rotation() and retimed.weekday() != plan.weekday() {
         toasts.show(
-          "A rotation keeps to one weekday, so every turn is now on {moved.weekday().label} in the anchor city."
+          "A rotation keeps to one weekday, so every turn is now on {retimed.weekday().label} in the anchor city."
         )
       }
 
-      set_retimed(id, moved, length)
-      report_clock_change(request, length, moved)
+      set_retimed(id, retimed, length)
+      report_clock_change(request, length, retimed)
     }
     :add(name) => {
       plan = retime.start(office, reading, pick) else return
@@ -188,7 +188,7 @@ fn report_clock_change(request: Request, length: Length?, whole: Series?) {
   toasts.show("{note} {outcome}", kind: :warning, duration: 15s)
 }
 
-pub fn move_to_instant(meeting: Meeting, day: Day, instant: Instant) {
+pub fn pick_hour(meeting: Meeting, day: Day, instant: Instant) {
   anchor = saved.board.anchor_of(meeting.series).clock
   if meeting.series.timing_on(day, anchor) == :at(instant) { return }
   if meeting.series.moves.has(day) {
@@ -196,9 +196,9 @@ pub fn move_to_instant(meeting: Meeting, day: Day, instant: Instant) {
     return
   }
 
-  var moved = meeting.series
-  moved.move_to_instant(day, instant, anchor)
-  set_retimed(meeting.id, moved, none)
+  var retimed = meeting.series
+  retimed.retime_to_instant(day, instant, anchor)
+  set_retimed(meeting.id, retimed, none)
 }
 
 // A time that changes nothing leaves the meeting in its run. This is false if it's refused.
@@ -240,14 +240,14 @@ pub fn anchor_in(meeting: Meeting, day: Day, office: Office) {
     )
   }
 
-  moved = found else return toasts.show(
+  anchored = found else return toasts.show(
     "A new anchor goes by the planned time, and {words.day_text(day)}'s is called off or needs a choice. Press the anchor in another week.",
     kind: :error,
     duration: 15s,
   )
 
-  set_series(meeting.id, moved, none)
-  toasts.show("{meeting.name} now keeps {office.name} time: {words.series_text(moved)}.")
+  set_series(meeting.id, anchored, none)
+  toasts.show("{meeting.name} now keeps {office.name} time: {words.series_text(anchored)}.")
 }
 
 pub fn rename(id: MeetingId, name: Str) {
@@ -326,7 +326,7 @@ fn report_moves(before: Series, after: Series) {
   dropped = before.dropped_by(after).map(move => move.to.reading.day()).sorted()
   if not dropped.is_empty() {
     toasts.show(
-      "Dropped {dropped.size.with_noun("move", "moves")}, to {dates_text(dropped)}, since the series no longer meets within three days of what was planned. Undo takes that back.",
+      "Dropped {dropped.size.with_noun("move", "moves")}, to {words.full_days_text(dropped)}, since the series no longer meets within three days of what was planned. Undo takes that back.",
       kind: :warning,
       duration: 15s,
     )
@@ -337,7 +337,7 @@ fn report_moves(before: Series, after: Series) {
   if not crowded.is_empty() {
     landings = crowded.map(day => after.target_on(day).reading.day())
     toasts.show(
-      "What you moved to {dates_text(landings)} stays there, but is now on or beyond the date of the meeting before or after it.",
+      "What you moved to {words.full_days_text(landings)} stays there, but is now on or beyond the date of the meeting before or after it.",
       kind: :warning,
       duration: 15s,
     )
@@ -350,7 +350,7 @@ fn report_call_offs(before: Series, after: Series) {
   moved = lapsed.filter(day => not after.called_off.has(day)).map(day => after.nearest_weekday(day))
   if not moved.is_empty() {
     toasts.show(
-      "The meeting still falls on a holiday, so it's now called off on {dates_text(moved)}.",
+      "The meeting still falls on a holiday, so it's now called off on {words.full_days_text(moved)}.",
       duration: 15s,
     )
   }
@@ -358,11 +358,9 @@ fn report_call_offs(before: Series, after: Series) {
   left = lapsed.filter(day => after.called_off.has(day))
   if not left.is_empty() {
     toasts.show(
-      "You called off {dates_text(left)}, but the series now has other dates, which are held. Check its holidays again.",
+      "You called off {words.full_days_text(left)}, but the series now has other dates, which are held. Check its holidays again.",
       kind: :warning,
       duration: 15s,
     )
   }
 }
-
-fn dates_text(days: [Day]) -> Text { words.and_list(days.map(words.full_day_text)) }

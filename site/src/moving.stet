@@ -16,18 +16,18 @@ import ./saved
 import ./shown
 
 // `to` is the new time for the first of the picked dates, and `mistake` says why there's none.
-// `range` goes with that time, if an end was typed.
+// `length` goes with that time, if an end was typed.
 pub data Draft {
   meeting: Meeting,
   picked: List<Day>,
   offer: Offer? = none,
   to: Target? = none,
-  range: Range? = none,
+  length: TypedLength? = none,
   mistake: Text? = none,
 }
 
 // The length that a range gave, and the clock change that's behind it if there's one.
-pub data Range { length: Length, clock_note: Text? }
+pub data TypedLength { minutes: Length, clock_note: Text? }
 
 // The finding that a draft's dates came from, and the time that was suggested for it if any fits.
 pub data Offer { finding: Finding, suggestion: Reading? }
@@ -46,7 +46,7 @@ pub fn Draft.outcome(self, anchor: Office) -> Outcome {
   }
 
   to = @to else return :waiting
-  moved = moves.move_dates(@meeting.series, @days(), to, length: @range?.length) catch refusal {
+  moved = moves.move_dates(@meeting.series, @days(), to, length: @length?.minutes) catch refusal {
     return :refused(refusal.explain(@meeting.series, anchor.name))
   }
 
@@ -96,7 +96,7 @@ pub fn pick(from: Day, through: Day) {
   var changed = Draft { meeting: current.meeting, picked }
   if changed.days().first() == current.days().first() {
     changed.to = current.to
-    changed.range = current.range
+    changed.length = current.length
   }
 
   @draft = changed
@@ -112,8 +112,8 @@ pub fn type_time(office: Office, text: Str) {
   anchor = saved.board.anchor_of(current.meeting.series)
   plan = current.preview(first, anchor)
   context = retime.context(plan, first, anchor.clock, office.clock, shown.year)
-  range = if current.outcome(anchor) is :ready(_) { current.range } else { none }
-  @draft = Draft { ..current, to: none, range, mistake: none }
+  length = if current.outcome(anchor) is :ready(_) { current.length } else { none }
+  @draft = Draft { ..current, to: none, length, mistake: none }
   edits.submit_text(:draft, office, text, context)
 }
 
@@ -126,7 +126,7 @@ pub fn set_time(request: Request, length: Length?) {
     anchor = saved.board.anchor_of(current.meeting.series).clock
     current.to = moves.typed_target(anchor, request.office.clock, request.reading, request.pick)
     if length is some(minutes) {
-      current.range = Range { length: minutes, clock_note: request.clock_note(minutes) }
+      current.length = TypedLength { minutes, clock_note: request.clock_note(minutes) }
     }
   }
 }

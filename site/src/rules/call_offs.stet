@@ -1,4 +1,4 @@
-// What becomes of the dates that are called off, when a series moves to other dates.
+// What becomes of the dates that are called off, when a series is given other dates.
 import ./board { Board, Meeting }
 import ./calendar { Day }
 import ./office { Verdict }

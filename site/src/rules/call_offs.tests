@@ -5,7 +5,7 @@ import ./office { Holiday, Office, OfficeId }
 // The dates that are off once the board's meeting has gone from `before` to `start`.
 fn off_after(board: Board, before: Series, start: Str, absent: List<OfficeId> = []) -> List<Day> {
   var changed = before
-  changed.move(before.day, reading(start))
+  changed.retime(before.day, reading(start))
   meeting = Meeting { ..board.meetings[0], series: before, absent }
   follow(board, meeting, changed, changed.day).called_off
 }

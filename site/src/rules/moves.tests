@@ -85,7 +85,7 @@ test "a moved meeting replaces the date within three days of its planned one, or
   before = moving(mondays, "2027-06-07", "2027-06-08 10:00")
   for (start, planned) in [("2027-01-14 09:00", "2027-06-10"), ("2027-01-15 09:00", "2027-06-04")] {
     var after = copy before
-    after.move(before.day, reading(start))
+    after.retime(before.day, reading(start))
     expect after.moves.keys() == [day(planned)] and before.dropped_by(after) == []
     expect starts(after, [planned]) == [reading("2027-06-08 10:00")]
   }
@@ -97,7 +97,7 @@ test "a moved meeting replaces the date within three days of its planned one, or
 
 test "a moved meeting is held on a date with an old call-off, which applies once it's put back" {
   var plan = moving(calling_off(mondays, "2027-06-08"), "2027-06-07", "2027-06-09 10:00")
-  plan.move(plan.day, reading("2027-01-12 10:00"))
+  plan.retime(plan.day, reading("2027-01-12 10:00"))
   expect plan.timing_on(day("2027-06-08"), apia) == :at(utc("2027-06-08 21:00"))
   expect not plan.lapses_in(mondays, day("2027-06-08"))
   plan.put_back([day("2027-06-08")])
@@ -187,7 +187,7 @@ test "whatever is done to a series, its moved meetings are where a plain model h
         plan.call_off(picked)
         for date in picked { model.swap_remove(date) }
       }
-      :retime(from, shift, minute) => plan.move(dates[from], Reading(dates[from] + shift, minute))
+      :retime(from, shift, minute) => plan.retime(dates[from], Reading(dates[from] + shift, minute))
       :repeat(from, repeat) => plan.set_repeat(dates[from], repeat)
       :rotate(shift, turns) => plan = plan.rescheduled(dates[0] + shift, turns)
       :anchor(from, other) => {

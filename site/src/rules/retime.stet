@@ -31,8 +31,9 @@ pub fn start(office: Office, typed: Reading, pick: Pick?) -> Series? {
   plan
 }
 
-// Moves the meeting that's on `day` so that the clock `typed_on` shows `typed`. The result's own
-// `day` is where that meeting went. It's none if the time needs a pick, and none is given.
+// Gives the whole series the time at which its meeting on `day` has the clock `typed_on` show
+// `typed`. The result's own `day` is that meeting's new date. It's none if the time needs a pick,
+// and none is given.
 pub fn retime(
   plan: Series,
   day: Day,
@@ -44,34 +45,38 @@ pub fn retime(
   spec resolution = typed_on.resolve(typed)
 
   claim (result is none) == (resolution is not :once(_) and pick is none)
-  claim if result is some(moved) { moved.anchor == plan.anchor and moved.meets_on(moved.day) }
+  claim if result is some(retimed) {
+    retimed.anchor == plan.anchor and retimed.meets_on(retimed.day)
+  }
 
   // Retiming changes when a series meets, and not how often, its other turns or its dates off.
-  claim if result is some(moved) { series.keeps_its_pattern(plan, moved, day, moved.day) }
+  claim if result is some(retimed) { series.keeps_its_pattern(plan, retimed, day, retimed.day) }
 
   // On the anchor's clock it's the typed time that the series keeps, and not one picked instead.
-  claim if result is some(moved) and typed_on == anchor { moved.reading_on(moved.day) == typed }
+  claim if result is some(retimed) and typed_on == anchor {
+    retimed.reading_on(retimed.day) == typed
+  }
 
-  claim if result is some(moved) { series.carries_moves(plan, moved) }
+  claim if result is some(retimed) { series.carries_moves(plan, retimed) }
 
   // The column that was typed in shows what was typed, or else the time that was picked instead,
   // unless a moved meeting replaces that very date.
-  claim if result is some(moved) {
-    moved.planned_timing_on(moved.day, anchor) is :at(instant)
+  claim if result is some(retimed) {
+    retimed.planned_timing_on(retimed.day, anchor) is :at(instant)
       and choice.shows_typed(typed_on, instant, typed, pick)
   }
 
   instant = try choice.settle(typed_on.resolve(typed), pick)
-  var moved = plan
+  var retimed = plan
   if typed_on == anchor {
     // A time that's skipped on this one date is still the one to keep on all the others.
-    moved.move(day, typed)
-    if pick is some(made) { moved.choose(typed, anchor, made) }
+    retimed.retime(day, typed)
+    if pick is some(made) { retimed.choose(typed, anchor, made) }
   } else {
-    moved.move_to_instant(day, instant, anchor)
+    retimed.retime_to_instant(day, instant, anchor)
   }
 
-  moved
+  retimed
 }
 
 // Has the series keep another office's time from now on, going by what's planned for `day`. It's
@@ -91,44 +96,44 @@ pub fn reanchor(plan: Series, day: Day, anchor: Clock, to: Office) -> Series? {
         or plan.planned_timing_on(day, anchor) is not :at(_))
   }
 
-  // The meeting that's on that date doesn't move.
-  claim if succeeds and result is some(moved) {
-    moved.anchor == to.id
-      and moved.meets_on(moved.day)
-      and moved.planned_timing_on(moved.day, to.clock) == plan.planned_timing_on(day, anchor)
+  // The meeting that's on that date keeps its instant.
+  claim if succeeds and result is some(anchored) {
+    anchored.anchor == to.id
+      and anchored.meets_on(anchored.day)
+      and anchored.planned_timing_on(anchored.day, to.clock) == plan.planned_timing_on(day, anchor)
   }
 
-  // Nor does any that has been moved.
-  claim if succeeds and result is some(moved) {
-    series.keeps_instants(plan, anchor, moved, to.clock)
+  // So does any that has been moved.
+  claim if succeeds and result is some(anchored) {
+    series.keeps_instants(plan, anchor, anchored, to.clock)
   }
 
-  // Nor does any other go to another week. Each only gets the new anchor's name for its date.
-  claim if succeeds and result is some(moved) and plan.meets_on(day) {
+  // No other goes to another week. Each only gets the new anchor's name for its date.
+  claim if succeeds and result is some(anchored) and plan.meets_on(day) {
     every other: SavedDay {
-      moved.meets_on(other + (moved.day - day)) == plan.meets_on(other)
+      anchored.meets_on(other + (anchored.day - day)) == plan.meets_on(other)
     }
   }
 
   // It meets as often, and the same meetings are called off, by their dates in the new anchor city.
-  claim if succeeds and result is some(moved) {
-    series.meets_as_often(plan, moved, moved.day)
-      and (every off in plan.called_off { moved.called_off.has(off + (moved.day - day)) })
-      and (every off in moved.called_off { plan.called_off.has(off - (moved.day - day)) })
+  claim if succeeds and result is some(anchored) {
+    series.meets_as_often(plan, anchored, anchored.day)
+      and (every off in plan.called_off { anchored.called_off.has(off + (anchored.day - day)) })
+      and (every off in anchored.called_off { plan.called_off.has(off - (anchored.day - day)) })
   }
 
   if plan.is_rotation() or plan.undecided_move(anchor) is not none { return none }
   :at(instant) = plan.planned_timing_on(day, anchor) else return none
-  var moved = plan
-  moved.move_anchor(day, instant, anchor, to)
-  prove moved.day == to.clock.read(instant).day()
+  var anchored = plan
+  anchored.set_anchor(day, instant, anchor, to)
+  prove anchored.day == to.clock.read(instant).day()
 
   // The other dates follow, since the repeat is as it was and a monthly one has kept its date.
   prove if plan.meets_on(day) {
-    moved.repeat == plan.repeat and (plan.repeat is not :monthly(_) or moved.day == day)
+    anchored.repeat == plan.repeat and (plan.repeat is not :monthly(_) or anchored.day == day)
   }
 
-  moved
+  anchored
 }
 
 // What a cell supplies for the parts that aren't typed. A typed weekday keeps the meeting in the

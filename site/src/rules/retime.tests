@@ -7,11 +7,11 @@ const los_angeles = City.los_angeles.clock()
 const mondays = weekly(OfficeId(1), "2027-01-11 09:00")
 
 test "a time typed under another office is turned into the anchor's" {
-  moved = retime(mondays, mondays.day, apia, los_angeles, reading("2027-01-11 15:00"), none)
-  expect moved == weekly(OfficeId(1), "2027-01-12 12:00")
+  retimed = retime(mondays, mondays.day, apia, los_angeles, reading("2027-01-11 15:00"), none)
+  expect retimed == weekly(OfficeId(1), "2027-01-12 12:00")
 }
 
-test "a skipped time under another office moves the series to the time that's picked" {
+test "a skipped time under another office retimes the series to the time that's picked" {
   typed = reading("2027-03-14 02:30")
   expect retime(mondays, mondays.day, apia, los_angeles, typed, none) is none
   expect retime(mondays, mondays.day, apia, los_angeles, typed, Pick.later)
@@ -20,10 +20,10 @@ test "a skipped time under another office moves the series to the time that's pi
 
 test "a skipped time under the anchor is kept for the other dates" {
   typed = reading("2027-03-14 02:30")
-  moved =
+  retimed =
     retime(mondays, mondays.day, los_angeles, los_angeles, typed, Pick.later) else panic("refused")
-  expect moved.timing_on(day("2027-03-14"), los_angeles) == :at(utc("2027-03-14 10:30"))
-  expect moved.timing_on(day("2027-03-21"), los_angeles) == :at(utc("2027-03-21 09:30"))
+  expect retimed.timing_on(day("2027-03-14"), los_angeles) == :at(utc("2027-03-14 10:30"))
+  expect retimed.timing_on(day("2027-03-21"), los_angeles) == :at(utc("2027-03-21 09:30"))
 }
 
 test "a new anchor takes the series over at its own day and time, with the dates called off" {
@@ -50,6 +50,7 @@ test "a monthly series goes by its planned date, when a choice has put the meeti
     santiago,
     City.new_york.office(OfficeId(2)),
   ) fails series.OtherDate { .. }
-  moved = reanchor(plan, plan.day, santiago, City.london.office(OfficeId(2))) else panic("refused")
-  expect moved.days_in(2027) == plan.days_in(2027)
+  anchored =
+    reanchor(plan, plan.day, santiago, City.london.office(OfficeId(2))) else panic("refused")
+  expect anchored.days_in(2027) == plan.days_in(2027)
 }

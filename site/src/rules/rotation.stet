@@ -1,4 +1,4 @@
-// Proposes fairer times for a meeting. The search only suggests, and the ledger decides.
+// Proposes fairer times for a meeting. The search only finds plans, and the ledger decides.
 import ./board { Board, Meeting }
 import ./call_offs
 import ./fairness { Ledger }
@@ -28,7 +28,7 @@ pub fn proposals(board: Board, meeting: Meeting, year: Int) -> List<Proposal> {
   }
 
   now = fairness.ledger(board, meeting, meeting.series, year)
-  search.suggestions(board, meeting, year)
+  search.best_plans(board, meeting, year)
     .map(series => call_offs.follow(board, meeting, series, none))
     .map(series => Proposal { series, ledger: fairness.ledger(board, meeting, series, year) })
     .filter(proposal => proposal.ledger.is_fairer_than(now))

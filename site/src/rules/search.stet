@@ -28,8 +28,8 @@ pub spec fn only_retimes(series: Series, plan: Series) -> Bool {
     and if plan.weekday() == series.weekday() { series.meets_on(plan.day) }
 }
 
-// One series for each number of turns. If one time suits everyone, then it's the only suggestion.
-pub fn suggestions(board: Board, meeting: Meeting, year: Int) -> List<Series> {
+// One series for each number of turns. If one time suits everyone, then it's the only plan.
+pub fn best_plans(board: Board, meeting: Meeting, year: Int) -> List<Series> {
   claim every plan in result { only_retimes(meeting.series, plan) }
 
   plans =
@@ -44,9 +44,9 @@ pub fn suggestions(board: Board, meeting: Meeting, year: Int) -> List<Series> {
       mixes.first_where(((_, other)) => other.score.0 * 10 < mix.score.0 * 9) else (plan, mix)
     prove every pair in plans { only_retimes(meeting.series, pair.0) }
     prove only_retimes(meeting.series, chosen)
-    suggestion = chosen.with_turns(best.minutes.sorted())
-    found.push(suggestion)
-    if suits_everyone(board, meeting, suggestion, year) { break }
+    best_plan = chosen.with_turns(best.minutes.sorted())
+    found.push(best_plan)
+    if suits_everyone(board, meeting, best_plan, year) { break }
   }
 
   found

@@ -1,5 +1,5 @@
 // When a meeting recurs. A series is kept as dates and times in its anchor city, and never as
-// instants, so nothing that another city's clock does can move it there.
+// instants, so nothing that another city's clock does can shift it there.
 import json { Json }
 import time
 import ./calendar { Day, Minute, SavedDay, Week, Weekday }
@@ -343,8 +343,8 @@ pub fn Series.undecided_move(self, clock: Clock) -> Day? {
   none
 }
 
-// What moving the meeting on `from` to `day` has to leave alone. That includes the other dates'
-// choices, each of which counts for as long as its question is still asked.
+// What a new time that takes the meeting on `from` to `day` has to leave alone. That includes the
+// other dates' choices, each of which counts for as long as its question is still asked.
 pub spec fn keeps_its_pattern(before: Series, after: Series, from: Day, day: Day) -> Bool {
   meets_as_often(before, after, day)
     and (every i in 1..after.turns.size {
@@ -364,9 +364,9 @@ pub spec fn meets_as_often(before: Series, after: Series, day: Day) -> Bool {
   }
 }
 
-// Moves the meeting that's on `from` to a new date and time in the anchor city. The series follows
-// it to that weekday, and any other turns keep their times and their order.
-pub fn Series.move(edit self, from: Day, to: Reading) {
+// Gives the whole series a new weekday and time, so that its meeting on `from` is at `to` in the
+// anchor city. Any other turns keep their times and their order.
+pub fn Series.retime(edit self, from: Day, to: Reading) {
   claim @meets_on(to.day()) and @reading_on(to.day()) == to
   claim identical(@choices, old @choices) and not @called_off.has(to.day())
   claim @anchor == old @anchor and keeps_its_pattern(old self, self, from, to.day())
@@ -382,15 +382,15 @@ pub fn Series.move(edit self, from: Day, to: Reading) {
   @carry_moves(before)
 }
 
-// Moves the meeting that's on `from` to exactly this instant, even if the anchor's clock shows
-// that time twice.
-pub fn Series.move_to_instant(edit self, from: Day, to: Instant, clock: Clock) {
+// The same, so that the meeting on `from` is at exactly this instant, even if the anchor's clock
+// shows that time twice.
+pub fn Series.retime_to_instant(edit self, from: Day, to: Instant, clock: Clock) {
   claim @day == clock.read(to).day() and @meets_on(@day)
   claim @planned_timing_on(@day, clock) == :at(to) and carries_moves(old self, self)
   claim @anchor == old @anchor and keeps_its_pattern(old self, self, from, clock.read(to).day())
 
   target = Target.at(to, clock)
-  @move(from, target.reading)
+  @retime(from, target.reading)
   if target.choice is some(made) { @choose(target.reading, clock, made.pick) }
 }
 
@@ -419,7 +419,7 @@ spec fn is_same_meeting(before: Move?, clock: Clock, after: Move?, to: Clock) ->
 
 // Has the series keep another office's time in place of `clock`'s, given that the meeting on `from`
 // is planned for `instant`.
-pub fn Series.move_anchor(edit self, from: Day, instant: Instant, clock: Clock, to: Office) {
+pub fn Series.set_anchor(edit self, from: Day, instant: Instant, clock: Clock, to: Office) {
   require @undecided_move(clock) is none
 
   // No monthly repeat has a date such as the day before the first Monday.
@@ -457,7 +457,7 @@ pub fn Series.move_anchor(edit self, from: Day, instant: Instant, clock: Clock, 
   // Each call-off has taken the new anchor's name for its date.
   prove every off in old @called_off { @called_off.has(off + days_ahead) }
   @moves = on_another_clock(@moves, clock, to.clock)
-  @move_to_instant(from, instant, to.clock)
+  @retime_to_instant(from, instant, to.clock)
 
   // So has the series' own date, by as many days.
   prove @day == from + days_ahead

@@ -59,19 +59,19 @@ test "a choice doesn't settle the question that another clock asks" {
 test "a choice that was made for a series' old time doesn't settle its new one" {
   var series = weekly(anchor, "2027-01-10 02:30")
   series.choose(reading("2027-03-14 02:30"), los_angeles, :later)
-  series.move(series.day, reading("2027-01-10 02:15"))
+  series.retime(series.day, reading("2027-01-10 02:15"))
   expect series.timing_on(day("2027-03-14"), los_angeles) == :undecided
 }
 
-test "a move into a repeated hour keeps which of the two was meant" {
+test "retiming into a repeated hour keeps which of the two was meant" {
   var series = weekly(anchor, "2027-01-10 09:00")
-  series.move_to_instant(day("2027-11-07"), utc("2027-11-07 09:30"), los_angeles)
+  series.retime_to_instant(day("2027-11-07"), utc("2027-11-07 09:30"), los_angeles)
   expect series.turns == [90] and series.pick_on(day("2027-11-07"), los_angeles) == Pick.later
 }
 
-test "moving one turn of a rotation leaves the others on their dates" {
+test "retiming one turn of a rotation leaves the others on their dates" {
   var series = Series { ..weekly(anchor, "2027-01-05 01:00"), turns: [60, 120, 180] }
-  series.move(day("2027-01-12"), reading("2027-01-12 02:30"))
+  series.retime(day("2027-01-12"), reading("2027-01-12 02:30"))
   expect series.days_in(2027)[..5].map(it => series.reading_on(it).minute())
     == [60, 150, 180, 60, 150]
 }
@@ -87,7 +87,7 @@ test "a rotation takes one turn at each meeting" (repeat: Repeat, start: SavedDa
 
 test "a monthly series follows its date into another week of the month" {
   var series = Series { ..weekly(anchor, "2027-03-01 09:00"), repeat: :monthly(:first) }
-  series.move(series.day, reading("2027-03-10 09:00"))
+  series.retime(series.day, reading("2027-03-10 09:00"))
   expect series.repeat == :monthly(:second) and series.weekday() == :wednesday
 }
 

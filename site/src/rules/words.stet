@@ -18,6 +18,8 @@ pub fn day_text(day: Day) -> Text { "{calendar.weekday_of(day).short} {date_text
 
 pub fn full_day_text(day: Day) -> Text { "{day_text(day)} {calendar.year_of(day)}" }
 
+pub fn full_days_text(days: [Day]) -> Text { and_list(days.map(full_day_text)) }
+
 pub fn reading_text(reading: Reading) -> Text {
   "{calendar.weekday_of(reading.day()).short} {time_text(reading.minute())}"
 }

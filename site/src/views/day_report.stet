@@ -33,7 +33,7 @@ pub view DayReport(meeting: Meeting) {
           class="plain hour"
           aria-label="Move to {words.reading_text(@anchor.clock.read(start))} in {@anchor.name}, which suits {suited}"
           aria-pressed={start == current}
-          on.click={edits.move_to_instant(meeting, @day, start)}
+          on.click={edits.pick_hour(meeting, @day, start)}
         >
           for office in @attendees {
             <Hour office={office} start={start} length={@length}/>

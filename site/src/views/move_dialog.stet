@@ -57,7 +57,7 @@ pub view MoveDialog(draft: Draft) {
       <button on.click={moving.close()}>"Cancel"</button>
       // The key stops the click that ends an entry from confirming before its note has been seen.
       <button
-        key={draft.range?.clock_note}
+        key={draft.length?.clock_note}
         class="primary"
         disabled={@outcome is not :ready(_)}
         on.click={moving.confirm()}
@@ -82,10 +82,10 @@ fn summary(draft: Draft, anchor: Office) -> Text {
     sentences.push("{others} more will shift by as many days, to {time} in {anchor.name}.")
   }
 
-  if draft.to is not none and draft.range is some(range) {
-    if range.clock_note is some(note) { sentences.push(note) }
+  if draft.to is not none and draft.length is some(length) {
+    if length.clock_note is some(note) { sentences.push(note) }
     which = if others > 0 { "The {others + 1} that move" } else { "This one" }
-    sentences.push("{which} will last {words.length_text(range.length)}.")
+    sentences.push("{which} will last {words.length_text(length.minutes)}.")
   }
 
   if off > 0 {
