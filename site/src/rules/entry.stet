@@ -11,6 +11,9 @@ pub data Context { day: Day, minute: Minute?, week_start: Day, year: Int }
 // What an office's clock should read when a meeting begins, and when it ends if that was typed.
 pub data Entry { start: Reading, end: Reading? = none }
 
+// What was typed after a range's hyphen, en dash or "to". `suffix` is its "am" or "pm".
+type End = missing | unreadable | at(minute: Minute, suffix: Text?)
+
 pub type Mistake =
   | unreadable
   | unreadable_end
@@ -53,12 +56,15 @@ pub fn read_entry(text: Str, context: Context) -> Entry {
     .split(' ')
     .filter(it => not it.is_empty())
     .map(it => Text(it))
-  end_text = take_end(edit parts)
-  if parts.is_empty() and read_time(end_text else "") is none { fail Mistake.unreadable }
+  end = take_end(edit parts)
+  if parts.is_empty() and end is not :at(_, _) { fail Mistake.unreadable }
 
-  start = read_start(parts, end_text, context)
-  end = read_time(end_text else return Entry { start }) else fail Mistake.unreadable_end
-  Entry { start, end: next_reading(start, end) }
+  start = read_start(parts, end, context)
+  match end {
+    :missing => Entry { start }
+    :unreadable => fail Mistake.unreadable_end
+    :at(minute, _) => Entry { start, end: next_reading(start, minute) }
+  }
 }
 
 // An entry that has an end never takes its start from the time that the cell showed.
@@ -78,7 +84,7 @@ fn next_reading(start: Reading, minute: Minute) -> Reading {
 
 // Takes off what follows the last hyphen, en dash or "to". Those in "2027-03-02" and "october"
 // don't count.
-fn take_end(edit parts: List<Text>) -> Text? {
+fn take_end(edit parts: List<Text>) -> End {
   for position in reverse 0..parts.size {
     part = copy parts[position]
     if is_iso_date(part) or month_named(part) is not none { continue }
@@ -87,10 +93,15 @@ fn take_end(edit parts: List<Text>) -> Text? {
     end = "{after} {parts[position + 1..].join(" ")}"
     parts.truncate(position)
     if not before.is_empty() { parts.push(before) }
-    return end.trim()
+    return read_end(end.trim())
   }
 
-  none
+  :missing
+}
+
+fn read_end(text: Str) -> End {
+  minute = read_time(text) else return :unreadable
+  :at(minute, ["am", "pm"].first_where(it => text.ends_with(it)).map(it => Text(it)))
 }
 
 fn cut_range(part: Str) -> (Str, Str)? {
@@ -102,17 +113,18 @@ fn cut_range(part: Str) -> (Str, Str)? {
   cuts.max_by(((before, _)) => before.size)
 }
 
-fn read_start(take parts: List<Text>, end_text: Text?, context: Context) -> Reading {
+fn read_start(take parts: List<Text>, end: End, context: Context) -> Reading {
   typed = copy parts
   weekday = take_weekday(edit parts)
   date = take_date(edit parts, context)
-  minute = if not parts.is_empty() {
-    read_start_time(parts.join(" "), end_text else "") else fail Mistake.unreadable
-  } else if end_text is some(text) {
-    end = read_time(text) else fail Mistake.unreadable_end
-    fail Mistake.no_start(typed, end)
+  minute = if parts.is_empty() {
+    match end {
+      :missing => context.minute else fail Mistake.no_time
+      :unreadable => fail Mistake.unreadable_end
+      :at(until, _) => fail Mistake.no_start(typed, until)
+    }
   } else {
-    context.minute else fail Mistake.no_time
+    read_start_time(parts.join(" "), end) else fail Mistake.unreadable
   }
 
   named = weekday else return Reading(date else context.day, minute)
@@ -122,14 +134,11 @@ fn read_start(take parts: List<Text>, end_text: Text?, context: Context) -> Read
 }
 
 // A start with no am or pm takes the end's, if that puts it earlier in the day than the end.
-fn read_start_time(text: Str, end_text: Str) -> Minute? {
-  for suffix in ["am", "pm"] {
-    if end_text.ends_with(suffix)
-        and read_time("{text}{suffix}") is some(start)
-        and read_time(end_text) is some(end)
-        and start < end {
-      return start
-    }
+fn read_start_time(text: Str, end: End) -> Minute? {
+  if end is :at(until, some(suffix))
+      and read_time("{text}{suffix}") is some(start)
+      and start < until {
+    return start
   }
 
   read_time(text)
