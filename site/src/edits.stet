@@ -7,7 +7,6 @@ import ./rules/call_offs
 import ./rules/choice { Pick, Target }
 import ./rules/clock { Instant, Reading }
 import ./rules/entry { Context }
-import ./rules/findings
 import ./rules/moves
 import ./rules/office { Length, Office, OfficeId }
 import ./rules/ranges
@@ -48,7 +47,7 @@ pub fn Request.clock_note(self, minutes: Int) -> Text? {
   end = try @end
   jump = try ranges.change_behind(@office.clock, @reading, end, minutes)
   gap = words.length_text(end.minutes - @reading.minutes)
-  "{findings.jump_text(@office.name, jump)}, so “{@typed.trim()}” is {words.length_text(minutes)} and not {gap}."
+  "{words.jump_text(@office.name, jump)}, so “{@typed.trim()}” is {words.length_text(minutes)} and not {gap}."
 }
 
 // A request that's waiting for a choice, since its office's clock skips or repeats its start or

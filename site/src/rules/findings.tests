@@ -2,6 +2,7 @@ import ./calendar { Minute, Weekday }
 import ./choice { Target }
 import ./cities { City }
 import ./helpers { board_with, day, moving, reading, weekly }
+import ./move_words
 import ./moves
 import ./office { Length, OfficeId }
 import ./fairness
@@ -135,18 +136,6 @@ test "a drift is told apart from a move with the same verdict, and keeps its own
   ]
 }
 
-test "a moved meeting's mark has its own turn's time, and goes by the date that its cell shows" {
-  santiago = City.santiago.office(OfficeId(1))
-  turns = weekly(santiago.id, "2027-08-29 09:00").with_turns([9 * 60, 18 * 60])
-  (planned, skipped) = (day("2027-09-05"), reading("2027-09-05 00:30"))
-  var series = moving(turns, "2027-09-05", "2027-09-05 00:30")
-  expect moved_mark(series, santiago, planned) == "Moved from 18:00 in Santiago"
-
-  // That's 23:30 on the Saturday.
-  series.choose_for_move(planned, skipped, santiago.clock, :earlier)
-  expect moved_mark(series, santiago, planned) == "Moved from Sun 5 Sep"
-}
-
 test "a moved meeting's own length counts in its cells and its strain, and is given in the report" {
   board = board_with([:london], "2027-01-14 16:00")
   (planned, london) = (day("2027-12-30"), board.offices[0])
@@ -155,10 +144,11 @@ test "a moved meeting's own length counts in its cells and its strain, and is gi
   cell = row.row_on(board, late, planned).cells[0]
   expect cell.end == reading("2027-12-30 17:40") and cell.verdict == Verdict.late
   expect fairness.ledger(board, late, series, 2027).worst() == 40
-  expect run_text(series, london, [planned]).ends_with("16:00 in London, for 1 h 40 min.")
+  expect move_words.run_text(series, london, [planned])
+    .ends_with("16:00 in London, for 1 h 40 min.")
 
   mixed = moving(series, "2027-12-23", "2027-12-23 16:00")
-  expect run_text(mixed, london, [planned - 7, planned])
+  expect move_words.run_text(mixed, london, [planned - 7, planned])
     .ends_with("in London, 1 of them for 1 h 40 min.")
 }
 

@@ -2,7 +2,7 @@
 // misread by half a day.
 import time
 import ./calendar { Day, Week, Weekday }
-import ./clock { Reading }
+import ./clock { Jump, Reading }
 import ./series { Repeat, Series }
 
 pub fn time_text(minute: Int) -> Text { "{(minute / 60).zero_pad(2)}:{(minute % 60).zero_pad(2)}" }
@@ -50,6 +50,10 @@ pub fn dates_text(series: Series, days: [Day]) -> Text {
     texts = run.map(date_text)
     if run.size < 3 { texts } else { ["{texts[0]} to {texts[run.size - 1]}"] }
   }))
+}
+
+pub fn jump_text(office: Str, jump: Jump) -> Text {
+  "Clocks in {office} go {jump.direction()} on {date_text(jump.day())}"
 }
 
 pub fn offset_text(offset: Int) -> Text {

@@ -7,7 +7,7 @@ import ../edits
 import ../offices
 import ../rules/board { Meeting }
 import ../rules/clock { Reading }
-import ../rules/findings
+import ../rules/move_words
 import ../rules/office { Office }
 import ../rules/row
 import ../rules/words
@@ -118,7 +118,9 @@ view MeetingRow(meeting: Meeting) {
       </small>
       if @current.is_moved {
         anchor = saved.board.anchor_of(meeting.series)
-        <span class="badge moved">{findings.moved_mark(meeting.series, anchor, @current.day)}</span>
+        <span class="badge moved">
+          {move_words.moved_mark(meeting.series, anchor, @current.day)}
+        </span>
       }
     </th>
     for i, office in saved.board.offices {

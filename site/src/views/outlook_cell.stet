@@ -1,8 +1,8 @@
 // A meeting's whole year at a glance, with a sliver for each date in the color of its worst
 // verdict.
 import ../rules/board { Meeting }
-import ../rules/findings
 import ../rules/row
+import ../rules/year_words
 import ../saved
 import ../shown
 
@@ -13,6 +13,8 @@ pub view OutlookCell(meeting: Meeting) {
     <div class="slivers" aria-hidden="true">
       for date in @rows { <i data-verdict={date.worst()}></i> }
     </div>
-    <small class.urgent={@rows.any(it => it.timing is :undecided)}>{findings.outlook(@rows)}</small>
+    <small class.urgent={@rows.any(it => it.timing is :undecided)}>
+      {year_words.outlook(@rows)}
+    </small>
   </td>
 }

@@ -2,11 +2,11 @@
 import ../rules/board { Meeting }
 import ../rules/drift
 import ../rules/fairness { Ledger }
-import ../rules/findings
 import ../rules/office { Office }
 import ../rules/rotation { Proposal }
 import ../rules/row { Row }
 import ../rules/words
+import ../rules/year_words
 import ../saved
 import ../shown
 
@@ -64,6 +64,6 @@ view Bar(label: Str, minutes: Int, scale: Int, rows: List<Row>, office: Office, 
       if minutes == 0 { "None" } else { {words.length_text(minutes)} }
     </b>
     " "
-    <small>{findings.tally_text(drift.visits(rows, office))}</small>
+    <small>{year_words.tally_text(drift.visits(rows, office))}</small>
   </div>
 }

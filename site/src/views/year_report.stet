@@ -4,6 +4,7 @@ import ../moving
 import ../rules/board { Meeting }
 import ../rules/calendar { Day }
 import ../rules/findings { Finding }
+import ../rules/move_words
 import ../rules/moves
 import ../rules/office { Verdict }
 import ../rules/row { Row }
@@ -110,7 +111,7 @@ view RunItem(meeting: Meeting, days: List<Day>) {
   live anchor = saved.board.anchor_of(meeting.series)
   live dates = words.dates_text(meeting.series, days)
 
-  <Item verdict={none} title="Moved" detail={findings.run_text(meeting.series, @anchor, days)}>
+  <Item verdict={none} title="Moved" detail={move_words.run_text(meeting.series, @anchor, days)}>
     <button
       class="small"
       aria-label="Put back {@dates}"

@@ -1,7 +1,6 @@
 // A picture of the year, with a line for each office that attends and a square for each meeting.
 import ../rules/board { Meeting }
 import ../rules/drift
-import ../rules/findings
 import ../rules/office { Office }
 import ../rules/row { Row }
 import ../rules/words
@@ -9,6 +8,7 @@ import ../saved
 import ../shown
 import ./legend { Legend }
 import ../rules/calendar
+import ../rules/year_words
 
 pub view YearStrip(meeting: Meeting, rows: List<Row>) {
   <div class="strip" style.--meetings={rows.size}>
@@ -37,7 +37,7 @@ view OfficeLine(meeting: Meeting, rows: List<Row>, office: Office) {
   <div class="line" role="group" aria-label="The year in {office.name}">
     if meeting.series.is_rotation() {
       <span class="band" style.grid-column="1 / -1">
-        {findings.times_text(drift.visits(rows, office))}
+        {year_words.times_text(drift.visits(rows, office))}
       </span>
     } else {
       for band in drift.bands(rows, office) key band.from {
@@ -66,7 +66,7 @@ view OfficeLine(meeting: Meeting, rows: List<Row>, office: Office) {
 }
 
 view ShortBands(rows: List<Row>, office: Office) {
-  live bands = findings.short_bands(rows, office)
+  live bands = year_words.short_bands(rows, office)
 
   if not @bands.is_empty() {
     <ul class="short-bands" aria-label="Short stretches in {office.name}">
