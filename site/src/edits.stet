@@ -1,13 +1,14 @@
 // What a person can do to the meetings, and the question that the page asks along the way.
 import widgets/toasts
+import ./changes
 import ./moving
 import ./rules/board { Meeting, MeetingId }
 import ./rules/calendar { Day }
-import ./rules/call_offs
 import ./rules/choice { Pick, Target }
 import ./rules/clock { Instant, Reading }
 import ./rules/entry { Context }
 import ./rules/moves
+import ./rules/notices
 import ./rules/office { Length, Office, OfficeId }
 import ./rules/ranges
 import ./rules/retime
@@ -163,7 +164,7 @@ fn carry_out(request: Request, length: Length?) {
     }
     :settle(id, day) => {
       made = pick else return
-      change_meeting(id, it => if it.series.moves.has(day) {
+      changes.change_meeting(id, it => if it.series.moves.has(day) {
         it.series.choose_for_move(day, reading, office.clock, made)
       } else {
         it.series.choose(reading, office.clock, made)
@@ -216,7 +217,7 @@ fn move_again(meeting: Meeting, day: Day, to: Target, length: Length?) -> Bool {
     return false
   }
 
-  change_meeting(meeting.id, it => it.series = moved)
+  changes.change_meeting(meeting.id, it => it.series = moved)
   true
 }
 
@@ -245,39 +246,43 @@ pub fn anchor_in(meeting: Meeting, day: Day, office: Office) {
     duration: 15s,
   )
 
-  set_series(meeting.id, anchored, none)
+  changes.set_series(meeting.id, anchored, none)
   toasts.show("{meeting.name} now keeps {office.name} time: {words.series_text(anchored)}.")
 }
 
 pub fn rename(id: MeetingId, name: Str) {
-  if not name.is_blank() { change_meeting(id, it => it.name = name.trim()) }
+  if not name.is_blank() { changes.change_meeting(id, it => it.name = name.trim()) }
 }
 
 // Every other week is counted from the date that's showing.
 pub fn set_repeat(meeting: Meeting, repeat: Repeat) {
   day = meeting.series.next_day(shown.monday)
-  change_meeting(meeting.id, it => it.series.set_repeat(day, repeat))
+  changes.change_meeting(meeting.id, it => it.series.set_repeat(day, repeat))
+}
+
+pub fn set_length(id: MeetingId, length: Length) {
+  changes.change_meeting(id, it => it.length = length)
 }
 
 pub fn set_attending(id: MeetingId, office: OfficeId, is_attending: Bool) {
-  change_meeting(id, it => it.set_attending(office, is_attending))
+  changes.change_meeting(id, it => it.set_attending(office, is_attending))
 }
 
 pub fn accept(id: MeetingId, plan: Series) {
-  change_meeting(id, it => it.series = plan)
+  changes.change_meeting(id, it => it.series = plan)
   toasts.show("It now meets at the proposed times. Undo takes that back.", kind: :success)
 }
 
 pub fn end_rotation(id: MeetingId, kept: Day) {
-  change_meeting(id, it => it.series.end_rotation(kept))
+  changes.change_meeting(id, it => it.series.end_rotation(kept))
 }
 
 pub fn set_called_off(id: MeetingId, day: Day, is_off: Bool) {
-  change_meeting(id, it => it.series.set_called_off(day, is_off))
+  changes.change_meeting(id, it => it.series.set_called_off(day, is_off))
 }
 
 pub fn put_back(id: MeetingId, days: List<Day>) {
-  change_meeting(id, it => it.series.put_back(days))
+  changes.change_meeting(id, it => it.series.put_back(days))
 }
 
 pub fn remove_meeting(meeting: Meeting) {
@@ -285,81 +290,7 @@ pub fn remove_meeting(meeting: Meeting) {
   saved.change(it => it.remove_meeting(meeting.id))
 }
 
-// The row won't show the time that was entered if a moved meeting has replaced that very date.
 fn set_retimed(id: MeetingId, plan: Series, length: Length?) {
-  set_series(id, plan, length)
-  if plan.moves.get(plan.day) is some(move) {
-    toasts.show(
-      "The series has changed, but its meeting for {words.day_text(plan.day)} stays where you moved it, on {words.day_text(move.to.reading.day())}.",
-      duration: 15s,
-    )
-  }
-}
-
-// The table goes on showing the date that was changed, even if that has moved to another week.
-fn set_series(id: MeetingId, plan: Series, length: Length?) {
-  change_meeting(id, it => it.set_series(plan, length), typed: plan.day)
-  shown.reveal_day(plan, plan.day)
-}
-
-// `typed` is the date of a meeting that has just been given its time, which no call-off moves to.
-pub fn change_meeting(id: MeetingId, make_change: pure fn(edit Meeting), typed: Day? = none) {
-  before = copy (saved.board.meeting(id) else return).series
-  saved.change(it => {
-    current = it.meeting(id) else return
-    var meeting: Meeting = copy current
-    make_change(edit meeting)
-
-    // It's the new length that decides whether a date is on a holiday.
-    resized = Meeting { ..copy current, length: meeting.length }
-    meeting.series = call_offs.follow(it, resized, meeting.series, typed)
-    it.update_meeting(meeting)
-  })
-
-  after = (saved.board.meeting(id) else return).series
-  report_call_offs(before, after)
-  report_moves(before, after)
-}
-
-fn report_moves(before: Series, after: Series) {
-  dropped = before.dropped_by(after).map(move => move.to.reading.day()).sorted()
-  if not dropped.is_empty() {
-    toasts.show(
-      "Dropped {dropped.size.with_noun("move", "moves")}, to {words.full_days_text(dropped)}, since the series no longer meets within three days of what was planned. Undo takes that back.",
-      kind: :warning,
-      duration: 15s,
-    )
-  }
-
-  was_crowded = Set.of(moves.crowded(before).map(day => day + before.shift_to(after)))
-  crowded = moves.crowded(after).filter(day => not was_crowded.has(day))
-  if not crowded.is_empty() {
-    landings = crowded.map(day => after.target_on(day).reading.day())
-    toasts.show(
-      "What you moved to {words.full_days_text(landings)} stays there, but is now on or beyond the date of the meeting before or after it.",
-      kind: :warning,
-      duration: 15s,
-    )
-  }
-}
-
-// A call-off that has lost its meeting has moved to another, unless it's still on its old date.
-fn report_call_offs(before: Series, after: Series) {
-  lapsed = before.called_off.filter(day => before.lapses_in(after, day)).sorted()
-  moved = lapsed.filter(day => not after.called_off.has(day)).map(day => after.nearest_weekday(day))
-  if not moved.is_empty() {
-    toasts.show(
-      "The meeting still falls on a holiday, so it's now called off on {words.full_days_text(moved)}.",
-      duration: 15s,
-    )
-  }
-
-  left = lapsed.filter(day => after.called_off.has(day))
-  if not left.is_empty() {
-    toasts.show(
-      "You called off {words.full_days_text(left)}, but the series now has other dates, which are held. Check its holidays again.",
-      kind: :warning,
-      duration: 15s,
-    )
-  }
+  changes.set_series(id, plan, length)
+  changes.announce(notices.hidden_by_move(plan))
 }

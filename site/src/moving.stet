@@ -1,6 +1,7 @@
 // The move that's being drawn up for some of a meeting's dates. Nothing is saved until it's
 // confirmed.
 import widgets/toasts
+import ./changes
 import ./edits { Request }
 import ./rules/board { Meeting }
 import ./rules/calendar { Day }
@@ -136,7 +137,7 @@ pub fn confirm() {
   anchor = copy saved.board.anchor_of(current.meeting.series)
   :ready(moved) = current.outcome(anchor) else return
   close()
-  edits.change_meeting(current.meeting.id, it => it.series = moved)
+  changes.change_meeting(current.meeting.id, it => it.series = moved)
 
   open_count = current.days().count(day => moved.timing_on(day, anchor.clock) is :undecided)
   news = "Moved {current.days().size.with_noun("meeting", "meetings")}."
@@ -152,6 +153,6 @@ pub fn confirm() {
 
 pub fn call_off() {
   current = @draft.take() else return
-  edits.change_meeting(current.meeting.id, it => it.series.call_off(current.picked))
+  changes.change_meeting(current.meeting.id, it => it.series.call_off(current.picked))
   toasts.show("Called off {current.picked.size.with_noun("meeting", "meetings")}.", kind: :success)
 }

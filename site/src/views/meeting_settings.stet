@@ -35,10 +35,7 @@ pub view MeetingSettings(meeting: Meeting) {
     </label>
     <label>
       "Length"
-      <select
-        value={meeting.length}
-        on.change={edits.change_meeting(meeting.id, it => it.length = value)}
-      >
+      <select value={meeting.length} on.change={edits.set_length(meeting.id, value)}>
         for length in @lengths {
           <option value={length}>{words.length_text(length)}</option>
         }
