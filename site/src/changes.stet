@@ -4,6 +4,7 @@ import widgets/toasts
 import ./rules/board { Meeting, MeetingId }
 import ./rules/calendar { Day }
 import ./rules/call_offs
+import ./rules/new_time { Effect }
 import ./rules/notices { Notice }
 import ./rules/office { Length }
 import ./rules/series { Series }
@@ -32,6 +33,19 @@ pub fn change_meeting(id: MeetingId, make_change: pure fn(edit Meeting), typed: 
 pub fn set_series(id: MeetingId, plan: Series, length: Length?) {
   change_meeting(id, it => it.set_series(plan, length), typed: plan.day)
   shown.reveal_day(plan, plan.day)
+}
+
+// A meeting that moves alone has its length in its move already.
+pub fn set_time(id: MeetingId, effect: Effect, length: Length?) {
+  match effect {
+    :whole_series(retimed) => {
+      set_series(id, retimed, length)
+      announce(notices.hidden_by_move(retimed))
+    }
+    :one_meeting(moved) => change_meeting(id, it => it.series = moved)
+    :already_there => {}
+    :refused(reason) => toasts.show("Nothing was moved. {reason}", kind: :error, duration: 15s)
+  }
 }
 
 pub fn announce(all: [Notice]) {

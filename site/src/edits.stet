@@ -4,13 +4,13 @@ import ./changes
 import ./moving
 import ./rules/board { Meeting, MeetingId }
 import ./rules/calendar { Day }
-import ./rules/choice { Pick, Target }
+import ./rules/choice { Pick }
 import ./rules/clock { Instant, Reading }
 import ./rules/entry { Context }
-import ./rules/moves
+import ./rules/new_time
 import ./rules/notices
 import ./rules/office { Length, Office, OfficeId }
-import ./rules/ranges
+import ./rules/ranges { TypedLength }
 import ./rules/retime
 import ./rules/series { Repeat, Series }
 import ./rules/words
@@ -131,94 +131,58 @@ fn carry_out(request: Request, length: Length?) {
     else => request.end is none and length is none
   }
 
-  (office, reading, pick) = (request.office, request.reading, request.pick)
+  typed_length =
+    length.map(minutes => TypedLength { minutes, clock_note: request.clock_note(minutes) })
   match request.purpose {
-    :new_time(id, from) => {
-      meeting = saved.board.meeting(id) else return
-      plan = meeting.series
-      anchor = saved.board.anchor_of(plan).clock
-      if plan.moves.has(from) {
-        to = moves.typed_target(anchor, office.clock, reading, pick) else return
-        if move_again(meeting, from, to, length) { report_clock_change(request, length, none) }
-        return
-      }
-
-      retimed = retime.retime(plan, from, anchor, office.clock, reading, pick) else return
-      if plan.is_rotation() and retimed.weekday() != plan.weekday() {
-        toasts.show(
-          "A rotation keeps to one weekday, so every turn is now on {retimed.weekday().label} in the anchor city."
-        )
-      }
-
-      set_retimed(id, retimed, length)
-      report_clock_change(request, length, retimed)
-    }
-    :add(name) => {
-      plan = retime.start(office, reading, pick) else return
-      minutes = length else board.default_length
-      saved.change(it => it.add_meeting(it.free_name(name), plan, length: minutes))
-      @added_count += 1
-      if saved.board.meetings.last() is some(added) { shown.select(added.id) }
-      shown.reveal_day(plan, plan.day)
-      report_clock_change(request, length, plan)
-    }
-    :settle(id, day) => {
-      made = pick else return
-      changes.change_meeting(id, it => if it.series.moves.has(day) {
-        it.series.choose_for_move(day, reading, office.clock, made)
-      } else {
-        it.series.choose(reading, office.clock, made)
-      })
-    }
-    :draft => moving.set_time(request, length)
+    :new_time(id, day) => set_time(id, day, request, typed_length)
+    :add(name) => add_meeting(name, request, typed_length)
+    :settle(id, day) => save_choice(id, day, request)
+    :draft => moving.set_time(request, typed_length)
   }
 }
 
-// `whole` is the series that has taken the length, and is none if just a moved meeting has.
-fn report_clock_change(request: Request, length: Length?, whole: Series?) {
-  minutes = length else return
-  note = request.clock_note(minutes) else return
-  lasts = "lasts {words.length_text(minutes)}"
-  outcome = match whole {
-    none => "Only this meeting {lasts}."
-    some(plan) if plan.has_own_lengths() => "The meeting {lasts}, and the series' other dates do too, unless they were moved with a length of their own."
-    some(_) => "The meeting {lasts}, and the series' other dates do too."
+fn set_time(id: MeetingId, day: Day, request: Request, length: TypedLength?) {
+  meeting = saved.board.meeting(id) else return
+  plan = meeting.series
+  anchor = saved.board.anchor_of(plan)
+  (typed_on, minutes) = (request.office.clock, length?.minutes)
+  effect = new_time.typed(meeting, day, anchor, typed_on, request.reading, request.pick, minutes)
+    else return
+
+  if effect is :whole_series(retimed)
+      and plan.is_rotation()
+      and retimed.weekday() != plan.weekday() {
+    toasts.show(
+      "A rotation keeps to one weekday, so every turn is now on {retimed.weekday().label} in the anchor city."
+    )
   }
 
-  toasts.show("{note} {outcome}", kind: :warning, duration: 15s)
+  changes.set_time(id, effect, minutes)
+  changes.announce(notices.altered_length(length, effect))
+}
+
+fn add_meeting(name: Str, request: Request, length: TypedLength?) {
+  plan = retime.start(request.office, request.reading, request.pick) else return
+  minutes = length?.minutes else board.default_length
+  saved.change(it => it.add_meeting(it.free_name(name), plan, length: minutes))
+  @added_count += 1
+  if saved.board.meetings.last() is some(added) { shown.select(added.id) }
+  shown.reveal_day(plan, plan.day)
+  changes.announce(notices.altered_length(length, :whole_series(plan)))
+}
+
+fn save_choice(id: MeetingId, day: Day, request: Request) {
+  pick = request.pick else return
+  changes.change_meeting(id, it => if it.series.moves.has(day) {
+    it.series.choose_for_move(day, request.reading, request.office.clock, pick)
+  } else {
+    it.series.choose(request.reading, request.office.clock, pick)
+  })
 }
 
 pub fn pick_hour(meeting: Meeting, day: Day, instant: Instant) {
-  anchor = saved.board.anchor_of(meeting.series).clock
-  if meeting.series.timing_on(day, anchor) == :at(instant) { return }
-  if meeting.series.moves.has(day) {
-    _ = move_again(meeting, day, Target.at(instant, anchor), none)
-    return
-  }
-
-  var retimed = meeting.series
-  retimed.retime_to_instant(day, instant, anchor)
-  set_retimed(meeting.id, retimed, none)
-}
-
-// A time that changes nothing leaves the meeting in its run. This is false if it's refused.
-fn move_again(meeting: Meeting, day: Day, to: Target, length: Length?) -> Bool {
-  plan = meeting.series
-  anchor = saved.board.anchor_of(plan)
-  is_as_long = length is none or length == meeting.length_on(day)
-  if is_as_long and to.timing(anchor.clock) == plan.timing_on(day, anchor.clock) { return true }
-
-  moved = moves.move_dates(plan, [day], to, length: length) catch refusal {
-    toasts.show(
-      "Nothing was moved. {refusal.explain(plan, anchor.name)}",
-      kind: :error,
-      duration: 15s,
-    )
-    return false
-  }
-
-  changes.change_meeting(meeting.id, it => it.series = moved)
-  true
+  anchor = saved.board.anchor_of(meeting.series)
+  changes.set_time(meeting.id, new_time.picked(meeting, day, anchor, instant), none)
 }
 
 pub fn anchor_in(meeting: Meeting, day: Day, office: Office) {
@@ -288,9 +252,4 @@ pub fn put_back(id: MeetingId, days: List<Day>) {
 pub fn remove_meeting(meeting: Meeting) {
   toasts.show("Deleted {meeting.name}. Undo brings it back.")
   saved.change(it => it.remove_meeting(meeting.id))
-}
-
-fn set_retimed(id: MeetingId, plan: Series, length: Length?) {
-  changes.set_series(id, plan, length)
-  changes.announce(notices.hidden_by_move(plan))
 }

@@ -9,7 +9,8 @@ import ./rules/choice { Target }
 import ./rules/clock { Reading }
 import ./rules/findings { Finding }
 import ./rules/moves
-import ./rules/office { Length, Office }
+import ./rules/office { Office }
+import ./rules/ranges { TypedLength }
 import ./rules/retime
 import ./rules/series { Series }
 import ./rules/suggestions
@@ -26,9 +27,6 @@ pub data Draft {
   length: TypedLength? = none,
   mistake: Text? = none,
 }
-
-// The length that a range gave, and the clock change that's behind it if there's one.
-pub data TypedLength { minutes: Length, clock_note: Text? }
 
 // The finding that a draft's dates came from, and the time that was suggested for it if any fits.
 pub data Offer { finding: Finding, suggestion: Reading? }
@@ -122,13 +120,11 @@ pub fn set_mistake(message: Text) {
   if edit @draft is some(current) { current.mistake = message }
 }
 
-pub fn set_time(request: Request, length: Length?) {
+pub fn set_time(request: Request, length: TypedLength?) {
   if edit @draft is some(current) {
     anchor = saved.board.anchor_of(current.meeting.series).clock
     current.to = moves.typed_target(anchor, request.office.clock, request.reading, request.pick)
-    if length is some(minutes) {
-      current.length = TypedLength { minutes, clock_note: request.clock_note(minutes) }
-    }
+    if length is not none { current.length = length }
   }
 }
 

@@ -1,5 +1,7 @@
 // What the page says after a change, when that has done something that isn't plain to see.
 import ./moves
+import ./new_time { Effect }
+import ./ranges { TypedLength }
 import ./series { Series }
 import ./words
 
@@ -68,4 +70,19 @@ pub fn hidden_by_move(retimed: Series) -> List<Notice> {
       "The series has changed, but its meeting for {words.day_text(retimed.day)} stays where you moved it, on {words.day_text(move.to.reading.day())}."
     ),
   ]
+}
+
+// Which dates have taken a length that a clock change has altered.
+pub fn altered_length(length: TypedLength?, effect: Effect) -> List<Notice> {
+  typed = length else return []
+  note = typed.clock_note else return []
+  lasts = "lasts {words.length_text(typed.minutes)}"
+  outcome = match effect {
+    :whole_series(plan) if plan.has_own_lengths() => "The meeting {lasts}, and the series' other dates do too, unless they were moved with a length of their own."
+    :whole_series(_) => "The meeting {lasts}, and the series' other dates do too."
+    :one_meeting(_) | :already_there => "Only this meeting {lasts}."
+    :refused(_) => return []
+  }
+
+  [:warning("{note} {outcome}")]
 }

@@ -5,6 +5,10 @@ import ./clock { Clock, Instant, Jump, Reading }
 import ./office { Length }
 import ./words
 
+// The length that a range gave, and what to say of the clock change that's behind it if there's
+// one.
+pub data TypedLength { minutes: Length, clock_note: Text? }
+
 // Only a choice for a skipped or repeated time can put an end before its start.
 pub type Refusal = too_long(start: Reading, end: Reading, minutes: Int) | not_after_start
 
