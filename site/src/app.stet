@@ -3,13 +3,13 @@ import widgets/dialog
 import widgets/shortcuts { Command }
 import widgets/toasts
 import widgets/tooltips
-import ./edits
 import ./files
 import ./moving
 import ./offices
 import ./rules/sample
 import ./saved
 import ./shown
+import ./typing
 import ./views/choice_dialog { ChoiceDialog }
 import ./views/details { Details }
 import ./views/meeting_table { MeetingTable }
@@ -59,7 +59,7 @@ view Page() {
       if saved.board.offices.is_empty() { <Welcome/> } else { <Workspace/> }
     </main>
     if moving.draft is some(draft) { <MoveDialog draft={draft}/> }
-    if edits.question is some(request) {
+    if typing.question is some(request) {
       <ChoiceDialog request={request} key={request.asked().minutes}/>
     }
     if files.question is some(title) { <ReplaceDialog title={title} key={title}/> }

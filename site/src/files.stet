@@ -8,7 +8,7 @@ import ./rules/row
 import ./rules/sample
 import ./saved
 import ./shown
-import ./edits
+import ./typing
 
 // The title of the question that's open, while another table waits to take this one's place.
 pub var question: Text? = none
@@ -59,7 +59,7 @@ pub fn save_calendar(meeting: Meeting) {
   rows = row.rows_in(saved.board, meeting, shown.year)
   if rows.first_where(it => it.timing is :undecided) is some(open) {
     toasts.show("One date needs a choice first. Make it, and then download again.", kind: :warning)
-    return edits.ask_about(meeting, open.day, is_for_calendar: true)
+    return typing.ask_about(meeting, open.day, is_for_calendar: true)
   }
 
   download_calendar(meeting)

@@ -2,11 +2,11 @@
 // confirmed.
 import widgets/toasts
 import ./changes
-import ./edits { Request }
 import ./rules/board { Meeting }
 import ./rules/calendar { Day }
-import ./rules/choice { Target }
-import ./rules/clock { Reading }
+import ./rules/choice { Pick, Target }
+import ./rules/clock { Clock, Reading }
+import ./rules/entry { Context }
 import ./rules/findings { Finding }
 import ./rules/moves
 import ./rules/office { Office }
@@ -101,29 +101,28 @@ pub fn pick(from: Day, through: Day) {
   @draft = changed
 }
 
-// The last time is forgotten at once, so that a mistake or a canceled choice can't confirm it. A
-// time without an end keeps the length that the row was showing.
-pub fn type_time(office: Office, text: Str) {
-  current = copy (@draft else return)
-  first = current.days().first() else return
-  if text.is_blank() { return }
-
+// Returns what that office's field was showing, for the parts that aren't typed. The last time is
+// forgotten at once, so that a mistake or a canceled choice can't confirm it. A time without an end
+// keeps the length that the row was showing.
+pub fn begin_entry(office: Office) -> Context? {
+  current = copy (try @draft)
+  first = try current.days().first()
   anchor = saved.board.anchor_of(current.meeting.series)
   plan = current.preview(first, anchor)
   context = retime.context(plan, first, anchor.clock, office.clock, shown.year)
   length = if current.outcome(anchor) is :ready(_) { current.length } else { none }
   @draft = Draft { ..current, to: none, length, mistake: none }
-  edits.submit_text(:draft, office, text, context)
+  context
 }
 
 pub fn set_mistake(message: Text) {
   if edit @draft is some(current) { current.mistake = message }
 }
 
-pub fn set_time(request: Request, length: TypedLength?) {
+pub fn set_time(typed_on: Clock, typed: Reading, pick: Pick?, length: TypedLength?) {
   if edit @draft is some(current) {
     anchor = saved.board.anchor_of(current.meeting.series).clock
-    current.to = moves.typed_target(anchor, request.office.clock, request.reading, request.pick)
+    current.to = moves.typed_target(anchor, typed_on, typed, pick)
     if length is not none { current.length = length }
   }
 }

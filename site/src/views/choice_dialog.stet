@@ -1,11 +1,11 @@
 // Asks which instant is meant by a time that a clock skips or repeats.
 import widgets/dialog
-import ../edits { Request }
 import ../files
 import ../rules/choice { Pick }
 import ../rules/clock { Instant }
 import ../rules/words
 import ../saved
+import ../typing { Request }
 
 pub view ChoiceDialog(request: Request) {
   live resolution = request.office.clock.resolve(request.asked())
@@ -17,14 +17,14 @@ pub view ChoiceDialog(request: Request) {
   task withdraw {
     asked_of = copy saved.board
     await until saved.board != asked_of
-    edits.drop_question()
+    typing.drop_question()
   }
 
   fn time_at(instant: Instant) -> Text {
     words.time_text(request.office.clock.read(instant).minute())
   }
 
-  <dialog.Dialog aria-label="Choose a time" class="choice" on.close={edits.drop_question()}>
+  <dialog.Dialog aria-label="Choose a time" class="choice" on.close={typing.drop_question()}>
     match @resolution {
       :skipped(earlier, later) => {
         <h2>"There is no {@time} {@place}"</h2>
@@ -70,12 +70,12 @@ pub view ChoiceDialog(request: Request) {
     }
     // The focus starts here, so that an Enter that's held down or pressed twice chooses nothing.
     <footer>
-      <button autofocus on.click={edits.drop_question()}>"Cancel"</button>
+      <button autofocus on.click={typing.drop_question()}>"Cancel"</button>
       if request.calendar is some(meeting) {
         <button
           on.click={
             files.download_calendar(meeting)
-            edits.drop_question()
+            typing.drop_question()
           }
         >
           "Download without undecided dates"
@@ -87,7 +87,7 @@ pub view ChoiceDialog(request: Request) {
 
 view Option(request: Request, pick: Pick, instant: Instant, label: Text) {
   <div class="option">
-    <button class="primary" on.click={edits.answer(pick)}>{label}</button>
+    <button class="primary" on.click={typing.answer(pick)}>{label}</button>
     <ul>
       for office in saved.board.offices if office.id != request.office.id {
         <li><span>{office.name}</span> " " {words.reading_text(office.clock.read(instant))}</li>

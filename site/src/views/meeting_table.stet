@@ -3,7 +3,6 @@ import browser
 import fields
 import icons { Icon }
 import extra/data_table { Column }
-import ../edits
 import ../offices
 import ../rules/board { Meeting }
 import ../rules/clock { Reading }
@@ -13,6 +12,7 @@ import ../rules/row
 import ../rules/words
 import ../saved
 import ../shown
+import ../typing
 import ./outlook_cell { OutlookCell }
 import ./time_cell { TimeCell }
 import ./time_field { TimeField }
@@ -44,7 +44,7 @@ pub view MeetingTable() {
     view body() {
       for meeting in saved.board.meetings { <MeetingRow meeting={meeting}/> }
       // The key empties the name once its meeting has been added.
-      <NewMeetingRow key={edits.added_count}/>
+      <NewMeetingRow key={typing.added_count}/>
     }
   </data_table.Table>
   <ul class="key">
@@ -149,7 +149,7 @@ view NewMeetingRow() {
           aria-label="New meeting in {office.name}"
           text=""
           placeholder="e.g. Tue 9:30"
-          on.enter={edits.type_new_meeting(@name, office, value)}
+          on.enter={typing.type_new_meeting(@name, office, value)}
         />
       </td>
     }

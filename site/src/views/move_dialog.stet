@@ -10,6 +10,7 @@ import ../rules/series { Series }
 import ../rules/words
 import ../saved
 import ../shown
+import ../typing
 import ./time_field { TimeField }
 
 pub view MoveDialog(draft: Draft) {
@@ -176,7 +177,7 @@ view NewTime(plan: Series, current: Row, office: Office) {
       aria-label="New time in {office.name}"
       text={@start.map(words.reading_text) else ""}
       placeholder="–"
-      on.enter={moving.type_time(office, value)}
+      on.enter={typing.type_move(office, value)}
     />
     <div class="until">
       if current.cell(office.id) is some(held) { {words.until_text(held.start, held.end)} }

@@ -5,6 +5,7 @@ import ../rules/board { Meeting }
 import ../rules/office { Office }
 import ../rules/row { Row }
 import ../rules/words
+import ../typing
 import ./time_field { TimeField }
 
 pub view TimeCell(meeting: Meeting, current: Row, office: Office, column: Int) {
@@ -23,7 +24,7 @@ pub view TimeCell(meeting: Meeting, current: Row, office: Office, column: Int) {
         aria-label="{meeting.name} in {office.name}"
         text={@start.map(words.reading_text) else ""}
         placeholder="–"
-        on.enter={edits.type_time(meeting, current.day, office, value)}
+        on.enter={typing.type_time(meeting, current.day, office, value)}
       />
       if @is_anchor {
         <span
@@ -51,7 +52,7 @@ pub view TimeCell(meeting: Meeting, current: Row, office: Office, column: Int) {
     <small>
       if @start is some(reading) { <span>"{words.date_text(reading.day())} "</span> }
       if @is_anchor and current.timing is :undecided {
-        <button class="link" on.click={edits.ask_about(meeting, current.day)}>
+        <button class="link" on.click={typing.ask_about(meeting, current.day)}>
           "Choose a time"
         </button>
       } else {

@@ -11,6 +11,7 @@ import ../rules/row { Row }
 import ../rules/words
 import ../saved
 import ../shown
+import ../typing
 import ./year_strip { YearStrip }
 
 pub view YearReport(meeting: Meeting, rows: List<Row>) {
@@ -66,7 +67,7 @@ view ClockChoice(meeting: Meeting, row: Row) {
       <button
         class="small primary"
         aria-label="Choose for {date}"
-        on.click={edits.ask_about(meeting, row.day)}
+        on.click={typing.ask_about(meeting, row.day)}
       >
         "Choose"
       </button>
@@ -74,7 +75,7 @@ view ClockChoice(meeting: Meeting, row: Row) {
       <button
         class="small"
         aria-label="Change the choice for {date}"
-        on.click={edits.ask_about(meeting, row.day)}
+        on.click={typing.ask_about(meeting, row.day)}
       >
         "Change"
       </button>
