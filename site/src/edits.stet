@@ -53,7 +53,7 @@ pub fn rename(id: MeetingId, name: Str) {
 
 // Every other week is counted from the date that's showing.
 pub fn set_repeat(meeting: Meeting, repeat: Repeat) {
-  day = meeting.series.next_day(shown.monday)
+  day = shown.row_day(meeting.series)
   changes.change_meeting(meeting.id, it => it.series.set_repeat(day, repeat))
 }
 

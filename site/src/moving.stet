@@ -63,12 +63,12 @@ pub fn Draft.preview(self, first: Day, anchor: Office) -> Series {
 
 // It starts with the date in the table.
 pub fn open(meeting: Meeting) {
-  @draft = Draft { meeting, picked: [meeting.series.next_day(shown.monday)] }
+  @draft = Draft { meeting, picked: [shown.row_day(meeting.series)] }
 }
 
 // The dates of the year that's showing, and the one in the table, which may be in another year.
 pub fn days_on_offer(plan: Series) -> List<Day> {
-  Set.of(plan.days_in(shown.year) + [plan.next_day(shown.monday)]).keys().sorted()
+  Set.of(plan.days_in(shown.year) + [shown.row_day(plan)]).keys().sorted()
 }
 
 pub fn open_for(meeting: Meeting, finding: Finding) {

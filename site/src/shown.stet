@@ -29,9 +29,12 @@ fn within_years(any_day: Day) -> Day {
 
 pub fn go_to(target: Day) { @day = within_years(target) }
 
-// A row has its series' first date from the week's Monday on, so this may not need another week.
+// The planned date that a series' row shows, which is its first from the week's Monday on.
+pub fn row_day(series: Series) -> Day { series.next_day(@monday) }
+
+// This changes the week only if the series' row isn't showing that date already.
 pub fn reveal_day(series: Series, target: Day) {
-  if series.next_day(@monday) != target { go_to(target) }
+  if row_day(series) != target { go_to(target) }
 }
 
 pub fn select(id: MeetingId) { @chosen = id }

@@ -12,7 +12,7 @@ import ../rules/calendar
 
 pub view DayReport(meeting: Meeting) {
   live anchor = saved.board.anchor_of(meeting.series)
-  live day = meeting.series.next_day(shown.monday)
+  live day = shown.row_day(meeting.series)
   live length = meeting.length_on(@day)
   live attendees = fairness.attendees(saved.board, meeting)
 

@@ -8,6 +8,7 @@ import ../rules/series { Repeat }
 import ../rules/words
 import ../saved
 import ../shown
+import ./once_button { OnceButton }
 
 const repeats: List<Repeat> = [
   :weekly, :fortnightly, :monthly(:first), :monthly(:second), :monthly(:third), :monthly(:fourth),
@@ -61,12 +62,8 @@ pub view MeetingSettings(meeting: Meeting) {
     <button class="ghost" on.click={files.save_calendar(meeting)}>
       <Icon name={icons.calendar_arrow_down}/>"Download {shown.year} as a calendar"
     </button>
-    // Another meeting takes this one's place at once, and a double click mustn't delete that too.
-    <button
-      class="ghost danger"
-      on.click={if event.click_count < 2 { edits.remove_meeting(meeting) }}
-    >
+    <OnceButton class="ghost danger" on.press={edits.remove_meeting(meeting)}>
       <Icon name={icons.trash_2}/>"Delete meeting"
-    </button>
+    </OnceButton>
   </div>
 }

@@ -97,7 +97,7 @@ view OfficeHeader(office: Office) {
 }
 
 view MeetingRow(meeting: Meeting) {
-  live current = row.row_on(saved.board, meeting, meeting.series.next_day(shown.monday))
+  live current = row.row_on(saved.board, meeting, shown.row_day(meeting.series))
   live is_selected = shown.meeting?.id == meeting.id
 
   // The focus alone selects nothing, since Tab passes the rows below on its way to the details.

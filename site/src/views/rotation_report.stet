@@ -59,7 +59,7 @@ pub view RotationReport(meeting: Meeting, on.accept: Series) {
   <MovedCount plan={@proposal?.series else meeting.series}/>
   <StrainChart meeting={meeting} now={@now} proposal={@proposal}/>
   if meeting.series.is_rotation() {
-    kept = meeting.series.next_day(shown.monday)
+    kept = shown.row_day(meeting.series)
     <div>
       <button on.click={edits.end_rotation(meeting.id, kept)}>
         "End the rotation, and keep {words.time_text(meeting.series.reading_on(kept).minute())}"

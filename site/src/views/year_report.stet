@@ -12,6 +12,7 @@ import ../rules/words
 import ../saved
 import ../shown
 import ../typing
+import ./once_button { OnceButton }
 import ./year_strip { YearStrip }
 
 pub view YearReport(meeting: Meeting, rows: List<Row>) {
@@ -31,13 +32,13 @@ pub view YearReport(meeting: Meeting, rows: List<Row>) {
         title="Called off"
         detail="There's no meeting on {date} in {saved.board.anchor_of(meeting.series).name}."
       >
-        <button
+        <OnceButton
           class="small"
           aria-label="Hold it on {date}"
-          on.click={set_called_off(event, meeting, row.day, false)}
+          on.press={edits.set_called_off(meeting.id, row.day, false)}
         >
           "Hold it"
-        </button>
+        </OnceButton>
       </Item>
     }
     if findings.is_all_clear(rows) {
@@ -48,11 +49,6 @@ pub view YearReport(meeting: Meeting, rows: List<Row>) {
       />
     }
   </ul>
-}
-
-// The list closes up after a click, so the second half of a double click would be on another date.
-fn set_called_off(click: PointerEvent, meeting: Meeting, day: Day, is_off: Bool) {
-  if click.click_count < 2 { edits.set_called_off(meeting.id, day, is_off) }
 }
 
 // Draws nothing unless the anchor's clock skips or repeats that date's time.
@@ -96,13 +92,13 @@ view FindingItem(meeting: Meeting, finding: Finding) {
       </button>
     }
     if finding.verdict == :holiday {
-      <button
+      <OnceButton
         class="small"
         aria-label="Call it off for {finding.title}"
-        on.click={set_called_off(event, meeting, finding.days[0], true)}
+        on.press={edits.set_called_off(meeting.id, finding.days[0], true)}
       >
         "Call it off"
-      </button>
+      </OnceButton>
     }
     <ShowWeek meeting={meeting} day={finding.days[0]} title={finding.title}/>
   </Item>
@@ -113,13 +109,13 @@ view RunItem(meeting: Meeting, days: List<Day>) {
   live dates = words.dates_text(meeting.series, days)
 
   <Item verdict={none} title="Moved" detail={move_words.run_text(meeting.series, @anchor, days)}>
-    <button
+    <OnceButton
       class="small"
       aria-label="Put back {@dates}"
-      on.click={if event.click_count < 2 { edits.put_back(meeting.id, days) }}
+      on.press={edits.put_back(meeting.id, days)}
     >
       "Put back"
-    </button>
+    </OnceButton>
     <ShowWeek meeting={meeting} day={days[0]} title="Moved from {@dates}"/>
   </Item>
 }

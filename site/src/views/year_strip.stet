@@ -32,7 +32,7 @@ pub view YearStrip(meeting: Meeting, rows: List<Row>) {
 
 // The squares are left out of the tab order, since the week's slider does the same for the keys.
 view OfficeLine(meeting: Meeting, rows: List<Row>, office: Office) {
-  live current = meeting.series.next_day(shown.monday)
+  live current = shown.row_day(meeting.series)
 
   <div class="line" role="group" aria-label="The year in {office.name}">
     if meeting.series.is_rotation() {
