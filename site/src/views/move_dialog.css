@@ -11,13 +11,10 @@ h2 { overflow-wrap: anywhere }
 
 .cells { display: grid; grid-template-columns: repeat(auto-fill, minmax(8.6rem, 1fr)); gap: 4px }
 .cell { padding: 8px 6px; border-radius: 6px; background: var(--fill, var(--muted)) }
-.cell strong, .cell small { display: block; padding-left: 6px }
-.cell strong { margin-bottom: 4px; overflow: hidden; font-weight: 600; text-overflow: ellipsis; white-space: nowrap }
+.cell strong { display: block; margin-bottom: 4px; padding-left: 6px; overflow: hidden; font-weight: 600; text-overflow: ellipsis; white-space: nowrap }
 .cell :global(input) { border-color: var(--input); background: var(--card) }
-.until { min-height: 1lh; margin-top: 4px; padding-left: 6px; color: var(--muted-foreground); font-size: 0.875rem; white-space: nowrap }
-.cell small { color: var(--muted-foreground); white-space: nowrap }
-.cell b { color: var(--ink); font-weight: 600 }
-.cell:not([data-verdict]) b { font-weight: 400 }
+.cell :global(.until) { margin-top: 4px; font-variant-numeric: normal }
+.cell :global(small .verdict) { margin-left: 0 }
 
 /* It keeps its room, so that the click that ends an entry lands where it was aimed. */
 .outcome { min-height: 3em; margin-top: 12px }

@@ -5,13 +5,13 @@ import ../moving { Draft, Offer }
 import ../rules/board { Meeting }
 import ../rules/calendar { Day }
 import ../rules/office { Office }
-import ../rules/row { Row }
+import ../rules/row
 import ../rules/series { Series }
 import ../rules/words
 import ../saved
 import ../shown
 import ../typing
-import ./time_field { TimeField }
+import ./local_time { LocalTime }
 
 pub view MoveDialog(draft: Draft) {
   // Only another tab can change the board while this is open, and the draft may no longer fit it.
@@ -42,7 +42,18 @@ pub view MoveDialog(draft: Draft) {
       <p>"Type the new time for the meeting planned for {planned_text(first)}, under any city."</p>
       <div class="cells">
         for office in @board.offices {
-          <NewTime plan={previewed} current={current} office={office}/>
+          cell = current.cell(office.id)
+          <div class="cell" data-verdict={cell?.verdict}>
+            <strong>{office.name}</strong>
+            <LocalTime
+              label="New time in {office.name}"
+              plan={previewed}
+              current={current}
+              office={office}
+              cell={cell}
+              on.enter={typing.type_move(office, value)}
+            />
+          </div>
         }
       </div>
     }
@@ -164,27 +175,6 @@ view DatePickers(draft: Draft, anchor: Text) {
       "Planned dates of {shown.year}, "
       if @outside is some(day) { "and {planned_text(day)}, " }
       "in {anchor}"
-    </small>
-  </div>
-}
-
-view NewTime(plan: Series, current: Row, office: Office) {
-  live start = current.start_in(office.id, plan)
-
-  <div class="cell" data-verdict={current.cell(office.id)?.verdict}>
-    <strong>{office.name}</strong>
-    <TimeField
-      aria-label="New time in {office.name}"
-      text={@start.map(words.reading_text) else ""}
-      placeholder="–"
-      on.enter={typing.type_move(office, value)}
-    />
-    <div class="until">
-      if current.cell(office.id) is some(held) { {words.until_text(held.start, held.end)} }
-    </div>
-    <small>
-      if @start is some(reading) { "{words.date_text(reading.day())} " }
-      <b>{current.status(office.id)}</b>
     </small>
   </div>
 }

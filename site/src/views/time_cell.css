@@ -3,22 +3,11 @@
 .time.date-line { border-left: 2px dashed var(--date-line) }
 .time:not([data-verdict]) { color: var(--muted-foreground) }
 
-.entry { display: flex; gap: 2px; align-items: center }
-
 .anchor { display: grid; flex: none; place-items: center; width: 26px; height: 26px; min-height: 0; padding: 0; border-radius: 50% }
 span.anchor { background: var(--primary); color: var(--primary-foreground) }
 button.anchor { color: var(--muted-foreground); opacity: 0 }
 button.anchor:hover { background: var(--card); color: var(--primary-text) }
 .time:hover button.anchor, .time:focus-within button.anchor { opacity: 1 }
-
-/* It keeps its room when there's no end, so that the row's height doesn't change from week to week. */
-.until { min-height: 1lh; padding-left: 6px; color: var(--muted-foreground); font-size: 0.875rem; font-variant-numeric: tabular-nums; white-space: nowrap }
-
-small { display: block; padding-left: 6px; color: var(--muted-foreground); white-space: nowrap }
-small .link { font-size: inherit; font-weight: 600 }
-small > :nth-child(2) { margin-left: 4px }
-.verdict { color: var(--ink); font-weight: 600 }
-.time:not([data-verdict]) .verdict { font-weight: 400 }
 
 .city { display: none }
 

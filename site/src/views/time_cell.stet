@@ -4,14 +4,12 @@ import ../edits
 import ../rules/board { Meeting }
 import ../rules/office { Office }
 import ../rules/row { Row }
-import ../rules/words
 import ../typing
-import ./time_field { TimeField }
+import ./local_time { LocalTime }
 
 pub view TimeCell(meeting: Meeting, current: Row, office: Office, column: Int) {
   live cell = current.cells.get(column)
   live is_anchor = meeting.series.anchor == office.id
-  live start = current.start_in(office.id, meeting.series)
 
   live crosses_date_line = current.cells.get(column - 1) is some(before)
     and @cell is some(here)
@@ -19,13 +17,16 @@ pub view TimeCell(meeting: Meeting, current: Row, office: Office, column: Int) {
 
   <td class="time" class.date-line={@crosses_date_line} data-verdict={@cell?.verdict}>
     <span class="city">{office.name}</span>
-    <div class="entry">
-      <TimeField
-        aria-label="{meeting.name} in {office.name}"
-        text={@start.map(words.reading_text) else ""}
-        placeholder="–"
-        on.enter={typing.type_time(meeting, current.day, office, value)}
-      />
+    <LocalTime
+      label="{meeting.name} in {office.name}"
+      plan={meeting.series}
+      current={current}
+      office={office}
+      cell={@cell}
+      can_choose={@is_anchor and current.timing is :undecided}
+      on.enter={typing.type_time(meeting, current.day, office, value)}
+      on.choose={typing.ask_about(meeting, current.day)}
+    >
       if @is_anchor {
         <span
           class="anchor"
@@ -45,19 +46,6 @@ pub view TimeCell(meeting: Meeting, current: Row, office: Office, column: Int) {
           <Icon name={icons.anchor}/>
         </button>
       }
-    </div>
-    <div class="until">
-      if @cell is some(held) { {words.until_text(held.start, held.end)} }
-    </div>
-    <small>
-      if @start is some(reading) { <span>"{words.date_text(reading.day())} "</span> }
-      if @is_anchor and current.timing is :undecided {
-        <button class="link" on.click={typing.ask_about(meeting, current.day)}>
-          "Choose a time"
-        </button>
-      } else {
-        <span class="verdict">{current.status(office.id)}</span>
-      }
-    </small>
+    </LocalTime>
   </td>
 }
