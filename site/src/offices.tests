@@ -54,7 +54,9 @@ test "Chicago comes before Mexico City all year, though their clocks agree in th
 
 test "a listed city that's typed out, and never picked, still gets its clock" {
   tab = open_tab("/")
-  add_office(tab, "sao paulo")
+  tab.click("Add office")
+  tab.type("Office name", "sao paulo")
+  tab.click("Save office")
   expect tab.value("All hands in São Paulo") == "Wed 11:00"
 }
 

@@ -40,10 +40,10 @@ pub fn open_file(tab: BrowserTab, contents: [u8]) {
   tab.type(css("input[type=file]"), "table.json")
 }
 
-// A listed city's name fills in the rest of the form.
-pub fn add_office(tab: BrowserTab, name: Str, button: Str = "Add office") {
+// Picks a listed city, which fills in the rest of the form.
+pub fn add_office(tab: BrowserTab, city: Str, button: Str = "Add office") {
   tab.click(button)
-  tab.type("Office name", name)
+  enter(tab, "Office name", city)
   tab.click("Save office")
 }
 
