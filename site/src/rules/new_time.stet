@@ -36,8 +36,10 @@ pub fn typed(
 
 // Picking an hour is like typing it under the anchor, with any choice already made.
 pub fn picked(meeting: Meeting, day: Day, anchor: Office, instant: Instant) -> Effect {
+  claim (result is :already_there) == (meeting.series.timing_on(day, anchor.clock) == :at(instant))
   claim if result is :whole_series(plan) {
-    plan.planned_timing_on(plan.day, anchor.clock) == :at(instant)
+    not meeting.series.moves.has(day)
+      and plan.planned_timing_on(plan.day, anchor.clock) == :at(instant)
   }
 
   if meeting.series.timing_on(day, anchor.clock) == :at(instant) { return :already_there }
